@@ -1,0 +1,36 @@
+# Notes
+
+## Open questions
+The brief doesn't settle these, so each says what the app does until the owner decides.
+
+1. **Is "we don't buy that" a grade?** It's treated as one. Items that a buyer turns down are alike for that buyer, and are kept apart from all that the buyer does take. Items that every chosen buyer turns down share a pile, which is marked as having no buyer.
+2. **What if no buyer is ticked?** Read word for word, the rule would put everything in one pile, and mixing can't be undone. So there are no piles until a buyer is ticked.
+3. **May the coordinator record grades too?** Yes, since in a small cooperative that's often the same person. There can be several coordinators, so that one can stand in for another.
+4. **Does the choice of buyers end with the month?** No. The piles stay, and everyone is told that they're from an earlier month until a coordinator confirms or changes the buyers. Months go by the clock in São Paulo.
+
+## Rules that must always hold
+- Two items share a pile exactly when every chosen buyer grades them alike.
+- No pile ever holds two things that a chosen buyer keeps apart.
+- An item that a chosen buyer hasn't graded is in no pile, and is on the list to ask that buyer about.
+- Only a coordinator changes the chosen buyers. Nobody can get round that by removing a chosen buyer.
+- A sorter can add items, but can't change a grade. Nor can they get round that by editing or removing an item that has been graded.
+- An item is only ever in one of the buyer's own grades, and at most one.
+- Nobody overwrites a grade or a choice of buyers that they haven't seen.
+- Only members see anything. Sorters never see a buyer's phone number or the notes about them.
+
+| | Sorter | Seller, who deals with buyers | Coordinator |
+|-|-|-|-|
+| See piles, items, grades and what's left to ask | yes | yes | yes |
+| Add an item | yes | yes | yes |
+| Edit or remove an item | their own, until it's graded | yes | yes |
+| Add, edit or remove buyers and their grades | | yes | yes |
+| Record an item's grade | | yes | yes |
+| See a buyer's phone number and notes | | yes | yes |
+| Choose the month's buyers | | | yes |
+| Invite people, give roles and disable accounts | | | yes |
+
+## Other rules
+- Nobody joins by themselves. A coordinator hands over a link or a code, which works once and for a week, so nobody needs an email address.
+- Two items, two buyers, or two of one buyer's grades can't have names that differ only in capitals, accents or spaces.
+- A grade can't be removed while it has items. Renaming it moves nothing.
+- Removing an item or a buyer removes the grades that were recorded for it.
