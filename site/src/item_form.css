@@ -1,0 +1,22 @@
+form { max-width: 46rem }
+.tiles { display: flex; flex-flow: row wrap; gap: .4rem; border: 0; padding: 0 }
+
+.tiles label {
+  position: relative;
+  display: grid;
+  grid-template-columns: none;
+  place-items: center;
+  gap: .2rem;
+  min-width: 4.4rem;
+  min-height: 2.75rem;
+  margin: 0;
+  padding: .45rem .6rem;
+  border: 1px solid var(--border);
+  border-radius: var(--radius);
+  font-size: .85rem;
+}
+
+/* The radio button covers its tile, and the tile shows whether it's chosen. */
+.tiles input { position: absolute; inset: 0; width: 100%; height: 100%; margin: 0; opacity: 0; cursor: pointer }
+.tiles label:has(:checked) { border-color: var(--primary); box-shadow: 0 0 0 1px var(--primary); background: var(--wash) }
+.tiles label:has(:focus-visible) { outline: 2px solid var(--ring); outline-offset: 2px }
