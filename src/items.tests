@@ -1,7 +1,7 @@
 import test_tabs { css }
 import server/scenarios { TestClient, anonymous, kill, start }
 import ../share/descriptions { Name }
-import ./account { joined }
+import ./people { sorter }
 import ./main { play }
 
 with scenarios
@@ -12,7 +12,7 @@ pub fn add_item(member: TestClient, name: Name) -> Text {
 
 test "an item is added once, even if it's sent again after the server is killed" {
   play(() => {
-    ana = joined("ana")
+    ana = sorter("ana")
     same_call = ana.with_header("idempotency-key", "k1")
     id = add_item(same_call, "Cans")
     kill()
@@ -27,7 +27,7 @@ test "an item is added once, even if it's sent again after the server is killed"
 
 test "a member adds an item, but not one that's blank or already listed" with test_tabs {
   play(() => {
-    ana = joined("ana")
+    ana = sorter("ana")
     _ = add_item(ana, "Papelão")
     tab = ana.open_tab("/")
     tab.click("Add an item")

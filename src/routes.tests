@@ -1,56 +1,48 @@
+// These tests find each export by themselves, so they cover any that's added later.
 import server/access_test { Customer }
 import server/scenarios { anonymous }
 import server/two_worlds
-import ./account { joined, signed_in }
 import ./main { play }
-import ./people { invited }
+import ./people { coordinator, id_of, seller, sorter }
 
-// This fails if a user can see or change what's another's, or use what's only for staff. It finds
-// each export by itself, so keep it when you replace the example. If the app is meant to share
-// something, list that here.
-test "each route keeps users apart" with scenarios {
+with scenarios
+
+// Members all work on one guide, so nothing is kept apart between those who have the same role.
+test "each route refuses visitors, leavers and the roles that it isn't for" {
   set_time_limit(5m)
-  access_test.run(play, set_up_users, [
-    :shared("/_calls/account/join"),
-    :shared("/_calls/reset/*"),
-    :shared("/_calls/items/*"),
-  ])
+  access_test.run(play, set_up_members, [:shared("/*")])
 }
 
-// The test above lets a `:shared` route send anything. This one plays a scene twice, changing only
-// a secret, and fails if any route then sends an outsider something different. Copy it for each
-// thing that your app hides, such as a private title or a bid.
-test "only staff can tell what a member's email address is" with scenarios {
+test "only a coordinator can tell what a member's username is" {
   set_time_limit(5m)
   two_worlds.run(play, worlds => {
-    (admin, (bo, _)) = (signed_in("admin"), invited("bo"))
+    (boss, bia) = (coordinator(), seller("bia"))
     _ = worlds.secretly_either(
-      owner: admin,
-      outsiders: [bo, anonymous()],
-      () => admin.post_call(Server.people.invite("Ann", "ann@example.com", :member)),
-      () => admin.post_call(Server.people.invite("Ann", "amy@example.com", :member)),
+      owner: boss,
+      outsiders: [bia, anonymous()],
+      () => boss.post_call(Server.people.invite("Ana", "ana", :sorter)),
+      () => boss.post_call(Server.people.invite("Ana", "aninha", :sorter)),
     )
   })
 }
 
-// List what a lower role may use after `except`, so that a route that's added later is refused too.
-const only_for_admins = """
-  /_calls/people/* except /_calls/people/list /_calls/people/invite /_calls/people/withdraw
-  /_calls/people/set_disabled
+// What a role may use is listed after `except`, so a route that's added later has to refuse it.
+const not_for_sorters = """
+  /_calls/* except /_calls/account/* /_calls/session /_calls/sign_out /_calls/items/*
   """
 
-// This is called for each of two users, on one server. If the test can't make an export work, it
-// prints a line to add here, and a release waits for that.
-fn set_up_users(name: Str) -> Customer {
-  (user, signed_out, admin) = (joined(name), joined("old-{name}"), signed_in("admin"))
+// This is called twice, on one server.
+fn set_up_members(name: Str) -> Customer {
+  (boss, ana, bia) = (coordinator(), sorter(name), seller("seller-{name}"))
+  (signed_out, leaver) = (sorter("old-{name}"), seller("left-{name}"))
   expect signed_out.post("/_calls/sign_out", "").status() == 204
-  ((clerk, _), (leaver, leaver_id)) =
-    (invited("clerk-{name}", :staff), invited("left-{name}", :staff))
   Customer {
-    people: [user],
-    staff: [copy admin, copy clerk],  // They may see every user's data.
+    people: [bia, copy ana],
+    staff: [copy boss],
     staff_only: ["/_calls/people/*"],
-    refused: [(signed_out, "/_calls/account/my_name"), (clerk, only_for_admins)],
-    leavers: [(leaver, admin.new_call(Server.people.set_disabled(leaver_id, true)))],
+    refused: [(signed_out, "/_calls/account/me"), (ana, not_for_sorters)],
+    leavers: [
+      (leaver, boss.new_call(Server.people.set_disabled(id_of(boss, "left-{name}"), true))),
+    ],
   }
 }

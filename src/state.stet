@@ -30,21 +30,19 @@ pub State is store.Tables
 
 pub const database = saved_state.Database<State>.new()
 
-// Users sign in with an email address that they've shown is theirs. Their session is in a cookie.
+// Members sign in with a username, and their session is in a cookie.
 pub const store_options: saved_state.Options = saved_state.Options {
   members: members.Options {
     token_transport: :cookie,
-    names: :confirmed_emails,
-    // So that an admin who leaves can be removed by another. Any admin can then demote or disable
-    // the rest, so say that in your README.
-    top_role: Role.admin.rank(),
+    // So that a coordinator who leaves can be removed by another.
+    top_role: Role.coordinator.rank(),
   },
 }
 
 pub State is saved_state.Stored {
   keeps_members = true
   keeps_jobs = true
-  staff_role = Role.staff.rank()  // The lowest rank for an export that takes `Staff`.
+  staff_role = Role.coordinator.rank()  // The lowest rank for an export that takes `Staff`.
 
   // This runs after every change, whichever mutation, job or sign-up made it. If a rule is broken,
   // nothing is saved. To add a rule, copy one of these, and test it in state.tests.
@@ -54,8 +52,8 @@ pub State is saved_state.Stored {
 
     only_own_name = names.all_changes(before.names, (member_id, _, _) => member_id == tx.user_id)
     tx.guard_rule(
-      "only staff can set someone else's name",
-      only_own_name or tx.role >= Role.staff.rank(),
+      "only a coordinator can set someone else's name",
+      only_own_name or tx.role >= Role.coordinator.rank(),
     )
 
     own_items = items.all_changes(before.items, (_, old_item, new_item) => {

@@ -1,26 +1,35 @@
-// The page. Each screen is a view with an address. To add one, write it in a file of its own and
-// import that file here.
+// The page. Each screen is a view with an address, in one of the files that's imported here.
 import calls { CallError }
+import messages
 import site
-import ./layout { Layout }
 import ./account_screen
+import ./code_screen
 import ./item_form
 import ./items_screen
+import ./layout { Layout }
 import ./people_screen
-import ./reset_screens
-import ./sign_in { SignInForm }
+import ./sign_in { Doorway, SignInForm }
 
-// The page's settings, which an ordinary app leaves as they are.
 const config = site.Config {}
+
+table Say | text: Literal? {
+  start   | `Go to the start`
+}
+
+Say is translated
 
 // This takes a screen's place if there's no such address, or if a query that the screen awaits is
 // refused.
 view ErrorPage(error: CallError) at else in Layout {
-  // If a session has just ended, the layout is already offering a sign-in.
-  if error.kind is :signed_out and not Server.session_ended {
-    <SignInForm/>
-  } else {
-    <h1>{error.message}</h1>
-    <a href="/">"Go to the start"</a>
-  }
+  <main>
+    // If a session has just ended, the layout is already offering a sign-in.
+    if error.kind is :signed_out and not Server.session_ended {
+      <SignInForm/>
+    } else {
+      <Doorway>
+        <h2>{error.message}</h2>
+        <a class="button" href="/">{say(:start)}</a>
+      </Doorway>
+    }
+  </main>
 }

@@ -7,17 +7,25 @@ import widgets/dialog
 import widgets/menus
 import widgets/toasts
 import ../../src/account
+import ../../src/roles { Role }
 import ./sign_in { SignInAgain }
 
-table Say       | text: Literal? {
-  app_name      | `How Many Piles`
-  sign_in_again | `Sign in again`
-  items         | `Items`
-  account       | `Your account`
-  sign_out      | `Sign out`
+table Say          | text: Literal? {
+  app_name         | `How Many Piles`
+  sign_in_again    | `Sign in again`
+  items            | `Items`
+  account          | `Your account`
+  people           | `People`
+  role(role: Role) | `{role, select, sorter {Sorter} seller {Seller} other {Coordinator}}`
+  sign_out         | `Sign out`
+  copy_message     | `Copy a message`
+  copied           | `Copied. Paste it into WhatsApp.`
+  not_copied       | `The browser would not copy it.`
 }
 
 Say is translated
+
+pub fn role_name(role: Role) -> Text { say(:role(role)) }
 
 // Goes around every screen, including the sign-in form.
 pub view Layout(children: view()) {
@@ -35,7 +43,7 @@ pub view Layout(children: view()) {
 
 // Goes around the screens that need an account.
 pub view Shell(children: view()) in Layout {
-  live name = await Server.account.my_name()
+  live me = await Server.account.me()
 
   // A guide that's left open on the floor shows each change as it's made.
   task live { await Server.follow_changes() }
@@ -46,7 +54,7 @@ pub view Shell(children: view()) in Layout {
       <nav>
         <NavLink section="" icon={icons.milk} href="/">{say(:items)}</NavLink>
       </nav>
-      <div class="row"><AccountMenu name={@name}/></div>
+      <div class="row"><AccountMenu me={@me}/></div>
     </header>
     <main class="flow">children()</main>
   </div>
@@ -59,13 +67,16 @@ view NavLink(section: Str, icon: icons.Drawing, children: view(), ...a) {
   </a>
 }
 
-view AccountMenu(name: Str) {
-  <menus.Menu class="ghost" aria-label={name}>
+view AccountMenu(me: account.Me) {
+  <menus.Menu class="ghost" aria-label={me.name}>
     view label() {
-      <Avatar name={name}/>
-      <span class="wide-only">{name}</span>
+      <Avatar name={me.name}/>
+      <span class="wide-only">{me.name}</span>
     }
     <menus.MenuLink href="/account">{say(:account)}</menus.MenuLink>
+    if me.role is :coordinator {
+      <menus.MenuLink href="/people">{say(:people)}</menus.MenuLink>
+    }
     <menus.MenuItem on.click={Server.sign_out("/")}>{say(:sign_out)}</menus.MenuItem>
   </menus.Menu>
 }
@@ -73,3 +84,19 @@ view AccountMenu(name: Str) {
 // An input and its label. If what's typed is refused, Stet puts the reason after the label, inside
 // the div.
 pub view Field(label: Str, ...input) {<div><label>{label} <input .../></label></div>}
+
+// Members and buyers are reached by chat, so a message is copied and not sent.
+pub view CopyButton(text: Str) {
+  <button
+    on.click={
+      if await Clipboard.write(text) {
+        toasts.show(say(:copied), kind: :success)
+      } else {
+        toasts.show(say(:not_copied), kind: :error)
+      }
+    }
+  >
+    <Icon name={icons.copy_icon}/>
+    {say(:copy_message)}
+  </button>
+}
