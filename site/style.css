@@ -13,3 +13,11 @@
 
 .signed-out { visibility: hidden }
 .slim { max-width: 30rem }
+
+.cards { display: grid; grid-template-columns: repeat(auto-fill, minmax(min(19rem, 100%), 1fr)); gap: 1rem; padding: 0; list-style: none }
+
+/* A link that makes its whole card a target, which suits a thumb in a glove. */
+.card:has(.covering) { position: relative }
+.card:has(.covering:hover) { border-color: var(--primary) }
+.covering { color: inherit; text-decoration: none }
+.covering::after { content: ""; position: absolute; inset: 0 }

@@ -3,18 +3,23 @@ import calls
 import unicode
 import server/backend { Password, Session, User }
 import server/backend_password_reset
+import ./access { Action }
 import ./roles { Role }
 import ./state { database, State }
 
 pub type UserName = state.UserName
 
-pub data Me { name: UserName, role: Role }
+pub data Me { name: UserName, role: Role, may: List<Action> }
 
 pub fn name_of(db: State, user_id: Str) -> Text { db.names.get(user_id) else "" }
 
 export query me(user: User, db: State) -> Me {
   name = db.names.get(user.id) else panic("every account is saved with a name")
-  Me { name, role: roles.with_rank(user.role) }
+  Me {
+    name,
+    role: roles.with_rank(user.role),
+    may: Action.all.filter(it => access.may(user.role, it)),
+  }
 }
 
 // A server that was started with no settings has no accounts, and the sign-in screen says so.

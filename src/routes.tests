@@ -2,6 +2,7 @@
 import server/access_test { Customer }
 import server/scenarios { anonymous }
 import server/two_worlds
+import ./buyers { Details }
 import ./main { play }
 import ./people { coordinator, id_of, seller, sorter }
 
@@ -26,9 +27,23 @@ test "only a coordinator can tell what a member's username is" {
   })
 }
 
+test "a sorter can't tell what a buyer's phone number or notes are" {
+  set_time_limit(5m)
+  two_worlds.run(play, worlds => {
+    (bia, ana) = (seller("bia"), sorter("ana"))
+    _ = worlds.secretly_either(
+      owner: bia,
+      outsiders: [ana, anonymous()],
+      () => bia.post_call(Server.buyers.add(Details { name: "Eco", phone: "111", notes: "Slow" })),
+      () => bia.post_call(Server.buyers.add(Details { name: "Eco", phone: "222", notes: "Fair" })),
+    )
+  })
+}
+
 // What a role may use is listed after `except`, so a route that's added later has to refuse it.
 const not_for_sorters = """
   /_calls/* except /_calls/account/* /_calls/session /_calls/sign_out /_calls/items/*
+  /_calls/buyers/list /_calls/buyers/one
   """
 
 // This is called twice, on one server.

@@ -1,9 +1,10 @@
 // What the server saves, and the rules that it follows. Rows are held in memory, and each change is
 // synced to a log on disk before the reply is sent.
 import server/members
+import server/private_rows { Private }
 import server/saved_state
 import server/store
-import ../share/descriptions { Description }
+import ../share/descriptions { Description, Name, Remark }
 import ./naming
 import ./roles { Role }
 
@@ -21,9 +22,21 @@ pub ItemIndexes is store.Indexes<Text, Item> {
   }
 }
 
+pub data BuyerIndexes { name: store.Index<Text> }
+
+pub BuyerIndexes is store.Indexes<Text, Name> {
+  fn add_keys(edit self, _id: Text, name: Name) { @name.add_unique(naming.key(name)) }
+}
+
+pub type Phone = Text where it.char_count() <= 40, "Keep this to 40 characters."
+
+pub data Contact { phone: Phone, notes: Remark }
+
 pub type State {
-  pub names: store.Table<Text, UserName> = store.Table(),                           // by user id
-  pub items: store.Table<Text, Item, store.InMemory, ItemIndexes> = store.Table(),  // by id
+  pub names: store.Table<Text, UserName> = store.Table(),                             // by user id
+  pub items: store.Table<Text, Item, store.InMemory, ItemIndexes> = store.Table(),    // by id
+  pub buyers: store.Table<Text, Name, store.InMemory, BuyerIndexes> = store.Table(),  // by id
+  pub contacts: store.Table<Text, Private<Contact>> = store.Table(),                  // by buyer
 }
 
 pub State is store.Tables
@@ -44,11 +57,11 @@ pub State is saved_state.Stored {
   keeps_jobs = true
   staff_role = Role.coordinator.rank()  // The lowest rank for an export that takes `Staff`.
 
-  // This runs after every change, whichever mutation, job or sign-up made it. If a rule is broken,
-  // nothing is saved. To add a rule, copy one of these, and test it in state.tests.
+  // This runs after every change, and if a rule is broken, nothing is saved. Each `proved require`
+  // also has it proved that no mutation ever tries, including any that's added later.
   fn rules(before: State, after: State, edit tx: saved_state.Tx) {
-    // A new table won't compile until it's listed here. Give it a rule, or write `name: _`.
-    State { names, items } = after
+    State { names, items, buyers, contacts } = after
+    is_sorter = tx.role < Role.seller.rank()
 
     only_own_name = names.all_changes(before.names, (member_id, _, _) => member_id == tx.user_id)
     tx.guard_rule(
@@ -61,5 +74,10 @@ pub State is saved_state.Stored {
     })
 
     tx.guard_rule("nobody can put an item in someone else's name", own_items)
+
+    same_buyers = buyers.all_changes(before.buyers, (_, _, _) => false)
+      and contacts.all_changes(before.contacts, (_, _, _) => false)
+    kept_buyers = tx.keeps_rule("a sorter can't change a buyer", not is_sorter or same_buyers)
+    proved require kept_buyers
   }
 }

@@ -1,8 +1,6 @@
 // These tests break each rule in `State.rules` on purpose. The mutations never do, so nothing else
 // would notice if a rule were weakened or removed. The same works for a rule that you add.
 
-import ../share/descriptions { Name }
-
 // Returns whether the rules let `user_id` make this edit, starting from a State in which Ann has
 // one item.
 fn is_allowed(user_id: Str, role: Int = 0, make_edit: fn(edit State)) -> Bool {
@@ -24,6 +22,13 @@ test "nobody can put an item in someone else's name" {
   expect is_allowed("ann", current => current.items.put("2", item("Tubs", "ann")))
   expect not is_allowed("bo", current => current.items.put("2", item("Tubs", "ann")))
   expect not is_allowed("bo", current => current.items.put("1", item("Cans", "bo")))
+}
+
+test "a sorter can't change a buyer" {
+  contact = Private("sellers", Contact { phone: "1", notes: "" })
+  expect is_allowed("bo", Role.seller.rank(), current => current.buyers.put("eco", "Eco"))
+  expect not is_allowed("ann", current => current.buyers.put("eco", "Eco"))
+  expect not is_allowed("ann", current => current.contacts.put("eco", contact))
 }
 
 fn item(name: Name, added_by: Str) -> Item { Item { description: Description { name }, added_by } }

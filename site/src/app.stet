@@ -3,6 +3,8 @@ import calls { CallError }
 import messages
 import site
 import ./account_screen
+import ./buyer_screen
+import ./buyers_screen
 import ./code_screen
 import ./item_form
 import ./items_screen

@@ -14,6 +14,9 @@ table Say          | text: Literal? {
   app_name         | `How Many Piles`
   sign_in_again    | `Sign in again`
   items            | `Items`
+  buyers           | `Buyers`
+  save             | `Save`
+  cancel           | `Cancel`
   account          | `Your account`
   people           | `People`
   role(role: Role) | `{role, select, sorter {Sorter} seller {Seller} other {Coordinator}}`
@@ -53,6 +56,7 @@ pub view Shell(children: view()) in Layout {
       <a class="brand" href="/"><Icon name={icons.recycle}/>{say(:app_name)}</a>
       <nav>
         <NavLink section="" icon={icons.milk} href="/">{say(:items)}</NavLink>
+        <NavLink section="buyers" icon={icons.truck} href="/buyers">{say(:buyers)}</NavLink>
       </nav>
       <div class="row"><AccountMenu me={@me}/></div>
     </header>
@@ -84,6 +88,14 @@ view AccountMenu(me: account.Me) {
 // An input and its label. If what's typed is refused, Stet puts the reason after the label, inside
 // the div.
 pub view Field(label: Str, ...input) {<div><label>{label} <input .../></label></div>}
+
+// The foot of a form.
+pub view SaveOrCancel(on.cancel) {
+  <footer>
+    <button type="button" on.click={on.cancel()}>{say(:cancel)}</button>
+    <button class="primary">{say(:save)}</button>
+  </footer>
+}
 
 // Members and buyers are reached by chat, so a message is copied and not sent.
 pub view CopyButton(text: Str) {

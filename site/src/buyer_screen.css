@@ -1,0 +1,3 @@
+.contact { --gap: .25rem 1.25rem; margin-top: -.75rem }
+.contact a { display: inline-flex; align-items: center; gap: .4rem }
+.contact p { white-space: pre-line }

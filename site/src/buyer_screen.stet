@@ -1,0 +1,73 @@
+// One buyer.
+import calls
+import icons { Icon }
+import messages
+import router
+import widgets/dialog
+import ../../src/buyers { Buyer, Details }
+import ./buyer_form { EditBuyerDialog }
+import ./layout { Shell }
+
+table Say                | text: Literal? {
+  change                 | `Edit`
+  remove                 | `Remove`
+  ask_remove(name: Text) | `Remove {name}?`
+  remove_detail          | `Their grades will be removed too, and this can't be undone.`
+  remove_buyer           | `Remove buyer`
+}
+
+Say is translated
+
+view BuyerScreen(id: Text) at "/buyers/{id}" in Shell {
+  live page = await Server.buyers.one(id)
+
+  <title>{@page.buyer.name}</title>
+  <header>
+    <h1>{@page.buyer.name}</h1>
+    if @page.details is some(details) { <BuyerButtons buyer={@page.buyer} details={details}/> }
+  </header>
+  if @page.details is some(details) { <ContactDetails details={details}/> }
+}
+
+view BuyerButtons(buyer: Buyer, details: Details) {
+  live decision = calls.deciding_on(buyer)
+  var is_editing = false
+
+  <div class="row">
+    <button class="ghost" on.click={@is_editing = true}>
+      <Icon name={icons.pencil}/>{say(:change)}
+    </button>
+    <button
+      class="ghost"
+      on.click={
+        question = say(:ask_remove(buyer.name))
+        if await dialog.confirm(
+          question,
+          say(:remove_detail),
+          accept: say(:remove_buyer),
+          is_destructive: true,
+        ) {
+          await Server.buyers.remove(@decision.seen)
+          router.replace("/buyers")
+        }
+      }
+    >
+      <Icon name={icons.trash_2}/>
+      {say(:remove)}
+    </button>
+  </div>
+  if @is_editing {
+    <EditBuyerDialog id={buyer.id} details={details} on.close={@is_editing = false}/>
+  }
+}
+
+view ContactDetails(details: Details) {
+  if not (details.phone.is_blank() and details.notes.is_blank()) {
+    <div class="row muted contact">
+      if not details.phone.is_blank() {
+        <a href="tel:{details.phone}"><Icon name={icons.phone}/>{details.phone}</a>
+      }
+      <p>{details.notes}</p>
+    </div>
+  }
+}

@@ -1,0 +1,70 @@
+// The people and firms that the cooperative sells to.
+import calls { Edit, Seen }
+import server/backend { Tx, User }
+import server/private_rows { Private }
+import ../share/descriptions { Name, Remark }
+import ./access
+import ./naming
+import ./state { Contact, State }
+
+pub type Phone = state.Phone
+
+pub data Buyer { key id: Text, name: Text }
+pub data Details { name: Name, phone: Phone = "", notes: Remark = "" }
+
+// `details` is none for those who don't deal with buyers.
+pub data BuyerPage { buyer: Buyer, details: Details? }
+
+pub fn find(db: State, id: Str) -> Buyer {
+  Buyer { id, name: db.buyers.get(id) else fail calls.not_found("That buyer has been removed.") }
+}
+
+// In the order of their names.
+pub fn all(db: State) -> List<Buyer> {
+  db.buyers.all_by(it => it.name).map(row => Buyer { id: row.key(), name: row.value() })
+}
+
+export query list(_user: User, db: State) -> List<Buyer> { all(db) }
+
+export query one(user: User, db: State, id: Text) -> BuyerPage {
+  BuyerPage { buyer: find(db, id), details: details_of(db, user.role, id) }
+}
+
+fn details_of(db: State, rank: Int, id: Str) -> Details? {
+  Contact { phone, notes } = try access.contact(rank, try db.contacts.get(id))
+  Details { name: try db.buyers.get(id), phone, notes }
+}
+
+// Returns the new buyer's id.
+export mutation add(edit db: State, edit tx: Tx, details: Details) -> Text {
+  access.permit(tx.role, :deal_with_buyers)
+  id = tx.new_id()
+  save(edit db, id, details)
+  id
+}
+
+export mutation change(edit db: State, edit tx: Tx, id: Text, details: Edit<Details>) -> Details {
+  access.permit(tx.role, :deal_with_buyers)
+  saved = details_of(db, tx.role, id) else fail calls.not_found("That buyer has been removed.")
+  changed = details.over(saved)
+  save(edit db, id, changed)
+  changed
+}
+
+pub fn save(edit db: State, id: Str, details: Details) {
+  if db.buyers.find(it => it.name, naming.key(details.name)) is some((other_id, _))
+      and other_id != id {
+    fail calls.invalid("There's already a buyer with that name.", field: "name")
+  }
+
+  db.buyers.put(id, details.name)
+  db.contacts.put(id, Private("sellers", Contact { phone: details.phone, notes: details.notes }))
+}
+
+export mutation remove(edit db: State, edit tx: Tx, seen: Seen<Buyer>) {
+  access.permit(tx.role, :deal_with_buyers)
+  id = seen.value.id
+  seen.check_unchanged(find(db, id))
+  db.buyers.remove(id)
+  db.contacts.remove(id)
+}
