@@ -67,4 +67,6 @@ export mutation remove(edit db: State, edit tx: Tx, seen: Seen<Buyer>) {
   seen.check_unchanged(find(db, id))
   db.buyers.remove(id)
   db.contacts.remove(id)
+  _ = db.grades.remove_range(:under(id))
+  for key in db.gradings.all_with_key(it => it.buyer, id).keys() { db.gradings.remove(key) }
 }

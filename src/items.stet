@@ -7,9 +7,18 @@ import ./state { State }
 
 pub data Item { key id: Text, description: Description }
 
-export query list(_user: User, db: State) -> List<Item> {
-  db.items.all().map(row => Item { id: row.key(), description: row.value().description })
+fn shown(id: Str, saved: state.Item) -> Item { Item { id, description: saved.description } }
+
+pub fn find(db: State, id: Str) -> Item {
+  shown(id, db.items.get(id) else fail calls.not_found("That item has been removed."))
 }
+
+// In the order of their names.
+pub fn all(db: State) -> List<Item> {
+  db.items.all_by(it => it.name).map(row => shown(row.key(), row.value()))
+}
+
+export query list(_user: User, db: State) -> List<Item> { all(db) }
 
 // Returns the new item's id.
 export mutation add(_user: User, edit db: State, edit tx: Tx, description: Description) -> Text {

@@ -3,6 +3,8 @@ import server/backend
 import server/http
 import ./account
 import ./buyers
+import ./grades
+import ./gradings
 import ./items
 import ./people
 import ./state { database }
@@ -17,6 +19,8 @@ pub fn config() -> http.Config {
 pub fn add(edit router: backend.Router) {
   account.add_routes(edit router)
   buyers.add_routes(edit router)
+  grades.add_routes(edit router)
+  gradings.add_routes(edit router)
   items.add_routes(edit router)
   people.add_routes(edit router)
   backend.add_sign_out(edit router, database)

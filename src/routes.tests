@@ -43,7 +43,7 @@ test "a sorter can't tell what a buyer's phone number or notes are" {
 // What a role may use is listed after `except`, so a route that's added later has to refuse it.
 const not_for_sorters = """
   /_calls/* except /_calls/account/* /_calls/session /_calls/sign_out /_calls/items/*
-  /_calls/buyers/list /_calls/buyers/one
+  /_calls/buyers/list /_calls/buyers/one /_calls/gradings/sheet
   """
 
 // This is called twice, on one server.

@@ -32,11 +32,39 @@ pub type Phone = Text where it.char_count() <= 40, "Keep this to 40 characters."
 
 pub data Contact { phone: Phone, notes: Remark }
 
+pub data GradeIndexes { name: store.Index<(Text, Text)> }
+
+pub GradeIndexes is store.Indexes<(Text, Text), Name> {
+  fn add_keys(edit self, key: (Text, Text), name: Name) {
+    @name.add_unique((key.0, naming.key(name)))
+  }
+}
+
+// What a buyer has said about an item. If they haven't been asked, there's no row.
+pub type Answer = grade(id: Text) | not_bought
+
+pub data Grading { answer: Answer, by: Text, at: Moment }
+
+pub data GradingIndexes { buyer: store.Index<Text>, grade: store.Index<Text> }
+
+pub GradingIndexes is store.Indexes<(Text, Text), Grading> {
+  fn add_keys(edit self, key: (Text, Text), grading: Grading) {
+    @buyer.add(key.1)
+    if grading.answer is :grade(id) { @grade.add(id) }
+  }
+}
+
 pub type State {
   pub names: store.Table<Text, UserName> = store.Table(),                             // by user id
   pub items: store.Table<Text, Item, store.InMemory, ItemIndexes> = store.Table(),    // by id
   pub buyers: store.Table<Text, Name, store.InMemory, BuyerIndexes> = store.Table(),  // by id
   pub contacts: store.Table<Text, Private<Contact>> = store.Table(),                  // by buyer
+
+  // By buyer and id.
+  pub grades: store.Table<(Text, Text), Name, store.InMemory, GradeIndexes> = store.Table(),
+
+  // By item and buyer.
+  pub gradings: store.Table<(Text, Text), Grading, store.InMemory, GradingIndexes> = store.Table(),
 }
 
 pub State is store.Tables
@@ -60,7 +88,7 @@ pub State is saved_state.Stored {
   // This runs after every change, and if a rule is broken, nothing is saved. Each `proved require`
   // also has it proved that no mutation ever tries, including any that's added later.
   fn rules(before: State, after: State, edit tx: saved_state.Tx) {
-    State { names, items, buyers, contacts } = after
+    State { names, items, buyers, contacts, grades, gradings } = after
     is_sorter = tx.role < Role.seller.rank()
 
     only_own_name = names.all_changes(before.names, (member_id, _, _) => member_id == tx.user_id)
@@ -79,5 +107,38 @@ pub State is saved_state.Stored {
       and contacts.all_changes(before.contacts, (_, _, _) => false)
     kept_buyers = tx.keeps_rule("a sorter can't change a buyer", not is_sorter or same_buyers)
     proved require kept_buyers
+
+    same_grades = grades.all_changes(before.grades, (_, _, _) => false)
+      and gradings.all_changes(before.gradings, (_, _, _) => false)
+    kept_grades = tx.keeps_rule("a sorter can't change a grade", not is_sorter or same_grades)
+    proved require kept_grades
+  }
+
+  // These are checked after every change, and on all the rows when a new release starts.
+  fn invariants(before: State, after: State, edit checks: saved_state.Checks) {
+    State { items, buyers, grades, gradings, .. } = after
+
+    is_sound = gradings.all_changes(before.gradings, ((item_id, buyer_id), _, grading) => {
+      answer = grading?.answer else return true
+      if answer is :grade(id) and not grades.has((buyer_id, id)) { return false }
+      items.has(item_id) and buyers.has(buyer_id)
+    })
+
+    checks.guard_rule("a grading is of a real item, in one of its buyer's own grades", is_sound)
+
+    items_go_whole =
+      items.all_changes(before.items, (id, _, _) => items.has(id) or gradings.count_under(id) == 0)
+    buyers_go_whole = buyers.all_changes(before.buyers, (id, _, _) => {
+      buyers.has(id) or gradings.count_by(it => it.buyer, id) == 0
+    })
+
+    grades_go_empty = grades.all_changes(before.grades, (key, _, _) => {
+      grades.has(key) or gradings.count_by(it => it.grade, key.1) == 0
+    })
+
+    checks.guard_rule(
+      "no grading is left behind",
+      items_go_whole and buyers_go_whole and grades_go_empty,
+    )
   }
 }

@@ -1,34 +1,64 @@
-// These tests break each rule in `State.rules` on purpose. The mutations never do, so nothing else
-// would notice if a rule were weakened or removed. The same works for a rule that you add.
+// These tests break each rule on purpose. The mutations never do, so nothing else would notice if a
+// rule were weakened or removed.
 
-// Returns whether the rules let `user_id` make this edit, starting from a State in which Ann has
-// one item.
-fn is_allowed(user_id: Str, role: Int = 0, make_edit: fn(edit State)) -> Bool {
-  var before = State {}
-  before.items.insert("1", item("Cans", "ann"))
-  var after = copy before, tx = saved_state.fake_tx(user_id, Moment.epoch(), role)
+// Ana has added cans and tubs. The buyer Eco puts the cans in their grade "metal".
+fn sample() -> State {
+  var db = State {}
+  db.items.put("cans", item("Cans", "ana"))
+  db.items.put("tubs", item("Tubs", "ana"))
+  for id in ["eco", "other"] { db.buyers.put(id, id) }
+  db.grades.put(("eco", "metal"), "Metal")
+  db.gradings.put(("cans", "eco"), grading(:grade("metal")))
+  db
+}
+
+fn item(name: Name, added_by: Str) -> Item { Item { description: Description { name }, added_by } }
+fn grading(answer: Answer) -> Grading { Grading { answer, by: "bia", at: Moment.epoch() } }
+
+fn is_allowed(user_id: Str, role: Role, make_edit: fn(edit State)) -> Bool {
+  before = sample()
+  var after = copy before, tx = saved_state.fake_tx(user_id, Moment.epoch(), role.rank())
   make_edit(edit after)
   saved_state.run_rules(before, after, edit tx)
-  tx.broken_rule is none  // It's an Error, whose text() is the rule's message, or else its name.
+  tx.broken_rule is none
+}
+
+// Returns the roles in which Ana could make the edit.
+fn who_may(make_edit: fn(edit State)) -> List<Role> {
+  Role.all.filter(role => is_allowed("ana", role, make_edit))
 }
 
 test "only a coordinator can set someone else's name" {
-  expect is_allowed("ann", current => current.names.put("ann", "Ann"))
-  expect not is_allowed("bo", current => current.names.put("ann", "Ann"))
-  expect is_allowed("bo", Role.coordinator.rank(), current => current.names.put("ann", "Ann"))
+  expect who_may(db => db.names.put("ana", "Ana")) == Role.all
+  expect who_may(db => db.names.put("bia", "Bia")) == [:coordinator]
 }
 
 test "nobody can put an item in someone else's name" {
-  expect is_allowed("ann", current => current.items.put("2", item("Tubs", "ann")))
-  expect not is_allowed("bo", current => current.items.put("2", item("Tubs", "ann")))
-  expect not is_allowed("bo", current => current.items.put("1", item("Cans", "bo")))
+  expect who_may(db => db.items.put("jars", item("Jars", "ana"))) == Role.all
+  expect who_may(db => db.items.put(each("jars", "tubs"), item("Jars", "bia"))).is_empty()
 }
 
 test "a sorter can't change a buyer" {
   contact = Private("sellers", Contact { phone: "1", notes: "" })
-  expect is_allowed("bo", Role.seller.rank(), current => current.buyers.put("eco", "Eco"))
-  expect not is_allowed("ann", current => current.buyers.put("eco", "Eco"))
-  expect not is_allowed("ann", current => current.contacts.put("eco", contact))
+  expect who_may(db => db.buyers.put("eco", "Ecoplast")) == [:seller, :coordinator]
+  expect who_may(db => db.contacts.put("eco", contact)) == [:seller, :coordinator]
 }
 
-fn item(name: Name, added_by: Str) -> Item { Item { description: Description { name }, added_by } }
+test "a sorter can't change a grade" {
+  key = (each("cans", "tubs"), "eco")
+  expect who_may(db => db.gradings.put(key, grading(:not_bought))) == [:seller, :coordinator]
+  expect who_may(db => db.gradings.remove(("cans", "eco"))) == [:seller, :coordinator]
+  expect who_may(db => db.grades.put(("eco", "metal"), "Scrap")) == [:seller, :coordinator]
+}
+
+test "a grading is of a real item, in one of its buyer's own grades" {
+  expect who_may(db => db.gradings.put(("tubs", "other"), grading(:grade("metal")))).is_empty()
+  expect who_may(db => db.gradings.put(("jars", "eco"), grading(:not_bought))).is_empty()
+  expect who_may(db => db.gradings.put(("tubs", "nobody"), grading(:not_bought))).is_empty()
+}
+
+test "no grading is left behind" {
+  expect who_may(db => db.items.remove("cans")).is_empty()
+  expect who_may(db => db.buyers.remove("eco")).is_empty()
+  expect who_may(db => db.grades.remove(("eco", "metal"))).is_empty()
+}

@@ -1,0 +1,79 @@
+// Which grade each buyer puts each item in.
+import calls { Seen }
+import server/backend { Tx, User }
+import ../share/descriptions { Name }
+import ./access
+import ./buyers { Buyer }
+import ./grades { Grade }
+import ./items { Item }
+import ./state { Answer, Grading, State }
+
+// What a buyer has said about an item, as it's shown.
+pub type Verdict = grade(Grade) | not_bought | missing
+
+// An item's name is part of what a seller decides on, since a sorter can change it until then.
+pub data Line { item: Item, verdict: Verdict }
+
+// All that one buyer has said.
+pub data Sheet { buyer: Buyer, grades: List<Grade>, lines: List<Line> }
+
+// What a seller picks for an item. `:missing` takes back what was recorded.
+pub type Pick = grade(id: Text) | new_grade(name: Name) | not_bought | missing
+
+pub fn verdict(db: State, item_id: Str, buyer_id: Str) -> Verdict {
+  match db.gradings.get((item_id, buyer_id))?.answer {
+    some(:grade(id)) => {
+      name = db.grades.get((buyer_id, id)) else panic("a grade that's in use can't be removed")
+      :grade(Grade { id, name })
+    }
+    some(:not_bought) => :not_bought
+    none => :missing
+  }
+}
+
+fn line(db: State, item: Item, buyer_id: Str) -> Line {
+  Line { item, verdict: verdict(db, item.id, buyer_id) }
+}
+
+export query sheet(_user: User, db: State, buyer_id: Text) -> Sheet {
+  Sheet {
+    buyer: buyers.find(db, buyer_id),
+    grades: grades.of_buyer(db, buyer_id),
+    lines: items.all(db).map(item => line(db, item, buyer_id)),
+  }
+}
+
+// Records one answer for all of the lines, or for none if any has changed since it was seen.
+export mutation record(
+  edit db: State,
+  edit tx: Tx,
+  buyer_id: Text,
+  seen: Seen<List<Line>>,
+  pick: Pick,
+) {
+  access.permit(tx.role, :deal_with_buyers)
+  _ = buyers.find(db, buyer_id)
+  seen.check_unchanged(seen.value.map(it => line(db, items.find(db, it.item.id), buyer_id)))
+
+  picked = answer_for(edit db, buyer_id, pick, tx.new_id())
+  for shown in seen.value {
+    key = (shown.item.id, buyer_id)
+    match picked {
+      some(answer) => db.gradings.put(key, Grading { answer, by: tx.user_id, at: tx.now })
+      none => db.gradings.remove(key)
+    }
+  }
+}
+
+// If the pick is a new grade, this adds it with `new_id`.
+fn answer_for(edit db: State, buyer_id: Str, pick: Pick, new_id: Str) -> Answer? {
+  match pick {
+    :grade(id) => Answer.grade(grades.find(db, buyer_id, id).id)
+    :new_grade(name) => {
+      grades.save(edit db, buyer_id, new_id, name)
+      Answer.grade(new_id)
+    }
+    :not_bought => Answer.not_bought
+    :missing => none
+  }
+}

@@ -1,0 +1,133 @@
+import tasks
+import server/scenarios { TestClient }
+import ./buyers { add_buyer }
+import ./items { add_item }
+import ./main { play }
+import ./people { seller, sorter }
+
+with scenarios
+
+pub fn line_for(member: TestClient, buyer_id: Str, item: Str) -> Line {
+  lines = member.send(Server.gradings.sheet(buyer_id)).lines
+  copy (lines.first_where(it => it.item.description.name == item) else panic("no such item"))
+}
+
+pub fn send_pick(member: TestClient, buyer_id: Str, item: Str, pick: Pick) {
+  member.send(Server.gradings.record(buyer_id, Seen.of([line_for(member, buyer_id, item)]), pick))
+}
+
+// Puts an item in the grade that has this name, and adds that if it's new.
+pub fn put_in_grade(member: TestClient, buyer_id: Str, item: Str, name: Name) {
+  known = member.send(Server.gradings.sheet(buyer_id)).grades.first_where(it => it.name == name)?.id
+  send_pick(member, buyer_id, item, if known is some(id) { :grade(id) } else { :new_grade(name) })
+}
+
+pub fn grade_of(member: TestClient, buyer_id: Str, item: Str) -> Text {
+  match line_for(member, buyer_id, item).verdict {
+    :grade(grade) => grade.name
+    :not_bought => "not bought"
+    :missing => "missing"
+  }
+}
+
+// Returns a seller, and the id of a buyer who has graded the cans but not the tubs.
+fn set_up() -> (TestClient, Text) {
+  bia = seller("bia")
+  eco = add_buyer(bia, "Ecoplast")
+  for name in ["Cans", "Tubs"] { _ = add_item(bia, name) }
+  put_in_grade(bia, eco, "Cans", "Metal")
+  (bia, eco)
+}
+
+test "a seller records a grade, corrects it and takes it back" {
+  play(() => {
+    (bia, eco) = set_up()
+    expect grade_of(bia, eco, "Cans") == "Metal" and grade_of(bia, eco, "Tubs") == "missing"
+    send_pick(bia, eco, "Cans", :not_bought)
+    expect grade_of(bia, eco, "Cans") == "not bought"
+    send_pick(bia, eco, "Cans", :missing)
+    expect grade_of(bia, eco, "Cans") == "missing"
+  })
+}
+
+test "a sorter can't record, take back, add, rename or remove a grade" {
+  play(() => {
+    ((_, eco), ana) = (set_up(), sorter("ana"))
+    metal = copy ana.send(Server.gradings.sheet(eco)).grades[0]
+    for pick in [Pick.grade(metal.id), :new_grade("Mine"), :not_bought, :missing] {
+      expect send_pick(ana, eco, "Cans", pick) fails e and e.kind is :forbidden
+    }
+
+    renaming = Server.grades.rename(eco, metal.id, calls.Edit.of("Metal", "Mine"))
+    expect ana.send(renaming) fails e and e.kind is :forbidden
+    expect ana.send(Server.grades.add(eco, "Mine")) fails e and e.kind is :forbidden
+    expect ana.send(Server.grades.remove(eco, Seen.of(metal))) fails e and e.kind is :forbidden
+    expect grade_of(ana, eco, "Cans") == "Metal"
+  })
+}
+
+test "an item can't be put in another buyer's grade, or in a second spelling of one" {
+  play(() => {
+    (bia, eco) = set_up()
+    (other, metal) = (add_buyer(bia, "Other"), copy bia.send(Server.gradings.sheet(eco)).grades[0])
+    expect send_pick(bia, other, "Tubs", :grade(metal.id)) fails e and e.kind is :not_found
+    expect send_pick(bia, eco, "Tubs", :new_grade(" metal")) fails e
+      and e.message == "This buyer already has a grade with that name."
+    put_in_grade(bia, other, "Tubs", "Metal")
+  })
+}
+
+test "a grade can only be removed once it's empty, but goes with its buyer" {
+  play(() => {
+    (bia, eco) = set_up()
+    removal = Server.grades.remove(eco, Seen.of(bia.send(Server.gradings.sheet(eco)).grades[0]))
+    expect bia.send(removal) fails e and e.message.starts_with("That grade has items in it.")
+    put_in_grade(bia, eco, "Cans", "Aluminum")
+    bia.send(removal)
+    expect bia.send(Server.gradings.sheet(eco)).grades.map(it => it.name) == ["Aluminum"]
+
+    bia.send(Server.buyers.remove(Seen.of(Buyer { id: eco, name: "Ecoplast" })))
+    expect scenarios.stored_rows("grades").is_empty()
+      and scenarios.stored_rows("gradings").is_empty()
+  })
+}
+
+test "if one of several items has been regraded meanwhile, none of them is changed" {
+  play(() => {
+    (bia, eco) = set_up()
+    seen = Seen.of(bia.send(Server.gradings.sheet(eco)).lines)
+    put_in_grade(seller("caio"), eco, "Tubs", "PP")
+    expect bia.send(Server.gradings.record(eco, seen, :not_bought)) fails e
+      and e.code == "changed_elsewhere"
+    expect grade_of(bia, eco, "Cans") == "Metal" and grade_of(bia, eco, "Tubs") == "PP"
+  })
+}
+
+test "of three sellers who grade an item at once, one succeeds and the others are told" {
+  play(() => {
+    (bia, eco) = set_up()
+    seen: Seen<List<Line>> = Seen.of([line_for(bia, eco, "Tubs")])
+    sellers = [bia, seller("caio"), seller("dora")]
+    simulate(only: [], () => {
+      replies = tasks.map_index(
+        3,
+        i => sellers[i].post_call(Server.gradings.record(eco, seen, :new_grade("G{i}"))),
+      )
+      winner = replies.find_where(reply => reply.status() == 200) else panic("nobody succeeded")
+      expect replies.count(reply => reply.contains("changed_elsewhere")) == 2
+      expect grade_of(sellers[0], eco, "Tubs") == "G{winner}"
+    })
+  })
+}
+
+test "a grade is recorded once, even if the server crashes or its disk fails" {
+  play(() => {
+    (bia, eco) = set_up()
+    call = Server.gradings.record(eco, Seen.of([line_for(bia, eco, "Tubs")]), :new_grade("PP"))
+    same_call = bia.with_header("idempotency-key", "k1")
+    _ = simulate(() => same_call.post_call(call))
+    same_call.send(call)
+    expect bia.send(Server.gradings.sheet(eco)).grades.map(it => it.name) == ["Metal", "PP"]
+    expect grade_of(bia, eco, "Tubs") == "PP"
+  })
+}
