@@ -6,12 +6,15 @@
 :root {
   --font-size: 16px;
   --radius: .6rem;
+  --ask: light-dark(#7a4a00, #ffcf70);
+  --ask-wash: light-dark(#fdeec9, #43320f);
   --wash: color-mix(in srgb, var(--primary) 9%, var(--card));
 }
 
 .item-name { display: inline-flex; align-items: center; gap: .6rem; font-weight: 500 }
 
 .signed-out { visibility: hidden }
+.columns { align-items: start }
 .slim { max-width: 30rem }
 
 .cards { display: grid; grid-template-columns: repeat(auto-fill, minmax(min(19rem, 100%), 1fr)); gap: 1rem; padding: 0; list-style: none }

@@ -1,5 +1,6 @@
 import tasks
-import server/scenarios { TestClient }
+import test_tabs { css, role }
+import server/scenarios { TestClient, wait }
 import ./buyers { add_buyer }
 import ./items { add_item }
 import ./main { play }
@@ -129,5 +130,88 @@ test "a grade is recorded once, even if the server crashes or its disk fails" {
     same_call.send(call)
     expect bia.send(Server.gradings.sheet(eco)).grades.map(it => it.name) == ["Metal", "PP"]
     expect grade_of(bia, eco, "Tubs") == "PP"
+  })
+}
+
+// ## Through the page
+
+test "a seller grades an item from its menu, whatever the network does" with test_tabs {
+  play(() => {
+    (bia, eco) = set_up()
+    tab = bia.open_tab("/buyers/{eco}")
+    expect tab.texts(css("tbody tr")) == ["Cans Plastic Metal", "Tubs Plastic Not asked yet"]
+    tab.click("Tubs at Ecoplast: Not asked yet")
+    tab.click("New grade…")
+    tab.type("What does Ecoplast call the grade?", "PP")
+    tab.set_network(each(:lost_request(1), :lost_reply(1), :repeat(5s)))
+    tab.click("Save")
+    wait(45s)
+    expect tab.texts(css("tbody tr")) == ["Cans Plastic Metal", "Tubs Plastic PP"]
+    expect tab.texts(css(".grades li")) == ["Metal 1 item", "PP 1 item"]
+    expect tab.count(role(:dialog)) == 0
+  })
+}
+
+test "a grade that's spelled like another is refused where it was typed" with test_tabs {
+  play(() => {
+    (bia, eco) = set_up()
+    tab = bia.open_tab("/buyers/{eco}")
+    tab.click("Tubs at Ecoplast: Not asked yet")
+    tab.click("New grade…")
+    tab.type("What does Ecoplast call the grade?", "METAL")
+    tab.click("Save")
+    expect tab.has_text(role(:dialog), "This buyer already has a grade with that name.")
+  })
+}
+
+test "a seller grades several ticked items at once" with test_tabs {
+  play(() => {
+    (bia, eco) = set_up()
+    _ = add_item(bia, "Jars")
+    tab = bia.open_tab("/buyers/{eco}")
+    for name in ["Jars", "Tubs"] { tab.click(test_tabs.in_row(name, role(:checkbox))) }
+    tab.click("Grade 2 ticked items")
+    tab.click("Doesn't buy it")
+    expect tab.texts(css(".verdict")) == ["Metal", "Doesn't buy it", "Doesn't buy it"]
+    expect not tab.is_visible("Grade 2 ticked items")
+  })
+}
+
+test "a seller adds, renames and removes a buyer's grades" with test_tabs {
+  play(() => {
+    (bia, eco) = set_up()
+    tab = bia.open_tab("/buyers/{eco}")
+    tab.type("New grade", "Film")
+    tab.click("Add")
+    tab.click("Rename Metal")
+    tab.type("The grade's name", "Scrap")
+    tab.click("Save")
+    expect tab.texts(css(".grades li")) == ["Film No items", "Scrap 1 item"]
+    expect tab.texts(css(".verdict")) == ["Scrap", "Not asked yet"]
+    expect not tab.is_visible("Remove Scrap")
+    tab.click("Remove Film")
+    expect tab.texts(css(".grades li")) == ["Scrap 1 item"]
+  })
+}
+
+test "a pick that's overtaken by another seller's doesn't overwrite it" with test_tabs {
+  play(() => {
+    (bia, eco) = set_up()
+    (tab, caio) = (bia.open_tab("/buyers/{eco}"), seller("caio"))
+    tab.click("Tubs at Ecoplast: Not asked yet")
+    tab.set_network(:late_request(2s))
+    tab.click("Doesn't buy it")
+    put_in_grade(caio, eco, "Tubs", "PP")
+    wait(5s)
+    expect tab.has_text(css("body"), "changed since") and tab.is_visible("Tubs at Ecoplast: PP")
+  })
+}
+
+test "a sorter reads a buyer's grades, and is offered no way to change them" with test_tabs {
+  play(() => {
+    (_, eco) = set_up()
+    tab = sorter("ana").open_tab("/buyers/{eco}")
+    expect tab.texts(css(".verdict")) == ["Metal", "Not asked yet"]
+    expect tab.count(css("tbody button, tbody input, .grades button")) == 0
   })
 }

@@ -1,12 +1,15 @@
-// One buyer.
+// One buyer, with their grades and what they put in each.
 import calls
 import icons { Icon }
 import messages
 import router
 import widgets/dialog
 import ../../src/buyers { Buyer, Details }
+import ../../src/gradings
 import ./buyer_form { EditBuyerDialog }
+import ./grade_list { GradeList }
 import ./layout { Shell }
+import ./sheet_table { SheetTable }
 
 table Say                | text: Literal? {
   change                 | `Edit`
@@ -20,6 +23,8 @@ Say is translated
 
 view BuyerScreen(id: Text) at "/buyers/{id}" in Shell {
   live page = await Server.buyers.one(id)
+  live sheet = await Server.gradings.sheet(id)
+  live may_change = @page.details is not none
 
   <title>{@page.buyer.name}</title>
   <header>
@@ -27,6 +32,10 @@ view BuyerScreen(id: Text) at "/buyers/{id}" in Shell {
     if @page.details is some(details) { <BuyerButtons buyer={@page.buyer} details={details}/> }
   </header>
   if @page.details is some(details) { <ContactDetails details={details}/> }
+  <div class="sheet">
+    <SheetTable sheet={@sheet} may_change={@may_change}/>
+    <GradeList sheet={@sheet} may_change={@may_change}/>
+  </div>
 }
 
 view BuyerButtons(buyer: Buyer, details: Details) {

@@ -1,2 +1,1 @@
-.columns { align-items: start }
 .code { padding: .8rem; border-radius: var(--radius); background: var(--wash); font: 600 1.35rem ui-monospace, monospace; text-align: center; user-select: all }

@@ -1,6 +1,7 @@
 // The drawing of an item, and the words for what it shows.
 import messages
 import ../../share/descriptions { Material, Shape, Tint }
+import ../../src/items { Item }
 
 pub view Picture(shape: Shape, tint: Tint) {
   <svg class="picture tint-{tint.name}" viewBox="0 0 48 48" aria-hidden="true">
@@ -60,4 +61,11 @@ pub fn tint_name(tint: Tint) -> Text { say(:tint(tint)) }
 
 pub view MaterialTag(material: Material) {
   <span class="material material-{material.name}">{material_name(material)}</span>
+}
+
+pub view ItemName(item: Item) {
+  <span class="item-name">
+    <Picture shape={item.description.shape} tint={item.description.tint}/>
+    {item.description.name}
+  </span>
 }

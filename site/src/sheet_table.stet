@@ -1,0 +1,85 @@
+// The grade that one buyer gives each item. A seller can set one at a time, or tick several.
+import calls { Seen }
+import fields
+import messages
+import extra/data_table { DataTable }
+import ../../src/gradings { Line, Sheet }
+import ./pictures { ItemName, MaterialTag }
+import ./verdicts { GradeMenu, GradePicker, VerdictTag }
+
+table Say                  | text: Literal? {
+  title                    | `How they grade each item`
+  item                     | `Item`
+  material                 | `Material`
+  grade                    | `Grade`
+  empty                    | `There are no items to grade yet.`
+  grade_ticked(count: Int) | `{count, plural, one {Grade # ticked item} other {Grade # ticked items}}`
+}
+
+Say is translated
+
+// The table sorts, searches and filters by the three texts.
+data Row { name: Text, material: Text, grade: Text, line: Line }
+
+Row is fields.Fields
+
+fn Row.new(line: Line) -> Row {
+  Row {
+    name: line.item.description.name,
+    material: pictures.material_name(line.item.description.material),
+    grade: verdicts.verdict_text(line.verdict),
+    line,
+  }
+}
+
+pub view SheetTable(sheet: Sheet, may_change: Bool) {
+  live columns = [
+    data_table.column("name", say(:item), cell_class: "wrap"),
+    data_table.column("material", say(:material), filter: true, cell_class: "wide-only"),
+    data_table.column("grade", say(:grade), filter: true),
+  ]
+  live rows = sheet.lines.map(line => Row(line))
+  live table = data_table.table(
+    @rows,
+    row => row.line.item.id,
+    @columns,
+    default_sort: "name",
+    selectable: may_change,
+  )
+  live ticked = @table.rows_when_selected().map(row => row.line)
+
+  <DataTable table={@table} label={say(:title)} empty={say(:empty)}>
+    view cell(row, field) {
+      match field {
+        "name" => <ItemName item={row.line.item}/>
+        "material" => <MaterialTag material={row.line.item.description.material}/>
+        else => if may_change {
+          <GradePicker buyer={sheet.buyer} grades={sheet.grades} line={row.line}/>
+        } else {
+          <VerdictTag verdict={row.line.verdict}/>
+        }
+      }
+    }
+    view buttons() {
+      if not @ticked.is_empty() {
+        label = say(:grade_ticked(@ticked.size))
+        <GradeMenu
+          spoken={label}
+          buyer={sheet.buyer}
+          grades={sheet.grades}
+          current={none}
+          on.pick={
+            // The ticks hold the rows as they were, so they're no use after a refusal for that.
+            await Server.gradings.record(sheet.buyer.id, Seen.of(@ticked), value) catch refusal {
+              if refusal.code == "changed_elsewhere" { @table.clear_selection() }
+              fail refusal
+            }
+            @table.clear_selection()
+          }
+        >
+          {label}
+        </GradeMenu>
+      }
+    }
+  </DataTable>
+}
