@@ -31,6 +31,7 @@ view CodeScreen() at "/code" in Layout {
         // Someone else may be signed in on this browser.
         <button class="primary" autofocus on.click={Server.sign_out("/")}>{say(:sign_in)}</button>
       } else {
+        // allow(unchecked-edit): the code comes from the link, and isn't a saved value.
         <form
           data-never-store=""
           on.submit={

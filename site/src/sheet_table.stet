@@ -69,8 +69,9 @@ pub view SheetTable(sheet: Sheet, may_change: Bool) {
           grades={sheet.grades}
           current={none}
           on.pick={
-            // The ticks hold the rows as they were, so they're no use after a refusal for that.
+            // allow(unchecked-edit): these are the rows as they were when they were ticked.
             await Server.gradings.record(sheet.buyer.id, Seen.of(@ticked), value) catch refusal {
+              // They have to be ticked afresh, or every later try would be refused too.
               if refusal.code == "changed_elsewhere" { @table.clear_selection() }
               fail refusal
             }

@@ -1,0 +1,94 @@
+// The heart of the app, which works out the piles from what the buyers have said.
+import ./state { Answer, State }
+
+// Returns the number of each item's pile, by the item's id. An item that's in no pile is left out.
+pub fn sort(db: State, buyer_ids: [Text]) -> Map<Text, Int> {
+  // An item is in a pile exactly when there are buyers, and every one of them has answered.
+  claim every id: Text { result.has(id) == is_fully_graded(db, id, buyer_ids) }
+
+  // Two such items share a pile exactly when every buyer grades them alike.
+  claim every a, pile_a in result {
+    every b, pile_b in result {
+      (pile_a == pile_b) == (every buyer in buyer_ids { said(db, a, buyer) == said(db, b, buyer) })
+    }
+  }
+
+  number_piles(fully_graded(db, buyer_ids))
+}
+
+// The claims read the saved rows through this, so they share no helper with the code.
+spec fn said(db: State, item_id: Text, buyer_id: Text) -> Answer? {
+  db.gradings.row((item_id, buyer_id))?.answer
+}
+
+spec fn is_fully_graded(db: State, item_id: Text, buyer_ids: [Text]) -> Bool {
+  db.items.row(item_id) is not none
+    and buyer_ids.size > 0
+    and (every buyer in buyer_ids { said(db, item_id, buyer) is not none })
+}
+
+// What each buyer has said about one item, in the buyers' order.
+pub type Answers = List<Answer?>
+
+pub fn answers(db: State, item_id: Str, buyer_ids: [Text]) -> Answers {
+  claim result.size == buyer_ids.size
+  claim every i in 0..buyer_ids.size { result[i] == said(db, item_id, buyer_ids[i]) }
+
+  buyer_ids.map(buyer_id => db.gradings.get((item_id, buyer_id))?.answer)
+}
+
+fn fully_graded(db: State, buyer_ids: [Text]) -> Map<Text, Answers> {
+  claim every id: Text { result.has(id) == is_fully_graded(db, id, buyer_ids) }
+  claim every id, given in result { given == answers(db, id, buyer_ids) }
+
+  var graded = Map<Text, Answers>()
+  if buyer_ids.is_empty() { return graded }
+  ids = db.items.all().keys()
+  for done, id in ids {
+    invariant every other: Text {
+      graded.has(other) == (ids[..done].has(other) and is_fully_graded(db, other, buyer_ids))
+    }
+
+    given = answers(db, id, buyer_ids)
+    if not given.has(none) { graded[id] = given }
+  }
+
+  graded
+}
+
+fn number_piles(graded: Map<Text, Answers>) -> Map<Text, Int> {
+  claim every id: Text { result.has(id) == graded.has(id) }
+  claim every a, pile_a in result {
+    every b, pile_b in result { (pile_a == pile_b) == (graded.get(a) == graded.get(b)) }
+  }
+
+  var numbering = Numbering {}, piles = Map<Text, Int>()
+  for id, given in graded {
+    invariant every done, pile in piles {
+      graded.get(done) is some(theirs) and numbering.numbers.get(theirs) == pile
+    }
+
+    piles[id] = numbering.number_for(given)
+  }
+
+  piles
+}
+
+// Gives each list of answers a number of its own.
+type Numbering { numbers: Map<Answers, Int> = Map(), taken: Set<Int> = Set() }
+  claim every _, number in @numbers { @taken.has(number) }
+  claim every a, number_a in @numbers {
+    every b, number_b in @numbers { a == b or number_a != number_b }
+  }
+
+fn Numbering.number_for(edit self, given: Answers) -> Int {
+  claim @numbers.get(given) == result
+  claim every other, number in old @numbers { @numbers.get(other) == number }
+
+  if @numbers.get(given) is some(number) { return number }
+  var lowest = 1
+  while @taken.has(lowest) { lowest += 1 }
+  @numbers[given] = lowest
+  @taken.add(lowest)
+  lowest
+}
