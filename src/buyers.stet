@@ -65,6 +65,12 @@ export mutation remove(edit db: State, edit tx: Tx, seen: Seen<Buyer>) {
   access.permit(tx.role, :deal_with_buyers)
   id = seen.value.id
   seen.check_unchanged(find(db, id))
+  if db.choice.buyer_ids.has(id) {
+    fail calls.invalid(
+      "That's one of this month's buyers. The coordinator has to untick them first."
+    )
+  }
+
   db.buyers.remove(id)
   db.contacts.remove(id)
   _ = db.grades.remove_range(:under(id))

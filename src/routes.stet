@@ -6,6 +6,7 @@ import ./buyers
 import ./grades
 import ./gradings
 import ./items
+import ./month
 import ./people
 import ./state { database }
 
@@ -22,6 +23,7 @@ pub fn add(edit router: backend.Router) {
   grades.add_routes(edit router)
   gradings.add_routes(edit router)
   items.add_routes(edit router)
+  month.add_routes(edit router)
   people.add_routes(edit router)
   backend.add_sign_out(edit router, database)
 }

@@ -43,8 +43,10 @@ test "a sorter can't tell what a buyer's phone number or notes are" {
 // What a role may use is listed after `except`, so a route that's added later has to refuse it.
 const not_for_sorters = """
   /_calls/* except /_calls/account/* /_calls/session /_calls/sign_out /_calls/items/*
-  /_calls/buyers/list /_calls/buyers/one /_calls/gradings/sheet
+  /_calls/buyers/list /_calls/buyers/one /_calls/gradings/sheet /_calls/month/current
   """
+
+const not_for_sellers = "/_calls/month/* except /_calls/month/current"
 
 // This is called twice, on one server.
 fn set_up_members(name: Str) -> Customer {
@@ -52,10 +54,10 @@ fn set_up_members(name: Str) -> Customer {
   (signed_out, leaver) = (sorter("old-{name}"), seller("left-{name}"))
   expect signed_out.post("/_calls/sign_out", "").status() == 204
   Customer {
-    people: [bia, copy ana],
+    people: [copy bia, copy ana],
     staff: [copy boss],
     staff_only: ["/_calls/people/*"],
-    refused: [(signed_out, "/_calls/account/me"), (ana, not_for_sorters)],
+    refused: [(signed_out, "/_calls/account/me"), (ana, not_for_sorters), (bia, not_for_sellers)],
     leavers: [
       (leaver, boss.new_call(Server.people.set_disabled(id_of(boss, "left-{name}"), true))),
     ],

@@ -54,6 +54,9 @@ pub GradingIndexes is store.Indexes<(Text, Text), Grading> {
   }
 }
 
+// The buyers that the floor sorts for. `at` is none until some have first been chosen.
+pub data Choice { buyer_ids: List<Text> = [], by: Text = "", at: Moment? = none }
+
 pub type State {
   pub names: store.Table<Text, UserName> = store.Table(),                             // by user id
   pub items: store.Table<Text, Item, store.InMemory, ItemIndexes> = store.Table(),    // by id
@@ -65,6 +68,8 @@ pub type State {
 
   // By item and buyer.
   pub gradings: store.Table<(Text, Text), Grading, store.InMemory, GradingIndexes> = store.Table(),
+
+  pub choice: Choice = Choice {},
 }
 
 pub State is store.Tables
@@ -88,7 +93,7 @@ pub State is saved_state.Stored {
   // This runs after every change, and if a rule is broken, nothing is saved. Each `proved require`
   // also has it proved that no mutation ever tries, including any that's added later.
   fn rules(before: State, after: State, edit tx: saved_state.Tx) {
-    State { names, items, buyers, contacts, grades, gradings } = after
+    State { names, items, buyers, contacts, grades, gradings, choice } = after
     is_sorter = tx.role < Role.seller.rank()
 
     only_own_name = names.all_changes(before.names, (member_id, _, _) => member_id == tx.user_id)
@@ -112,11 +117,17 @@ pub State is saved_state.Stored {
       and gradings.all_changes(before.gradings, (_, _, _) => false)
     kept_grades = tx.keeps_rule("a sorter can't change a grade", not is_sorter or same_grades)
     proved require kept_grades
+
+    may_choose = tx.role >= Role.coordinator.rank() or choice == before.choice
+    kept_choice = tx.keeps_rule("only a coordinator changes the chosen buyers", may_choose)
+    proved require kept_choice
   }
 
   // These are checked after every change, and on all the rows when a new release starts.
   fn invariants(before: State, after: State, edit checks: saved_state.Checks) {
-    State { items, buyers, grades, gradings, .. } = after
+    State { items, buyers, grades, gradings, choice, .. } = after
+
+    checks.guard_rule("every chosen buyer exists", choice.buyer_ids.all(id => buyers.has(id)))
 
     is_sound = gradings.all_changes(before.gradings, ((item_id, buyer_id), _, grading) => {
       answer = grading?.answer else return true

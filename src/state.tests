@@ -6,7 +6,8 @@ fn sample() -> State {
   var db = State {}
   db.items.put("cans", item("Cans", "ana"))
   db.items.put("tubs", item("Tubs", "ana"))
-  for id in ["eco", "other"] { db.buyers.put(id, id) }
+  for id in ["eco", "other", "chosen"] { db.buyers.put(id, id) }
+  db.choice.buyer_ids.push("chosen")
   db.grades.put(("eco", "metal"), "Metal")
   db.gradings.put(("cans", "eco"), grading(:grade("metal")))
   db
@@ -49,6 +50,13 @@ test "a sorter can't change a grade" {
   expect who_may(db => db.gradings.put(key, grading(:not_bought))) == [:seller, :coordinator]
   expect who_may(db => db.gradings.remove(("cans", "eco"))) == [:seller, :coordinator]
   expect who_may(db => db.grades.put(("eco", "metal"), "Scrap")) == [:seller, :coordinator]
+}
+
+test "only a coordinator changes the chosen buyers, who have to exist" {
+  expect who_may(db => db.choice.buyer_ids.push("eco")) == [:coordinator]
+  expect who_may(db => db.choice.buyer_ids.clear()) == [:coordinator]
+  expect who_may(db => db.choice.buyer_ids.push("nobody")).is_empty()
+  expect who_may(db => db.buyers.remove("chosen")).is_empty()
 }
 
 test "a grading is of a real item, in one of its buyer's own grades" {

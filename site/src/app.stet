@@ -9,6 +9,7 @@ import ./code_screen
 import ./item_form
 import ./items_screen
 import ./layout { Layout }
+import ./month_screen
 import ./people_screen
 import ./sign_in { Doorway, SignInForm }
 

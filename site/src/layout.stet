@@ -17,6 +17,7 @@ table Say          | text: Literal? {
   buyers           | `Buyers`
   save             | `Save`
   cancel           | `Cancel`
+  month            | `This month`
   account          | `Your account`
   people           | `People`
   role(role: Role) | `{role, select, sorter {Sorter} seller {Seller} other {Coordinator}}`
@@ -57,6 +58,9 @@ pub view Shell(children: view()) in Layout {
       <nav>
         <NavLink section="" icon={icons.milk} href="/">{say(:items)}</NavLink>
         <NavLink section="buyers" icon={icons.truck} href="/buyers">{say(:buyers)}</NavLink>
+        if @me.may.has(:choose_buyers) {
+          <NavLink section="month" icon={icons.calendar_check} href="/month">{say(:month)}</NavLink>
+        }
       </nav>
       <div class="row"><AccountMenu me={@me}/></div>
     </header>

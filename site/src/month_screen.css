@@ -1,0 +1,22 @@
+.chooser { display: grid; gap: 1rem 1.5rem; align-items: start }
+.candidates { --gap: .6rem }
+.candidate { display: flex; align-items: center; gap: 1rem; padding: .9rem 1.1rem; cursor: pointer }
+.candidate:has(:checked) { border-color: var(--primary); background: var(--wash) }
+.candidate input { width: 1.5rem; height: 1.5rem; flex: none; margin: 0 }
+.candidate strong { font-size: 1.1rem }
+.candidate small { display: block; min-height: 1lh; font-size: .9rem }
+.is-stale :is(small, .outcome) { opacity: .5 }
+
+.outcome { display: grid; grid-template-columns: 1fr 1fr; gap: 1rem; margin: 0 }
+.outcome div { display: flex; flex-wrap: wrap; align-items: baseline; align-content: start; gap: 0 .6rem }
+.outcome dt { width: 100%; color: var(--muted-foreground); font-size: .9rem }
+.outcome dd { margin: 0 }
+.count { font-size: 2.75rem; font-weight: 700; line-height: 1.1 }
+
+/* The figures stay in view while the coordinator goes down the list. */
+.summary { position: sticky; bottom: calc(var(--look-bars) / 2 + .75rem) }
+
+@media (width > 50rem) {
+  .chooser { grid-template-columns: 1fr 23rem }
+  .summary { top: 5rem; bottom: auto }
+}

@@ -1,0 +1,120 @@
+import tasks
+import test_tabs { css }
+import server/scenarios { day, kill, move_clock, start, wait }
+import ./buyers { Buyer }
+import ./cooperative { cooperative }
+import ./main { play }
+import ./people { coordinator, id_of, invited, seller, sorter }
+
+with scenarios
+
+test "only a coordinator changes the chosen buyers, which outlast a restart" {
+  play(() => {
+    coop = cooperative(["Eco"])
+    seen = Seen.of(coop.boss.send(Server.month.current()).buyers)
+    for member in [seller("bia"), sorter("ana")] {
+      expect member.send(Server.month.choose(seen, [coop.buyer("Vale")])) fails e
+        and e.message == "Only the coordinator can change this month's buyers."
+    }
+
+    kill()
+    start([])
+    expect coop.chosen() == ["Eco"]
+  })
+}
+
+test "a chosen buyer can't be removed, and a removed buyer can't be chosen" {
+  play(() => {
+    (coop, bia) = (cooperative(["Eco"]), seller("bia"))
+    removal = Server.buyers.remove(Seen.of(Buyer { id: coop.buyer("Eco"), name: "Eco" }))
+    expect bia.send(removal) fails e and e.message.contains("one of this month's buyers")
+    coop.choose(["Vale", "Vale"])
+    bia.send(removal)
+    expect coop.choose(["Eco", "Zeca"]) fails e and e.message.contains("has been removed")
+    expect coop.chosen() == ["Vale"]
+  })
+}
+
+test "if a buyer is chosen and removed at once, just one of the two happens" {
+  play(() => {
+    (coop, bia) = (cooperative([]), seller("bia"))
+    removal = Server.buyers.remove(Seen.of(Buyer { id: coop.buyer("Eco"), name: "Eco" }))
+    choosing = Server.month.choose(Seen.of(List<Buyer>()), [coop.buyer("Eco")])
+    simulate(only: [], () => {
+      (removed, chosen) =
+        tasks.all(() => bia.post_call(removal), () => coop.boss.post_call(choosing))
+      expect (removed.status() == 200) != (chosen.status() == 200)
+      expect removed.status() < 500 and chosen.status() < 500
+      expect coop.chosen().has("Eco") == (chosen.status() == 200)
+    })
+  })
+}
+
+test "a month ends at midnight in São Paulo, and the buyers stay until they're confirmed" {
+  play(() => {
+    coop = cooperative(["Eco"])
+    move_clock(day * 20)
+    expect coop.chosen() == ["Eco"]  // This also keeps the session alive.
+
+    // It's now 02:00 UTC on April 1, which is 23:00 on March 31 there.
+    move_clock(day * 10 + 17h)
+    expect coordinator().send(Server.month.current()).chosen?.is_earlier_month == false
+    move_clock(2h)
+    boss = coordinator()
+    month = boss.send(Server.month.current())
+    expect month.chosen?.is_earlier_month == true and month.buyers.size == 1
+    boss.send(Server.month.choose(Seen.of(month.buyers), [coop.buyer("Eco")]))
+    expect boss.send(Server.month.current()).chosen?.is_earlier_month == false
+  })
+}
+
+// ## Through the page
+
+test "the coordinator sees what each tick would come to, before anything is saved" with test_tabs {
+  play(() => {
+    coop = cooperative(["Vale"])
+    tab = coop.boss.open_tab("/month")
+    expect tab.texts(css(".outcome dd")) == ["4", "0"]
+    expect tab.texts(css(".candidate small")) == [
+      "With them: 5 piles, 1 item to ask about",
+      "Without them: no piles",
+      "With them: 4 piles, 2 items to ask about",
+    ]
+
+    tab.click("Eco")
+    expect tab.texts(css(".outcome dd")) == ["5", "Now 4", "1", "Now 0"]
+    expect tab.texts(css(".candidate small"))[1] == "Without them: 4 piles, 1 item to ask about"
+    expect coop.chosen() == ["Vale"]
+    tab.click("Vale")
+    tab.click("Use these buyers")
+    expect coop.chosen() == ["Eco"]
+  })
+}
+
+test "a coordinator is stopped once if another has chosen meanwhile" with test_tabs {
+  play(() => {
+    coop = cooperative(["Vale"])
+    tab = invited("cida", :coordinator).open_tab("/month")
+    tab.click("Zeca")
+    coop.choose(["Eco"])
+    wait(5s)
+    tab.click("Use these buyers")
+    expect tab.has_text(css("body"), "changed since") and coop.chosen() == ["Eco"]
+    tab.click("Use these buyers")
+    expect coop.chosen() == ["Vale", "Zeca"]
+  })
+}
+
+test "a coordinator who has been demoted can't choose from a screen that's still open"
+    with test_tabs {
+  play(() => {
+    coop = cooperative(["Vale"])
+    tab = invited("cida", :coordinator).open_tab("/month")
+    tab.click("Zeca")
+    tab.set_network(:late_request(2s))
+    tab.click("Use these buyers")
+    coop.boss.send(Server.people.set_role(id_of(coop.boss, "cida"), :seller))
+    wait(5s)
+    expect tab.has_text(css("body"), "Only the coordinator") and coop.chosen() == ["Vale"]
+  })
+}
