@@ -29,7 +29,7 @@ test "a member adds an item, but not one that's blank or already listed" with te
   play(() => {
     ana = sorter("ana")
     _ = add_item(ana, "Papelão")
-    tab = ana.open_tab("/")
+    tab = ana.open_tab("/items")
     tab.click("Add an item")
     tab.type("Name", " ")
     tab.click("Add item")

@@ -8,6 +8,7 @@ import ./gradings
 import ./items
 import ./month
 import ./people
+import ./piles
 import ./state { database }
 
 pub fn config() -> http.Config {
@@ -25,6 +26,7 @@ pub fn add(edit router: backend.Router) {
   items.add_routes(edit router)
   month.add_routes(edit router)
   people.add_routes(edit router)
+  piles.add_routes(edit router)
   backend.add_sign_out(edit router, database)
 }
 

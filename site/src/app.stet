@@ -11,6 +11,7 @@ import ./items_screen
 import ./layout { Layout }
 import ./month_screen
 import ./people_screen
+import ./piles_screen
 import ./sign_in { Doorway, SignInForm }
 
 const config = site.Config {}

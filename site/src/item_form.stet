@@ -2,7 +2,7 @@
 import editing { Draft }
 import messages
 import router
-import ../../share/descriptions { Description, Material, Shape, Tint }
+import ../../share/descriptions { Description, Material, Name, Shape, Tint }
 import ../../src/items
 import ./layout { Field, Shell }
 import ./pictures { MaterialTag, Picture }
@@ -20,8 +20,9 @@ table Say   | text: Literal? {
 
 Say is translated
 
-view NewItemScreen() at "/new-item" in Shell {
+view NewItemScreen(name: Text = "") at "/new-item" in Shell {
   var draft = Draft<Description>.blank()
+    .preset((edit new) => if Name.of(name) is some(searched) { new.name.set(searched) })
 
   <title>{say(:new_title)}</title>
   <h1>{say(:new_title)}</h1>
@@ -31,13 +32,13 @@ view NewItemScreen() at "/new-item" in Shell {
     key={1}
     on.submit={
       _ = await Server.items.add(form)
-      router.replace("/")
+      router.replace("/items")
     }
   >
     <DescriptionFields item={edit @draft}/>
     <footer>
       <button class="primary">{say(:add)}</button>
-      <button type="button" on.click={router.return_to("/")}>{say(:cancel)}</button>
+      <button type="button" on.click={router.return_to("/items")}>{say(:cancel)}</button>
     </footer>
   </form>
 }

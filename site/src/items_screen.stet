@@ -27,7 +27,7 @@ fn Row.new(item: items.Item) -> Row {
   Row { id: item.id, name: it.name, material: it.material, shape: it.shape, tint: it.tint }
 }
 
-view ItemsScreen() at "/" in Shell {
+view ItemsScreen() at "/items" in Shell {
   live everything = await Server.items.list()
   live materials =
     Material.all.map(it => FilterOption { value: it.name, label: pictures.material_name(it) })

@@ -13,6 +13,7 @@ import ./sign_in { SignInAgain }
 table Say          | text: Literal? {
   app_name         | `How Many Piles`
   sign_in_again    | `Sign in again`
+  piles            | `Piles`
   items            | `Items`
   buyers           | `Buyers`
   save             | `Save`
@@ -56,7 +57,8 @@ pub view Shell(children: view()) in Layout {
     <header>
       <a class="brand" href="/"><Icon name={icons.recycle}/>{say(:app_name)}</a>
       <nav>
-        <NavLink section="" icon={icons.milk} href="/">{say(:items)}</NavLink>
+        <NavLink section="" icon={icons.boxes} href="/">{say(:piles)}</NavLink>
+        <NavLink section="items" icon={icons.milk} href="/items">{say(:items)}</NavLink>
         <NavLink section="buyers" icon={icons.truck} href="/buyers">{say(:buyers)}</NavLink>
         if @me.may.has(:choose_buyers) {
           <NavLink section="month" icon={icons.calendar_check} href="/month">{say(:month)}</NavLink>

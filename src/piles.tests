@@ -1,0 +1,94 @@
+import test_tabs { BrowserTab, css }
+import server/scenarios { day, move_clock, wait }
+import ./cooperative { cooperative }
+import ./main { play }
+import ./people { coordinator, sorter }
+
+with scenarios, test_tabs
+
+// Each pile's number and items, as the first screen shows them.
+pub fn piles_shown(tab: BrowserTab) -> List<Text> {
+  tab.texts(css(".pile .pile-number")).map(number => {
+    items = tab.texts(css(".pile:has([aria-label='Pile {number}']) li"))
+    "{number}: {items.join(", ")}"
+  })
+}
+
+test "a sorter sees each pile, what it's sold as, and what to set aside" {
+  play(() => {
+    _ = cooperative(["Eco", "Vale"])
+    tab = sorter("ana").open_tab("/")
+    expect tab.texts(css("h1")) == ["5 piles"]
+    expect tab.is_visible("For Eco and Vale. Chosen by Admin on March 1, 2027.")
+    expect piles_shown(tab) == [
+      "1: Clear bottles",
+      "2: Green bottles",
+      "3: Blue tubs, Red tubs",
+      "4: White tubs",
+      "5: Foam",
+    ]
+    expect tab.texts(css(".sales")) == [
+      "Eco Clear PET Vale PET",
+      "Eco Green PET Vale PET",
+      "Eco Tubs Vale Colored",
+      "Eco Tubs Vale White",
+      "None of this month's buyers takes this pile.",
+    ]
+    expect tab.is_visible("Set aside: 1 item")
+      and tab.texts(css(".set-aside li")) == ["Oil bottles"]
+  })
+}
+
+test "a screen that's left open follows the coordinator's choice and a seller's grades" {
+  play(() => {
+    coop = cooperative(["Eco", "Vale"])
+    tab = sorter("ana").open_tab("/")
+    coop.choose(["Zeca"])
+    wait(3s)
+    expect tab.texts(css(".pile ul")) == ["Clear bottles Green bottles Red tubs White tubs", "Foam"]
+    expect tab.texts(css(".set-aside li")) == ["Blue tubs", "Oil bottles"]
+    coop.grade("Zeca", "Blue tubs", "-")
+    wait(3s)
+    expect tab.texts(css(".pile ul"))[1] == "Blue tubs Foam"
+    expect tab.texts(css(".set-aside li")) == ["Oil bottles"]
+  })
+}
+
+test "with no buyers ticked there are no piles, and only the coordinator is offered a way on" {
+  play(() => {
+    expect coordinator().open_tab("/").is_visible("There are no items yet.")
+    coop = cooperative([])
+    tab = sorter("ana").open_tab("/")
+    expect tab.texts(css("h1")) == ["No piles yet"] and tab.count(css(".pile, .set-aside")) == 0
+    expect not tab.is_visible("Choose buyers") and not tab.is_visible("This month")
+    expect coop.boss.open_tab("/").is_visible("Choose buyers")
+  })
+}
+
+test "piles from an earlier month stay, with a warning" {
+  play(() => {
+    _ = cooperative(["Vale"])
+    move_clock(day * 31)
+    tab = sorter("ana").open_tab("/")
+    expect tab.texts(css("h1")) == ["4 piles"] and tab.has_text(css(".alert"), "an earlier month")
+  })
+}
+
+test "a sorter searches for an item, and adds it if it isn't there" {
+  play(() => {
+    _ = cooperative(["Eco", "Vale"])
+    tab = sorter("ana").open_tab("/")
+    tab.type("What have you got?", "BÓTTLE")
+    expect tab.texts(css(".results li"))
+      == ["Clear bottles 1", "Green bottles 2", "Oil bottles Set aside"]
+    tab.type("What have you got?", "tub red")
+    expect tab.texts(css(".results li")) == ["Red tubs 3"]
+
+    tab.type("What have you got?", "Egg boxes")
+    expect tab.is_visible("Nothing matches “Egg boxes”.")
+    tab.click("Add “Egg boxes” as an item")
+    tab.click("Add item")
+    tab.visit("/")
+    expect tab.texts(css(".set-aside li")) == ["Egg boxes", "Oil bottles"]
+  })
+}
