@@ -11,7 +11,7 @@
   --wash: color-mix(in srgb, var(--primary) 9%, var(--card));
 }
 
-.item-name { display: inline-flex; align-items: center; gap: .6rem; font-weight: 500 }
+.item-name { display: inline-flex; vertical-align: middle; align-items: center; gap: .6rem; font-weight: 500 }
 
 .signed-out { visibility: hidden }
 .columns { align-items: start }

@@ -3,6 +3,7 @@ import server/backend
 import server/http
 import ./account
 import ./buyers
+import ./example
 import ./grades
 import ./gradings
 import ./items
@@ -21,6 +22,7 @@ pub fn config() -> http.Config {
 pub fn add(edit router: backend.Router) {
   account.add_routes(edit router)
   buyers.add_routes(edit router)
+  example.add_routes(edit router)
   grades.add_routes(edit router)
   gradings.add_routes(edit router)
   items.add_routes(edit router)

@@ -47,7 +47,7 @@ const not_for_sorters = """
   /_calls/piles/guide
   """
 
-const not_for_sellers = "/_calls/month/* except /_calls/month/current"
+const not_for_sellers = "/_calls/example/* /_calls/month/* except /_calls/month/current"
 
 // This is called twice, on one server.
 fn set_up_members(name: Str) -> Customer {

@@ -1,6 +1,5 @@
 h1 { font-size: 2.4rem }
-.search { height: 3.25rem; font-size: 1.15rem }
-.search input { height: 100%; font-size: inherit }
+.search { width: 100%; height: 3.25rem; font-size: 1.15rem }
 .alert { align-items: center }
 .alert p { flex: 1 1 18rem }
 .set-aside { border: 1px dashed var(--ask); background: color-mix(in srgb, var(--ask-wash) 45%, var(--card)) }

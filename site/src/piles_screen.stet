@@ -1,11 +1,11 @@
 // The first screen, which has this month's piles and a search for the item in one's hand.
-import icons { Icon }
 import locale
 import messages
 import time
 import ../../src/account
 import ../../src/month { Month }
 import ../../src/piles { Guide }
+import ./first_steps { FirstSteps }
 import ./item_search { SearchResults }
 import ./layout { Shell }
 import ./pile_card { ItemTiles, PileCard }
@@ -21,8 +21,6 @@ table Say                         | text: Literal? {
   search                          | `What have you got?`
   set_aside(count: Int)           | `{count, plural, one {Set aside: # item} other {Set aside: # items}}`
   set_aside_detail                | `A buyer has yet to grade these, so keep them out of every pile.`
-  no_items                        | `There are no items yet.`
-  add                             | `Add an item`
 }
 
 Say is translated
@@ -45,16 +43,11 @@ view PilesScreen(edit find: Text = "") at "/" in Shell {
       if @me.may.has(:choose_buyers) { <a class="button end" href="/month">{say(:choose)}</a> }
     </div>
   }
-  <div class="input search">
-    <Icon name={icons.search}/>
-    <input
-      type="search"
-      aria-label={say(:search)}
-      placeholder={say(:search)}
-      value={edit @find}
-      autocomplete="off"
-    />
-  </div>
+  if @guide.piles.is_empty() and @guide.unplaced.is_empty() {
+    <FirstSteps offers_example={@me.may.has(:choose_buyers)}/>
+    return
+  }
+  <input class="search" type="search" aria-label={say(:search)} placeholder={say(:search)} value={edit @find} autocomplete="off"/>
   if @find.is_blank() {
     <Piles guide={@guide} has_buyers={not @current.buyers.is_empty()}/>
   } else {
@@ -75,11 +68,6 @@ fn warning_for(current: Month) -> Text? {
 }
 
 view Piles(guide: Guide, has_buyers: Bool) {
-  if guide.piles.is_empty() and guide.unplaced.is_empty() {
-    <div class="empty">
-      <p>{say(:no_items)}</p><a class="button" href="/new-item">{say(:add)}</a>
-    </div>
-  }
   if not guide.piles.is_empty() {
     <ul class="cards">
       for pile in guide.piles { <PileCard pile={pile}/> }
