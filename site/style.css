@@ -11,7 +11,8 @@
   --wash: color-mix(in srgb, var(--primary) 9%, var(--card));
 }
 
-.item-name { display: inline-flex; vertical-align: middle; align-items: center; gap: .6rem; font-weight: 500 }
+.item-name { display: inline-flex; vertical-align: middle; align-items: center; gap: .6rem; color: inherit; font-weight: 500; text-decoration: none }
+.item-name:hover { text-decoration: underline }
 
 .signed-out { visibility: hidden }
 .columns { align-items: start }
@@ -24,3 +25,8 @@
 .card:has(.covering:hover) { border-color: var(--primary) }
 .covering { color: inherit; text-decoration: none }
 .covering::after { content: ""; position: absolute; inset: 0 }
+
+.set-aside { border: 1px dashed var(--ask); background: color-mix(in srgb, var(--ask-wash) 45%, var(--card)) }
+
+.with-aside { display: grid; grid-template-columns: minmax(0, 1fr); gap: 1.5rem; align-items: start }
+@media (width > 62rem) { .with-aside { grid-template-columns: minmax(0, 1fr) 24rem } }

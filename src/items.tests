@@ -41,6 +41,8 @@ test "a member adds an item, but not one that's blank or already listed" with te
     tab.type("Name", "Green jars")
     for choice in ["Glass", "Jar", "Green"] { tab.click(choice) }
     tab.click("Add item")
+    expect tab.texts(css("h1")) == ["Green jars"]
+    tab.click("Items")
     expect tab.texts(css("tbody tr")) == ["Green jars Glass", "Papelão Plastic"]
     expect ana.send(Server.items.list())[0].description
       == Description { name: "Green jars", material: :glass, shape: :jar, tint: :green }

@@ -7,6 +7,7 @@ import ./example
 import ./grades
 import ./gradings
 import ./items
+import ./lookup
 import ./month
 import ./people
 import ./piles
@@ -26,6 +27,7 @@ pub fn add(edit router: backend.Router) {
   grades.add_routes(edit router)
   gradings.add_routes(edit router)
   items.add_routes(edit router)
+  lookup.add_routes(edit router)
   month.add_routes(edit router)
   people.add_routes(edit router)
   piles.add_routes(edit router)

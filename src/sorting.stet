@@ -16,6 +16,25 @@ pub fn sort(db: State, buyer_ids: [Text]) -> Map<Text, Int> {
   number_piles(fully_graded(db, buyer_ids))
 }
 
+// Returns the buyers who grade two items differently, which are the reasons to keep them apart.
+pub fn dividers(db: State, buyer_ids: [Text], a: Str, b: Str) -> List<Text> {
+  claim every buyer: Text {
+    result.has(buyer) == (buyer_ids.has(buyer) and said(db, a, buyer) != said(db, b, buyer))
+  }
+
+  buyer_ids.filter(
+    buyer => db.gradings.get((a, buyer))?.answer != db.gradings.get((b, buyer))?.answer
+  )
+}
+
+// Sorters are never made to keep two items apart without a buyer to name for it.
+pub proof fn each_separation_has_a_reason(db: State, buyer_ids: [Text], a: Text, b: Text) {
+  spec piles = sort(db, buyer_ids)
+  claim if piles.has(a) and piles.has(b) and piles.get(a) != piles.get(b) {
+    dividers(db, buyer_ids, a, b).size > 0
+  }
+}
+
 // The claims read the saved rows through this, so they share no helper with the code.
 spec fn said(db: State, item_id: Text, buyer_id: Text) -> Answer? {
   db.gradings.row((item_id, buyer_id))?.answer

@@ -7,6 +7,7 @@ import ./buyer_screen
 import ./buyers_screen
 import ./code_screen
 import ./item_form
+import ./item_screen
 import ./items_screen
 import ./layout { Layout }
 import ./month_screen

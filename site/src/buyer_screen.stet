@@ -32,7 +32,7 @@ view BuyerScreen(id: Text) at "/buyers/{id}" in Shell {
     if @page.details is some(details) { <BuyerButtons buyer={@page.buyer} details={details}/> }
   </header>
   if @page.details is some(details) { <ContactDetails details={details}/> }
-  <div class="sheet">
+  <div class="with-aside">
     <SheetTable sheet={@sheet} may_change={@may_change}/>
     <GradeList sheet={@sheet} may_change={@may_change}/>
   </div>

@@ -31,8 +31,8 @@ view NewItemScreen(name: Text = "") at "/new-item" in Shell {
     edits={edit @draft}
     key={1}
     on.submit={
-      _ = await Server.items.add(form)
-      router.replace("/items")
+      id = await Server.items.add(form)
+      router.replace("/items/{id}")
     }
   >
     <DescriptionFields item={edit @draft}/>

@@ -64,8 +64,8 @@ pub view MaterialTag(material: Material) {
 }
 
 pub view ItemName(item: Item) {
-  <span class="item-name">
+  <a class="item-name" href="/items/{item.id}">
     <Picture shape={item.description.shape} tint={item.description.tint}/>
     {item.description.name}
-  </span>
+  </a>
 }

@@ -47,7 +47,14 @@ view PilesScreen(edit find: Text = "") at "/" in Shell {
     <FirstSteps offers_example={@me.may.has(:choose_buyers)}/>
     return
   }
-  <input class="search" type="search" aria-label={say(:search)} placeholder={say(:search)} value={edit @find} autocomplete="off"/>
+  <input
+    class="search"
+    type="search"
+    aria-label={say(:search)}
+    placeholder={say(:search)}
+    value={edit @find}
+    autocomplete="off"
+  />
   if @find.is_blank() {
     <Piles guide={@guide} has_buyers={not @current.buyers.is_empty()}/>
   } else {

@@ -1,0 +1,10 @@
+.subject { --picture-size: 5.5rem; display: flex; align-items: center; gap: 1rem; overflow-wrap: anywhere }
+.subject p { margin: .15rem 0 0 }
+.hint { white-space: pre-line }
+
+.answer { display: grid; grid-template-columns: auto minmax(0, 1fr); align-items: center; gap: .75rem 1.1rem; margin-bottom: .75rem }
+.answer:not(.set-aside) { border-color: var(--primary); background: var(--wash) }
+.answer h2 { font-size: 1.6rem }
+.mark { display: flex; color: var(--ask); font-size: 2.5rem }
+.mark > :global(svg) { width: 3.5rem; height: 3.5rem }
+.company { grid-column: 1 / -1 }

@@ -1,0 +1,94 @@
+// One item, with its pile and the reasons for it.
+import icons { Icon }
+import locale
+import messages
+import ../../src/account
+import ../../src/lookup { Lookup }
+import ../../src/piles { Pile }
+import ./layout { Shell }
+import ./opinions { Opinions }
+import ./pictures { MaterialTag, Picture }
+import ./pile_card { ItemTiles, PileNumber }
+import ./separations { Separations }
+
+table Say                  | text: Literal? {
+  goes_in(number: Int)     | `Goes in pile {number}`
+  together                 | `Every buyer this month grades it like these:`
+  alone                    | `Nothing else goes in this pile.`
+  no_buyer                 | `None of this month's buyers takes it.`
+  set_aside                | `Set it aside`
+  waiting_for(names: Text) | `It has no pile until we've asked {names} about it.`
+  no_pile                  | `No pile yet`
+  no_buyers                | `The coordinator hasn't ticked this month's buyers.`
+}
+
+Say is translated
+
+view ItemScreen(id: Text) at "/items/{id}" in Shell {
+  live me = await Server.account.me()
+  live found = await Server.lookup.item(id)
+  live about = @found.item.description
+
+  <title>{@about.name}</title>
+  <header>
+    <div class="subject">
+      <Picture shape={@about.shape} tint={@about.tint}/>
+      <div>
+        <h1>{@about.name}</h1>
+        <p class="muted"><MaterialTag material={@about.material}/></p>
+        if not @about.hint.is_blank() { <p class="hint">{@about.hint}</p> }
+      </div>
+    </div>
+  </header>
+  <div class="with-aside">
+    <div class="stack">
+      if @found.pile is some(pile) {
+        <InPile id={id} pile={pile}/>
+      } else {
+        <InNoPile found={@found}/>
+      }
+      if not @found.separations.is_empty() { <Separations separations={@found.separations}/> }
+    </div>
+    <div class="stack">
+      <Opinions
+        item={@found.item}
+        opinions={@found.opinions}
+        may_change={@me.may.has(:deal_with_buyers)}
+      />
+    </div>
+  </div>
+}
+
+view InPile(id: Text, pile: Pile) {
+  live others = pile.items.filter(item => item.id != id)
+
+  <div class="card answer">
+    <span class="mark" aria-hidden="true"><PileNumber number={pile.number}/></span>
+    <hgroup>
+      <h2>{say(:goes_in(pile.number))}</h2>
+      if pile.sales.all(sale => sale.verdict is :not_bought) { <p>{say(:no_buyer)}</p> }
+      <p>
+        {say(if @others.is_empty() { :alone } else { :together })}
+      </p>
+    </hgroup>
+    if not @others.is_empty() { <div class="company"><ItemTiles items={@others}/></div> }
+  </div>
+}
+
+view InNoPile(found: Lookup) {
+  live to_ask =
+    found.opinions.filter(it => it.is_chosen and it.verdict is :missing).map(it => it.buyer.name)
+
+  <div class="card answer set-aside">
+    <span class="mark"><Icon name={icons.message_circle_question_mark}/></span>
+    <hgroup>
+      if @to_ask.is_empty() {
+        <h2>{say(:no_pile)}</h2>
+        <p>{say(:no_buyers)}</p>
+      } else {
+        <h2>{say(:set_aside)}</h2>
+        <p>{say(:waiting_for(locale.list(@to_ask)))}</p>
+      }
+    </hgroup>
+  </div>
+}
