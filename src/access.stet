@@ -1,9 +1,10 @@
 // Who may do what. Every member may read the guide and add an item, and for anything more an export
 // asks here. `State.rules` stops one that forgets.
 import calls
+import server/backend { Tx }
 import server/private_rows { Private }
 import ./roles { Role }
-import ./state { Contact }
+import ./state { Contact, Item, State }
 
 // To deal with buyers is to keep their details and their grades.
 pub type Action = deal_with_buyers | choose_buyers
@@ -20,6 +21,31 @@ pub fn may(rank: Int, action: Action) -> Bool { refusal(roles.with_rank(rank), a
 
 pub fn permit(rank: Int, action: Action) {
   if refusal(roles.with_rank(rank), action) is some(reason) { fail calls.forbidden(reason) }
+}
+
+// A grade is for the item as it was described, so editing a graded item is as good as changing its
+// grades.
+pub fn item_refusal(db: State, user_id: Str, rank: Int, id: Str, saved: Item) -> Str? {
+  if may(rank, :deal_with_buyers) { return none }
+  if saved.added_by != user_id {
+    return "Someone else added that item, so ask a seller to change it."
+  }
+
+  if db.gradings.count_under(id) > 0 {
+    return "A buyer has graded that item, so ask a seller to change it."
+  }
+
+  none
+}
+
+// Returns the item if the member may edit or remove it.
+pub fn item_to_change(db: State, tx: Tx, id: Str) -> Item {
+  saved = db.items.get(id) else fail calls.not_found("That item has been removed.")
+  if item_refusal(db, tx.user_id, tx.role, id, saved) is some(reason) {
+    fail calls.forbidden(reason)
+  }
+
+  saved
 }
 
 // This is the only way to look inside a buyer's contact details.

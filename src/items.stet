@@ -1,7 +1,8 @@
 // The things that members find.
-import calls
+import calls { Edit, Seen }
 import server/backend { Tx, User }
 import ../share/descriptions { Description }
+import ./access
 import ./naming
 import ./state { State }
 
@@ -26,6 +27,26 @@ export mutation add(_user: User, edit db: State, edit tx: Tx, description: Descr
   check_name_is_free(db, id, description.name)
   db.items.insert(id, state.Item { description, added_by: tx.user_id })
   id
+}
+
+export mutation change(
+  edit db: State,
+  edit tx: Tx,
+  id: Text,
+  description: Edit<Description>,
+) -> Description {
+  saved = access.item_to_change(db, tx, id)
+  changed = description.over(saved.description)
+  check_name_is_free(db, id, changed.name)
+  db.items.put(id, state.Item { ..saved, description: changed })
+  changed
+}
+
+export mutation remove(edit db: State, edit tx: Tx, seen: Seen<Item>) {
+  id = seen.value.id
+  seen.check_unchanged(shown(id, access.item_to_change(db, tx, id)))
+  db.items.remove(id)
+  _ = db.gradings.remove_range(:under(id))
 }
 
 fn check_name_is_free(db: State, id: Str, name: Str) {

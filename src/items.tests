@@ -1,8 +1,11 @@
 import test_tabs { css }
 import server/scenarios { TestClient, anonymous, kill, start }
 import ../share/descriptions { Name }
-import ./people { sorter }
+import ./people { seller, sorter }
+import ./cooperative { cooperative }
+import ./gradings
 import ./main { play }
+import ./lookup
 
 with scenarios
 
@@ -23,7 +26,61 @@ test "an item is added once, even if it's sent again after the server is killed"
   })
 }
 
+fn rename(member: TestClient, id: Str, name: Name) {
+  saved = member.send(Server.lookup.item(id)).item.description
+  _ = member.send(Server.items.change(id, Edit.of(saved, Description { ..saved, name })))
+}
+
+fn send_removal(member: TestClient, id: Str) {
+  member.send(Server.items.remove(Seen.of(member.send(Server.lookup.item(id)).item)))
+}
+
+test "a sorter can change their own item, but only until a buyer has graded it" {
+  play(() => {
+    (coop, ana, edu) = (cooperative([]), sorter("ana"), sorter("edu"))
+    id = add_item(ana, "Egg boxs")
+    rename(ana, id, "Egg boxes")
+    expect rename(ana, id, "foam") fails e and e.field == "name"
+    expect rename(edu, id, "Mine") fails e and e.message.starts_with("Someone else added")
+    expect send_removal(edu, id) fails e and e.kind is :forbidden
+    expect not edu.send(Server.lookup.item(id)).may_change
+
+    coop.grade("Eco", "Egg boxes", "-")
+    expect rename(ana, id, "Copper") fails e and e.message.starts_with("A buyer has graded")
+    expect send_removal(ana, id) fails e and e.kind is :forbidden
+    expect not ana.send(Server.lookup.item(id)).may_change
+  })
+}
+
+test "an item that a sorter has just renamed isn't graded by its old name" {
+  play(() => {
+    (coop, ana) = (cooperative([]), sorter("ana"))
+    id = add_item(ana, "Egg boxes")
+    seen = gradings.line_for(coop.boss, coop.buyer("Eco"), "Egg boxes")
+    rename(ana, id, "Copper")
+    expect coop.boss.send(
+      Server.gradings.record(coop.buyer("Eco"), Seen.of([seen]), :not_bought)
+    ) fails e and e.code == "changed_elsewhere"
+  })
+}
+
 // ## Through the page
+
+test "a seller edits a graded item, which keeps its pile, and then removes it" with test_tabs {
+  play(() => {
+    coop = cooperative(["Vale"])
+    address = "/items/{coop.item("White tubs")}"
+    expect not sorter("ana").open_tab(address).is_visible("Edit")
+    tab = seller("bia").open_tab(address)
+    tab.click("Edit")
+    tab.type("How to recognize it (optional)", "From margarine")
+    tab.click("Save")
+    expect tab.is_visible("From margarine") and tab.is_visible("Goes in pile 3")
+    tab.click("Remove")
+    tab.click("Remove item")
+    expect tab.address() == "/items" and tab.count(css("tbody tr")) == 6
+  })
+}
 
 test "a member adds an item, but not one that's blank or already listed" with test_tabs {
   play(() => {

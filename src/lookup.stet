@@ -1,6 +1,7 @@
 // What a sorter learns by looking up one item: its pile, and why it's kept from each of the others.
 import time
 import server/backend { User }
+import ./access
 import ./account
 import ./buyers { Buyer }
 import ./grades { Grade }
@@ -28,9 +29,15 @@ pub data Opinion {
 
 pub data Recorded { by: Text, on: time.Date }
 
-pub data Lookup { item: Item, pile: Pile?, separations: List<Separation>, opinions: List<Opinion> }
+pub data Lookup {
+  item: Item,
+  pile: Pile?,
+  separations: List<Separation>,
+  opinions: List<Opinion>,
+  may_change: Bool,
+}
 
-export query item(_user: User, db: State, id: Text) -> Lookup {
+export query item(user: User, db: State, id: Text) -> Lookup {
   found = items.find(db, id)
   all_piles = piles.guide_for(db).piles
   pile = copy all_piles.first_where(it => it.items.has(found))
@@ -39,6 +46,8 @@ export query item(_user: User, db: State, id: Text) -> Lookup {
     pile,
     separations: if pile is some(own) { separations(db, found, own, all_piles) } else { [] },
     opinions: buyers.all(db).map(buyer => opinion(db, id, buyer)).sorted_by(it => not it.is_chosen),
+    may_change: db.items.get(id) is some(saved)
+      and access.item_refusal(db, user.id, user.role, id, saved) is none,
   }
 }
 

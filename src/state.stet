@@ -118,6 +118,17 @@ pub State is saved_state.Stored {
     kept_grades = tx.keeps_rule("a sorter can't change a grade", not is_sorter or same_grades)
     proved require kept_grades
 
+    only_own_ungraded = items.all_changes(before.items, (id, old_item, _) => {
+      previous = old_item else return true
+      previous.added_by == tx.user_id and before.gradings.count_under(id) == 0
+    })
+
+    kept_items = tx.keeps_rule(
+      "a sorter can only change their own item, until it's graded",
+      not is_sorter or only_own_ungraded,
+    )
+    proved require kept_items
+
     may_choose = tx.role >= Role.coordinator.rank() or choice == before.choice
     kept_choice = tx.keeps_rule("only a coordinator changes the chosen buyers", may_choose)
     proved require kept_choice

@@ -52,6 +52,12 @@ test "a sorter can't change a grade" {
   expect who_may(db => db.grades.put(("eco", "metal"), "Scrap")) == [:seller, :coordinator]
 }
 
+test "a sorter can only change their own item, until it's graded" {
+  expect who_may(db => db.items.put("tubs", item("Pots", "ana"))) == Role.all
+  expect who_may(db => db.items.put("cans", item("Tins", "ana"))) == [:seller, :coordinator]
+  expect not is_allowed("edu", :sorter, db => db.items.remove("tubs"))
+}
+
 test "only a coordinator changes the chosen buyers, who have to exist" {
   expect who_may(db => db.choice.buyer_ids.push("eco")) == [:coordinator]
   expect who_may(db => db.choice.buyer_ids.clear()) == [:coordinator]

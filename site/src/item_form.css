@@ -1,11 +1,12 @@
-form { max-width: 46rem }
+form { max-width: 54rem }
 .tiles { display: flex; flex-flow: row wrap; gap: .4rem; border: 0; padding: 0 }
 
 .tiles label {
   position: relative;
-  display: grid;
-  grid-template-columns: none;
-  place-items: center;
+  display: flex;
+  flex-direction: column;
+  align-items: center;
+  justify-content: center;
   gap: .2rem;
   min-width: 4.4rem;
   min-height: 2.75rem;

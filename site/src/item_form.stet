@@ -4,18 +4,21 @@ import messages
 import router
 import ../../share/descriptions { Description, Material, Name, Shape, Tint }
 import ../../src/items
-import ./layout { Field, Shell }
+import ../../src/lookup
+import ./layout { Field, SaveOrCancel, Shell }
 import ./pictures { MaterialTag, Picture }
 
-table Say   | text: Literal? {
-  new_title | `Add an item`
-  name      | `Name`
-  material  | `Material`
-  shape     | `Shape`
-  tint      | `Color`
-  hint      | `How to recognize it (optional)`
-  add       | `Add item`
-  cancel    | `Cancel`
+table Say      | text: Literal? {
+  new_title    | `Add an item`
+  edit_title   | `Edit this item`
+  keep_meaning | `Its grades stay as they are. If it is really a different thing, add a new item.`
+  name         | `Name`
+  material     | `Material`
+  shape        | `Shape`
+  tint         | `Color`
+  hint         | `How to recognize it (optional)`
+  add          | `Add item`
+  cancel       | `Cancel`
 }
 
 Say is translated
@@ -37,9 +40,29 @@ view NewItemScreen(name: Text = "") at "/new-item" in Shell {
   >
     <DescriptionFields item={edit @draft}/>
     <footer>
-      <button class="primary">{say(:add)}</button>
       <button type="button" on.click={router.return_to("/items")}>{say(:cancel)}</button>
+      <button class="primary">{say(:add)}</button>
     </footer>
+  </form>
+}
+
+view EditItemScreen(id: Text) at "/items/{id}/edit" in Shell {
+  live found = await Server.lookup.item(id)
+  var draft = Draft.of(@found.item.description)
+
+  <title>{say(:edit_title)}</title>
+  <hgroup><h1>{say(:edit_title)}</h1><p>{say(:keep_meaning)}</p></hgroup>
+  <form
+    class="card"
+    edits={edit @draft}
+    key={id}
+    on.submit={
+      await Server.items.change(id, form)
+      router.return_to("/items/{id}")
+    }
+  >
+    <DescriptionFields item={edit @draft}/>
+    <SaveOrCancel on.cancel={router.return_to("/items/{id}")}/>
   </form>
 }
 

@@ -1,8 +1,12 @@
 // One item, with its pile and the reasons for it.
+import calls
 import icons { Icon }
 import locale
 import messages
+import router
+import widgets/dialog
 import ../../src/account
+import ../../src/items { Item }
 import ../../src/lookup { Lookup }
 import ../../src/piles { Pile }
 import ./layout { Shell }
@@ -18,6 +22,11 @@ table Say                  | text: Literal? {
   no_buyer                 | `None of this month's buyers takes it.`
   set_aside                | `Set it aside`
   waiting_for(names: Text) | `It has no pile until we've asked {names} about it.`
+  change                   | `Edit`
+  remove                   | `Remove`
+  ask_remove(name: Text)   | `Remove {name}?`
+  remove_detail            | `Its grades will be removed too, and this can't be undone.`
+  remove_item              | `Remove item`
   no_pile                  | `No pile yet`
   no_buyers                | `The coordinator hasn't ticked this month's buyers.`
 }
@@ -39,6 +48,7 @@ view ItemScreen(id: Text) at "/items/{id}" in Shell {
         if not @about.hint.is_blank() { <p class="hint">{@about.hint}</p> }
       </div>
     </div>
+    if @found.may_change { <ItemButtons item={@found.item}/> }
   </header>
   <div class="with-aside">
     <div class="stack">
@@ -56,6 +66,34 @@ view ItemScreen(id: Text) at "/items/{id}" in Shell {
         may_change={@me.may.has(:deal_with_buyers)}
       />
     </div>
+  </div>
+}
+
+view ItemButtons(item: Item) {
+  live decision = calls.deciding_on(item)
+
+  <div class="row">
+    <a class="button ghost" href="/items/{item.id}/edit">
+      <Icon name={icons.pencil}/>{say(:change)}
+    </a>
+    <button
+      class="ghost"
+      on.click={
+        question = say(:ask_remove(item.description.name))
+        if await dialog.confirm(
+          question,
+          say(:remove_detail),
+          accept: say(:remove_item),
+          is_destructive: true,
+        ) {
+          await Server.items.remove(@decision.seen)
+          router.replace("/items")
+        }
+      }
+    >
+      <Icon name={icons.trash_2}/>
+      {say(:remove)}
+    </button>
   </div>
 }
 
