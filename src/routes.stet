@@ -11,6 +11,7 @@ import ./lookup
 import ./month
 import ./people
 import ./piles
+import ./questions
 import ./state { database }
 
 pub fn config() -> http.Config {
@@ -31,6 +32,7 @@ pub fn add(edit router: backend.Router) {
   month.add_routes(edit router)
   people.add_routes(edit router)
   piles.add_routes(edit router)
+  questions.add_routes(edit router)
   backend.add_sign_out(edit router, database)
 }
 

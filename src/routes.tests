@@ -44,7 +44,7 @@ test "a sorter can't tell what a buyer's phone number or notes are" {
 const not_for_sorters = """
   /_calls/* except /_calls/account/* /_calls/session /_calls/sign_out /_calls/items/*
   /_calls/buyers/list /_calls/buyers/one /_calls/gradings/sheet /_calls/month/current
-  /_calls/piles/guide /_calls/lookup/item
+  /_calls/piles/guide /_calls/questions/* /_calls/lookup/item
   """
 
 const not_for_sellers = "/_calls/example/* /_calls/month/* except /_calls/month/current"

@@ -35,6 +35,15 @@ pub proof fn each_separation_has_a_reason(db: State, buyer_ids: [Text], a: Text,
   }
 }
 
+// Returns the ids of the items that a buyer hasn't graded.
+pub fn to_ask(db: State, buyer_id: Str) -> List<Text> {
+  claim every id: Text {
+    result.has(id) == (db.items.row(id) is not none and said(db, id, buyer_id) is none)
+  }
+
+  db.items.all().keys().filter(id => not db.gradings.has((id, buyer_id)))
+}
+
 // The claims read the saved rows through this, so they share no helper with the code.
 spec fn said(db: State, item_id: Text, buyer_id: Text) -> Answer? {
   db.gradings.row((item_id, buyer_id))?.answer

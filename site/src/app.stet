@@ -13,6 +13,7 @@ import ./layout { Layout }
 import ./month_screen
 import ./people_screen
 import ./piles_screen
+import ./questions_screen
 import ./sign_in { Doorway, SignInForm }
 
 const config = site.Config {}

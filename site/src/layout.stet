@@ -7,6 +7,7 @@ import widgets/dialog
 import widgets/menus
 import widgets/toasts
 import ../../src/account
+import ../../src/questions
 import ../../src/roles { Role }
 import ./sign_in { SignInAgain }
 
@@ -15,6 +16,7 @@ table Say          | text: Literal? {
   sign_in_again    | `Sign in again`
   piles            | `Piles`
   items            | `Items`
+  to_ask           | `To ask`
   buyers           | `Buyers`
   save             | `Save`
   cancel           | `Cancel`
@@ -49,6 +51,7 @@ pub view Layout(children: view()) {
 // Goes around the screens that need an account.
 pub view Shell(children: view()) in Layout {
   live me = await Server.account.me()
+  live to_ask = await Server.questions.item_count()
 
   // A guide that's left open on the floor shows each change as it's made.
   task live { await Server.follow_changes() }
@@ -59,6 +62,10 @@ pub view Shell(children: view()) in Layout {
       <nav>
         <NavLink section="" icon={icons.boxes} href="/">{say(:piles)}</NavLink>
         <NavLink section="items" icon={icons.milk} href="/items">{say(:items)}</NavLink>
+        <NavLink section="ask" icon={icons.message_circle_question_mark} href="/ask">
+          {say(:to_ask)}
+          if @to_ask > 0 { <span class="tally">"{@to_ask}"</span> }
+        </NavLink>
         <NavLink section="buyers" icon={icons.truck} href="/buyers">{say(:buyers)}</NavLink>
         if @me.may.has(:choose_buyers) {
           <NavLink section="month" icon={icons.calendar_check} href="/month">{say(:month)}</NavLink>

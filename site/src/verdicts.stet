@@ -4,6 +4,7 @@ import icons { Icon }
 import messages
 import widgets/dialog
 import widgets/menus
+import widgets/toasts
 import ../../share/descriptions { Name }
 import ../../src/buyers { Buyer }
 import ../../src/grades { Grade }
@@ -23,6 +24,15 @@ Say is translated
 pub fn verdict_text(verdict: Verdict) -> Text {
   match verdict {
     :grade(grade) => grade.name
+    :not_bought => say(:not_bought)
+    :missing => say(:missing)
+  }
+}
+
+fn pick_text(pick: Pick, grades: [Grade]) -> Text {
+  match pick {
+    :grade(id) => grades.first_where(grade => grade.id == id)?.name else ""
+    :new_grade(name) => name
     :not_bought => say(:not_bought)
     :missing => say(:missing)
   }
@@ -49,7 +59,15 @@ pub view GradePicker(buyer: Buyer, grades: List<Grade>, line: Line) {
     buyer={buyer}
     grades={grades}
     current={line.verdict}
-    on.pick={await Server.gradings.record(buyer.id, @decision.seen, value)}
+    on.pick={
+      await Server.gradings.record(buyer.id, @decision.seen, value)
+
+      // On the list to ask about, the line has now gone, so a slip of the thumb wouldn't show.
+      toasts.show(
+        say(:picker(line.item.description.name, buyer.name, pick_text(value, grades))),
+        kind: :success,
+      )
+    }
   >
     <VerdictTag verdict={line.verdict}/>
   </GradeMenu>
