@@ -34,3 +34,5 @@ The brief doesn't settle these, so each says what the app does until the owner d
 - Two items, two buyers, or two of one buyer's grades can't have names that differ only in capitals, accents or spaces.
 - A grade can't be removed while it has items. Renaming it moves nothing.
 - Removing an item or a buyer removes the grades that were recorded for it.
+- A pile keeps its number. While the buyers stay the same, an item only moves if its own grades change. When new buyers split or join piles, the larger part keeps the number, so the numbers can have gaps.
+- An item that has moved to another pile is marked with its old one for a week.

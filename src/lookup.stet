@@ -1,6 +1,6 @@
 // What a sorter learns by looking up one item: its pile, and why it's kept from each of the others.
 import time
-import server/backend { User }
+import server/backend { Now, User }
 import ./access
 import ./account
 import ./buyers { Buyer }
@@ -37,9 +37,9 @@ pub data Lookup {
   may_change: Bool,
 }
 
-export query item(user: User, db: State, id: Text) -> Lookup {
+export query item(user: User, db: State, now: Now, id: Text) -> Lookup {
   found = items.find(db, id)
-  all_piles = piles.guide_for(db).piles
+  all_piles = piles.guide_for(db, now).piles
   pile = copy all_piles.first_where(it => it.items.has(found))
   Lookup {
     item: found,

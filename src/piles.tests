@@ -45,11 +45,14 @@ test "a screen that's left open follows the coordinator's choice and a seller's 
     tab = sorter("ana").open_tab("/")
     coop.choose(["Zeca"])
     wait(3s)
-    expect tab.texts(css(".pile ul")) == ["Clear bottles Green bottles Red tubs White tubs", "Foam"]
+    expect piles_shown(tab) == [
+      "1: Clear bottles, Green bottles was in 2, Red tubs was in 3, White tubs was in 4",
+      "5: Foam",
+    ]
     expect tab.texts(css(".set-aside li")) == ["Blue tubs", "Oil bottles"]
     coop.grade("Zeca", "Blue tubs", "-")
     wait(3s)
-    expect tab.texts(css(".pile ul"))[1] == "Blue tubs Foam"
+    expect piles_shown(tab)[1] == "5: Blue tubs was in 3, Foam"
     expect tab.texts(css(".set-aside li")) == ["Oil bottles"]
   })
 }

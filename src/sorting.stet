@@ -1,8 +1,12 @@
 // The heart of the app, which works out the piles from what the buyers have said.
 import ./state { Answer, State }
 
+// Asks for an item's pile to have a certain number.
+pub data Wish { item_id: Text, pile: Int }
+
 // Returns the number of each item's pile, by the item's id. An item that's in no pile is left out.
-pub fn sort(db: State, buyer_ids: [Text]) -> Map<Text, Int> {
+// A wish is granted unless an earlier one has settled that pile or taken that number.
+pub fn sort(db: State, buyer_ids: [Text], wishes: [Wish] = []) -> Map<Text, Int> {
   // An item is in a pile exactly when there are buyers, and every one of them has answered.
   claim every id: Text { result.has(id) == is_fully_graded(db, id, buyer_ids) }
 
@@ -13,7 +17,7 @@ pub fn sort(db: State, buyer_ids: [Text]) -> Map<Text, Int> {
     }
   }
 
-  number_piles(fully_graded(db, buyer_ids))
+  number_piles(fully_graded(db, buyer_ids), wishes)
 }
 
 // Returns the buyers who grade two items differently, which are the reasons to keep them apart.
@@ -28,8 +32,14 @@ pub fn dividers(db: State, buyer_ids: [Text], a: Str, b: Str) -> List<Text> {
 }
 
 // Sorters are never made to keep two items apart without a buyer to name for it.
-pub proof fn each_separation_has_a_reason(db: State, buyer_ids: [Text], a: Text, b: Text) {
-  spec piles = sort(db, buyer_ids)
+pub proof fn each_separation_has_a_reason(
+  db: State,
+  buyer_ids: [Text],
+  wishes: [Wish],
+  a: Text,
+  b: Text,
+) {
+  spec piles = sort(db, buyer_ids, wishes)
   claim if piles.has(a) and piles.has(b) and piles.get(a) != piles.get(b) {
     dividers(db, buyer_ids, a, b).size > 0
   }
@@ -84,13 +94,20 @@ fn fully_graded(db: State, buyer_ids: [Text]) -> Map<Text, Answers> {
   graded
 }
 
-fn number_piles(graded: Map<Text, Answers>) -> Map<Text, Int> {
+fn number_piles(graded: Map<Text, Answers>, wishes: [Wish]) -> Map<Text, Int> {
   claim every id: Text { result.has(id) == graded.has(id) }
   claim every a, pile_a in result {
     every b, pile_b in result { (pile_a == pile_b) == (graded.get(a) == graded.get(b)) }
   }
 
   var numbering = Numbering {}, piles = Map<Text, Int>()
+  for wish in wishes {
+    if graded.get(wish.item_id) is some(given) { numbering.offer(given, wish.pile) }
+  }
+
+  // A new pile doesn't take a number that has just meant something else, or is being kept for an
+  // item that's set aside.
+  for wish in wishes { numbering.taken.add(wish.pile) }
   for id, given in graded {
     invariant every done, pile in piles {
       graded.get(done) is some(theirs) and numbering.numbers.get(theirs) == pile
@@ -108,6 +125,12 @@ type Numbering { numbers: Map<Answers, Int> = Map(), taken: Set<Int> = Set() }
   claim every a, number_a in @numbers {
     every b, number_b in @numbers { a == b or number_a != number_b }
   }
+
+fn Numbering.offer(edit self, given: Answers, number: Int) {
+  if @numbers.has(given) or @taken.has(number) { return }
+  @numbers[given] = number
+  @taken.add(number)
+}
 
 fn Numbering.number_for(edit self, given: Answers) -> Int {
   claim @numbers.get(given) == result

@@ -6,6 +6,7 @@ import server/saved_state
 import server/store
 import ../share/descriptions { Description, Name, Remark }
 import ./naming
+import ./places
 import ./roles { Role }
 
 // A form shows the message that follows each `where`.
@@ -57,6 +58,10 @@ pub GradingIndexes is store.Indexes<(Text, Text), Grading> {
 // The buyers that the floor sorts for. `at` is none until some have first been chosen.
 pub data Choice { buyer_ids: List<Text> = [], by: Text = "", at: Moment? = none }
 
+// The pile that an item was last in, and the one before that. See places.stet.
+pub data Place { pile: Int, moved: Move? = none }
+pub data Move { from: Int, at: Moment }
+
 pub type State {
   pub names: store.Table<Text, UserName> = store.Table(),                             // by user id
   pub items: store.Table<Text, Item, store.InMemory, ItemIndexes> = store.Table(),    // by id
@@ -70,6 +75,7 @@ pub type State {
   pub gradings: store.Table<(Text, Text), Grading, store.InMemory, GradingIndexes> = store.Table(),
 
   pub choice: Choice = Choice {},
+  pub places: store.Table<Text, Place> = store.Table(),  // by item
 }
 
 pub State is store.Tables
@@ -90,10 +96,14 @@ pub State is saved_state.Stored {
   keeps_jobs = true
   staff_role = Role.coordinator.rank()  // The lowest rank for an export that takes `Staff`.
 
+  fn add_to_change(before: State, edit after: State, edit tx: saved_state.Tx) {
+    places.update(before, edit after, tx.now)
+  }
+
   // This runs after every change, and if a rule is broken, nothing is saved. Each `proved require`
   // also has it proved that no mutation ever tries, including any that's added later.
   fn rules(before: State, after: State, edit tx: saved_state.Tx) {
-    State { names, items, buyers, contacts, grades, gradings, choice } = after
+    State { names, items, buyers, contacts, grades, gradings, choice, places: _ } = after
     is_sorter = tx.role < Role.seller.rank()
 
     only_own_name = names.all_changes(before.names, (member_id, _, _) => member_id == tx.user_id)

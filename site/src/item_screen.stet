@@ -4,6 +4,7 @@ import icons { Icon }
 import locale
 import messages
 import router
+import time
 import widgets/dialog
 import ../../src/account
 import ../../src/items { Item }
@@ -15,20 +16,21 @@ import ./pictures { MaterialTag, Picture }
 import ./pile_card { ItemTiles, PileNumber }
 import ./separations { Separations }
 
-table Say                  | text: Literal? {
-  goes_in(number: Int)     | `Goes in pile {number}`
-  together                 | `Every buyer this month grades it like these:`
-  alone                    | `Nothing else goes in this pile.`
-  no_buyer                 | `None of this month's buyers takes it.`
-  set_aside                | `Set it aside`
-  waiting_for(names: Text) | `It has no pile until we've asked {names} about it.`
-  change                   | `Edit`
-  remove                   | `Remove`
-  ask_remove(name: Text)   | `Remove {name}?`
-  remove_detail            | `Its grades will be removed too, and this can't be undone.`
-  remove_item              | `Remove item`
-  no_pile                  | `No pile yet`
-  no_buyers                | `The coordinator hasn't ticked this month's buyers.`
+table Say                            | text: Literal? {
+  goes_in(number: Int)               | `Goes in pile {number}`
+  was_in(number: Int, on: time.Date) | `It was in pile {number} until {on, date, long}.`
+  together                           | `Every buyer this month grades it like these:`
+  alone                              | `Nothing else goes in this pile.`
+  no_buyer                           | `None of this month's buyers takes it.`
+  set_aside                          | `Set it aside`
+  waiting_for(names: Text)           | `It has no pile until we've asked {names} about it.`
+  change                             | `Edit`
+  remove                             | `Remove`
+  ask_remove(name: Text)             | `Remove {name}?`
+  remove_detail                      | `Its grades will be removed too, and this can't be undone.`
+  remove_item                        | `Remove item`
+  no_pile                            | `No pile yet`
+  no_buyers                          | `The coordinator hasn't ticked this month's buyers.`
 }
 
 Say is translated
@@ -105,6 +107,9 @@ view InPile(id: Text, pile: Pile) {
     <hgroup>
       <h2>{say(:goes_in(pile.number))}</h2>
       if pile.sales.all(sale => sale.verdict is :not_bought) { <p>{say(:no_buyer)}</p> }
+      if pile.arrivals.first_where(it => it.item_id == id) is some(arrival) {
+        <p>{say(:was_in(arrival.from, arrival.on))}</p>
+      }
       <p>
         {say(if @others.is_empty() { :alone } else { :together })}
       </p>

@@ -26,3 +26,4 @@
 .sales dt { color: var(--muted-foreground); font-weight: 400 }
 .sales dd { margin: 0; text-align: end }
 .no-buyer { display: flex; align-items: center; gap: .5rem; color: var(--muted-foreground) }
+.moved { flex: none; margin-inline-start: auto }

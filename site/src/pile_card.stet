@@ -2,13 +2,14 @@
 import icons { Icon }
 import messages
 import ../../src/items { Item }
-import ../../src/piles { Pile }
+import ../../src/piles { Arrival, Pile }
 import ./pictures { Picture }
 import ./verdicts
 
-table Say           | text: Literal? {
-  pile(number: Int) | `Pile {number}`
-  no_buyer          | `None of this month's buyers takes this pile.`
+table Say             | text: Literal? {
+  pile(number: Int)   | `Pile {number}`
+  was_in(number: Int) | `was in {number}`
+  no_buyer            | `None of this month's buyers takes this pile.`
 }
 
 Say is translated
@@ -30,18 +31,21 @@ pub view PileNumber(number: Int) {
 pub view PileCard(pile: Pile) {
   <li class="card pile">
     <h2><PileNumber number={pile.number}/></h2>
-    <ItemTiles items={pile.items}/>
+    <ItemTiles items={pile.items} arrivals={pile.arrivals}/>
     <Sales pile={pile}/>
   </li>
 }
 
-pub view ItemTiles(items: List<Item>) {
+pub view ItemTiles(items: List<Item>, arrivals: [Arrival] = []) {
   <ul class="tiles">
     for item in items {
       <li>
         <a href="/items/{item.id}">
           <Picture shape={item.description.shape} tint={item.description.tint}/>
-          {item.description.name}
+          <span>{item.description.name}</span>
+          if arrivals.first_where(it => it.item_id == item.id) is some(arrival) {
+            <span class="badge warning moved">{say(:was_in(arrival.from))}</span>
+          }
         </a>
       </li>
     }

@@ -1,0 +1,57 @@
+// Sorters learn the piles by their numbers, and hang signs over them. So each item's last pile is
+// saved, and a pile keeps its number for as long as it can.
+//
+// This only makes wishes. Whatever they are, `sorting.sort` is proved to group the items rightly.
+import ./sorting { Answers, Wish }
+import ./state { Move, Place, State }
+
+// Returns the number of each item's pile for this month's buyers, by the item's id.
+pub fn current(db: State) -> Map<Text, Int> {
+  sorting.sort(db, db.choice.buyer_ids, wishes: last_piles(db))
+}
+
+fn last_piles(db: State) -> List<Wish> {
+  db.places.all().map(row => Wish { item_id: row.key(), pile: row.value().pile })
+}
+
+// This runs after every change. An item that's set aside keeps its row, for when it comes back.
+pub fn update(before: State, edit after: State, now: Moment) {
+  for id in after.places.all().keys() {
+    if not after.items.has(id) { after.places.remove(id) }
+  }
+
+  for id, pile in sorting.sort(
+    after,
+    after.choice.buyer_ids,
+    wishes: strongest_first(before, after),
+  ) {
+    last = after.places.get(id)?.pile
+    if last == pile { continue }
+    after.places.put(id, Place { pile, moved: last.map(from => Move { from, at: now }) })
+  }
+}
+
+// How many of a pile's items had a number. Those whose grades haven't changed count before any that
+// have, and those before any that were set aside.
+data Support { unchanged: Int = 0, changed: Int = 0, returning: Int = 0 }
+
+// When a pile splits, or two become one, this order decides which keeps the number.
+fn strongest_first(before: State, after: State) -> List<Wish> {
+  (buyer_ids, was_placed) = (after.choice.buyer_ids, current(before))
+  var groups = Map<(Answers, Int), (Wish, Support)>()
+  for wish in last_piles(after) {
+    answers = sorting.answers(after, wish.item_id, buyer_ids)
+    is_unchanged = answers == sorting.answers(before, wish.item_id, buyer_ids)
+    edit support = groups.get_or_insert((answers, wish.pile), (copy wish, Support {})).1
+    if not was_placed.has(wish.item_id) {
+      support.returning += 1
+    } else if is_unchanged {
+      support.unchanged += 1
+    } else {
+      support.changed += 1
+    }
+  }
+
+  ranked = groups.values().sorted_by(((_, it)) => (-it.unchanged, -it.changed, -it.returning))
+  ranked.map(((wish, _)) => wish)
+}

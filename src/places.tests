@@ -1,0 +1,80 @@
+import test_tabs { css }
+import server/scenarios { day, kill, start, wait }
+import ./cooperative { cooperative }
+import ./main { play }
+import ./people { sorter }
+import ./piles { piles_shown }
+import ./sorting { Mark, lines_of, state_of }
+
+// Takes a State through several tables of answers, as `state_of` reads them, and returns each
+// item's pile at the end.
+fn piles_after(steps: [List<Text>]) -> List<Int?> {
+  var db = State {}
+  for lines in steps {
+    var next = state_of(lines)
+    next.choice.buyer_ids = List.filled_by(lines.first()?.size else 0, buyer => "{buyer}")
+    next.places = copy db.places
+    update(db, edit next, Moment.epoch())
+    db = next
+  }
+
+  piles = current(db)
+  List.filled_by(db.items.size(), item => piles.get("{item}"))
+}
+
+test "when two piles become one, the larger keeps its number, and the others keep theirs" {
+  expect piles_after([["aa", "ab", "ab", "bb"]]) == [1, 2, 2, 3]
+  expect piles_after([["aa", "ab", "ab", "bb"], ["a", "a", "a", "b"]]) == [2, 2, 2, 3]
+}
+
+test "when a new buyer splits a pile, the larger part keeps its number" {
+  expect piles_after([["a", "a", "a", "b"], ["aa", "ab", "ab", "bb"]]) == [3, 1, 1, 2]
+}
+
+test "items that are regraded are the ones that move, however many they are" {
+  expect piles_after([["a", "a", "a"], ["b", "b", "a"]]) == [2, 2, 1]
+}
+
+test "an item that was set aside gets its number back, unless that would move another" {
+  expect piles_after([["a", "b"], ["?", "b", "c"], ["a", "b", "c"]]) == [1, 2, 3]
+  expect piles_after([["a", "a"], ["?", "a"], ["a", "b"]]) == [2, 1]
+}
+
+test "with the same buyers, an item whose grades haven't changed never moves" (
+  histories: List<((Mark, Mark, Mark), (Mark, Mark, Mark), (Mark, Mark, Mark), Bool)>,
+) {
+  (first, second) = (lines_of(histories.map(it => it.0)), lines_of(histories.map(it => it.1)))
+  third = lines_of(histories.map(it => if it.3 { it.2 } else { it.1 }))
+  (before, after) = (piles_after([first, second]), piles_after([first, second, third]))
+  for i in 0..histories.size { expect second[i] != third[i] or before[i] == after[i] }
+}
+
+// ## Through the page
+
+test "numbers outlast a restart, and an item that has moved is marked for a week"
+    with scenarios, test_tabs {
+  play(() => {
+    coop = cooperative(["Eco", "Vale"])
+    coop.choose(["Vale"])
+    kill()
+    start([])
+    ana = sorter("ana")
+    tab = ana.open_tab("/")
+    expect piles_shown(tab) == [
+      "1: Clear bottles, Green bottles was in 2, Oil bottles",
+      "3: Blue tubs, Red tubs",
+      "4: White tubs",
+      "5: Foam",
+    ]
+    tab.visit("/items/{coop.item("Green bottles")}")
+    expect tab.has_text(css(".answer"), "It was in pile 2 until March 1, 2027.")
+
+    tab.close()
+    for (days, marks) in [(6, 1), (2, 0)] {
+      wait(day * days)
+      later = ana.open_tab("/")
+      expect later.count(css(".moved")) == marks
+      later.close()
+    }
+  })
+}
