@@ -19,8 +19,6 @@ pub fn all(db: State) -> List<Item> {
   db.items.all_by(it => it.name).map(row => shown(row.key(), row.value()))
 }
 
-export query list(_user: User, db: State) -> List<Item> { all(db) }
-
 // Returns the new item's id.
 export mutation add(_user: User, edit db: State, edit tx: Tx, description: Description) -> Text {
   id = tx.new_id()

@@ -1,6 +1,7 @@
 import test_tabs { css }
 import server/scenarios { TestClient, anonymous, kill, start }
 import ../share/descriptions { Name }
+import ./overviews
 import ./people { seller, sorter }
 import ./cooperative { cooperative }
 import ./gradings
@@ -21,8 +22,8 @@ test "an item is added once, even if it's sent again after the server is killed"
     kill()
     start([])
     expect add_item(same_call, "Cans") == id
-    expect ana.send(Server.items.list()).size == 1
-    expect anonymous().send(Server.items.list()) fails e and e.kind is :signed_out
+    expect ana.send(Server.overviews.of_items()).rows.size == 1
+    expect anonymous().send(Server.overviews.of_items()) fails e and e.kind is :signed_out
   })
 }
 
@@ -100,8 +101,8 @@ test "a member adds an item, but not one that's blank or already listed" with te
     tab.click("Add item")
     expect tab.texts(css("h1")) == ["Green jars"]
     tab.click("Items")
-    expect tab.texts(css("tbody tr")) == ["Green jars Glass", "Papelão Plastic"]
-    expect ana.send(Server.items.list())[0].description
+    expect tab.texts(css("tbody tr")) == ["Green jars None Glass", "Papelão None Plastic"]
+    expect ana.send(Server.overviews.of_items()).rows[0].item.description
       == Description { name: "Green jars", material: :glass, shape: :jar, tint: :green }
   })
 }

@@ -9,6 +9,7 @@ import ./gradings
 import ./items
 import ./lookup
 import ./month
+import ./overviews
 import ./people
 import ./piles
 import ./questions
@@ -30,6 +31,7 @@ pub fn add(edit router: backend.Router) {
   items.add_routes(edit router)
   lookup.add_routes(edit router)
   month.add_routes(edit router)
+  overviews.add_routes(edit router)
   people.add_routes(edit router)
   piles.add_routes(edit router)
   questions.add_routes(edit router)

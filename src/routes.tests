@@ -1,8 +1,9 @@
 // These tests find each export by themselves, so they cover any that's added later.
+import calls { Seen }
 import server/access_test { Customer }
 import server/scenarios { anonymous }
 import server/two_worlds
-import ./buyers { Details }
+import ./buyers { Buyer, Details, add_buyer }
 import ./main { play }
 import ./people { coordinator, id_of, seller, sorter }
 
@@ -24,6 +25,10 @@ test "only a coordinator can tell what a member's username is" {
       () => boss.post_call(Server.people.invite("Ana", "ana", :sorter)),
       () => boss.post_call(Server.people.invite("Ana", "aninha", :sorter)),
     )
+
+    // The test can't make up these two calls by itself.
+    _ = bia.post_call(Server.month.choose(Seen.of(List<Buyer>()), []))
+    _ = bia.post_call(Server.example.load(:english))
   })
 }
 
@@ -44,7 +49,7 @@ test "a sorter can't tell what a buyer's phone number or notes are" {
 const not_for_sorters = """
   /_calls/* except /_calls/account/* /_calls/session /_calls/sign_out /_calls/items/*
   /_calls/buyers/list /_calls/buyers/one /_calls/gradings/sheet /_calls/month/current
-  /_calls/piles/guide /_calls/questions/* /_calls/lookup/item
+  /_calls/piles/guide /_calls/overviews/* /_calls/questions/* /_calls/lookup/item
   """
 
 const not_for_sellers = "/_calls/example/* /_calls/month/* except /_calls/month/current"
@@ -54,6 +59,9 @@ fn set_up_members(name: Str) -> Customer {
   (boss, ana, bia) = (coordinator(), sorter(name), seller("seller-{name}"))
   (signed_out, leaver) = (sorter("old-{name}"), seller("left-{name}"))
   expect signed_out.post("/_calls/sign_out", "").status() == 204
+  spare = Buyer { id: add_buyer(bia, "Spare {name}"), name: "Spare {name}" }
+  bia.send(Server.buyers.remove(Seen.of(spare)))
+  _ = add_buyer(bia, "Buyer {name}")
   Customer {
     people: [copy bia, copy ana],
     staff: [copy boss],
