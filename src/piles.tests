@@ -95,3 +95,15 @@ test "a sorter searches for an item, and adds it if it isn't there" {
     expect tab.texts(css(".set-aside li")) == ["Egg boxes", "Oil bottles"]
   })
 }
+
+test "each pile has a sign, which prints without the rest of the page" {
+  play(() => {
+    _ = cooperative(["Vale"])
+    tab = sorter("ana").open_tab("/")
+    tab.click("Signs to print")
+    tab.set_printing(true)
+    expect tab.texts(css(".sign h2")) == ["1", "2", "3", "4"] and not tab.is_visible("Print")
+    expect tab.texts(css(".sign"))[1]
+      == "2 Blue tubs Red tubs Vale Colored For Vale. Chosen by Admin on March 1, 2027."
+  })
+}

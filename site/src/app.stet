@@ -14,6 +14,7 @@ import ./month_screen
 import ./people_screen
 import ./piles_screen
 import ./questions_screen
+import ./signs_screen
 import ./sign_in { Doorway, SignInForm }
 
 const config = site.Config {}

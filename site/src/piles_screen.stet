@@ -1,4 +1,5 @@
 // The first screen, which has this month's piles and a search for the item in one's hand.
+import icons { Icon }
 import locale
 import messages
 import time
@@ -18,6 +19,7 @@ table Say                         | text: Literal? {
   no_buyers                       | `The piles will appear once the coordinator has ticked this month's buyers.`
   earlier_month                   | `These buyers were chosen in an earlier month. The piles stay as they are until the coordinator confirms or changes them.`
   choose                          | `Choose buyers`
+  signs                           | `Signs to print`
   search                          | `What have you got?`
   set_aside(count: Int)           | `{count, plural, one {Set aside: # item} other {Set aside: # items}}`
   set_aside_detail                | `A buyer has yet to grade these, so keep them out of every pile.`
@@ -36,6 +38,9 @@ view PilesScreen(edit find: Text = "") at "/" in Shell {
       <h1>{say(:pile_count(@guide.piles.size))}</h1>
       if not @current.buyers.is_empty() { <p>{describe(@current)}</p> }
     </hgroup>
+    if not @guide.piles.is_empty() {
+      <a class="button ghost wide-only" href="/signs"><Icon name={icons.printer}/>{say(:signs)}</a>
+    }
   </header>
   if warning_for(@current) is some(warning) {
     <div class="alert warning row">

@@ -1,0 +1,53 @@
+// A sign to hang over each pile, for those who sort with no phone. Each prints on its own sheet.
+import icons { Icon }
+import messages
+import ../../src/month
+import ../../src/piles { Pile }
+import ./layout { Shell }
+import ./pictures { Picture }
+import ./pile_card { PileNumber, Sales }
+import ./piles_screen
+
+table Say | text: Literal? {
+  title   | `Signs`
+  intro   | `There's one to hang over each pile, and each prints on its own sheet.`
+  print   | `Print`
+  empty   | `There are no piles to make signs for.`
+}
+
+Say is translated
+
+view SignsScreen() at "/signs" in Shell {
+  live current = await Server.month.current()
+  live guide = await Server.piles.guide()
+
+  <title>{say(:title)}</title>
+  <header>
+    <hgroup><h1>{say(:title)}</h1><p>{say(:intro)}</p></hgroup>
+    <button class="primary" on.click={Window.print()}>
+      <Icon name={icons.printer}/>{say(:print)}
+    </button>
+  </header>
+  if @guide.piles.is_empty() { <p class="empty">{say(:empty)}</p> }
+  <div class="signs">
+    for pile in @guide.piles {
+      <Sign pile={pile} footnote={piles_screen.describe(@current)}/>
+    }
+  </div>
+}
+
+view Sign(pile: Pile, footnote: Str) {
+  <article class="card sign" class.crowded={pile.items.size > 9}>
+    <h2><PileNumber number={pile.number}/></h2>
+    <ul>
+      for item in pile.items {
+        <li>
+          <Picture shape={item.description.shape} tint={item.description.tint}/>
+          {item.description.name}
+        </li>
+      }
+    </ul>
+    <Sales pile={pile}/>
+    <small class="muted">{footnote}</small>
+  </article>
+}
