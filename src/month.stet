@@ -6,6 +6,7 @@ import server/backend { Now, Tx, User }
 import ./access
 import ./account
 import ./buyers { Buyer }
+import ./items { Item }
 import ./sorting
 import ./state { Choice, State }
 
@@ -58,7 +59,13 @@ pub data Outcome { piles: Int, to_ask: Int }
 // `if_switched` is the outcome if just this buyer's tick were the other way.
 pub data Candidate { buyer: Buyer, is_ticked: Bool, if_switched: Outcome }
 
-pub data Preview { outcome: Outcome, saved: Outcome, candidates: List<Candidate> }
+// `piles` has the items that would share each pile.
+pub data Preview {
+  outcome: Outcome,
+  saved: Outcome,
+  piles: List<List<Item>>,
+  candidates: List<Candidate>,
+}
 
 export query preview(user: User, db: State, ticked: List<Text>) -> Preview {
   access.permit(user.role, :choose_buyers)
@@ -70,7 +77,19 @@ export query preview(user: User, db: State, ticked: List<Text>) -> Preview {
     Candidate { buyer, is_ticked, if_switched: outcome(db, switched) }
   })
 
-  Preview { outcome: outcome(db, ids), saved: outcome(db, db.choice.buyer_ids), candidates }
+  Preview {
+    outcome: outcome(db, ids),
+    saved: outcome(db, db.choice.buyer_ids),
+    piles: grouped(db, ids),
+    candidates,
+  }
+}
+
+fn grouped(db: State, buyer_ids: [Text]) -> List<List<Item>> {
+  numbers = sorting.sort(db, buyer_ids)
+  var piles = Map<Int, List<Item>>()
+  for id, number in numbers { piles.get_or_insert(number, []).push(items.find(db, id)) }
+  piles.values()
 }
 
 fn outcome(db: State, buyer_ids: [Text]) -> Outcome {

@@ -84,6 +84,8 @@ test "the coordinator sees what each tick would come to, before anything is save
     tab.click("Eco")
     expect tab.texts(css(".outcome dd")) == ["5", "Now 4", "1", "Now 0"]
     expect tab.texts(css(".candidate small"))[1] == "Without them: 4 piles, 1 item to ask about"
+    expect tab.count(css(".heaps li")) == 5
+    expect tab.count(css(".heaps li[aria-label='Red tubs and Blue tubs'] svg")) == 2
     expect coop.chosen() == ["Vale"]
     tab.click("Vale")
     tab.click("Use these buyers")

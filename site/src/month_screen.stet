@@ -5,8 +5,10 @@ import messages
 import router
 import ../../src/account
 import ../../src/buyers { Buyer }
+import ../../src/items { Item }
 import ../../src/month { Outcome, Preview }
 import ./layout { Shell }
+import ./pictures { Picture }
 
 table Say                             | text: Literal? {
   title                               | `This month's buyers`
@@ -33,7 +35,7 @@ view MonthScreen() at "/month" in Shell {
   live current = await Server.month.current()
 
   <title>{say(:title)}</title>
-  <hgroup><h1>{say(:title)}</h1><p>{say(:intro)}</p></hgroup>
+  <header><hgroup><h1>{say(:title)}</h1><p>{say(:intro)}</p></hgroup></header>
   if not @me.may.has(:choose_buyers) {
     <p class="alert">{say(:only_coordinator)}</p>
   } else if @everyone.is_empty() {
@@ -90,7 +92,22 @@ view Chooser(everyone: List<Buyer>, saved: List<Buyer>) {
         {say(:use)}
       </button>
     </div>
+    if @preview.value is some(shown) and not shown.piles.is_empty() { <Heaps piles={shown.piles}/> }
   </div>
+}
+
+// The piles as they would be, in pictures.
+view Heaps(piles: List<List<Item>>) {
+  <ul class="heaps" aria-label={say(:piles)}>
+    for pile in piles key pile[0].id {
+      names = locale.list(pile.map(item => item.description.name))
+      <li aria-label={names} title={names}>
+        for item in pile {
+          <Picture shape={item.description.shape} tint={item.description.tint}/>
+        }
+      </li>
+    }
+  </ul>
 }
 
 fn effect_of(buyer: Buyer, preview: Preview?) -> Text {
