@@ -1,4 +1,5 @@
-.subject { --picture-size: 5.5rem; display: flex; align-items: center; gap: 1rem; overflow-wrap: anywhere }
+.subject { --picture-size: 5.5rem; display: flex; flex: 1 1 18rem; align-items: center; gap: 1rem; overflow-wrap: anywhere }
+.subject h1 { margin: 0 }
 .subject p { margin: .15rem 0 0 }
 .hint { white-space: pre-line }
 

@@ -3,3 +3,5 @@ nav a { position: relative }
 
 /* On a phone the label is under its icon, and the tally goes on the icon's corner. */
 @media (width < 48rem) { .tally { position: absolute; top: 0; left: calc(50% + .5rem) } }
+
+@media print { header { display: none } }

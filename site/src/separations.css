@@ -2,8 +2,8 @@
 .separation { display: flex; align-items: start; gap: .9rem; padding: .8rem 1rem }
 .separation div { flex: 1; min-width: 0; overflow-wrap: anywhere }
 .separation h3 { margin: 0 0 .2rem; font-size: 1rem }
-.separation p { margin: 0; color: var(--muted-foreground) }
-.separation b { color: var(--foreground); font-weight: 500 }
+.separation p { margin: .15rem 0 0; color: var(--muted-foreground) }
+.separation b { color: var(--foreground); font-weight: 600 }
 .place { font-size: 1.35rem }
 .likenesses { --picture-size: 2.25rem; display: flex }
 

@@ -36,7 +36,7 @@ pub view SheetTable(sheet: Sheet, may_change: Bool) {
   live columns = [
     data_table.column("name", say(:item), cell_class: "wrap"),
     data_table.column("material", say(:material), filter: true, cell_class: "wide-only"),
-    data_table.column("grade", say(:grade), filter: true),
+    data_table.column("grade", say(:grade), filter: true, cell_class: "card-top"),
   ]
   live rows = sheet.lines.map(line => Row(line))
   live table = data_table.table(
