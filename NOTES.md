@@ -22,7 +22,7 @@ The brief doesn't settle these, so each says what the app does until the owner d
 |-|-|-|-|
 | See piles, items, grades and what's left to ask | yes | yes | yes |
 | Add an item | yes | yes | yes |
-| Edit or remove an item | their own, until it's graded | yes | yes |
+| Edit or remove an item, or change its photo | their own, until it's graded | yes | yes |
 | Add, edit or remove buyers and their grades | | yes | yes |
 | Record an item's grade | | yes | yes |
 | See a buyer's phone number and notes | | yes | yes |
@@ -36,3 +36,4 @@ The brief doesn't settle these, so each says what the app does until the owner d
 - Removing an item or a buyer removes the grades that were recorded for it.
 - A pile keeps its number. While the buyers stay the same, an item only moves if its own grades change. When new buyers split or join piles, the larger part keeps the number, so the numbers can have gaps.
 - An item that has moved to another pile is marked with its old one for a week.
+- The page shrinks a photo before sending it, which also drops any record of where it was taken. Each member's photos may take up 200 MB.

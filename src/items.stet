@@ -6,9 +6,11 @@ import ./access
 import ./naming
 import ./state { State }
 
-pub data Item { key id: Text, description: Description }
+pub data Item { key id: Text, description: Description, photo_id: Text? }
 
-fn shown(id: Str, saved: state.Item) -> Item { Item { id, description: saved.description } }
+fn shown(id: Str, saved: state.Item) -> Item {
+  Item { id, description: saved.description, photo_id: saved.photo?.id }
+}
 
 pub fn find(db: State, id: Str) -> Item {
   shown(id, db.items.get(id) else fail calls.not_found("That item has been removed."))

@@ -1,6 +1,7 @@
 // The server's routes.
 import server/backend
 import server/http
+import server/verbs { Verbs }
 import ./account
 import ./buyers
 import ./example
@@ -11,6 +12,7 @@ import ./lookup
 import ./month
 import ./overviews
 import ./people
+import ./photos
 import ./piles
 import ./questions
 import ./state { database }
@@ -33,6 +35,8 @@ pub fn add(edit router: backend.Router) {
   month.add_routes(edit router)
   overviews.add_routes(edit router)
   people.add_routes(edit router)
+  photos.add_routes(edit router)
+  router.stream("GET /photos/:id", photos.send)
   piles.add_routes(edit router)
   questions.add_routes(edit router)
   backend.add_sign_out(edit router, database)

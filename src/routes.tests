@@ -1,9 +1,11 @@
 // These tests find each export by themselves, so they cover any that's added later.
 import calls { Seen }
 import server/access_test { Customer }
-import server/scenarios { anonymous }
+import server/scenarios { TestClient, anonymous }
 import server/two_worlds
 import ./buyers { Buyer, Details, add_buyer }
+import ./items { add_item }
+import ./photos { upload }
 import ./main { play }
 import ./people { coordinator, id_of, seller, sorter }
 
@@ -25,10 +27,7 @@ test "only a coordinator can tell what a member's username is" {
       () => boss.post_call(Server.people.invite("Ana", "ana", :sorter)),
       () => boss.post_call(Server.people.invite("Ana", "aninha", :sorter)),
     )
-
-    // The test can't make up these two calls by itself.
-    _ = bia.post_call(Server.month.choose(Seen.of(List<Buyer>()), []))
-    _ = bia.post_call(Server.example.load(:english))
+    call_the_rest(bia)
   })
 }
 
@@ -42,14 +41,22 @@ test "a sorter can't tell what a buyer's phone number or notes are" {
       () => bia.post_call(Server.buyers.add(Details { name: "Eco", phone: "111", notes: "Slow" })),
       () => bia.post_call(Server.buyers.add(Details { name: "Eco", phone: "222", notes: "Fair" })),
     )
+    call_the_rest(ana)
   })
+}
+
+// `two_worlds` can't make up these calls by itself.
+fn call_the_rest(outsider: TestClient) {
+  _ = outsider.post_call(Server.month.choose(Seen.of(List<Buyer>()), []))
+  _ = outsider.post_call(Server.example.load(:english))
+  _ = outsider.post_call(Server.photos.set(add_item(outsider, "Cans"), upload()))
 }
 
 // What a role may use is listed after `except`, so a route that's added later has to refuse it.
 const not_for_sorters = """
   /_calls/* except /_calls/account/* /_calls/session /_calls/sign_out /_calls/items/*
   /_calls/buyers/list /_calls/buyers/one /_calls/gradings/sheet /_calls/month/current
-  /_calls/piles/guide /_calls/overviews/* /_calls/questions/* /_calls/lookup/item
+  /_calls/piles/guide /_calls/photos/* /_calls/overviews/* /_calls/questions/* /_calls/lookup/item
   """
 
 const not_for_sellers = "/_calls/example/* /_calls/month/* except /_calls/month/current"
@@ -62,6 +69,7 @@ fn set_up_members(name: Str) -> Customer {
   spare = Buyer { id: add_buyer(bia, "Spare {name}"), name: "Spare {name}" }
   bia.send(Server.buyers.remove(Seen.of(spare)))
   _ = add_buyer(bia, "Buyer {name}")
+  ana.send(Server.photos.set(add_item(ana, "Item {name}"), upload()))
   Customer {
     people: [copy bia, copy ana],
     staff: [copy boss],

@@ -1,5 +1,7 @@
 // What the server saves, and the rules that it follows. Rows are held in memory, and each change is
 // synced to a log on disk before the reply is sent.
+import server/attachments
+import server/backend_uploads { SavedFile }
 import server/members
 import server/private_rows { Private }
 import server/saved_state
@@ -13,7 +15,8 @@ import ./roles { Role }
 pub type UserName = Text
   where not it.is_blank() and it.char_count() <= 100, "Enter a name of up to 100 characters."
 
-pub data Item { description: Description, added_by: Text }
+pub data Photo { id: Text, file: SavedFile }
+pub data Item { description: Description, added_by: Text, photo: Photo? = none }
 
 pub data ItemIndexes { name: store.Index<Text> }
 
@@ -89,11 +92,13 @@ pub const store_options: saved_state.Options = saved_state.Options {
     // So that a coordinator who leaves can be removed by another.
     top_role: Role.coordinator.rank(),
   },
+  files: attachments.Options { max_bytes_per_owner: 200_000_000 },  // about 2,000 photos
 }
 
 pub State is saved_state.Stored {
   keeps_members = true
   keeps_jobs = true
+  keeps_files = true
   staff_role = Role.coordinator.rank()  // The lowest rank for an export that takes `Staff`.
 
   fn add_to_change(before: State, edit after: State, edit tx: saved_state.Tx) {

@@ -12,6 +12,7 @@ import ../../src/lookup { Lookup }
 import ../../src/piles { Pile }
 import ./layout { Shell }
 import ./opinions { Opinions }
+import ./photo_card { PhotoCard }
 import ./pictures { MaterialTag, Picture }
 import ./pile_card { ItemTiles, PileNumber }
 import ./separations { Separations }
@@ -62,6 +63,7 @@ view ItemScreen(id: Text) at "/items/{id}" in Shell {
       if not @found.separations.is_empty() { <Separations separations={@found.separations}/> }
     </div>
     <div class="stack">
+      <PhotoCard item={@found.item} may_change={@found.may_change}/>
       <Opinions
         item={@found.item}
         opinions={@found.opinions}
