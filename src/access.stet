@@ -1,6 +1,6 @@
 // Who may do what. Every member may read the guide and add an item, and for anything more an export
 // asks here. `State.rules` stops one that forgets.
-import calls
+import calls { CallError }
 import server/backend { Tx }
 import server/private_rows { Private }
 import ./roles { Role }
@@ -10,29 +10,29 @@ import ./state { Contact, Item, State }
 pub type Action = deal_with_buyers | choose_buyers
 
 // Returns why a role may not do something, or none if it may.
-table refusal(role: Role, action: Action) -> Str? {
+table refusal(role: Role, action: Action) -> CallError? {
   :coordinator | _                 => none
   :seller      | :deal_with_buyers => none
-  _            | :deal_with_buyers => "Only those who deal with buyers can change buyers and grades."
-  _            | :choose_buyers    => "Only the coordinator can change this month's buyers."
+  _            | :deal_with_buyers => calls.forbidden("Only those who deal with buyers can change buyers and grades.")
+  _            | :choose_buyers    => calls.forbidden("Only the coordinator can change this month's buyers.")
 }
 
 pub fn may(rank: Int, action: Action) -> Bool { refusal(roles.with_rank(rank), action) is none }
 
 pub fn permit(rank: Int, action: Action) {
-  if refusal(roles.with_rank(rank), action) is some(reason) { fail calls.forbidden(reason) }
+  if refusal(roles.with_rank(rank), action) is some(reason) { fail reason }
 }
 
 // A grade is for the item as it was described, so editing a graded item is as good as changing its
 // grades.
-pub fn item_refusal(db: State, user_id: Str, rank: Int, id: Str, saved: Item) -> Str? {
+pub fn item_refusal(db: State, user_id: Str, rank: Int, id: Str, saved: Item) -> CallError? {
   if may(rank, :deal_with_buyers) { return none }
   if saved.added_by != user_id {
-    return "Someone else added that item, so ask a seller to change it."
+    return calls.forbidden("Someone else added that item, so ask a seller to change it.")
   }
 
   if db.gradings.count_under(id) > 0 {
-    return "A buyer has graded that item, so ask a seller to change it."
+    return calls.forbidden("A buyer has graded that item, so ask a seller to change it.")
   }
 
   none
@@ -41,9 +41,7 @@ pub fn item_refusal(db: State, user_id: Str, rank: Int, id: Str, saved: Item) ->
 // Returns the item if the member may edit or remove it.
 pub fn item_to_change(db: State, tx: Tx, id: Str) -> Item {
   saved = db.items.get(id) else fail calls.not_found("That item has been removed.")
-  if item_refusal(db, tx.user_id, tx.role, id, saved) is some(reason) {
-    fail calls.forbidden(reason)
-  }
+  if item_refusal(db, tx.user_id, tx.role, id, saved) is some(reason) { fail reason }
 
   saved
 }

@@ -11,7 +11,7 @@ import ./pictures { MaterialTag, Picture }
 table Say      | text: Literal? {
   new_title    | `Add an item`
   edit_title   | `Edit this item`
-  keep_meaning | `Its grades stay as they are. If it is really a different thing, add a new item.`
+  keep_meaning | `Its grades stay as they are. If it's really a different thing, add a new item.`
   name         | `Name`
   material     | `Material`
   shape        | `Shape`

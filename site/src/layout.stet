@@ -1,6 +1,7 @@
 // What the screens share.
 import avatar { Avatar }
 import icons { Icon }
+import locale
 import messages
 import router
 import widgets/dialog
@@ -27,12 +28,23 @@ table Say          | text: Literal? {
   sign_out         | `Sign out`
   copy_message     | `Copy a message`
   copied           | `Copied. Paste it into WhatsApp.`
-  not_copied       | `The browser would not copy it.`
+  not_copied       | `The browser wouldn't copy it.`
 }
 
 Say is translated
 
 pub fn role_name(role: Role) -> Text { say(:role(role)) }
+
+pub data Language { name: Text, address: Href }
+
+// A browser's own language is used until someone follows a link to the other.
+pub fn other_language() -> Language {
+  if locale.language() == "en" {
+    Language { name: "Português", address: "?lang=pt-BR" }
+  } else {
+    Language { name: "English", address: "?lang=en" }
+  }
+}
 
 // Goes around every screen, including the sign-in form.
 pub view Layout(children: view()) {
@@ -94,6 +106,7 @@ view AccountMenu(me: account.Me) {
     if me.role is :coordinator {
       <menus.MenuLink href="/people">{say(:people)}</menus.MenuLink>
     }
+    <menus.MenuLink href={other_language().address}>{other_language().name}</menus.MenuLink>
     <menus.MenuItem on.click={Server.sign_out("/")}>{say(:sign_out)}</menus.MenuItem>
   </menus.Menu>
 }

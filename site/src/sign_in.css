@@ -1,5 +1,5 @@
 .doorway { width: 100%; max-width: 25rem; margin: 6vh auto 0; padding: 1rem }
-.doorway hgroup { text-align: center }
+.doorway hgroup, .language { text-align: center }
 .parade { --picture-size: 3.25rem; display: flex; justify-content: center }
 
 .sign-in-again { width: 27rem; border: 0; background: none; box-shadow: none }

@@ -33,6 +33,7 @@ pub view Doorway(children: view()) {
     </div>
     <hgroup><h1>{say(:app_name)}</h1><p>{say(:motto)}</p></hgroup>
     <div class="card stack">children()</div>
+    <a class="language" href={layout.other_language().address}>{layout.other_language().name}</a>
   </div>
 }
 

@@ -1,0 +1,39 @@
+import test_tabs { css, open_blank_tab }
+import server/scenarios
+import ./main { play }
+import ./people { coordinator, sorter }
+import ./example
+
+with scenarios, test_tabs
+
+test "a Brazilian phone gets the guide, its reasons and its refusals in Portuguese" {
+  play(() => {
+    coordinator().send(Server.example.load(:portuguese))
+    (_, tab) = (sorter("ana"), open_blank_tab())
+    tab.set_language("pt-BR")
+    tab.visit("/")
+    tab.type("Usuário", "ana")
+    tab.type("Senha", "a-password")
+    tab.click("Entrar")
+    expect tab.texts(css("h1")) == ["9 montes"]
+    tab.type("O que você achou?", "oleo")
+    tab.click("Garrafa de óleo")
+    expect tab.texts(css(".separation p"))[0]
+      == "Plásticos Aurora compra este item como PET colorido, e aquele monte como PET cristal."
+
+    tab.visit("{tab.address()}/edit")
+    tab.type("Nome", "Cobre")
+    tab.click("Salvar")
+    expect tab.is_visible("Outra pessoa adicionou esse item. Peça a alguém de vendas para alterar.")
+  })
+}
+
+test "a member switches language from their menu, and the example follows it" {
+  play(() => {
+    tab = coordinator().open_tab("/")
+    tab.click("Admin")
+    tab.click("Português")
+    tab.click("Carregar um exemplo")
+    expect tab.is_visible("Papelão")
+  })
+}
