@@ -3,7 +3,7 @@
 ## Open questions
 The brief doesn't settle these, so each says what the app does until the owner decides.
 
-1. **Is "we don't buy that" a grade?** It's treated as one. Items that a buyer turns down are alike for that buyer, and are kept apart from all that the buyer does take. Items that every chosen buyer turns down share a pile, which is marked as having no buyer.
+1. **Is "we don't buy that" a grade?** It's treated as one. Items that a buyer turns down are alike for that buyer, and are kept apart from all that the buyer does take. Items that every chosen buyer turns down share a pile, which is marked as having no buyer. That can mix things that other buyers would pay for, so the coordinator is told how many before saving.
 2. **What if no buyer is ticked?** Read word for word, the rule would put everything in one pile, and mixing can't be undone. So there are no piles until a buyer is ticked.
 3. **May the coordinator record grades too?** Yes, since in a small cooperative that's often the same person. There can be several coordinators, so that one can stand in for another.
 4. **Does the choice of buyers end with the month?** No. The piles stay, and everyone is told that they're from an earlier month until a coordinator confirms or changes the buyers. Months go by the clock in São Paulo.

@@ -59,11 +59,12 @@ pub data Outcome { piles: Int, to_ask: Int }
 // `if_switched` is the outcome if just this buyer's tick were the other way.
 pub data Candidate { buyer: Buyer, is_ticked: Bool, if_switched: Outcome }
 
-// `piles` has the items that would share each pile.
+// `piles` has the items that would share each pile, and `unsold` counts those that nobody buys.
 pub data Preview {
   outcome: Outcome,
   saved: Outcome,
   piles: List<List<Item>>,
+  unsold: Int,
   candidates: List<Candidate>,
 }
 
@@ -81,8 +82,14 @@ export query preview(user: User, db: State, ticked: List<Text>) -> Preview {
     outcome: outcome(db, ids),
     saved: outcome(db, db.choice.buyer_ids),
     piles: grouped(db, ids),
+    unsold: db.items.all().keys().count(id => is_unsold(db, id, ids)),
     candidates,
   }
+}
+
+fn is_unsold(db: State, item_id: Str, buyer_ids: [Text]) -> Bool {
+  not buyer_ids.is_empty()
+    and sorting.answers(db, item_id, buyer_ids).all(it => it is some(:not_bought))
 }
 
 fn grouped(db: State, buyer_ids: [Text]) -> List<List<Item>> {

@@ -5,6 +5,7 @@ import ./buyers { Buyer }
 import ./cooperative { cooperative }
 import ./main { play }
 import ./people { coordinator, id_of, invited, seller, sorter }
+import ./example
 
 with scenarios
 
@@ -90,6 +91,19 @@ test "the coordinator sees what each tick would come to, before anything is save
     tab.click("Vale")
     tab.click("Use these buyers")
     expect coop.chosen() == ["Eco"]
+  })
+}
+
+test "the coordinator is warned of items that would have no buyer" with test_tabs {
+  play(() => {
+    boss = coordinator()
+    boss.send(Server.example.load(:english))
+    tab = boss.open_tab("/month")
+    expect tab.texts(css(".unsold")) == ["1 item would have no buyer."]
+    tab.click("Recicla Vale")
+    expect tab.texts(css(".unsold")) == ["10 items would have no buyer, and would share one pile."]
+    tab.click("Plásticos Aurora")
+    expect tab.count(css(".unsold")) == 0 and tab.texts(css(".count")) == ["0", "0"]
   })
 }
 

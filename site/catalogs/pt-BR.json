@@ -136,6 +136,7 @@
   "site/src/month_screen.Say.pile_count: {count, plural, =0 {no piles} one {# pile} other {# piles}}": "{count, plural, =0 {nenhum monte} one {# monte} other {# montes}}",
   "site/src/month_screen.Say.title: This month's buyers": "Compradores do mês",
   "site/src/month_screen.Say.to_ask: Items to ask about": "Itens para perguntar",
+  "site/src/month_screen.Say.unsold: {count, plural, one {# item would have no buyer.} other {# items would have no buyer, and would share one pile.}}": "{count, plural, one {# item ficaria sem comprador.} other {# itens ficariam sem comprador, juntos em um só monte.}}",
   "site/src/month_screen.Say.use: Use these buyers": "Usar estes compradores",
   "site/src/month_screen.Say.with_them: With them: {outcome}": "Com ele: {outcome}",
   "site/src/month_screen.Say.without_them: Without them: {outcome}": "Sem ele: {outcome}",

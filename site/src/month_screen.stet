@@ -22,6 +22,7 @@ table Say                             | text: Literal? {
   and_to_ask(piles: Text, count: Int) | `{piles}, {count, plural, one {# item} other {# items}} to ask about`
   piles                               | `Piles`
   to_ask                              | `Items to ask about`
+  unsold(count: Int)                  | `{count, plural, one {# item would have no buyer.} other {# items would have no buyer, and would share one pile.}}`
   now(count: Int)                     | `Now {count}`
   in_use(names: Text)                 | `The floor is now sorting for {names}.`
   use                                 | `Use these buyers`
@@ -127,6 +128,11 @@ view Figures(preview: Preview) {
     <Figure label={say(:piles)} count={preview.outcome.piles} saved={preview.saved.piles}/>
     <Figure label={say(:to_ask)} count={preview.outcome.to_ask} saved={preview.saved.to_ask}/>
   </dl>
+
+  // Leaving out a buyer can look like a saving, when it really throws good things in with the rest.
+  if preview.unsold > 0 {
+    <p class="warning unsold">{say(:unsold(preview.unsold))}</p>
+  }
 }
 
 view Figure(label: Str, count: Int, saved: Int) {
