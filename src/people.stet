@@ -74,6 +74,7 @@ export mutation invite(
 // For someone who has lost their password or their code. Neither works after this.
 export mutation new_code(staff: Staff, edit _db: State, edit tx: Tx, id: Text) -> ShownOnce {
   member = tx.members.get(id) else fail calls.not_found()
+  if member.disabled { fail calls.invalid("Enable their account first.") }
   permission = members.as_staff(staff)
   members.set_password(edit tx, id, members.no_password(), permission, database)
   (_, code) = password_reset.invite_by_hand(edit tx, member.name, permission, database)

@@ -51,6 +51,21 @@ test "a new code replaces a forgotten password, and keeps the member's role" {
   })
 }
 
+test "a new code replaces one that was lost or has expired, but not for someone who's disabled" {
+  play(() => {
+    boss = coordinator()
+    first = boss.send(Server.people.invite("Ana", "ana", :sorter))
+    renewal = Server.people.new_code(id_of(boss, "ana"))
+    _ = boss.send(renewal)
+    expect anonymous().send(Server.account.choose_password(first, "a-password")) fails _
+    wait(day * 8)
+    anonymous().send(Server.account.choose_password(boss.send(renewal), "a-password"))
+
+    boss.send(Server.people.set_disabled(id_of(boss, "ana"), true))
+    expect boss.send(renewal) fails e and e.message == "Enable their account first."
+  })
+}
+
 test "a coordinator can disable another, but can't lock themselves out" {
   play(() => {
     (cida, first) = (invited("cida", :coordinator), coordinator())
@@ -95,5 +110,17 @@ test "a coordinator changes someone's role, and disables them" with test_tabs {
     office.click("Disable")
     expect bia.send(Server.account.me()) fails e and e.kind is :signed_out
     expect office.texts(css("main li .badge")) == ["Coordinator", "Disabled", "Sorter"]
+  })
+}
+
+test "a coordinator is asked before a new code signs someone out" with test_tabs {
+  play(() => {
+    (ana, office) = (sorter("ana"), coordinator().open_tab("/people"))
+    office.click("Change ana")
+    office.click("Make a new code")
+    expect ana.send(Server.account.me()) succeeds
+    office.click("Make a new code")
+    anonymous().send(Server.account.choose_password(office.texts(css(".code"))[0], "her-password"))
+    expect ana.send(Server.account.me()) fails e and e.kind is :signed_out
   })
 }

@@ -231,6 +231,7 @@
   "text: Choose up to {count} files.": "Escolha no máximo {count} arquivos.",
   "text: Dismiss": "Fechar",
   "text: Done": "Pronto",
+  "text: Enable their account first.": "Reative a conta primeiro.",
   "text: Enter a name of up to 100 characters.": "Digite um nome de até 100 letras.",
   "text: Enter a name of up to 60 characters.": "Digite um nome de até 60 letras.",
   "text: Enter a short username, with no slash in it.": "Digite um usuário curto, sem barra.",
