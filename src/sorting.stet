@@ -20,6 +20,39 @@ pub fn sort(db: State, buyer_ids: [Text], wishes: [Wish] = []) -> Map<Text, Int>
   number_piles(fully_graded(db, buyer_ids), wishes)
 }
 
+// A buyer never finds anything in a pile that they'd grade differently, or have never been asked
+// about.
+pub proof fn no_pile_is_spoiled(db: State, buyer_ids: [Text], wishes: [Wish], a: Text, b: Text) {
+  spec piles = sort(db, buyer_ids, wishes)
+  claim if piles.has(a) and piles.get(a) == piles.get(b) {
+    every buyer in buyer_ids {
+      said(db, b, buyer) is not none and said(db, b, buyer) == said(db, a, buyer)
+    }
+  }
+}
+
+// No other way of sorting these items could suit every buyer with fewer piles, since whatever it
+// puts together is together here too.
+pub proof fn no_pile_is_needless(
+  db: State,
+  buyer_ids: [Text],
+  wishes: [Wish],
+  other_way: Map<Text, Int>,
+) {
+  require every a, pile_a in other_way {
+    every b, pile_b in other_way {
+      pile_a != pile_b or (every buyer in buyer_ids { said(db, a, buyer) == said(db, b, buyer) })
+    }
+  }
+
+  spec piles = sort(db, buyer_ids, wishes)
+  claim every a, pile_a in piles {
+    every b, pile_b in piles {
+      if other_way.has(a) and other_way.get(a) == other_way.get(b) { pile_a == pile_b }
+    }
+  }
+}
+
 // Returns the buyers who grade two items differently, which are the reasons to keep them apart.
 pub fn dividers(db: State, buyer_ids: [Text], a: Str, b: Str) -> List<Text> {
   claim every buyer: Text {
