@@ -1,0 +1,99 @@
+#!/usr/bin/env python3
+"""Runs the built server on a guide that's several times a real one's size, compares its piles with
+a plain model, and prints how long each screen's query takes."""
+import json
+import os
+import random
+import subprocess
+import time
+import urllib.request
+import uuid
+
+ITEMS, BUYERS, CHOSEN = 500, 20, 6
+URL = os.environ["URL"]
+browser = urllib.request.build_opener(
+    urllib.request.ProxyHandler({}), urllib.request.HTTPCookieProcessor()
+)
+
+
+def call(path, **arguments):
+    headers = {"content-type": "application/json", "idempotency-key": str(uuid.uuid4())}
+    request = urllib.request.Request(f"{URL}/_calls/{path}", json.dumps(arguments).encode(), headers)
+    with browser.open(request, timeout=60) as reply:
+        return json.load(reply)
+
+
+def timed(path, **arguments):
+    start = time.monotonic()
+    result = call(path, **arguments)
+    print(f"{path}: {(time.monotonic() - start) * 1000:.0f} ms")
+    return result
+
+
+def wait_until_up():
+    for _ in range(300):
+        try:
+            return browser.open(f"{URL}/healthz").close()
+        except OSError:
+            time.sleep(0.1)
+    raise SystemExit("the server didn't start")
+
+
+def add_items():
+    for number in range(ITEMS):
+        description = {"name": f"Item {number}", "hint": "ã" * 500}
+        call("items/add", description=description)
+
+
+def add_buyer(number, draw):
+    """Returns the buyer's id, and their answer for each item that they've been asked about."""
+    buyer_id = call("buyers/add", details={"name": f"Buyer {number}"})
+    lines = call("gradings/sheet", buyer_id=buyer_id)["lines"]
+    groups = {}
+    for line in lines:
+        answer = draw.choices(["A", "B", "not_bought", None], weights=[80, 10, 9, 1])[0]
+        groups.setdefault(answer, []).append(line)
+    groups.pop(None, None)
+    for answer, group in groups.items():
+        pick = answer if answer == "not_bought" else {"new_grade": answer}
+        call("gradings/record", buyer_id=buyer_id, seen=group, pick=pick)
+    return buyer_id, {line["item"]["id"]: it for it, group in groups.items() for line in group}
+
+
+def expected_piles(sheets):
+    piles = {}
+    for item_id in set.intersection(*(set(sheet) for sheet in sheets)):
+        piles.setdefault(tuple(sheet[item_id] for sheet in sheets), set()).add(item_id)
+    return {frozenset(pile) for pile in piles.values()}
+
+
+def check():
+    call("account/sign_in", username="admin", password="a-long-password")
+    add_items()
+    draw = random.Random(1)
+    sheets = dict(add_buyer(number, draw) for number in range(BUYERS))
+    chosen = list(sheets)[:CHOSEN]
+    timed("month/choose", seen=[], buyer_ids=chosen)
+
+    guide = timed("piles/guide")
+    piles = {frozenset(item["id"] for item in pile["items"]) for pile in guide["piles"]}
+    assert piles == expected_piles([sheets[buyer_id] for buyer_id in chosen])
+    assert len(guide["unplaced"]) == ITEMS - sum(map(len, piles)) == timed("questions/item_count")
+
+    found = timed("lookup/item", id=guide["piles"][0]["items"][0]["id"])
+    assert len(found["separations"]) == len(piles) - 1
+    assert all(separation["reasons"] for separation in found["separations"])
+
+    preview = timed("month/preview", ticked=list(sheets))
+    assert preview["outcome"]["piles"] == len(expected_piles(list(sheets.values())))
+    assert len(timed("overviews/of_items")["rows"]) == ITEMS
+
+
+settings = {"ADMIN_EMAIL": "admin", "ADMIN_PASSWORD": "a-long-password"}
+server = subprocess.Popen([os.environ["PROGRAM"]], env=os.environ | settings, stderr=subprocess.DEVNULL)
+try:
+    wait_until_up()
+    check()
+finally:
+    server.terminate()
+    server.wait()
