@@ -3,6 +3,8 @@ import server/scenarios { TestClient, anonymous, kill, start }
 import ../share/descriptions { Name }
 import ./overviews
 import ./people { seller, sorter }
+import ./buyers
+import ./grades
 import ./cooperative { cooperative }
 import ./gradings
 import ./main { play }
@@ -53,15 +55,25 @@ test "a sorter can change their own item, but only until a buyer has graded it" 
   })
 }
 
-test "an item that a sorter has just renamed isn't graded by its old name" {
+test "an item that a sorter has just renamed isn't graded or removed by its old name" {
   play(() => {
     (coop, ana) = (cooperative([]), sorter("ana"))
     id = add_item(ana, "Egg boxes")
     seen = gradings.line_for(coop.boss, coop.buyer("Eco"), "Egg boxes")
     rename(ana, id, "Copper")
+    expect coop.boss.send(Server.items.remove(Seen.of(seen.item))) fails e
+      and e.code == "changed_elsewhere"
     expect coop.boss.send(
       Server.gradings.record(coop.buyer("Eco"), Seen.of([seen]), :not_bought)
     ) fails e and e.code == "changed_elsewhere"
+  })
+}
+
+test "any name that fits can be saved, however many bytes it takes" {
+  play(() => {
+    (coop, long) = (cooperative([]), each("🧴", "ǰ", "ﷺ", "\u{301}").repeat(60))
+    expect add_item(coop.boss, long) succeeds
+    expect coop.boss.send(Server.grades.add(buyers.add_buyer(coop.boss, long), long)) succeeds
   })
 }
 
@@ -80,6 +92,7 @@ test "a seller edits a graded item, which keeps its pile, and then removes it" w
     tab.click("Remove")
     tab.click("Remove item")
     expect tab.address() == "/items" and tab.count(css("tbody tr")) == 6
+    expect scenarios.stored_rows("places").size == 6
   })
 }
 

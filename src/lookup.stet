@@ -45,7 +45,7 @@ export query item(user: User, db: State, now: Now, id: Text) -> Lookup {
     item: found,
     pile,
     separations: if pile is some(own) { separations(db, found, own, all_piles) } else { [] },
-    opinions: buyers.all(db).map(buyer => opinion(db, id, buyer)).sorted_by(it => not it.is_chosen),
+    opinions: buyers.all(db).map(buyer => opinion(db, id, buyer)),
     may_change: db.items.get(id) is some(saved)
       and access.item_refusal(db, user.id, user.role, id, saved) is none,
   }

@@ -25,6 +25,8 @@ test "a sorter looks up an item, and reads its pile and each reason, closest fir
     ]
     expect tab.texts(css(".separation .pile-number")) == ["4", "1", "2", "5"]
     expect tab.texts(css(".opinions .verdict")) == ["Tubs", "Colored", "Plastic"]
+    expect tab.texts(css(".opinions :is(h2, a)"))
+      == ["This month's buyers", "Eco", "Vale", "Other buyers", "Zeca"]
     expect tab.count(css(".opinions button")) == 0
   })
 }
@@ -40,7 +42,7 @@ test "an item that nobody buys says so, and a buyer who isn't chosen is never a 
   })
 }
 
-test "piles of other materials are folded away" {
+test "piles of other materials are folded away, unless a buyer would mix them" {
   play(() => {
     tab = people.coordinator().open_tab("/")
     tab.click("Load an example")
@@ -48,6 +50,12 @@ test "piles of other materials are folded away" {
     expect tab.texts(css(".separation h3")) == ["Food tins"]
     tab.click("7 piles of other materials")
     expect tab.texts(css(".separation h3")).size == 8
+
+    tab.click("Drink cans at Recicla Vale: Aluminum")
+    tab.click("Glass")
+    tab.click("Drink cans at Plásticos Aurora: Doesn't buy it")
+    tab.click("PP")
+    expect tab.is_visible("5 piles of other materials")
   })
 }
 

@@ -66,6 +66,9 @@ test "a month ends at midnight in São Paulo, and the buyers stay until they're 
     expect month.chosen?.is_earlier_month == true and month.buyers.size == 1
     boss.send(Server.month.choose(Seen.of(month.buyers), [coop.buyer("Eco")]))
     expect boss.send(Server.month.current()).chosen?.is_earlier_month == false
+
+    move_clock(day * 280)  // into January
+    expect coordinator().send(Server.month.current()).chosen?.is_earlier_month == true
   })
 }
 

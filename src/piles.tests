@@ -3,6 +3,7 @@ import server/scenarios { day, move_clock, wait }
 import ./cooperative { cooperative }
 import ./main { play }
 import ./people { coordinator, sorter }
+import ./example
 
 with scenarios, test_tabs
 
@@ -105,5 +106,19 @@ test "each pile has a sign, which prints without the rest of the page" {
     expect tab.texts(css(".sign h2")) == ["1", "2", "3", "4"] and not tab.is_visible("Print")
     expect tab.texts(css(".sign"))[1]
       == "2 Blue tubs Red tubs Vale Colored For Vale. Chosen by Admin on March 1, 2027."
+  })
+}
+
+test "a search reads hints and materials too, lists names first, and draws each item" {
+  play(() => {
+    boss = coordinator()
+    boss.send(Server.example.load(:english))
+    tab = boss.open_tab("/")
+    expect tab.count(css(".pile .tint-green")) == 1 and tab.count(css(".pile .tint-brown")) == 2
+    tab.type("What have you got?", "cap")
+    expect tab.texts(css(".results a")) == ["Bottle caps", "Clear bottles"]
+    tab.type("What have you got?", "glass")
+    expect tab.texts(css(".results a")) == ["Glass jars", "Beer bottles"]
+    expect tab.count(css(".results li:last-child .tint-brown")) == 1
   })
 }
