@@ -30,3 +30,6 @@
 
 .with-aside { display: grid; grid-template-columns: minmax(0, 1fr); gap: 1.5rem; align-items: start }
 @media (width > 62rem) { .with-aside { grid-template-columns: minmax(0, 1fr) 24rem } }
+
+.uploads:not(:has(li)) { display: none }
+h1, h2, .item-name, .list li, .card { overflow-wrap: anywhere }

@@ -1,6 +1,9 @@
 // Scenes run the real main on a simulated network, disk and clock.
 import test_tabs
 import server/scenarios
+import ./buyers
+import ./cooperative { cooperative }
+import ./items
 import ./people { coordinator, seller, sorter }  // so that stet eval has them
 
 // Starts the server, with a coordinator whose username is "admin", and runs a scene.
@@ -11,5 +14,42 @@ pub fn play(scene: fn()) {
 test "a server with no settings starts, and says how to get in" with scenarios, test_tabs {
   scenarios.run(main, () => {
     expect test_tabs.open_tab("/").has_text(test_tabs.css(".alert"), "ADMIN_EMAIL")
+  })
+}
+
+test "no screen is wider than a phone or a tablet, even with the longest names"
+    with scenarios, test_tabs {
+  set_time_limit(2m)
+  play(() => {
+    (coop, long) = (cooperative(["Eco"]), "W".repeat(60))
+    (item_id, buyer_id) = (items.add_item(coop.boss, long), buyers.add_buyer(coop.boss, long))
+    coop.grade("Eco", long, long)
+    tab = people.invited(long, :coordinator).open_tab("/?lang=pt-BR")
+    screens: List<Text> = [
+      "/",
+      "/?find=w",
+      "/items",
+      "/items/{item_id}",
+      "/new-item",
+      "/ask",
+      "/buyers",
+      "/buyers/{buyer_id}",
+      "/buyers/{coop.buyer("Eco")}",
+      "/month",
+      "/people",
+      "/signs",
+    ]
+    var too_wide = List<Text>()
+    for address in screens {
+      tab.visit(address)
+      for width in [360, 800] {
+        tab.resize(width, 800)
+        if tab.overflows_horizontally(test_tabs.css("html")) {
+          too_wide.push("{address} at {width}")
+        }
+      }
+    }
+
+    expect too_wide == []
   })
 }

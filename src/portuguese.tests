@@ -28,6 +28,14 @@ test "a Brazilian phone gets the guide, its reasons and its refusals in Portugue
   })
 }
 
+test "switching language keeps an invitation's code" {
+  play(() => {
+    tab = test_tabs.open_tab("/code#abcd-efgh")
+    tab.click("Português")
+    expect tab.value("Código") == "abcd-efgh"
+  })
+}
+
 test "a member switches language from their menu, and the example follows it" {
   play(() => {
     tab = coordinator().open_tab("/")

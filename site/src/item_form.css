@@ -1,5 +1,5 @@
 form { max-width: 54rem }
-.tiles { display: flex; flex-flow: row wrap; gap: .4rem; border: 0; padding: 0 }
+.tiles { display: grid; grid-template-columns: repeat(auto-fill, minmax(4.5rem, 1fr)); gap: .4rem; border: 0; padding: 0 }
 
 .tiles label {
   position: relative;
@@ -8,10 +8,9 @@ form { max-width: 54rem }
   align-items: center;
   justify-content: center;
   gap: .2rem;
-  min-width: 4.4rem;
   min-height: 2.75rem;
   margin: 0;
-  padding: .45rem .6rem;
+  padding: .45rem .2rem;
   border: 1px solid var(--border);
   border-radius: var(--radius);
   font-size: .85rem;

@@ -5,3 +5,7 @@ nav a { position: relative }
 @media (width < 48rem) { .tally { position: absolute; top: 0; left: calc(50% + .5rem) } }
 
 @media print { header { display: none } }
+
+/* A tablet's bar only has room for the links. */
+@media (48rem <= width < 68rem) { .roomy { display: none } }
+.member { max-width: 9rem; overflow: hidden; text-overflow: ellipsis }

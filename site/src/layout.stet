@@ -39,10 +39,11 @@ pub data Language { name: Text, address: Href }
 
 // A browser's own language is used until someone follows a link to the other.
 pub fn other_language() -> Language {
+  code = router.fragment()  // An invitation's link has its code here.
   if locale.language() == "en" {
-    Language { name: "Português", address: "?lang=pt-BR" }
+    Language { name: "Português", address: "?lang=pt-BR#{code}" }
   } else {
-    Language { name: "English", address: "?lang=en" }
+    Language { name: "English", address: "?lang=en#{code}" }
   }
 }
 
@@ -70,7 +71,9 @@ pub view Shell(children: view()) in Layout {
 
   <div class="shell">
     <header>
-      <a class="brand" href="/"><Icon name={icons.recycle}/>{say(:app_name)}</a>
+      <a class="brand" href="/" aria-label={say(:app_name)}>
+        <Icon name={icons.recycle}/><span class="roomy">{say(:app_name)}</span>
+      </a>
       <nav>
         <NavLink section="" icon={icons.boxes} href="/">{say(:piles)}</NavLink>
         <NavLink section="items" icon={icons.milk} href="/items">{say(:items)}</NavLink>
@@ -100,7 +103,7 @@ view AccountMenu(me: account.Me) {
   <menus.Menu class="ghost" aria-label={me.name}>
     view label() {
       <Avatar name={me.name}/>
-      <span class="wide-only">{me.name}</span>
+      <span class="wide-only roomy member">{me.name}</span>
     }
     <menus.MenuLink href="/account">{say(:account)}</menus.MenuLink>
     if me.role is :coordinator {

@@ -3,7 +3,7 @@
   height: var(--picture-size, 2.5rem);
   flex: none;
   fill: none;
-  stroke: light-dark(#33302a, #d9d5cc);
+  stroke: light-dark(#33302a, #5a564e);
   stroke-width: 1.5;
   stroke-linecap: round;
   stroke-linejoin: round;
@@ -15,7 +15,7 @@ circle { stroke: none }
 .spot-2 { fill: #2f7fd6 }
 .spot-3 { fill: #2f9e55 }
 
-.tint-clear { --tint: #a5dcf044 }
+.tint-clear { --tint: #e2f3f9 }
 .tint-white { --tint: #fff }
 .tint-gray { --tint: #b4b9bf }
 .tint-black { --tint: #2b2b2e; stroke: light-dark(#77736b, #d9d5cc) }

@@ -42,15 +42,15 @@ view PilesScreen(edit find: Text = "") at "/" in Shell {
       <a class="button ghost wide-only" href="/signs"><Icon name={icons.printer}/>{say(:signs)}</a>
     }
   </header>
+  if @guide.piles.is_empty() and @guide.unplaced.is_empty() {
+    <FirstSteps offers_example={@me.may.has(:choose_buyers)}/>
+    return
+  }
   if warning_for(@current) is some(warning) {
     <div class="alert warning row">
       <p>{warning}</p>
       if @me.may.has(:choose_buyers) { <a class="button end" href="/month">{say(:choose)}</a> }
     </div>
-  }
-  if @guide.piles.is_empty() and @guide.unplaced.is_empty() {
-    <FirstSteps offers_example={@me.may.has(:choose_buyers)}/>
-    return
   }
   <input
     class="search"
@@ -92,5 +92,8 @@ view Piles(guide: Guide, has_buyers: Bool) {
       </hgroup>
       <ItemTiles items={guide.unplaced}/>
     </div>
+  }
+  if not guide.piles.is_empty() {
+    <p class="narrow-only"><a href="/signs">{say(:signs)}</a></p>
   }
 }

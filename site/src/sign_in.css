@@ -7,3 +7,5 @@
 .sign-in-again > .row { order: -1 }
 .sign-in-again .doorway { margin-top: 0 }
 .sign-in-again::backdrop { background: var(--background) }
+
+.doorway :global(button.primary) { width: 100% }
