@@ -51,7 +51,7 @@ test "the page sends a fresh JPEG, without what was noted in the original" with 
     tab.add_file("eggs.png", "image/png", png())
     tab.type(css("input[type=file]"), "eggs.png")
     expect becomes_true(10s, () => tab.is_visible("Remove photo"))
-    saved = ana.get("/photos/{id}")
+    saved = ana.get(tab.attribute(css("img[alt='A photo of Egg boxes']"), "src") else "")
     expect saved.header("content-type") == "image/jpeg"
     expect png().contains("Rua Azul") and not saved.bytes().contains("Rua Azul")
     tab.click("Remove photo")

@@ -3,7 +3,7 @@
 .subject p { margin: .15rem 0 0 }
 .hint { white-space: pre-line }
 
-.answer { display: grid; grid-template-columns: auto minmax(0, 1fr); align-items: center; gap: .75rem 1.1rem; margin-bottom: .75rem }
+.answer { display: grid; grid-template-columns: auto minmax(0, 1fr); align-items: center; gap: .75rem 1.1rem }
 .answer:not(.set-aside) { border-color: var(--primary); background: var(--wash) }
 .answer h2 { font-size: 1.6rem }
 .mark { display: flex; color: var(--ask); font-size: 2.5rem }

@@ -60,10 +60,10 @@ view ItemScreen(id: Text) at "/items/{id}" in Shell {
       } else {
         <InNoPile found={@found}/>
       }
+      <PhotoCard item={@found.item} may_change={@found.may_change}/>
       if not @found.separations.is_empty() { <Separations separations={@found.separations}/> }
     </div>
     <div class="stack">
-      <PhotoCard item={@found.item} may_change={@found.may_change}/>
       <Opinions
         item={@found.item}
         opinions={@found.opinions}

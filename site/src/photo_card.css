@@ -1,1 +1,1 @@
-img { width: 100%; max-height: 22rem; border-radius: var(--radius); background: var(--muted); object-fit: contain }
+img { align-self: start; justify-self: start; max-width: 100%; max-height: 20rem; border-radius: var(--radius) }

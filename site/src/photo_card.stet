@@ -65,6 +65,8 @@ fn shrink(file: File) -> File {
     height = max(1, bitmap.height * longest_side / longest)
     canvas = OffscreenCanvas(width, height)
     pen = canvas.get_context("2d") else panic("a new canvas has a 2D context")
+    pen.fill_style = "white"  // A JPEG would make anything that's transparent black.
+    pen.fill_rect(0, 0, width, height)
     pen.draw_image(bitmap, 0, 0, width, height)
     File(
       [await canvas.convert_to_blob(quality: 0.8, type: "image/jpeg")],

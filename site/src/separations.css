@@ -1,3 +1,4 @@
+.apart { margin-top: .5rem }
 .separations { display: grid; gap: .5rem; margin: 0; padding: 0; list-style: none }
 .separation { display: flex; align-items: start; gap: .9rem; padding: .8rem 1rem }
 .separation div { flex: 1; min-width: 0; overflow-wrap: anywhere }

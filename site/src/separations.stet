@@ -20,7 +20,7 @@ pub view Separations(separations: List<Separation>) {
   live close = separations.filter(it => it.is_close)
   live far = separations.filter(it => not it.is_close)
 
-  <div class="stack">
+  <div class="stack apart">
     <h2>{say(:title)}</h2>
     if not @close.is_empty() { <Rows separations={@close}/> }
     if not @far.is_empty() {
