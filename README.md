@@ -34,7 +34,7 @@ That the right people can do those things is only tested. It's also proved that 
 
 **Checked on every change,** but not proved: every chosen buyer exists, and every recorded grade is one of that buyer's own, for an item that exists.
 
-**Only tested:** that piles keep their numbers, that an out-of-date screen overwrites nothing, people acting at once, lost replies, crashes, signing in, and all that the page shows. test/large_guide.py runs the built server with 500 items and 20 buyers. No native speaker has read the Portuguese.
+**Only tested:** that piles keep their numbers, that an out-of-date screen can't overwrite a grade or the choice of buyers, people acting at once, lost replies, crashes, signing in, and all that the page shows. test/large_guide.py runs the built server with 500 items and 20 buyers. No native speaker has read the Portuguese.
 
 ## Stet's parts
 The page uses Stet's look, data_table, menus, dialog, toasts, uploads, avatar and icons. These were left:
