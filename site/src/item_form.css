@@ -1,5 +1,12 @@
 form { max-width: 54rem }
-.tiles { display: grid; grid-template-columns: repeat(auto-fill, minmax(4.5rem, 1fr)); gap: .4rem; border: 0; padding: 0 }
+
+.tiles {
+  display: grid;
+  grid-template-columns: repeat(auto-fill, minmax(4.5rem, 1fr));
+  gap: .4rem;
+  border: 0;
+  padding: 0;
+}
 
 .tiles label {
   position: relative;
@@ -17,6 +24,20 @@ form { max-width: 54rem }
 }
 
 /* The radio button covers its tile, and the tile shows whether it's chosen. */
-.tiles input { position: absolute; inset: 0; width: 100%; height: 100%; margin: 0; opacity: 0; cursor: pointer }
-.tiles label:has(:checked) { border-color: var(--primary); box-shadow: 0 0 0 1px var(--primary); background: var(--wash) }
+.tiles input {
+  position: absolute;
+  inset: 0;
+  width: 100%;
+  height: 100%;
+  margin: 0;
+  opacity: 0;
+  cursor: pointer;
+}
+
+.tiles label:has(:checked) {
+  border-color: var(--primary);
+  box-shadow: 0 0 0 1px var(--primary);
+  background: var(--wash);
+}
+
 .tiles label:has(:focus-visible) { outline: 2px solid var(--ring); outline-offset: 2px }

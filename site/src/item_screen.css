@@ -1,9 +1,23 @@
-.subject { --picture-size: 5.5rem; display: flex; flex: 1 1 18rem; align-items: center; gap: 1rem; overflow-wrap: anywhere }
+.subject {
+  --picture-size: 5.5rem;
+  display: flex;
+  flex: 1 1 18rem;
+  align-items: center;
+  gap: 1rem;
+  overflow-wrap: anywhere;
+}
+
 .subject h1 { margin: 0 }
 .subject p { margin: .15rem 0 0 }
 .hint { white-space: pre-line }
 
-.answer { display: grid; grid-template-columns: auto minmax(0, 1fr); align-items: center; gap: .75rem 1.1rem }
+.answer {
+  display: grid;
+  grid-template-columns: auto minmax(0, 1fr);
+  align-items: center;
+  gap: .75rem 1.1rem;
+}
+
 .answer:not(.set-aside) { border-color: var(--primary); background: var(--wash) }
 .answer h2 { font-size: 1.6rem }
 .mark { display: flex; color: var(--ask); font-size: 2.5rem }

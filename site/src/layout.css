@@ -1,5 +1,16 @@
 nav a { position: relative }
-.tally { min-width: 1.5em; padding-inline: .4em; border-radius: 1em; background: #f5b83d; color: #33230a; font-size: .8em; font-weight: 700; line-height: 1.5; text-align: center }
+
+.tally {
+  min-width: 1.5em;
+  padding-inline: .4em;
+  border-radius: 1em;
+  background: #f5b83d;
+  color: #33230a;
+  font-size: .8em;
+  font-weight: 700;
+  line-height: 1.5;
+  text-align: center;
+}
 
 /* On a phone the label is under its icon, and the tally goes on the icon's corner. */
 @media (width < 48rem) { .tally { position: absolute; top: 0; left: calc(50% + .5rem) } }

@@ -8,16 +8,49 @@
 .is-stale :is(small, .outcome, .heaps) { opacity: .5 }
 
 .outcome { display: grid; grid-template-columns: 1fr 1fr; gap: 1rem; margin: 0 }
-.outcome div { display: flex; flex-wrap: wrap; align-items: baseline; align-content: start; gap: 0 .6rem }
+
+.outcome div {
+  display: flex;
+  flex-wrap: wrap;
+  align-items: baseline;
+  align-content: start;
+  gap: 0 .6rem;
+}
+
 .outcome dt { width: 100%; color: var(--muted-foreground); font-size: .9rem }
 .outcome dd { margin: 0 }
 .count { font-size: 2.75rem; font-weight: 700; line-height: 1.1 }
 
-.heaps { --picture-size: 2.75rem; display: flex; flex-wrap: wrap; align-items: end; grid-column: 1 / -1; gap: .75rem; margin: .75rem 0 0; padding: 0; list-style: none }
-.heaps li { display: flex; flex-wrap: wrap-reverse; justify-content: center; min-width: 5rem; max-width: 10rem; padding: .9rem .7rem .4rem; border-bottom: 3px solid var(--primary); border-radius: 2.5rem 2.5rem .3rem .3rem; background: var(--wash) }
+.heaps {
+  --picture-size: 2.75rem;
+  display: flex;
+  flex-wrap: wrap;
+  align-items: end;
+  grid-column: 1 / -1;
+  gap: .75rem;
+  margin: .75rem 0 0;
+  padding: 0;
+  list-style: none;
+}
+
+.heaps li {
+  display: flex;
+  flex-wrap: wrap-reverse;
+  justify-content: center;
+  min-width: 5rem;
+  max-width: 10rem;
+  padding: .9rem .7rem .4rem;
+  border-bottom: 3px solid var(--primary);
+  border-radius: 2.5rem 2.5rem .3rem .3rem;
+  background: var(--wash);
+}
 
 /* The figures stay in view while the coordinator goes down the list. */
-.summary { position: sticky; bottom: calc(var(--look-bars) / 2 + .75rem); box-shadow: 0 0 1.25rem #0003 }
+.summary {
+  position: sticky;
+  bottom: calc(var(--look-bars) / 2 + .75rem);
+  box-shadow: 0 0 1.25rem #0003;
+}
 
 @media (width > 50rem) {
   .chooser { grid-template-columns: 1fr 23rem }

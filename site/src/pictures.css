@@ -34,4 +34,11 @@ circle { stroke: none }
 .material-other { --bin: #85888c }
 
 .material { display: inline-flex; align-items: center; gap: .4em; white-space: nowrap }
-.material::before { content: ""; width: .7em; height: .7em; border-radius: .2em; background: var(--bin) }
+
+.material::before {
+  content: "";
+  width: .7em;
+  height: .7em;
+  border-radius: .2em;
+  background: var(--bin);
+}

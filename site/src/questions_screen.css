@@ -1,2 +1,8 @@
-.sheets { display: grid; grid-template-columns: repeat(auto-fill, minmax(min(28rem, 100%), 1fr)); gap: 1rem; align-items: start }
+.sheets {
+  display: grid;
+  grid-template-columns: repeat(auto-fill, minmax(min(28rem, 100%), 1fr));
+  gap: 1rem;
+  align-items: start;
+}
+
 h2 a { color: inherit }
