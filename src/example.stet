@@ -111,12 +111,19 @@ export mutation load(edit db: State, edit tx: Tx, language: Language) {
 
   var item_ids = Map<Thing, Text>(), chosen = List<Text>()
   for thing in Thing.all {
+    invariant if (old db).is_valid() { db.is_valid() }
+    invariant every _, id in item_ids { db.items.row(id) is not none }
+
     id = tx.new_id()
     db.items.insert(id, Item { description: describe(thing, language), added_by: tx.user_id })
     item_ids[thing] = id
   }
 
   for firm in firms {
+    invariant if (old db).is_valid() { db.is_valid() }
+    invariant every _, id in item_ids { db.items.row(id) is not none }
+    invariant every id in chosen { db.buyers.row(id) is not none }
+
     id = add_firm(edit db, edit tx, firm, item_ids, language)
     if firm.is_chosen { chosen.push(id) }
   }
@@ -141,17 +148,26 @@ fn add_firm(
   item_ids: Map<Thing, Text>,
   language: Language,
 ) -> Text {
+  proved require every _, item_id in item_ids { db.items.row(item_id) is not none }
+
   id = tx.new_id()
   buyers.save(edit db, id, Details { name: firm.name })
 
   var answers = Map<Thing, Answer>()
   for (name, things) in firm.grades {
+    invariant if (old db).is_valid() { db.is_valid() }
+    invariant every _, answer in answers {
+      answer is :grade(used) and db.grades.row((id, used)) is not none
+    }
+
     grade_id = tx.new_id()
     grades.save(edit db, id, grade_id, in_language(name, language))
     for thing in things { answers[thing] = :grade(copy grade_id) }
   }
 
   for thing, item_id in item_ids {
+    invariant if (old db).is_valid() { db.is_valid() }
+
     if firm.not_asked.has(thing) { continue }
     answer = answers.get(thing) else Answer.not_bought
     db.gradings.insert((item_id, id), Grading { answer, by: tx.user_id, at: tx.now })

@@ -31,6 +31,14 @@ pub fn verdict(db: State, item_id: Str, buyer_id: Str) -> Verdict {
   }
 }
 
+// Nothing calls this. It proves that no State which the server saves or starts on has that panic.
+pub fn verdict_never_panics(db: State, item_id: Str, buyer_id: Str) -> Verdict {
+  proved require db.is_valid()
+  claim never panics
+
+  verdict(db, item_id, buyer_id)
+}
+
 fn line(db: State, item: Item, buyer_id: Str) -> Line {
   Line { item, verdict: verdict(db, item.id, buyer_id) }
 }

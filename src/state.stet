@@ -147,6 +147,11 @@ pub State is saved_state.Stored {
     may_choose = tx.role >= Role.coordinator.rank() or choice == before.choice
     kept_choice = tx.keeps_rule("only a coordinator changes the chosen buyers", may_choose)
     proved require kept_choice
+
+    // No mutation ever tries to save rows that aren't valid.
+    if not tx.skips_proof {
+      proved require if before.is_valid() { after.is_valid() }
+    }
   }
 
   // These are checked after every change, and on all the rows when a new release starts.
@@ -177,5 +182,22 @@ pub State is saved_state.Stored {
       "no grading is left behind",
       items_go_whole and buyers_go_whole and grades_go_empty,
     )
+
+    // These guards are enough, so a server can't start on rows that aren't valid, either.
+    proved require if before.is_valid() and checks.have_passed() { after.is_valid() }
   }
 }
+
+// Every chosen buyer exists, and every grading is of a real item, in one of its buyer's own grades.
+pub spec fn State.is_valid(self) -> Bool {
+  (every id in @choice.buyer_ids { @buyers.row(id) is not none })
+    and (every key: (Text, Text) {
+      if @gradings.row(key) is some(grading) {
+        @items.row(key.0) is not none
+          and @buyers.row(key.1) is not none
+          and (if grading.answer is :grade(id) { @grades.row((key.1, id)) is not none })
+      }
+    })
+}
+
+pub proof fn new_state_is_valid() { claim State {}.is_valid() }
