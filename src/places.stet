@@ -14,21 +14,17 @@ fn last_piles(db: State) -> List<Wish> {
   db.places.all().map(row => Wish { item_id: row.key(), pile: row.value().pile })
 }
 
-// This runs after every change. An item that's set aside keeps its row, for when it comes back.
-pub fn update(before: State, edit after: State, now: Moment) {
-  for id in after.places.all().keys() {
-    if not after.items.has(id) { after.places.remove(id) }
-  }
-
-  for id, pile in sorting.sort(
-    after,
-    after.choice.buyer_ids,
-    wishes: strongest_first(before, after),
-  ) {
+// Returns the places to save at the end of a change, by the item's id.
+pub fn changes(before: State, after: State, now: Moment) -> Map<Text, Place> {
+  piles = sorting.sort(after, after.choice.buyer_ids, wishes: strongest_first(before, after))
+  var changed = Map<Text, Place>()
+  for id, pile in piles {
     last = after.places.get(id)?.pile
     if last == pile { continue }
-    after.places.put(id, Place { pile, moved: last.map(from => Move { from, at: now }) })
+    changed[id] = Place { pile, moved: last.map(from => Move { from, at: now }) }
   }
+
+  changed
 }
 
 // How many of a pile's items had a number. Those whose grades haven't changed count before any that

@@ -5,16 +5,17 @@ import ./main { play }
 import ./people { sorter }
 import ./piles { piles_shown }
 import ./sorting { Mark, lines_of, state_of }
+import ./state { force_place }
 
 // Takes a State through several tables of answers, as `state_of` reads them, and returns each
 // item's pile at the end.
 fn piles_after(steps: [List<Text>]) -> List<Int?> {
-  var db = State {}
+  var db = state_of([])
   for lines in steps {
     var next = state_of(lines)
     next.choice.buyer_ids = List.filled_by(lines.first()?.size else 0, buyer => "{buyer}")
-    next.places = copy db.places
-    update(db, edit next, Moment.epoch())
+    for (id, place) in db.places.all().to_list() { force_place(edit next, id, place) }
+    for id, place in changes(db, next, Moment.epoch()) { force_place(edit next, id, place) }
     db = next
   }
 

@@ -1,10 +1,10 @@
 import ../share/descriptions { Description }
-import ./state { Grading, Item }
+import ./state { empty_state, Grading, Item }
 
 // Builds a State from a line for each item, with a letter for each buyer: a grade, "-" if they
 // don't buy it, or "?" if they haven't been asked. Items and buyers are named "0", "1" and so on.
 pub fn state_of(lines: [Text]) -> State {
-  var db = State {}
+  var db = empty_state()
   for item, line in lines {
     db.items.put("{item}", Item { description: Description { name: "Item {item}" }, added_by: "" })
     for buyer, letter in line.bytes {

@@ -78,7 +78,9 @@ pub type State {
   pub gradings: store.Table<(Text, Text), Grading, store.InMemory, GradingIndexes> = store.Table(),
 
   pub choice: Choice = Choice {},
-  pub places: store.Table<Text, Place> = store.Table(),  // by item
+
+  // By item. Only `add_to_change` writes these, so no mutation can set a pile's number by itself.
+  pub readonly places: store.Table<Text, Place> = store.Table(),
 }
 
 pub State is store.Tables
@@ -102,13 +104,20 @@ pub State is saved_state.Stored {
   staff_role = Role.coordinator.rank()  // The lowest rank for an export that takes `Staff`.
 
   fn add_to_change(before: State, edit after: State, edit tx: saved_state.Tx) {
-    places.update(before, edit after, tx.now)
+    // An item that's set aside keeps its row, for when it comes back.
+    for id in after.places.all().keys() {
+      if not after.items.has(id) { after.places.remove(id) }
+    }
+
+    // A sorter can't change the grades or the chosen buyers, which are all that the piles follow.
+    if tx.role < Role.seller.rank() { return }
+    for id, place in places.changes(before, after, tx.now) { after.places.put(id, place) }
   }
 
   // This runs after every change, and if a rule is broken, nothing is saved. Each `proved require`
   // also has it proved that no mutation ever tries, including any that's added later.
   fn rules(before: State, after: State, edit tx: saved_state.Tx) {
-    State { names, items, buyers, contacts, grades, gradings, choice, places: _ } = after
+    State { names, items, buyers, contacts, grades, gradings, choice, places: numbers } = after
     is_sorter = tx.role < Role.seller.rank()
 
     only_own_name = names.all_changes(before.names, (member_id, _, _) => member_id == tx.user_id)
@@ -121,7 +130,8 @@ pub State is saved_state.Stored {
       new_item is none or new_item?.added_by == (old_item?.added_by else tx.user_id)
     })
 
-    tx.guard_rule("nobody can put an item in someone else's name", own_items)
+    kept_owners = tx.keeps_rule("nobody can put an item in someone else's name", own_items)
+    proved require kept_owners
 
     same_buyers = buyers.all_changes(before.buyers, (_, _, _) => false)
       and contacts.all_changes(before.contacts, (_, _, _) => false)
@@ -147,6 +157,11 @@ pub State is saved_state.Stored {
     may_choose = tx.role >= Role.coordinator.rank() or choice == before.choice
     kept_choice = tx.keeps_rule("only a coordinator changes the chosen buyers", may_choose)
     proved require kept_choice
+
+    same_numbers =
+      numbers.all_changes(before.places, (id, _, place) => place is none and not items.has(id))
+    kept_numbers = tx.keeps_rule("a sorter can't renumber the piles", not is_sorter or same_numbers)
+    proved require kept_numbers
 
     // No mutation ever tries to save rows that aren't valid.
     if not tx.skips_proof {

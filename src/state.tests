@@ -10,8 +10,13 @@ fn sample() -> State {
   db.choice.buyer_ids.push("chosen")
   db.grades.put(("eco", "metal"), "Metal")
   db.gradings.put(("cans", "eco"), grading(:grade("metal")))
+  db.places.put("tubs", Place { pile: 1 })
   db
 }
+
+// Other modules can't make a State or write its `readonly` fields, so their tests use these.
+pub fn empty_state() -> State { State {} }
+pub fn force_place(edit db: State, item_id: Str, place: Place) { db.places.put(item_id, place) }
 
 fn item(name: Name, added_by: Str) -> Item { Item { description: Description { name }, added_by } }
 fn grading(answer: Answer) -> Grading { Grading { answer, by: "bia", at: Moment.epoch() } }
@@ -63,6 +68,15 @@ test "only a coordinator changes the chosen buyers, who have to exist" {
   expect who_may(db => db.choice.buyer_ids.clear()) == [:coordinator]
   expect who_may(db => db.choice.buyer_ids.push("nobody")).is_empty()
   expect who_may(db => db.buyers.remove("chosen")).is_empty()
+}
+
+test "a sorter can't renumber the piles" {
+  id = each("cans", "tubs")
+  expect who_may(db => db.places.put(id, Place { pile: 2 })) == [:seller, :coordinator]
+  expect who_may(db => db.places.remove("tubs")) == [:seller, :coordinator]
+
+  // Ana's tubs were once in a pile, and the number that's being kept for them goes when they do.
+  expect who_may(db => db.items.remove("tubs")) == Role.all
 }
 
 test "a grading is of a real item, in one of its buyer's own grades" {
