@@ -4,6 +4,8 @@ import server/backend { Tx, User }
 import server/private_rows { Private }
 import ../share/descriptions { Name, Remark }
 import ./access
+import ./grades { Grade }
+import ./gradings { Verdict }
 import ./naming
 import ./state { Contact, State }
 
@@ -61,10 +63,19 @@ pub fn save(edit db: State, id: Str, details: Details) {
   db.contacts.put(id, Private("sellers", Contact { phone: details.phone, notes: details.notes }))
 }
 
-export mutation remove(edit db: State, edit tx: Tx, seen: Seen<Buyer>) {
+// The grades that go when a buyer is removed. `verdicts` is by item, for those that they've graded.
+pub data Dossier { buyer: Buyer, grades: List<Grade>, verdicts: Map<Text, Verdict> }
+
+fn dossier(db: State, id: Str) -> Dossier {
+  keys = db.gradings.all_with_key(it => it.buyer, id).keys()
+  verdicts = Map.of(keys, ((item_id, _)) => (item_id, gradings.verdict(db, item_id, id)))
+  Dossier { buyer: find(db, id), grades: grades.of_buyer(db, id), verdicts }
+}
+
+export mutation remove(edit db: State, edit tx: Tx, seen: Seen<Dossier>) {
   access.permit(tx.role, :deal_with_buyers)
-  id = seen.value.id
-  seen.check_unchanged(find(db, id))
+  id = seen.value.buyer.id
+  seen.check_unchanged(dossier(db, id))
   if db.choice.buyer_ids.has(id) {
     fail calls.invalid(
       "That's one of this month's buyers. The coordinator has to untick them first."

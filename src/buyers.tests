@@ -1,5 +1,8 @@
+import tasks
 import test_tabs { css }
-import server/scenarios { TestClient }
+import server/scenarios { TestClient, wait }
+import ./cooperative { cooperative }
+import ./items { add_item }
 import ./main { play }
 import ./people { seller, sorter }
 
@@ -7,6 +10,14 @@ with scenarios
 
 pub fn add_buyer(member: TestClient, name: Name) -> Text {
   member.send(Server.buyers.add(Details { name, phone: "11 5555-0100" }))
+}
+
+// What the buyer's screen would show the member now.
+pub fn seen_buyer(member: TestClient, id: Str) -> Seen<Dossier> {
+  sheet = member.send(Server.gradings.sheet(id))
+  graded = sheet.lines.filter(line => line.verdict is not :missing)
+  verdicts = Map.of(graded, line => (line.item.id, line.verdict))
+  Seen.of(Dossier { buyer: sheet.buyer, grades: sheet.grades, verdicts })
 }
 
 test "a sorter can't add, edit or remove a buyer, and is told why" {
@@ -19,11 +30,79 @@ test "a sorter can't add, edit or remove a buyer, and is told why" {
     expect page.details is none
     expect add_buyer(ana, "Other") fails e and e.message == why
     expect ana.send(Server.buyers.change(id, renaming)) fails e and e.message == why
-    expect ana.send(Server.buyers.remove(Seen.of(page.buyer))) fails e and e.message == why
+    expect ana.send(Server.buyers.remove(seen_buyer(ana, id))) fails e and e.message == why
+  })
+}
+
+test "a buyer isn't removed if their grades have changed since they were seen" {
+  play(() => {
+    (coop, bia) = (cooperative([]), seller("bia"))
+    eco = coop.buyer("Eco")
+    seen = seen_buyer(bia, eco)
+    match each("added", "changed", "taken back", "an empty grade") {
+      "added" => coop.grade("Eco", "Oil bottles", "Tubs")
+      "changed" => coop.grade("Eco", "Red tubs", "-")
+      "taken back" => coop.grade("Eco", "Foam", "?")
+      else => _ = coop.boss.send(Server.grades.add(eco, "Film"))
+    }
+
+    expect bia.send(Server.buyers.remove(seen)) fails e and e.code == "changed_elsewhere"
+    expect bia.send(Server.buyers.remove(seen_buyer(bia, eco))) succeeds
+  })
+}
+
+test "a new item, or another buyer's grade, doesn't stop a buyer from being removed" {
+  play(() => {
+    coop = cooperative([])
+    seen = seen_buyer(coop.boss, coop.buyer("Eco"))
+    _ = add_item(coop.boss, "Egg boxes")
+    coop.grade("Vale", "Red tubs", "-")
+    expect coop.boss.send(Server.buyers.remove(seen)) succeeds
+  })
+}
+
+test "if a buyer's grade is recorded as they're removed, just one of the two happens" {
+  play(() => {
+    (bia, caio) = (seller("bia"), seller("caio"))
+    (eco, _) = (add_buyer(bia, "Eco"), add_item(bia, "Cans"))
+    removal = Server.buyers.remove(seen_buyer(bia, eco))
+    line = gradings.line_for(caio, eco, "Cans")
+    grading = Server.gradings.record(eco, Seen.of([line]), :not_bought)
+    simulate(only: [], () => {
+      (removed, graded) = tasks.all(() => bia.post_call(removal), () => caio.post_call(grading))
+      expect (removed.status() == 200) != (graded.status() == 200)
+      expect removed.status() < 500 and graded.status() < 500
+      expect scenarios.stored_rows("gradings").is_empty() == (removed.status() == 200)
+    })
   })
 }
 
 // ## Through the page
+
+test "a seller is stopped once if a buyer grades something while they're confirming"
+    with test_tabs {
+  play(() => {
+    coop = cooperative([])
+    tab = seller("bia").open_tab("/buyers/{coop.buyer("Eco")}")
+
+    // Their own grade is no news to them.
+    tab.click("Foam at Eco: Doesn't buy it")
+    tab.click(css("[role=menuitemradio]", text: "Tubs"))
+    is_overtaken = each(false, true)
+    tab.click("Remove")
+    if is_overtaken {
+      coop.grade("Eco", "Oil bottles", "Green PET")
+      wait(5s)
+      tab.click("Remove buyer")
+      expect tab.has_text(css("body"), "changed since")
+      expect tab.is_visible("Oil bottles at Eco: Green PET")
+      tab.click("Remove")
+    }
+
+    tab.click("Remove buyer")
+    expect tab.texts(css("main li h2")) == ["Vale", "Zeca"]
+  })
+}
 
 test "a seller adds a buyer, edits them and removes them" with test_tabs {
   play(() => {

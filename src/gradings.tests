@@ -1,7 +1,7 @@
 import tasks
 import test_tabs { css, role }
 import server/scenarios { TestClient, wait }
-import ./buyers { add_buyer }
+import ./buyers { add_buyer, seen_buyer }
 import ./items { add_item }
 import ./main { play }
 import ./people { seller, sorter }
@@ -87,7 +87,7 @@ test "a grade can only be removed once it's empty, but goes with its buyer" {
     bia.send(removal)
     expect bia.send(Server.gradings.sheet(eco)).grades.map(it => it.name) == ["Aluminum"]
 
-    bia.send(Server.buyers.remove(Seen.of(Buyer { id: eco, name: "Ecoplast" })))
+    bia.send(Server.buyers.remove(seen_buyer(bia, eco)))
     expect scenarios.stored_rows("grades").is_empty()
       and scenarios.stored_rows("gradings").is_empty()
   })

@@ -3,6 +3,7 @@ import calls { Edit, Seen }
 import server/backend { Tx, User }
 import ../share/descriptions { Description }
 import ./access
+import ./gradings { Verdict }
 import ./naming
 import ./state { State }
 
@@ -42,9 +43,19 @@ export mutation change(
   changed
 }
 
-export mutation remove(edit db: State, edit tx: Tx, seen: Seen<Item>) {
-  id = seen.value.id
-  seen.check_unchanged(shown(id, access.item_to_change(db, tx, id)))
+// All that goes when an item is removed. `verdicts` is by buyer, for those who have answered.
+pub data Dossier { item: Item, verdicts: Map<Text, Verdict> }
+
+fn dossier(db: State, id: Str) -> Dossier {
+  keys = db.gradings.keys_in(:under(id))
+  verdicts = Map.of(keys, ((_, buyer_id)) => (buyer_id, gradings.verdict(db, id, buyer_id)))
+  Dossier { item: find(db, id), verdicts }
+}
+
+export mutation remove(edit db: State, edit tx: Tx, seen: Seen<Dossier>) {
+  id = seen.value.item.id
+  _ = access.item_to_change(db, tx, id)
+  seen.check_unchanged(dossier(db, id))
   db.items.remove(id)
   _ = db.gradings.remove_range(:under(id))
 }

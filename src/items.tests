@@ -1,5 +1,6 @@
+import tasks
 import test_tabs { css }
-import server/scenarios { TestClient, anonymous, kill, start }
+import server/scenarios { TestClient, anonymous, kill, start, wait }
 import ../share/descriptions { Name }
 import ./overviews
 import ./people { seller, sorter }
@@ -34,8 +35,15 @@ fn rename(member: TestClient, id: Str, name: Name) {
   _ = member.send(Server.items.change(id, Edit.of(saved, Description { ..saved, name })))
 }
 
+// What the item's screen would show the member now.
+pub fn seen_item(member: TestClient, id: Str) -> Seen<Dossier> {
+  found = member.send(Server.lookup.item(id))
+  answered = found.opinions.filter(it => it.verdict is not :missing)
+  Seen.of(Dossier { item: found.item, verdicts: Map.of(answered, it => (it.buyer.id, it.verdict)) })
+}
+
 fn send_removal(member: TestClient, id: Str) {
-  member.send(Server.items.remove(Seen.of(member.send(Server.lookup.item(id)).item)))
+  member.send(Server.items.remove(seen_item(member, id)))
 }
 
 test "a sorter can change their own item, but only until a buyer has graded it" {
@@ -60,12 +68,50 @@ test "an item that a sorter has just renamed isn't graded or removed by its old 
     (coop, ana) = (cooperative([]), sorter("ana"))
     id = add_item(ana, "Egg boxes")
     seen = gradings.line_for(coop.boss, coop.buyer("Eco"), "Egg boxes")
+    removal = Server.items.remove(seen_item(coop.boss, id))
     rename(ana, id, "Copper")
-    expect coop.boss.send(Server.items.remove(Seen.of(seen.item))) fails e
-      and e.code == "changed_elsewhere"
+    expect coop.boss.send(removal) fails e and e.code == "changed_elsewhere"
     expect coop.boss.send(
       Server.gradings.record(coop.buyer("Eco"), Seen.of([seen]), :not_bought)
     ) fails e and e.code == "changed_elsewhere"
+  })
+}
+
+test "an item isn't removed if its grades have changed since they were seen" {
+  play(() => {
+    (coop, bia) = (cooperative([]), seller("bia"))
+    id = coop.item("Blue tubs")
+    seen = seen_item(bia, id)
+    (buyer, grade) = each(("Zeca", "Plastic"), ("Eco", "Clear PET"), ("Eco", "-"), ("Vale", "?"))
+    coop.grade(buyer, "Blue tubs", grade)
+    expect bia.send(Server.items.remove(seen)) fails e and e.code == "changed_elsewhere"
+    expect send_removal(bia, id) succeeds
+  })
+}
+
+test "a new buyer, or another item's grade, doesn't stop an item from being removed" {
+  play(() => {
+    coop = cooperative([])
+    seen = seen_item(coop.boss, coop.item("Blue tubs"))
+    _ = buyers.add_buyer(coop.boss, "Aurora")
+    coop.grade("Eco", "Red tubs", "-")
+    expect coop.boss.send(Server.items.remove(seen)) succeeds
+  })
+}
+
+test "if an item is graded as it's removed, just one of the two happens" {
+  play(() => {
+    (bia, caio) = (seller("bia"), seller("caio"))
+    (eco, id) = (buyers.add_buyer(bia, "Eco"), add_item(bia, "Cans"))
+    removal = Server.items.remove(seen_item(bia, id))
+    line = gradings.line_for(caio, eco, "Cans")
+    grading = Server.gradings.record(eco, Seen.of([line]), :not_bought)
+    simulate(only: [], () => {
+      (removed, graded) = tasks.all(() => bia.post_call(removal), () => caio.post_call(grading))
+      expect (removed.status() == 200) != (graded.status() == 200)
+      expect removed.status() < 500 and graded.status() < 500
+      expect scenarios.stored_rows("gradings").is_empty() == (removed.status() == 200)
+    })
   })
 }
 
@@ -93,6 +139,30 @@ test "a seller edits a graded item, which keeps its pile, and then removes it" w
     tab.click("Remove item")
     expect tab.address() == "/items" and tab.count(css("tbody tr")) == 6
     expect scenarios.stored_rows("places").size == 6
+  })
+}
+
+test "a seller is stopped once if an item is graded while they're confirming" with test_tabs {
+  play(() => {
+    coop = cooperative([])
+    tab = seller("bia").open_tab("/items/{coop.item("Blue tubs")}")
+
+    // Their own grade is no news to them.
+    tab.click("Blue tubs at Vale: Colored")
+    tab.click("White")
+    is_overtaken = each(false, true)
+    tab.click("Remove")
+    if is_overtaken {
+      coop.grade("Zeca", "Blue tubs", "Plastic")
+      wait(5s)
+      tab.click("Remove item")
+      expect tab.has_text(css("body"), "changed since")
+      expect tab.is_visible("Blue tubs at Zeca: Plastic")
+      tab.click("Remove")
+    }
+
+    tab.click("Remove item")
+    expect tab.address() == "/items" and tab.count(css("tbody tr")) == 6
   })
 }
 

@@ -1,7 +1,7 @@
 import tasks
 import test_tabs { css }
 import server/scenarios { day, kill, move_clock, start, wait }
-import ./buyers { Buyer }
+import ./buyers { Buyer, seen_buyer }
 import ./cooperative { cooperative }
 import ./main { play }
 import ./people { coordinator, id_of, invited, seller, sorter }
@@ -27,7 +27,7 @@ test "only a coordinator changes the chosen buyers, which outlast a restart" {
 test "a chosen buyer can't be removed, and a removed buyer can't be chosen" {
   play(() => {
     (coop, bia) = (cooperative(["Eco"]), seller("bia"))
-    removal = Server.buyers.remove(Seen.of(Buyer { id: coop.buyer("Eco"), name: "Eco" }))
+    removal = Server.buyers.remove(seen_buyer(bia, coop.buyer("Eco")))
     expect bia.send(removal) fails e and e.message.contains("one of this month's buyers")
     coop.choose(["Vale", "Vale"])
     bia.send(removal)
@@ -39,7 +39,7 @@ test "a chosen buyer can't be removed, and a removed buyer can't be chosen" {
 test "if a buyer is chosen and removed at once, just one of the two happens" {
   play(() => {
     (coop, bia) = (cooperative([]), seller("bia"))
-    removal = Server.buyers.remove(Seen.of(Buyer { id: coop.buyer("Eco"), name: "Eco" }))
+    removal = Server.buyers.remove(seen_buyer(bia, coop.buyer("Eco")))
     choosing = Server.month.choose(Seen.of(List<Buyer>()), [coop.buyer("Eco")])
     simulate(only: [], () => {
       (removed, chosen) =

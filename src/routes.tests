@@ -3,7 +3,7 @@ import calls { Seen }
 import server/access_test { Customer }
 import server/scenarios { TestClient, anonymous }
 import server/two_worlds
-import ./buyers { Buyer, Details, add_buyer }
+import ./buyers { Buyer, Details, add_buyer, seen_buyer }
 import ./items { add_item }
 import ./photos { upload }
 import ./main { play }
@@ -66,8 +66,7 @@ fn set_up_members(name: Str) -> Customer {
   (boss, ana, bia) = (coordinator(), sorter(name), seller("seller-{name}"))
   (signed_out, leaver) = (sorter("old-{name}"), seller("left-{name}"))
   expect signed_out.post("/_calls/sign_out", "").status() == 204
-  spare = Buyer { id: add_buyer(bia, "Spare {name}"), name: "Spare {name}" }
-  bia.send(Server.buyers.remove(Seen.of(spare)))
+  bia.send(Server.buyers.remove(seen_buyer(bia, add_buyer(bia, "Spare {name}"))))
   _ = add_buyer(bia, "Buyer {name}")
   ana.send(Server.photos.set(add_item(ana, "Item {name}"), upload()))
   Customer {

@@ -4,8 +4,8 @@ import icons { Icon }
 import messages
 import router
 import widgets/dialog
-import ../../src/buyers { Buyer, Details }
-import ../../src/gradings
+import ../../src/buyers { Details, Dossier }
+import ../../src/gradings { Sheet }
 import ./buyer_form { EditBuyerDialog }
 import ./grade_list { GradeList }
 import ./layout { Shell }
@@ -29,7 +29,9 @@ view BuyerScreen(id: Text) at "/buyers/{id}" in Shell {
   <title>{@page.buyer.name}</title>
   <header>
     <h1>{@page.buyer.name}</h1>
-    if @page.details is some(details) { <BuyerButtons buyer={@page.buyer} details={details}/> }
+    if @page.details is some(details) {
+      <BuyerButtons dossier={dossier_of(@sheet)} details={details}/>
+    }
   </header>
   if @page.details is some(details) { <ContactDetails details={details}/> }
   <div class="with-aside">
@@ -38,8 +40,14 @@ view BuyerScreen(id: Text) at "/buyers/{id}" in Shell {
   </div>
 }
 
-view BuyerButtons(buyer: Buyer, details: Details) {
-  live decision = calls.deciding_on(buyer)
+fn dossier_of(sheet: Sheet) -> Dossier {
+  graded = sheet.lines.filter(line => line.verdict is not :missing)
+  verdicts = Map.of(graded, line => (line.item.id, line.verdict))
+  Dossier { buyer: sheet.buyer, grades: sheet.grades, verdicts }
+}
+
+view BuyerButtons(dossier: Dossier, details: Details) {
+  live decision = calls.deciding_on(dossier)
   var is_editing = false
 
   <div class="row">
@@ -49,7 +57,7 @@ view BuyerButtons(buyer: Buyer, details: Details) {
     <button
       class="ghost"
       on.click={
-        question = say(:ask_remove(buyer.name))
+        question = say(:ask_remove(dossier.buyer.name))
         if await dialog.confirm(
           question,
           say(:remove_detail),
@@ -66,7 +74,7 @@ view BuyerButtons(buyer: Buyer, details: Details) {
     </button>
   </div>
   if @is_editing {
-    <EditBuyerDialog id={buyer.id} details={details} on.close={@is_editing = false}/>
+    <EditBuyerDialog id={dossier.buyer.id} details={details} on.close={@is_editing = false}/>
   }
 }
 

@@ -7,7 +7,7 @@ import router
 import time
 import widgets/dialog
 import ../../src/account
-import ../../src/items { Item }
+import ../../src/items { Dossier }
 import ../../src/lookup { Lookup }
 import ../../src/piles { Pile }
 import ./layout { Shell }
@@ -51,7 +51,7 @@ view ItemScreen(id: Text) at "/items/{id}" in Shell {
         if not @about.hint.is_blank() { <p class="hint">{@about.hint}</p> }
       </div>
     </div>
-    if @found.may_change { <ItemButtons item={@found.item}/> }
+    if @found.may_change { <ItemButtons dossier={dossier_of(@found)}/> }
   </header>
   <div class="with-aside">
     <div class="stack">
@@ -73,17 +73,22 @@ view ItemScreen(id: Text) at "/items/{id}" in Shell {
   </div>
 }
 
-view ItemButtons(item: Item) {
-  live decision = calls.deciding_on(item)
+fn dossier_of(found: Lookup) -> Dossier {
+  answered = found.opinions.filter(it => it.verdict is not :missing)
+  Dossier { item: found.item, verdicts: Map.of(answered, it => (it.buyer.id, it.verdict)) }
+}
+
+view ItemButtons(dossier: Dossier) {
+  live decision = calls.deciding_on(dossier)
 
   <div class="row">
-    <a class="button ghost" href="/items/{item.id}/edit">
+    <a class="button ghost" href="/items/{dossier.item.id}/edit">
       <Icon name={icons.pencil}/>{say(:change)}
     </a>
     <button
       class="ghost"
       on.click={
-        question = say(:ask_remove(item.description.name))
+        question = say(:ask_remove(dossier.item.description.name))
         if await dialog.confirm(
           question,
           say(:remove_detail),
