@@ -7,6 +7,7 @@ import ./access
 import ./grades { Grade }
 import ./gradings { Verdict }
 import ./naming
+import ./overwrites
 import ./state { Contact, State }
 
 pub type Phone = state.Phone
@@ -23,7 +24,14 @@ pub fn find(db: State, id: Str) -> Buyer {
 
 // In the order of their names.
 pub fn all(db: State) -> List<Buyer> {
-  db.buyers.all_by(it => it.name).map(row => Buyer { id: row.key(), name: row.value() })
+  claim every buyer in result { db.buyers.row(buyer.id) == buyer.name }
+  claim every id: Text {
+    db.buyers.row(id) is none or (any buyer in result { buyer.id == id })
+  }
+
+  claim result.all_distinct(buyer => buyer.id)
+
+  db.buyers.all_by(it => it.name).to_map().map((id, name) => Buyer { id, name })
 }
 
 export query list(_user: User, db: State) -> List<Buyer> { all(db) }
@@ -66,16 +74,10 @@ pub fn save(edit db: State, id: Str, details: Details) {
 // The grades that go when a buyer is removed. `verdicts` is by item, for those that they've graded.
 pub data Dossier { buyer: Buyer, grades: List<Grade>, verdicts: Map<Text, Verdict> }
 
-fn dossier(db: State, id: Str) -> Dossier {
-  keys = db.gradings.all_with_key(it => it.buyer, id).keys()
-  verdicts = Map.of(keys, ((item_id, _)) => (item_id, gradings.verdict(db, item_id, id)))
-  Dossier { buyer: find(db, id), grades: grades.of_buyer(db, id), verdicts }
-}
-
 export mutation remove(edit db: State, edit tx: Tx, seen: Seen<Dossier>) {
   access.permit(tx.role, :deal_with_buyers)
   id = seen.value.buyer.id
-  seen.check_unchanged(dossier(db, id))
+  their_gradings = overwrites.whole_buyer(db, seen)
   if db.choice.buyer_ids.has(id) {
     fail calls.invalid(
       "That's one of this month's buyers. The coordinator has to untick them first."
@@ -85,5 +87,5 @@ export mutation remove(edit db: State, edit tx: Tx, seen: Seen<Dossier>) {
   db.buyers.remove(id)
   db.contacts.remove(id)
   _ = db.grades.remove_range(:under(id))
-  for key in db.gradings.all_with_key(it => it.buyer, id).keys() { db.gradings.remove(key) }
+  db.regrade(their_gradings, none)
 }

@@ -128,7 +128,7 @@ export mutation load(edit db: State, edit tx: Tx, language: Language) {
     if firm.is_chosen { chosen.push(id) }
   }
 
-  db.choice = Choice { buyer_ids: chosen, by: tx.user_id, at: tx.now }
+  db.choose_first(Choice { buyer_ids: chosen, by: tx.user_id, at: tx.now })
 }
 
 fn describe(thing: Thing, language: Language) -> Description {
@@ -170,7 +170,7 @@ fn add_firm(
 
     if firm.not_asked.has(thing) { continue }
     answer = answers.get(thing) else Answer.not_bought
-    db.gradings.insert((item_id, id), Grading { answer, by: tx.user_id, at: tx.now })
+    db.add_grading((item_id, id), Grading { answer, by: tx.user_id, at: tx.now })
   }
 
   id

@@ -6,6 +6,7 @@ import ./access
 import ./buyers { Buyer }
 import ./grades { Grade }
 import ./items { Item }
+import ./overwrites
 import ./state { Answer, Grading, State }
 
 // What a buyer has said about an item, as it's shown.
@@ -20,7 +21,23 @@ pub data Sheet { buyer: Buyer, grades: List<Grade>, lines: List<Line> }
 // What a seller picks for an item. `:missing` takes back what was recorded.
 pub type Pick = grade(id: Text) | new_grade(name: Name) | not_bought | missing
 
+// Whether a verdict says just what's saved, under a key of an item and a buyer. The claims use
+// this, so they share no helper with the code.
+pub spec fn is_shown_by(db: State, key: (Text, Text), shown: Verdict) -> Bool {
+  opaque
+
+  saved = db.gradings.row(key)?.answer
+  match shown {
+    :grade(grade) =>
+      saved == some(:grade(grade.id)) and db.grades.row((key.1, grade.id)) == grade.name
+    :not_bought => saved is some(:not_bought)
+    :missing => saved is none
+  }
+}
+
 pub fn verdict(db: State, item_id: Str, buyer_id: Str) -> Verdict {
+  claim is_shown_by(db, (item_id, buyer_id), result)
+
   match db.gradings.get((item_id, buyer_id))?.answer {
     some(:grade(id)) => {
       name = db.grades.get((buyer_id, id)) else panic("a grade that's in use can't be removed")
@@ -39,7 +56,7 @@ pub fn verdict_never_panics(db: State, item_id: Str, buyer_id: Str) -> Verdict {
   verdict(db, item_id, buyer_id)
 }
 
-fn line(db: State, item: Item, buyer_id: Str) -> Line {
+pub fn line(db: State, item: Item, buyer_id: Str) -> Line {
   Line { item, verdict: verdict(db, item.id, buyer_id) }
 }
 
@@ -59,17 +76,30 @@ export mutation record(
   seen: Seen<List<Line>>,
   pick: Pick,
 ) {
+  claim if succeeds {
+    every key: (Text, Text) {
+      if any shown in seen.value { key == (shown.item.id, buyer_id) } {
+        is_as_picked(db, key, pick)
+      } else {
+        db.gradings.row(key) == old db.gradings.row(key)
+      }
+    }
+  }
+
   access.permit(tx.role, :deal_with_buyers)
   _ = buyers.find(db, buyer_id)
-  seen.check_unchanged(seen.value.map(it => line(db, items.find(db, it.item.id), buyer_id)))
-
+  seen_gradings = overwrites.lines(db, buyer_id, seen)
   picked = answer_for(edit db, buyer_id, pick, tx.new_id())
-  for shown in seen.value {
-    key = (shown.item.id, buyer_id)
-    match picked {
-      some(answer) => db.gradings.put(key, Grading { answer, by: tx.user_id, at: tx.now })
-      none => db.gradings.remove(key)
-    }
+  db.regrade(seen_gradings, picked.map(answer => Grading { answer, by: tx.user_id, at: tx.now }))
+}
+
+spec fn is_as_picked(db: State, key: (Text, Text), pick: Pick) -> Bool {
+  saved = db.gradings.row(key)?.answer
+  match pick {
+    :grade(id) => saved == some(:grade(id))
+    :new_grade(name) => saved is some(:grade(id)) and db.grades.row((key.1, id)) == name
+    :not_bought => saved is some(:not_bought)
+    :missing => saved is none
   }
 }
 

@@ -5,6 +5,7 @@ import ../share/descriptions { Description }
 import ./access
 import ./gradings { Verdict }
 import ./naming
+import ./overwrites
 import ./state { State }
 
 pub data Item { key id: Text, description: Description, photo_id: Text? }
@@ -46,18 +47,11 @@ export mutation change(
 // All that goes when an item is removed. `verdicts` is by buyer, for those who have answered.
 pub data Dossier { item: Item, verdicts: Map<Text, Verdict> }
 
-fn dossier(db: State, id: Str) -> Dossier {
-  keys = db.gradings.keys_in(:under(id))
-  verdicts = Map.of(keys, ((_, buyer_id)) => (buyer_id, gradings.verdict(db, id, buyer_id)))
-  Dossier { item: find(db, id), verdicts }
-}
-
 export mutation remove(edit db: State, edit tx: Tx, seen: Seen<Dossier>) {
   id = seen.value.item.id
   _ = access.item_to_change(db, tx, id)
-  seen.check_unchanged(dossier(db, id))
+  db.regrade(overwrites.whole_item(db, seen), none)
   db.items.remove(id)
-  _ = db.gradings.remove_range(:under(id))
 }
 
 fn check_name_is_free(db: State, id: Str, name: Str) {

@@ -1,6 +1,7 @@
 // Starts the server, which embeds the built page. Its settings are HOST, PORT, HOSTS, DATA,
 // STET_BEHIND_PROXY, ADMIN_EMAIL and ADMIN_PASSWORD.
 
+import calls
 import cores
 import settings
 import system
@@ -19,6 +20,9 @@ import ./state { database }
 
 // Only access.contact can look inside a buyer's phone number and notes.
 claim never uses private_rows.read_as except [access.contact]
+
+// What a member has seen only ever comes from their page (overwrites.stet).
+claim never uses calls.Seen.of
 
 fn main() {
   system.private_file_modes()  // so that this machine's other users can't read what it saves

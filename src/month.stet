@@ -7,6 +7,7 @@ import ./access
 import ./account
 import ./buyers { Buyer }
 import ./items { Item }
+import ./overwrites
 import ./sorting
 import ./state { Choice, State }
 
@@ -42,15 +43,19 @@ export mutation choose(
   seen: Seen<List<Buyer>>,
   buyer_ids: List<Text>,
 ) {
+  claim if succeeds {
+    every id: Text { db.choice.buyer_ids.has(id) == buyer_ids.has(id) }
+  }
+
   access.permit(tx.role, :choose_buyers)
-  seen.check_unchanged(chosen_buyers(db))
+  seen_choice = overwrites.choice(db, seen)
   if not buyer_ids.all(id => db.buyers.has(id)) {
     fail calls.invalid("One of those buyers has been removed. Look at the list again.")
   }
 
   // The order is fixed, so that the same buyers always make the same list.
   in_order = db.buyers.all().keys().filter(id => buyer_ids.has(id))
-  db.choice = Choice { buyer_ids: in_order, by: tx.user_id, at: tx.now }
+  db.choose(seen_choice, Choice { buyer_ids: in_order, by: tx.user_id, at: tx.now })
 }
 
 // What a choice would come to.

@@ -5,7 +5,7 @@ import ./main { play }
 import ./people { sorter }
 import ./piles { piles_shown }
 import ./sorting { Mark, lines_of, state_of }
-import ./state { force_place }
+import ./state { Choice, force_place }
 
 // Takes a State through several tables of answers, as `state_of` reads them, and returns each
 // item's pile at the end.
@@ -13,7 +13,8 @@ fn piles_after(steps: [List<Text>]) -> List<Int?> {
   var db = state_of([])
   for lines in steps {
     var next = state_of(lines)
-    next.choice.buyer_ids = List.filled_by(lines.first()?.size else 0, buyer => "{buyer}")
+    buyer_ids = List.filled_by(lines.first()?.size else 0, buyer => "{buyer}")
+    next.choose_first(Choice { buyer_ids })
     for (id, place) in db.places.all().to_list() { force_place(edit next, id, place) }
     for id, place in changes(db, next, Moment.epoch()) { force_place(edit next, id, place) }
     db = next

@@ -10,7 +10,7 @@ pub fn state_of(lines: [Text]) -> State {
     for buyer, letter in line.bytes {
       if letter == '?' { continue }
       answer: Answer = if letter == '-' { :not_bought } else { :grade("{Char(letter)}") }
-      db.gradings.put(("{item}", "{buyer}"), Grading { answer, by: "", at: Moment.epoch() })
+      db.add_grading(("{item}", "{buyer}"), Grading { answer, by: "", at: Moment.epoch() })
     }
   }
 

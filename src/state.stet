@@ -8,6 +8,7 @@ import server/saved_state
 import server/store
 import ../share/descriptions { Description, Name, Remark }
 import ./naming
+import ./overwrites { SeenChoice, SeenGradings }
 import ./places
 import ./roles { Role }
 
@@ -74,16 +75,46 @@ pub type State {
   // By buyer and id.
   pub grades: store.Table<(Text, Text), Name, store.InMemory, GradeIndexes> = store.Table(),
 
-  // By item and buyer.
-  pub gradings: store.Table<(Text, Text), Grading, store.InMemory, GradingIndexes> = store.Table(),
+  // By item and buyer. These and the choice are written by the methods below.
+  pub readonly gradings: store.Table<(Text, Text), Grading, store.InMemory, GradingIndexes> =
+    store.Table(),
 
-  pub choice: Choice = Choice {},
+  pub readonly choice: Choice = Choice {},
 
   // By item. Only `add_to_change` writes these, so no mutation can set a pile's number by itself.
   pub readonly places: store.Table<Text, Place> = store.Table(),
 }
 
 pub State is store.Tables
+
+// Gives each of the seen gradings this value, or removes them all if it's none.
+pub fn State.regrade(edit self, seen: SeenGradings, grading: Grading?) {
+  claim every key: (Text, Text) {
+    @gradings.row(key) == if seen.keys.has(key) { grading } else { old @gradings.row(key) }
+  }
+
+  for key in seen.keys {
+    match grading {
+      some(given) => @gradings.put(key, given)
+      none => @gradings.remove(key)
+    }
+  }
+}
+
+pub fn State.choose(edit self, _seen: SeenChoice, choice: Choice) { @choice = choice }
+
+// These two need no check, since they panic if there's anything to overwrite.
+pub fn State.add_grading(edit self, key: (Text, Text), grading: Grading) {
+  require not @gradings.has(key)
+
+  @gradings.insert(key, grading)
+}
+
+pub fn State.choose_first(edit self, choice: Choice) {
+  require @choice.buyer_ids.is_empty()
+
+  @choice = choice
+}
 
 pub const database = saved_state.Database<State>.new()
 
