@@ -14,13 +14,35 @@ fn shown(id: Str, saved: state.Item) -> Item {
   Item { id, description: saved.description, photo_id: saved.photo?.id }
 }
 
+// Whether there's such an item, and it's shown just as it's saved.
+pub spec fn is_saved(db: State, item: Item) -> Bool {
+  db.items.row(item.id) is some(saved)
+    and saved.description == item.description
+    and saved.photo?.id == item.photo_id
+}
+
 pub fn find(db: State, id: Str) -> Item {
+  claim succeeds == (db.items.row(id) is not none)
+  claim if succeeds { result.id == id and is_saved(db, result) }
+
   shown(id, db.items.get(id) else fail calls.not_found("That item has been removed."))
 }
 
 // In the order of their names.
 pub fn all(db: State) -> List<Item> {
-  db.items.all_by(it => it.name).map(row => shown(row.key(), row.value()))
+  claim are_listed_once(db, result)
+  claim every id: Text { db.items.row(id) is none or has(result, id) }
+
+  // A proof doesn't know that an index gives each row just once, but it does of a Map.
+  db.items.all_by(it => it.name).to_map().map((id, saved) => shown(id, saved))
+}
+
+pub spec fn are_listed_once(db: State, list: [Item]) -> Bool {
+  list.all_distinct(item => item.id) and (every item in list { is_saved(db, item) })
+}
+
+pub spec fn has(list: [Item], id: Text) -> Bool {
+  any item in list { item.id == id }
 }
 
 // Returns the new item's id.

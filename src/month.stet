@@ -17,10 +17,27 @@ pub data Chosen { by: Text, on: time.Date, is_earlier_month: Bool }
 
 // In the order of their names.
 pub fn chosen_buyers(db: State) -> List<Buyer> {
+  claim are_the_chosen(db, result)
+
   buyers.all(db).filter(buyer => db.choice.buyer_ids.has(buyer.id))
 }
 
+// Whether a list has each of this month's buyers once, by their own name, and nobody else.
+pub spec fn are_the_chosen(db: State, list: [Buyer]) -> Bool {
+  list.all_distinct(buyer => buyer.id)
+    and (every buyer in list {
+      db.choice.buyer_ids.has(buyer.id) and db.buyers.row(buyer.id) == buyer.name
+    })
+    and (if db.is_valid() {
+      every id in db.choice.buyer_ids {
+        any buyer in list { buyer.id == id }
+      }
+    })
+}
+
 export query current(_user: User, db: State, now: Now) -> Month {
+  claim succeeds and are_the_chosen(db, result.buyers)
+
   today = local_date(now)
   chosen = db.choice.at.map(at => {
     on = local_date(at)

@@ -7,7 +7,22 @@ import ./state { Move, Place, State }
 
 // Returns the number of each item's pile for this month's buyers, by the item's id.
 pub fn current(db: State) -> Map<Text, Int> {
+  claim every id: Text { result.has(id) == has_pile(db, id) }
+  claim every a, pile_a in result {
+    every b, pile_b in result { (pile_a == pile_b) == are_alike(db, a, b) }
+  }
+
   sorting.sort(db, db.choice.buyer_ids, wishes: last_piles(db))
+}
+
+// Whether there are buyers this month, and every one of them has answered for the item.
+pub spec fn has_pile(db: State, item_id: Text) -> Bool {
+  sorting.is_fully_graded(db, item_id, db.choice.buyer_ids)
+}
+
+// Whether every one of this month's buyers says the same of two items.
+pub spec fn are_alike(db: State, a: Text, b: Text) -> Bool {
+  every buyer in db.choice.buyer_ids { sorting.said(db, a, buyer) == sorting.said(db, b, buyer) }
 }
 
 fn last_piles(db: State) -> List<Wish> {

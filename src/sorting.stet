@@ -88,11 +88,11 @@ pub fn to_ask(db: State, buyer_id: Str) -> List<Text> {
 }
 
 // The claims read the saved rows through this, so they share no helper with the code.
-spec fn said(db: State, item_id: Text, buyer_id: Text) -> Answer? {
+pub spec fn said(db: State, item_id: Text, buyer_id: Text) -> Answer? {
   db.gradings.row((item_id, buyer_id))?.answer
 }
 
-spec fn is_fully_graded(db: State, item_id: Text, buyer_ids: [Text]) -> Bool {
+pub spec fn is_fully_graded(db: State, item_id: Text, buyer_ids: [Text]) -> Bool {
   db.items.row(item_id) is not none
     and buyer_ids.size > 0
     and (every buyer in buyer_ids { said(db, item_id, buyer) is not none })
