@@ -61,6 +61,19 @@ pub fn line(db: State, item: Item, buyer_id: Str) -> Line {
 }
 
 export query sheet(_user: User, db: State, buyer_id: Text) -> Sheet {
+  claim succeeds == (db.buyers.row(buyer_id) is not none)
+  claim if succeeds {
+    every id: Text {
+      db.items.row(id) is none or (any it in result.lines { it.item.id == id })
+    }
+  }
+
+  claim if succeeds {
+    every it in result.lines {
+      items.is_saved(db, it.item) and is_shown_by(db, (it.item.id, buyer_id), it.verdict)
+    }
+  }
+
   Sheet {
     buyer: buyers.find(db, buyer_id),
     grades: grades.of_buyer(db, buyer_id),

@@ -14,6 +14,23 @@ pub data ItemTable { buyers: List<Buyer>, rows: List<ItemRow> }
 pub data ItemRow { item: Item, pile: Int?, verdicts: List<Verdict> }
 
 export query of_items(_user: User, db: State) -> ItemTable {
+  claim succeeds and month.are_the_chosen(db, result.buyers)
+  claim succeeds and result.rows.all_distinct(row => row.item.id)
+  claim succeeds
+    and (every id: Text {
+      db.items.row(id) is none or (any row in result.rows { row.item.id == id })
+    })
+
+  claim succeeds
+    and (every row in result.rows {
+      items.is_saved(db, row.item)
+        and row.pile == places.current(db).get(row.item.id)
+        and row.verdicts.size == result.buyers.size
+        and (every i, buyer in result.buyers {
+          gradings.is_shown_by(db, (row.item.id, buyer.id), row.verdicts[i])
+        })
+    })
+
   (chosen, piles) = (month.chosen_buyers(db), places.current(db))
   rows = items.all(db).map(item => ItemRow {
     item,
