@@ -12,6 +12,11 @@ pub fn current(db: State) -> Map<Text, Int> {
     every b, pile_b in result { (pile_a == pile_b) == are_alike(db, a, b) }
   }
 
+  // The numbers are the saved ones, so they only change when those do.
+  claim if are_up_to_date(db) {
+    every id, pile in result { db.places.row(id)?.pile == pile }
+  }
+
   sorting.sort(db, db.choice.buyer_ids, wishes: last_piles(db))
 }
 
@@ -25,21 +30,61 @@ pub spec fn are_alike(db: State, a: Text, b: Text) -> Bool {
   every buyer in db.choice.buyer_ids { sorting.said(db, a, buyer) == sorting.said(db, b, buyer) }
 }
 
+// Whether each item that has a pile has a number saved, which it shares with just that pile.
+pub spec fn are_up_to_date(db: State) -> Bool {
+  (every id: Text { not has_pile(db, id) or db.places.row(id) is not none })
+    and (every a: Text {
+      every b: Text {
+        if has_pile(db, a) and has_pile(db, b) {
+          (db.places.row(a)?.pile == db.places.row(b)?.pile) == are_alike(db, a, b)
+        }
+      }
+    })
+}
+
 fn last_piles(db: State) -> List<Wish> {
+  claim every wish in result { db.places.row(wish.item_id)?.pile == wish.pile }
+  claim every id: Text {
+    db.places.row(id) is none or (any wish in result { wish.item_id == id })
+  }
+
   db.places.all().map(row => Wish { item_id: row.key(), pile: row.value().pile })
 }
 
 // Returns the places to save at the end of a change, by the item's id.
 pub fn changes(before: State, after: State, now: Moment) -> Map<Text, Place> {
+  claim every id: Text {
+    not has_pile(after, id) or number_after(after, result, id) is not none
+  }
+
+  claim every a: Text {
+    every b: Text {
+      if has_pile(after, a) and has_pile(after, b) {
+        (number_after(after, result, a) == number_after(after, result, b)) == are_alike(after, a, b)
+      }
+    }
+  }
+
   piles = sorting.sort(after, after.choice.buyer_ids, wishes: strongest_first(before, after))
   var changed = Map<Text, Place>()
   for id, pile in piles {
+    invariant every done, number in piles {
+      _rest.has(done) or number_after(after, changed, done) == number
+    }
+
+    invariant every done, _ in changed { not _rest.has(done) }
+
     last = after.places.get(id)?.pile
     if last == pile { continue }
     changed[id] = Place { pile, moved: last.map(from => Move { from, at: now }) }
   }
 
   changed
+}
+
+// An item's saved number, once `changed` has been saved.
+pub spec fn number_after(db: State, changed: Map<Text, Place>, id: Text) -> Int? {
+  if changed.has(id) { changed.get(id)?.pile } else { db.places.row(id)?.pile }
 }
 
 // How many of a pile's items had a number. Those whose grades haven't changed count before any that
@@ -65,4 +110,20 @@ fn strongest_first(before: State, after: State) -> List<Wish> {
 
   ranked = groups.values().sorted_by(((_, it)) => (-it.unchanged, -it.changed, -it.returning))
   ranked.map(((wish, _)) => wish)
+}
+
+// A sorter's change leaves every item in the pile that it was shown in, under the same number. This
+// requires what `State.rules` proves of such a change.
+pub proof fn a_sorter_moves_nothing(before: State, after: State) {
+  require before.is_valid() and after.is_valid() and are_up_to_date(before)
+  require after.choice == before.choice
+  require every key: (Text, Text) { after.gradings.row(key) == before.gradings.row(key) }
+  require every id: Text {
+    after.items.row(id) is none or after.places.row(id) == before.places.row(id)
+  }
+
+  claim are_up_to_date(after)
+  claim every id: Text { current(after).get(id) == current(before).get(id) }
+
+  prove every id: Text { has_pile(after, id) == has_pile(before, id) }
 }

@@ -17,6 +17,13 @@ pub fn sort(db: State, buyer_ids: [Text], wishes: [Wish] = []) -> Map<Text, Int>
     }
   }
 
+  // If the wishes already fit the piles, they're all granted.
+  claim if do_fit(db, buyer_ids, wishes) {
+    every wish in wishes {
+      not result.has(wish.item_id) or result.get(wish.item_id) == wish.pile
+    }
+  }
+
   number_piles(fully_graded(db, buyer_ids), wishes)
 }
 
@@ -98,6 +105,18 @@ pub spec fn is_fully_graded(db: State, item_id: Text, buyer_ids: [Text]) -> Bool
     and (every buyer in buyer_ids { said(db, item_id, buyer) is not none })
 }
 
+// Whether the wishes give one number to each pile that they name, and a different one to each.
+pub spec fn do_fit(db: State, buyer_ids: [Text], wishes: [Wish]) -> Bool {
+  every a in wishes {
+    every b in wishes {
+      if is_fully_graded(db, a.item_id, buyer_ids) and is_fully_graded(db, b.item_id, buyer_ids) {
+        (a.pile == b.pile)
+          == (every buyer in buyer_ids { said(db, a.item_id, buyer) == said(db, b.item_id, buyer) })
+      }
+    }
+  }
+}
+
 // What each buyer has said about one item, in the buyers' order.
 pub type Answers = List<Answer?>
 
@@ -133,8 +152,40 @@ fn number_piles(graded: Map<Text, Answers>, wishes: [Wish]) -> Map<Text, Int> {
     every b, pile_b in result { (pile_a == pile_b) == (graded.get(a) == graded.get(b)) }
   }
 
+  spec fit = every a in wishes {
+    every b in wishes {
+      if graded.has(a.item_id) and graded.has(b.item_id) {
+        (a.pile == b.pile) == (graded.get(a.item_id) == graded.get(b.item_id))
+      }
+    }
+  }
+
+  claim if fit {
+    every wish in wishes {
+      not result.has(wish.item_id) or result.get(wish.item_id) == wish.pile
+    }
+  }
+
   var numbering = Numbering {}, piles = Map<Text, Int>()
-  for wish in wishes {
+  for done, wish in wishes {
+    invariant every number in numbering.taken {
+      any earlier in wishes[..done] { earlier.pile == number and graded.has(earlier.item_id) }
+    }
+
+    invariant every given, number in numbering.numbers {
+      any earlier in wishes[..done] {
+        earlier.pile == number and graded.get(earlier.item_id) == given
+      }
+    }
+
+    invariant if fit {
+      every earlier in wishes[..done] {
+        if graded.get(earlier.item_id) is some(theirs) {
+          numbering.numbers.get(theirs) == earlier.pile
+        }
+      }
+    }
+
     if graded.get(wish.item_id) is some(given) { numbering.offer(given, wish.pile) }
   }
 
@@ -142,6 +193,12 @@ fn number_piles(graded: Map<Text, Answers>, wishes: [Wish]) -> Map<Text, Int> {
   // item that's set aside.
   for wish in wishes { numbering.taken.add(wish.pile) }
   for id, given in graded {
+    invariant if fit {
+      every wish in wishes {
+        if graded.get(wish.item_id) is some(theirs) { numbering.numbers.get(theirs) == wish.pile }
+      }
+    }
+
     invariant every done, pile in piles {
       graded.get(done) is some(theirs) and numbering.numbers.get(theirs) == pile
     }

@@ -142,7 +142,7 @@ pub State is saved_state.Stored {
 
     // A sorter can't change the grades or the chosen buyers, which are all that the piles follow.
     if tx.role < Role.seller.rank() { return }
-    for id, place in places.changes(before, after, tx.now) { after.places.put(id, place) }
+    after.renumber(before, tx.now)
   }
 
   // This runs after every change, and if a rule is broken, nothing is saved. Each `proved require`
@@ -234,6 +234,24 @@ pub State is saved_state.Stored {
   }
 }
 
+fn State.renumber(edit self, before: State, now: Moment) {
+  claim identical(self, State { ..old self, places: @places })
+  claim places.are_up_to_date(self)
+
+  changed = places.changes(before, self, now)
+  for id, place in changed { @places.put(id, place) }
+  prove every id: Text {
+    @places.row(id)?.pile == places.number_after(old self, changed, id)
+  }
+
+  prove every id: Text { places.has_pile(self, id) == places.has_pile(old self, id) }
+  prove every a: Text {
+    every b: Text {
+      places.are_alike(self, a, b) == places.are_alike(old self, a, b)
+    }
+  }
+}
+
 // Every chosen buyer exists, and every grading is of a real item, in one of its buyer's own grades.
 pub spec fn State.is_valid(self) -> Bool {
   (every id in @choice.buyer_ids { @buyers.row(id) is not none })
@@ -246,4 +264,6 @@ pub spec fn State.is_valid(self) -> Bool {
     })
 }
 
-pub proof fn new_state_is_valid() { claim State {}.is_valid() }
+pub proof fn new_state_is_valid() {
+  claim State {}.is_valid() and places.are_up_to_date(State {})
+}
