@@ -49,6 +49,7 @@ pub fn item_to_change(db: State, tx: Tx, id: Str) -> Item {
 // This is the only way to look inside a buyer's contact details.
 pub fn contact(rank: Int, stored: Private<Contact>) -> Contact? {
   claim if result is not none { rank >= Role.seller.rank() }
+  claim before private_rows.read_as(_) { rank >= Role.seller.rank() }
 
   if not may(rank, :deal_with_buyers) { return none }
   stored.read(private_rows.read_as(stored.owner))

@@ -8,6 +8,7 @@ import ./grades { Grade }
 import ./gradings { Verdict }
 import ./naming
 import ./overwrites
+import ./roles { Role }
 import ./state { Contact, State }
 
 pub type Phone = state.Phone
@@ -37,6 +38,9 @@ pub fn all(db: State) -> List<Buyer> {
 export query list(_user: User, db: State) -> List<Buyer> { all(db) }
 
 export query one(user: User, db: State, id: Text) -> BuyerPage {
+  claim before access.contact(rank, _) { rank == user.role }
+  claim if succeeds and user.role < Role.seller.rank() { result.details is none }
+
   BuyerPage { buyer: find(db, id), details: details_of(db, user.role, id) }
 }
 
@@ -54,6 +58,8 @@ export mutation add(edit db: State, edit tx: Tx, details: Details) -> Text {
 }
 
 export mutation change(edit db: State, edit tx: Tx, id: Text, details: Edit<Details>) -> Details {
+  claim before access.contact(rank, _) { rank == old tx.role }
+
   access.permit(tx.role, :deal_with_buyers)
   saved = details_of(db, tx.role, id) else fail calls.not_found("That buyer has been removed.")
   changed = details.over(saved)

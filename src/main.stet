@@ -14,12 +14,15 @@ import server/http
 import server/private_rows
 import server/saved_state
 import ./access
+import ./buyers
 import ./people
 import ./routes
 import ./state { database }
 
-// Only access.contact can look inside a buyer's phone number and notes.
+// Only access.contact can look inside a buyer's phone number and notes. Only two exports can ask it
+// to, and each is proved to pass its caller's own role.
 claim never uses private_rows.read_as except [access.contact]
+claim never uses access.contact except [buyers.one, buyers.change]
 
 // What a member has seen only ever comes from their page (overwrites.stet).
 claim never uses calls.Seen.of

@@ -22,3 +22,6 @@ pub fn with_rank(rank: Int) -> Role {
 }
 
 claim every role: Role { with_rank(role.rank()) == role }
+
+// The rules and the code both compare ranks, so only this would notice two that were swapped.
+claim Role.sorter.rank() < Role.seller.rank() < Role.coordinator.rank()
