@@ -88,6 +88,12 @@ def check():
     assert preview["outcome"]["piles"] == len(expected_piles(list(sheets.values())))
     assert len(timed("overviews/of_items")["rows"]) == ITEMS
 
+    # Removing a buyer sends back every grade that they've given.
+    sheet = call("gradings/sheet", buyer_id=list(sheets)[-1])
+    verdicts = {line["item"]["id"]: line["verdict"] for line in sheet["lines"] if line["verdict"] != "missing"}
+    timed("buyers/remove", seen={"buyer": sheet["buyer"], "grades": sheet["grades"], "verdicts": verdicts})
+    assert len(call("buyers/list")) == BUYERS - 1
+
 
 settings = {"ADMIN_EMAIL": "admin", "ADMIN_PASSWORD": "a-long-password"}
 server = subprocess.Popen([os.environ["PROGRAM"]], env=os.environ | settings, stderr=subprocess.DEVNULL)
