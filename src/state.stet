@@ -135,6 +135,8 @@ pub State is saved_state.Stored {
   staff_role = Role.coordinator.rank()  // The lowest rank for an export that takes `Staff`.
 
   fn add_to_change(before: State, edit after: State, edit tx: saved_state.Tx) {
+    claim if tx.role >= Role.seller.rank() { places.are_up_to_date(after) }
+
     // An item that's set aside keeps its row, for when it comes back.
     for id in after.places.all().keys() {
       if not after.items.has(id) { after.places.remove(id) }
