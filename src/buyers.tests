@@ -79,8 +79,7 @@ test "if a buyer's grade is recorded as they're removed, just one of the two hap
 
 // ## Through the page
 
-test "a seller is stopped once if a buyer grades something while they're confirming"
-    with test_tabs {
+test "a seller is stopped once if a buyer grades something before being removed" with test_tabs {
   play(() => {
     coop = cooperative([])
     tab = seller("bia").open_tab("/buyers/{coop.buyer("Eco")}")
@@ -88,11 +87,12 @@ test "a seller is stopped once if a buyer grades something while they're confirm
     // Their own grade is no news to them.
     tab.click("Foam at Eco: Doesn't buy it")
     tab.click(css("[role=menuitemradio]", text: "Tubs"))
-    is_overtaken = each(false, true)
-    tab.click("Remove")
-    if is_overtaken {
+    when = each("never", "before the question", "during it")
+    if when != "before the question" { tab.click("Remove") }
+    if when != "never" {
       coop.grade("Eco", "Oil bottles", "Green PET")
       wait(5s)
+      if when == "before the question" { tab.click("Remove") }
       tab.click("Remove buyer")
       expect tab.has_text(css("body"), "changed since")
       expect tab.is_visible("Oil bottles at Eco: Green PET")

@@ -142,7 +142,7 @@ test "a seller edits a graded item, which keeps its pile, and then removes it" w
   })
 }
 
-test "a seller is stopped once if an item is graded while they're confirming" with test_tabs {
+test "a seller is stopped once if an item is graded before they remove it" with test_tabs {
   play(() => {
     coop = cooperative([])
     tab = seller("bia").open_tab("/items/{coop.item("Blue tubs")}")
@@ -150,11 +150,12 @@ test "a seller is stopped once if an item is graded while they're confirming" wi
     // Their own grade is no news to them.
     tab.click("Blue tubs at Vale: Colored")
     tab.click("White")
-    is_overtaken = each(false, true)
-    tab.click("Remove")
-    if is_overtaken {
+    when = each("never", "before the question", "during it")
+    if when != "before the question" { tab.click("Remove") }
+    if when != "never" {
       coop.grade("Zeca", "Blue tubs", "Plastic")
       wait(5s)
+      if when == "before the question" { tab.click("Remove") }
       tab.click("Remove item")
       expect tab.has_text(css("body"), "changed since")
       expect tab.is_visible("Blue tubs at Zeca: Plastic")

@@ -231,7 +231,7 @@ test "the server accepts just the steps that a plain model does, and agrees with
   run(steps)
 }
 
-test "the same holds for each pair of changes from screens that were drawn together" {
+test "the same holds for each pair of changes, whether or not the second's screen shows the first" {
   set_time_limit(5m)
   actions: List<Action> = [
     :grade(0, 1, :second),
@@ -240,9 +240,10 @@ test "the same holds for each pair of changes from screens that were drawn toget
     :remove_item(0),
     :remove_buyer(1),
     :choose(false, true, false),
+    :choose(true, true, false),
   ]
   run([
-    Step { role: :coordinator, action: actions[each(0..6)] },
-    Step { role: :coordinator, action: actions[each(0..6)], age: 1 },
+    Step { role: :coordinator, action: actions[each(0..7)] },
+    Step { role: :coordinator, action: actions[each(0..7)], age: each(0, 1) },
   ])
 }
