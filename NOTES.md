@@ -12,10 +12,12 @@ The brief doesn't settle these, so each says what the app does until the owner d
 - Two items share a pile exactly when every chosen buyer grades them alike.
 - No pile ever holds two things that a chosen buyer keeps apart.
 - An item that a chosen buyer hasn't graded is in no pile, and is on the list to ask that buyer about.
+- Every chosen buyer exists.
 - Only a coordinator changes the chosen buyers. Nobody can get round that by removing a chosen buyer.
 - A sorter can add items, but can't change a grade. Nor can they get round that by editing or removing an item that has been graded.
+- A sorter can't renumber the piles.
 - An item is only ever in one of the buyer's own grades, and at most one.
-- Nobody overwrites a grade or a choice of buyers that they haven't seen.
+- Nobody overwrites a grade or a choice of buyers that they haven't seen. Nor can they get round that by removing an item or a buyer.
 - Only members see anything. Sorters never see a buyer's phone number or the notes about them.
 
 | | Sorter | Seller, who deals with buyers | Coordinator |

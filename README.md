@@ -17,24 +17,38 @@ Start reading at src/sorting.stet, which makes the piles. src/state.stet has the
 
 ## What's proved, and what's only tested
 
+The proofs are about the server. They take Stet's store and its sign-in on trust, and what they say of a reply holds if the call doesn't panic. They stop at what an export is given and returns, so all that the page shows or sends is only tested.
+
 **Proved about the piles,** for any saved grades and any list of buyers (src/sorting.stet):
 - An item is in a pile exactly when there's at least one buyer, and all of them have answered for it. Two such items share a pile exactly when every buyer grades them alike.
 - No pile mixes things that one of the buyers grades differently, and no other way of sorting that suits them all can put together what these piles keep apart.
-- The buyers who are named as the reason for a separation are just those who grade the two items differently, and there's always at least one.
-- The list to ask a buyer about has just the items that they haven't graded.
 
-Passing this month's buyers to that code, and getting its answers onto the screens, are only tested.
+**Proved about what members are sent:**
+- The guide has those piles for this month's buyers. Every item is in just one pile, or else set aside. Each pile says what each of those buyers takes it as, and that's true of every item in it (src/piles.stet).
+- Looking up an item gives its pile and every other pile. The buyers who are named as the reason for a separation are just those of this month's who grade the two differently. There's always at least one, and their grades are quoted rightly (src/lookup.stet).
+- The list to ask has each of this month's buyers who has something left to grade, with just the items that they haven't graded (src/questions.stet).
+- The table of items, a buyer's sheet and an item's screen give the grades that are saved. The table, the guide and an item's screen give it the same pile number.
 
-**Proved for every mutation,** including any that's added later (src/state.stet):
+The coordinator's preview, the counts of what's left to ask, the marks on items that have moved, the grades that a seller is offered and the order of each list are only tested.
+
+**Proved for every mutation,** including any that's added later (src/state.stet). These are also checked on every change:
 - Only a coordinator changes the chosen buyers.
 - A sorter can't change a buyer, a buyer's grades, or the grade that an item is in.
-- A sorter can only edit or remove an item that they added, and only until it's graded.
+- A sorter can only edit or remove an item that they added, and only until it's graded. Nobody can put an item in someone else's name.
+- A sorter can't change a pile's saved number. The compiler stops any mutation from writing one by itself.
+- Every chosen buyer exists, and every recorded grade is one of that buyer's own, for an item that exists. A new release won't start on data where that's false. So looking up the name of an item's grade never panics.
 
-That the right people can do those things is only tested. It's also proved that the one function which opens a buyer's saved phone number and notes gives nothing to a sorter's role. That no reply gives them away is tested.
+It's also proved that a seller's or a coordinator's change leaves each pile's number saved, that members are then sent those numbers, and that a sorter's change keeps it so (src/places.stet). That isn't checked when a release starts. Which pile keeps a number when the grades or the buyers change is only tested.
 
-**Checked on every change,** but not proved: every chosen buyer exists, and every recorded grade is one of that buyer's own, for an item that exists.
+**An out-of-date screen** can't replace or remove an item's grade, or the choice of buyers, even by removing the item or the buyer. The compiler only lets a mutation do so with a check from src/overwrites.stet, and refuses a server that calls `Seen.of` to make up what was seen. Each check is proved to pass only if the page sent back the very grades or buyers that are saved. A grade that was changed and changed back counts as unchanged. The example is loaded with no such check, by two methods that panic if there's anything to overwrite. That the page sends back what it showed is only tested, and so is the same protection for a grade's name, or for a buyer's grade that has no items.
 
-**Only tested:** that piles keep their numbers, that an out-of-date screen can't overwrite a grade or the choice of buyers, people acting at once, lost replies, crashes, signing in, and all that the page shows. test/large_guide.py runs the built server with 500 items and 20 buyers. No native speaker has read the Portuguese.
+It's proved that recording a grade saves what was picked, for just those items, and that choosing buyers saves just those who were ticked.
+
+**A buyer's phone number and notes** are proved never to be opened for a sorter. One function can open them, and only two exports can reach it, each with its caller's own role. That no reply gives them away in some other way is tested.
+
+**Checked on every change,** but not proved: only a coordinator sets someone else's name.
+
+**Only tested:** that the right people can make each change, that only members see anything, people acting at once, lost replies, crashes and signing in. src/plain_model.tests takes generated steps in each role, from screens that may be out of date, and expects the server to accept just those that a plain model does. test/large_guide.py runs the built server with 500 items and 20 buyers. No native speaker has read the Portuguese.
 
 ## Stet's parts
 The page uses Stet's look, data_table, menus, dialog, toasts, uploads, avatar and icons. These were left:
