@@ -25,7 +25,7 @@ The proofs are about the server. They take Stet's store and its sign-in on trust
 
 **Proved about what members are sent:**
 - The guide has those piles for this month's buyers. Every item is in just one pile, or else set aside. Each pile says what each of those buyers takes it as, and that's true of every item in it (src/piles.stet).
-- Looking up an item gives its pile and every other pile. The buyers who are named as the reason for a separation are just those of this month's who grade the two differently. There's always at least one, and their grades are quoted rightly (src/lookup.stet).
+- Looking up an item gives its pile, if it has one, and then every other pile. The buyers who are named as the reason for a separation are just those of this month's who grade the two differently. There's always at least one, and their grades are quoted rightly (src/lookup.stet).
 - The list to ask has each of this month's buyers who has something left to grade, with just the items that they haven't graded (src/questions.stet).
 - The table of items, a buyer's sheet and an item's screen give the grades that are saved. The table, the guide and an item's screen give it the same pile number.
 
