@@ -66,6 +66,16 @@ test "a new code replaces one that was lost or has expired, but not for someone 
   })
 }
 
+test "a coordinator who has forgotten their password gets a new code from another" {
+  play(() => {
+    (cida, boss) = (invited("cida", :coordinator), coordinator())
+    code = boss.send(Server.people.new_code(id_of(boss, "cida")))
+    expect cida.send(Server.account.me()) fails e and e.kind is :signed_out
+    anonymous().send(Server.account.choose_password(code, "a-password"))
+    expect signed_in("cida").send(Server.account.me()).role is :coordinator
+  })
+}
+
 test "a coordinator can disable another, but can't lock themselves out" {
   play(() => {
     (cida, first) = (invited("cida", :coordinator), coordinator())
