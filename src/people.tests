@@ -16,10 +16,12 @@ pub fn invited(name: Str, role: Role) -> TestClient {
   signed_in(name)
 }
 
-pub fn id_of(asker: TestClient, username: Str) -> Text {
+fn person(asker: TestClient, username: Str) -> Person {
   everyone = asker.send(Server.people.list())
-  copy (everyone.first_where(it => it.username == username) else panic("not listed")).id
+  copy (everyone.first_where(it => it.username == username) else panic("not listed"))
 }
+
+pub fn id_of(asker: TestClient, username: Str) -> Text { person(asker, username).id }
 
 test "a code works once, and for a week" {
   play(() => {
@@ -73,6 +75,34 @@ test "a coordinator who has forgotten their password gets a new code from anothe
     expect cida.send(Server.account.me()) fails e and e.kind is :signed_out
     anonymous().send(Server.account.choose_password(code, "a-password"))
     expect signed_in("cida").send(Server.account.me()).role is :coordinator
+  })
+}
+
+test "a coordinator can make each change to anyone else's account, whatever their role" {
+  play(() => {
+    (boss, role, has_joined) = (coordinator(), Role.all[each(0..3)], each(true, false))
+    first_code = boss.send(Server.people.invite("Ana", "ana", role))
+    if has_joined {
+      anonymous().send(Server.account.choose_password(first_code, "a-password"))
+    }
+
+    var expected = person(boss, "ana")
+    match each("new code", "new role", "disable") {
+      "new code" => {
+        _ = boss.send(Server.people.new_code(expected.id))
+        expected.is_invited = true
+      }
+      "new role" => {
+        expected.role = Role.all[each(0..3)]
+        boss.send(Server.people.set_role(expected.id, expected.role))
+      }
+      else => {
+        boss.send(Server.people.set_disabled(expected.id, true))
+        expected.is_disabled = true
+      }
+    }
+
+    expect person(boss, "ana") == expected
   })
 }
 
