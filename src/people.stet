@@ -75,9 +75,13 @@ export mutation invite(
 export mutation new_code(staff: Staff, edit _db: State, edit tx: Tx, id: Text) -> ShownOnce {
   member = tx.members.get(id) else fail calls.not_found()
   if member.disabled { fail calls.invalid("Enable their account first.") }
+
+  // The library only clears the password of someone who ranks below the caller.
   permission = members.as_staff(staff)
+  members.set_role(edit tx, id, Role.sorter.rank(), permission, database)
   members.set_password(edit tx, id, members.no_password(), permission, database)
   (_, code) = password_reset.invite_by_hand(edit tx, member.name, permission, database)
+  members.set_role(edit tx, id, member.role, permission, database)
   backend.show_once(code)
 }
 
