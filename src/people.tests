@@ -118,6 +118,16 @@ test "a coordinator can disable another, but can't lock themselves out" {
   })
 }
 
+test "a coordinator who has been disabled can't get back in with a code that they kept" {
+  play(() => {
+    (cida, boss) = (invited("cida", :coordinator), coordinator())
+    kept = cida.send(Server.people.invite("Spare", "spare", :coordinator))
+    boss.send(Server.people.set_disabled(id_of(boss, "cida"), true))
+    expect anonymous().send(Server.account.choose_password(kept, "a-password")) fails e
+      and e.message == "This link has been used or has expired."
+  })
+}
+
 // ## Through the page
 
 test "a coordinator invites someone, who follows the link and signs in" with test_tabs {
