@@ -46,9 +46,9 @@ It's proved that recording a grade saves what was picked, for just those items, 
 
 **A buyer's phone number and notes** are proved never to be opened for a sorter. One function can open them, and only two exports can reach it, each with its caller's own role. That no reply gives them away in some other way is tested.
 
-**Checked on every change,** but not proved: only a coordinator sets someone else's name.
+**Checked on every change,** but not proved: only a coordinator sets someone else's name, or is saved as the maker of a code.
 
-**Only tested:** that the right people can make each change, that only members see anything, people acting at once, lost replies, crashes and signing in. src/plain_model.tests takes generated steps in each role, from screens that may be out of date, and expects the server to accept just those that a plain model does. test/large_guide.py runs the built server with 500 items and 20 buyers. No native speaker has read the Portuguese.
+**Only tested:** that the right people can make each change, that only members see anything, people acting at once, lost replies, crashes, signing in, and that a coordinator's unused codes end when they lose their place. src/plain_model.tests takes generated steps in each role, from screens that may be out of date, and expects the server to accept just those that a plain model does. test/large_guide.py runs the built server with 500 items and 20 buyers. No native speaker has read the Portuguese.
 
 ## Stet's parts
 The page uses Stet's look, data_table, menus, dialog, toasts, uploads, avatar and icons. These were left:

@@ -1,9 +1,9 @@
 // Runs generated changes to accounts, and then tries every code that was ever handed out.
+import tasks
 import server/scenarios { anonymous, kill, start }
 import ./account { signed_in }
 import ./main { play }
 import ./people { coordinator, id_of, invited }
-import ./roles { Role }
 
 with scenarios
 
@@ -100,4 +100,23 @@ test "that holds for each role, each way to lose a place, and whoever made the l
     :renew_the_latest(:admin),
     :remove_cida(loss),
   ])
+}
+
+test "a code that's made just as its maker is removed doesn't work either" {
+  play(() => {
+    (boss, cida) = (coordinator(), invited("cida", :coordinator))
+    id = id_of(boss, "cida")
+    removal = each(Server.people.set_disabled(id, true), Server.people.set_role(id, :seller))
+    simulate(only: [], () => {
+      (made, removed) = tasks.all(
+        () => cida.post_call(Server.people.invite("Spare", "spare", :coordinator)),
+        () => boss.post_call(removal),
+      )
+      expect removed.status() == 200 and made.status() < 500
+      if made.status() == 200 {
+        use = Server.account.choose_password(made.text_at(""), "a-password")
+        expect made.text_at("").size == 19 and anonymous().post_call(use).status() == 400
+      }
+    })
+  })
 }

@@ -11,10 +11,12 @@ import server/compression
 import server/config
 import server/earlier_pages
 import server/http
+import server/password_reset
 import server/private_rows
 import server/saved_state
 import ./access
 import ./buyers
+import ./codes
 import ./people
 import ./routes
 import ./state { database }
@@ -23,6 +25,9 @@ import ./state { database }
 // to, and each is proved to pass its caller's own role.
 claim never uses private_rows.read_as except [access.contact]
 claim never uses access.contact except [buyers.one, buyers.change]
+
+// Each code's maker is saved, so that the code can be ended when they leave.
+claim never uses password_reset.invite_by_hand except [codes.hand_out]
 
 // What a member has seen only ever comes from their page (overwrites.stet).
 claim never uses calls.Seen.of

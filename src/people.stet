@@ -7,8 +7,8 @@ import calls
 import unicode
 import server/backend { ShownOnce, Staff, Tx }
 import server/members
-import server/password_reset
 import ./account { UserName }
+import ./codes
 import ./roles { Role }
 import ./state { database, State }
 
@@ -65,39 +65,42 @@ export mutation invite(
     fail calls.invalid("Someone already has that username.", field: "username")
   }
 
-  (member, code) = password_reset.invite_by_hand(edit tx, login, members.as_staff(staff), database)
-  members.set_role(edit tx, member.id, role.rank(), members.as_staff(staff), database)
-  db.names.insert(member.id, name)
-  backend.show_once(code)
+  (id, code) = codes.hand_out(staff, edit db, edit tx, login)
+  members.set_role(edit tx, id, role.rank(), members.as_staff(staff), database)
+  db.names.insert(id, name)
+  code
 }
 
 // For someone who has lost their password or their code. Neither works after this.
-export mutation new_code(staff: Staff, edit _db: State, edit tx: Tx, id: Text) -> ShownOnce {
+export mutation new_code(staff: Staff, edit db: State, edit tx: Tx, id: Text) -> ShownOnce {
   member = tx.members.get(id) else fail calls.not_found()
   if member.disabled { fail calls.invalid("Enable their account first.") }
+  codes.end_all_by(staff, db, edit tx, id)  // Their phone may have been stolen.
 
   // The library only clears the password of someone who ranks below the caller.
   permission = members.as_staff(staff)
   members.set_role(edit tx, id, Role.sorter.rank(), permission, database)
   members.set_password(edit tx, id, members.no_password(), permission, database)
-  (_, code) = password_reset.invite_by_hand(edit tx, member.name, permission, database)
+  (_, code) = codes.hand_out(staff, edit db, edit tx, member.name)
   members.set_role(edit tx, id, member.role, permission, database)
-  backend.show_once(code)
+  code
 }
 
-export mutation set_role(staff: Staff, edit _db: State, edit tx: Tx, id: Text, role: Role) {
+export mutation set_role(staff: Staff, edit db: State, edit tx: Tx, id: Text, role: Role) {
+  if role is not :coordinator { codes.end_all_by(staff, db, edit tx, id) }
   members.set_role(edit tx, id, role.rank(), members.as_staff(staff), database)
 }
 
 // For someone who has left. They're signed out and can't sign in, and their rows stay.
 export mutation set_disabled(
   staff: Staff,
-  edit _db: State,
+  edit db: State,
   edit tx: Tx,
   id: Text,
   is_disabled: Bool,
 ) {
   if is_disabled {
+    codes.end_all_by(staff, db, edit tx, id)
     members.disable(edit tx, id, members.as_staff(staff), database)
   } else {
     members.enable(edit tx, id, members.as_staff(staff), database)

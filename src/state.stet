@@ -72,6 +72,9 @@ pub type State {
   pub buyers: store.Table<Text, Name, store.InMemory, BuyerIndexes> = store.Table(),  // by id
   pub contacts: store.Table<Text, Private<Contact>> = store.Table(),                  // by buyer
 
+  // The id of the coordinator who made each member's latest code, by the member's id.
+  pub code_makers: store.Table<Text, Text> = store.Table(),
+
   // By buyer and id.
   pub grades: store.Table<(Text, Text), Name, store.InMemory, GradeIndexes> = store.Table(),
 
@@ -150,7 +153,18 @@ pub State is saved_state.Stored {
   // This runs after every change, and if a rule is broken, nothing is saved. Each `proved require`
   // also has it proved that no mutation ever tries, including any that's added later.
   fn rules(before: State, after: State, edit tx: saved_state.Tx) {
-    State { names, items, buyers, contacts, grades, gradings, choice, places: numbers } = after
+    State {
+      names,
+      items,
+      buyers,
+      contacts,
+      code_makers,
+      grades,
+      gradings,
+      choice,
+      places: numbers,
+    } = after
+
     is_sorter = tx.role < Role.seller.rank()
 
     only_own_name = names.all_changes(before.names, (member_id, _, _) => member_id == tx.user_id)
@@ -158,6 +172,12 @@ pub State is saved_state.Stored {
       "only a coordinator can set someone else's name",
       only_own_name or tx.role >= Role.coordinator.rank(),
     )
+
+    own_codes = code_makers.all_changes(before.code_makers, (_, _, maker_id) => {
+      maker_id == tx.user_id and tx.role >= Role.coordinator.rank()
+    })
+
+    tx.guard_rule("only a coordinator makes a code, and in their own name", own_codes)
 
     own_items = items.all_changes(before.items, (_, old_item, new_item) => {
       new_item is none or new_item?.added_by == (old_item?.added_by else tx.user_id)

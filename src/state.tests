@@ -39,6 +39,11 @@ test "only a coordinator can set someone else's name" {
   expect who_may(db => db.names.put("bia", "Bia")) == [:coordinator]
 }
 
+test "only a coordinator makes a code, and in their own name" {
+  expect who_may(db => db.code_makers.put("edu", "ana")) == [:coordinator]
+  expect who_may(db => db.code_makers.put("edu", "bia")).is_empty()
+}
+
 test "nobody can put an item in someone else's name" {
   expect who_may(db => db.items.put("jars", item("Jars", "ana"))) == Role.all
   expect who_may(db => db.items.put(each("jars", "tubs"), item("Jars", "bia"))).is_empty()

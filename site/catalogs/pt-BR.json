@@ -153,7 +153,7 @@
   "site/src/people_screen.Say.enable: Enable": "Reativar",
   "site/src/people_screen.Say.invite: Invite": "Convidar",
   "site/src/people_screen.Say.invite_title: Invite someone": "Convidar alguém",
-  "site/src/people_screen.Say.invited: Has a code": "Tem um código",
+  "site/src/people_screen.Say.invited: No password yet": "Ainda sem senha",
   "site/src/people_screen.Say.message: Your username for our sorting guide is {username}. Choose your password here: {link}": "Seu usuário no nosso guia de triagem é {username}. Escolha sua senha aqui: {link}",
   "site/src/people_screen.Say.name: Their name": "Nome da pessoa",
   "site/src/people_screen.Say.new_code: Make a new code": "Gerar novo código",

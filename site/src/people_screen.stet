@@ -19,7 +19,7 @@ table Say                             | text: Literal? {
   role                                | `Their role`
   roles                               | `Sorters look things up and add items. Sellers deal with buyers, and record their grades. Coordinators also choose the buyers, and can change anyone else's account.`
   invite                              | `Invite`
-  invited                             | `Has a code`
+  invited                             | `No password yet`
   disabled                            | `Disabled`
   change(username: Text)              | `Change {username}`
   disable                             | `Disable`
