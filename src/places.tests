@@ -42,6 +42,10 @@ test "an item that was set aside gets its number back, unless that would move an
   expect piles_after([["a", "a"], ["?", "a"], ["a", "b"]]) == [2, 1]
 }
 
+test "a new pile doesn't take the number of one that has just been joined to another" {
+  expect piles_after([["aa", "ab"], ["a", "a"], ["a", "a", "b"]]) == [1, 1, 3]
+}
+
 test "with the same buyers, an item whose grades haven't changed never moves" (
   histories: List<((Mark, Mark, Mark), (Mark, Mark, Mark), (Mark, Mark, Mark), Bool)>,
 ) {
