@@ -7,19 +7,27 @@ import ./piles { piles_shown }
 import ./sorting { Mark, lines_of, state_of }
 import ./state { Choice, force_place }
 
-// Takes a State through several tables of answers, as `state_of` reads them, and returns each
-// item's pile at the end.
-fn piles_after(steps: [List<Text>]) -> List<Int?> {
+// Takes a State through several tables of answers, as `state_of` reads them, a `pause` apart.
+fn state_after(steps: [List<Text>], pause: Duration) -> State {
   var db = state_of([])
-  for lines in steps {
+  for i, lines in steps {
     var next = state_of(lines)
     buyer_ids = List.filled_by(lines.first()?.size else 0, buyer => "{buyer}")
     next.choose_first(Choice { buyer_ids })
     for (id, place) in db.places.all().to_list() { force_place(edit next, id, place) }
-    for id, place in changes(db, next, Moment.epoch()) { force_place(edit next, id, place) }
+    for id, place in changes(db, next, Moment.epoch() + pause * i) {
+      force_place(edit next, id, place)
+    }
+
     db = next
   }
 
+  db
+}
+
+// Returns each item's pile at the end.
+fn piles_after(steps: [List<Text>], pause: Duration = 1h) -> List<Int?> {
+  db = state_after(steps, pause)
   piles = current(db)
   List.filled_by(db.items.size(), item => piles.get("{item}"))
 }
@@ -53,6 +61,26 @@ test "with the same buyers, an item whose grades haven't changed never moves" (
   third = lines_of(histories.map(it => if it.3 { it.2 } else { it.1 }))
   (before, after) = (piles_after([first, second]), piles_after([first, second, third]))
   for i in 0..histories.size { expect second[i] != third[i] or before[i] == after[i] }
+}
+
+// This tries every way to regrade one of three items, three times over.
+test "while an item is marked with its old pile, that number isn't given to a pile of strangers" {
+  var steps: List<List<Text>> = [["a", "b", "?"]], has_been_in = Set<(Text, Int)>()
+  for _ in 0..3 {
+    before = current(state_after(steps, 1h))
+    for id, pile in before { has_been_in.add((id, pile)) }
+    var lines = copy steps[steps.size - 1]
+    lines[each(0..3)] = each("a", "b", "c", "?")
+    steps.push(lines)
+
+    db = state_after(steps, 1h)
+    after = current(db)
+    for place in db.places.all().values() {
+      number = place.moved?.from else continue
+      is_new = after.values().has(number) and not before.values().has(number)
+      expect not is_new or after.any((id, pile) => pile == number and has_been_in.has((id, number)))
+    }
+  }
 }
 
 // ## Through the page
