@@ -102,11 +102,8 @@ fn pile_of(db: State, number: Int, members: [Item], chosen: [Buyer], now: Moment
   Pile { number, items: members, sales, arrivals }
 }
 
-const one_week = 168h
-
 fn arrival(db: State, item_id: Str, now: Moment) -> Arrival? {
-  move = try db.places.get(item_id)?.moved
-  if now - move.at > one_week { return none }
+  move = try places.recent_move(db, item_id, now)
   Arrival { item_id, from: move.from, on: month.local_date(move.at) }
 }
 

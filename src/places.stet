@@ -65,7 +65,8 @@ pub fn changes(before: State, after: State, now: Moment) -> Map<Text, Place> {
     }
   }
 
-  piles = sorting.sort(after, after.choice.buyer_ids, wishes: strongest_first(before, after))
+  wishes = strongest_first(before, after) + piles_just_left(after, now)
+  piles = sorting.sort(after, after.choice.buyer_ids, wishes: wishes)
   var changed = Map<Text, Place>()
   for id, pile in piles {
     invariant every done, number in piles {
@@ -110,6 +111,22 @@ fn strongest_first(before: State, after: State) -> List<Wish> {
 
   ranked = groups.values().sorted_by(((_, it)) => (-it.unchanged, -it.changed, -it.returning))
   ranked.map(((wish, _)) => wish)
+}
+
+const one_week = 168h
+
+// An item is marked with its old pile for a week.
+pub fn recent_move(db: State, item_id: Str, now: Moment) -> Move? {
+  move = try db.places.get(item_id)?.moved
+  if now - move.at <= one_week { move } else { none }
+}
+
+// The heap and the sign of a pile that's gone may still be there. So while an item is marked with
+// that number, no new pile takes it, unless the item is going back.
+fn piles_just_left(db: State, now: Moment) -> List<Wish> {
+  db.places.all().keys().filter_map(item_id => {
+    recent_move(db, item_id, now).map(move => Wish { item_id, pile: move.from })
+  })
 }
 
 // A sorter's change leaves every item in the pile that it was shown in, under the same number. This

@@ -52,6 +52,10 @@ test "an item that was set aside gets its number back, unless that would move an
 
 test "a new pile doesn't take the number of one that has just been joined to another" {
   expect piles_after([["aa", "ab"], ["a", "a"], ["a", "a", "b"]]) == [1, 1, 3]
+
+  // It's free again after a week, or at once if the join is undone.
+  expect piles_after([["aa", "ab"], ["a", "a"], ["a", "a", "b"]], pause: day * 8) == [1, 1, 2]
+  expect piles_after([["aa", "ab"], ["a", "a"], ["aa", "ab"]]) == [1, 2]
 }
 
 test "with the same buyers, an item whose grades haven't changed never moves" (
