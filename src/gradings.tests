@@ -78,6 +78,14 @@ test "an item can't be put in another buyer's grade, or in a second spelling of 
   })
 }
 
+test "a grade's name that's pasted with a zero-width space is still the same name" {
+  play(() => {
+    (bia, eco) = set_up()
+    expect send_pick(bia, eco, "Tubs", :new_grade("Metal\u{200b}")) fails e
+      and e.message == "This buyer already has a grade with that name."
+  })
+}
+
 test "a grade can only be removed once it's empty, but goes with its buyer" {
   play(() => {
     (bia, eco) = set_up()
