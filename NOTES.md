@@ -34,7 +34,7 @@ The brief doesn't settle these, so each says what the app does until the owner d
 ## Other rules
 - Nobody joins by themselves. A coordinator hands over a link or a code, which works once and for a week, so nobody needs an email address.
 - A coordinator's unused codes stop working when that coordinator is disabled, demoted or given a new code. Whoever was waiting to use one needs a new code.
-- Two items, two buyers, or two of one buyer's grades can't have names that differ only in capitals, accents or spaces.
+- Two items, two buyers, or two of one buyer's grades can't have names that differ only in capitals, accents, spaces or characters that can't be seen.
 - A grade can't be removed while it has items. Renaming it moves nothing.
 - Removing an item or a buyer removes the grades that were recorded for it. If any of those has been added, changed or taken back since the screen was drawn, nothing is removed, and the member is told and can press again.
 - A pile keeps its number. While the buyers stay the same, an item only moves if its own grades change. When new buyers split or join piles, the larger part keeps the number, so the numbers can have gaps.

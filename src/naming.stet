@@ -3,14 +3,20 @@ import text_search
 import unicode
 
 // People type on phones, and often leave out accents. So names that differ only in capitals,
-// accents or spaces have the same key.
+// accents or spaces have the same key. Pasted text may also have characters that can't be seen.
 pub fn key(name: Str) -> Text {
   var letters = ""
   for letter in text_search.fold(unicode.name_key(name)).chars {
-    if not letter.is_space() { letters.push_char(letter) }
+    if is_seen(letter) { letters.push_char(letter) }
   }
 
   letters
+}
+
+fn is_seen(letter: Char) -> Bool {
+  not letter.is_space()
+    and not unicode.is_default_ignorable(letter)
+    and unicode.category(letter) is not :control
 }
 
 expect key(" Papelão  ONDULADO") == key("papelao ondulado")
