@@ -124,6 +124,21 @@ test "a coordinator is stopped once if another has chosen meanwhile" with test_t
   })
 }
 
+test "on a phone too, they're shown the other's choice before they can overwrite it"
+    with test_tabs {
+  play(() => {
+    coop = cooperative(["Vale"])
+    tab = invited("cida", :coordinator).open_tab("/month")
+    tab.resize(360, 800)
+    tab.click("Zeca")
+    coop.choose(["Eco"])
+    wait(5s)
+    tab.click("Use these buyers")
+    expect tab.has_text(css("body"), "changed since")
+    expect tab.is_visible("The floor is now sorting for Eco.")
+  })
+}
+
 test "a coordinator who has been demoted can't choose from a screen that's still open"
     with test_tabs {
   play(() => {
