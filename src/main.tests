@@ -17,6 +17,22 @@ test "a server with no settings starts, and says how to get in" with scenarios, 
   })
 }
 
+fn screens(item_id: Str, buyer_id: Str) -> List<Text> {
+  [
+    "/",
+    "/?find=w",
+    "/items",
+    "/items/{item_id}",
+    "/new-item",
+    "/ask",
+    "/buyers",
+    "/buyers/{buyer_id}",
+    "/month",
+    "/people",
+    "/signs",
+  ]
+}
+
 test "no screen is wider than a phone or a tablet, even with the longest names"
     with scenarios, test_tabs {
   set_time_limit(2m)
@@ -25,22 +41,8 @@ test "no screen is wider than a phone or a tablet, even with the longest names"
     (item_id, buyer_id) = (items.add_item(coop.boss, long), buyers.add_buyer(coop.boss, long))
     coop.grade("Eco", long, long)
     tab = people.invited(long, :coordinator).open_tab("/?lang=pt-BR")
-    screens: List<Text> = [
-      "/",
-      "/?find=w",
-      "/items",
-      "/items/{item_id}",
-      "/new-item",
-      "/ask",
-      "/buyers",
-      "/buyers/{buyer_id}",
-      "/buyers/{coop.buyer("Eco")}",
-      "/month",
-      "/people",
-      "/signs",
-    ]
     var too_wide = List<Text>()
-    for address in screens {
+    for address in screens(item_id, buyer_id) + ["/buyers/{coop.buyer("Eco")}"] {
       tab.visit(address)
       for width in [360, 800] {
         tab.resize(width, 800)
@@ -51,5 +53,27 @@ test "no screen is wider than a phone or a tablet, even with the longest names"
     }
 
     expect too_wide == []
+  })
+}
+
+test "a phone shows every sentence, figure and link that a wide screen does"
+    with scenarios, test_tabs {
+  set_time_limit(2m)
+  play(() => {
+    coop = cooperative(["Eco", "Vale"])
+    tab = coop.boss.open_tab("/")
+    words = test_tabs.css("main :is(h1, h2, h3, p, small, dt, dd, a, .badge, .verdict)")
+    var hidden = List<Text>()
+    for address in screens(coop.item("Red tubs"), coop.buyer("Eco")) {
+      tab.visit(address)
+      tab.resize(1280, 800)
+      wide = tab.texts(words)
+      tab.resize(360, 800)
+      narrow = tab.texts(words)
+      hidden.append(wide.filter(text => not narrow.has(text)))
+    }
+
+    // On a phone that link is under the piles, so it goes with them during a search.
+    expect hidden == ["Signs to print"]
   })
 }
