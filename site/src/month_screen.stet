@@ -81,7 +81,7 @@ view Chooser(everyone: List<Buyer>, saved: List<Buyer>) {
     <div class="card stack summary">
       if @preview.value is some(shown) { <Figures preview={shown}/> }
       if not saved.is_empty() {
-        <p class="muted wide-only">{say(:in_use(locale.list(saved.map(buyer => buyer.name))))}</p>
+        <p class="muted">{say(:in_use(locale.list(saved.map(buyer => buyer.name))))}</p>
       }
       <button
         class="primary"
