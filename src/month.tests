@@ -110,6 +110,19 @@ test "the coordinator is warned of items that would have no buyer" with test_tab
   })
 }
 
+test "on a slow network, a choice can't be saved ahead of that warning" with test_tabs {
+  play(() => {
+    boss = coordinator()
+    boss.send(Server.example.load(:english))
+    tab = boss.open_tab("/month")
+    tab.set_network(:late_reply(5s), only: "/_calls/month/preview")
+    tab.click("Recicla Vale")
+    expect tab.is_disabled("Use these buyers")
+    wait(6s)
+    expect tab.has_text(css(".unsold"), "10 items") and tab.is_enabled("Use these buyers")
+  })
+}
+
 test "a coordinator is stopped once if another has chosen meanwhile" with test_tabs {
   play(() => {
     coop = cooperative(["Vale"])
