@@ -123,6 +123,27 @@ test "on a slow network, a choice can't be saved ahead of that warning" with tes
   })
 }
 
+test "whatever the network does, the ticks can be saved just when their own figures are up"
+    with test_tabs {
+  play(() => {
+    tab = cooperative(["Vale"]).boss.open_tab("/month")
+    match each("late", "lost", "offline") {
+      "late" => tab.set_network(:late_request(5s), only: "/_calls/month/preview")
+      "lost" => tab.set_network(:lost_reply(each(1, 9)), only: "/_calls/month/preview")
+      else => tab.set_network(:offline)
+    }
+
+    tab.click("Eco")
+    for second in 0..90 {
+      if second == 45 { tab.set_network(:ok) }
+      expect tab.is_enabled("Use these buyers") == (tab.texts(css(".count")) == ["5", "1"])
+      wait(1s)
+    }
+
+    expect tab.is_enabled("Use these buyers")
+  })
+}
+
 test "a coordinator is stopped once if another has chosen meanwhile" with test_tabs {
   play(() => {
     coop = cooperative(["Vale"])
