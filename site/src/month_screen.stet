@@ -83,8 +83,11 @@ view Chooser(everyone: List<Buyer>, saved: List<Buyer>) {
       if not saved.is_empty() {
         <p class="muted">{say(:in_use(locale.list(saved.map(buyer => buyer.name))))}</p>
       }
+
+      // They're told what these ticks come to before they can save them.
       <button
         class="primary"
+        disabled={@latest is none}
         on.click={
           await Server.month.choose(@decision.seen, @ticked)
           router.push("/")
