@@ -97,6 +97,17 @@ test "the coordinator sees what each tick would come to, before anything is save
   })
 }
 
+test "the preview names what would share each pile, with no need for a mouse" with test_tabs {
+  play(() => {
+    expect cooperative(["Vale"]).boss.open_tab("/month").texts(css(".heaps li")) == [
+      "Clear bottles, Green bottles, and Oil bottles",
+      "Red tubs and Blue tubs",
+      "White tubs",
+      "Foam",
+    ]
+  })
+}
+
 test "the coordinator is warned of items that would have no buyer" with test_tabs {
   play(() => {
     boss = coordinator()
