@@ -77,3 +77,18 @@ test "a phone shows every sentence, figure and link that a wide screen does"
     expect hidden == ["Signs to print"]
   })
 }
+
+test "no screen keeps anything in a tooltip, which only a mouse can open"
+    with scenarios, test_tabs {
+  play(() => {
+    coop = cooperative(["Eco", "Vale"])
+    tab = coop.boss.open_tab("/")
+    var with_tooltips = List<Text>()
+    for address in screens(coop.item("Red tubs"), coop.buyer("Eco")) {
+      tab.visit(address)
+      if tab.count(test_tabs.css("main [title]")) > 0 { with_tooltips.push(address) }
+    }
+
+    expect with_tooltips == []
+  })
+}
