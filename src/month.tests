@@ -89,7 +89,8 @@ test "the coordinator sees what each tick would come to, before anything is save
     expect tab.texts(css(".outcome dd")) == ["5", "Now 4", "1", "Now 0"]
     expect tab.texts(css(".candidate small"))[1] == "Without them: 4 piles, 1 item to ask about"
     expect tab.count(css(".heaps li")) == 5
-    expect tab.count(css(".heaps li[aria-label='Red tubs and Blue tubs'] svg")) == 2
+    expect tab.texts(css(".heaps li:nth-child(3)")) == ["Red tubs and Blue tubs"]
+    expect tab.count(css(".heaps li:nth-child(3) svg")) == 2
     expect coop.chosen() == ["Vale"]
     tab.click("Vale")
     tab.click("Use these buyers")

@@ -5,7 +5,7 @@
 .candidate input { width: 1.5rem; height: 1.5rem; flex: none; margin: 0 }
 .candidate strong { font-size: 1.1rem }
 .candidate small { display: block; min-height: 1lh; font-size: .9rem }
-.is-stale :is(small, .outcome, .heaps) { opacity: .5 }
+.is-stale :is(.candidate small, .outcome, .unsold, .heaps) { opacity: .5 }
 
 .outcome { display: grid; grid-template-columns: 1fr 1fr; gap: 1rem; margin: 0 }
 
@@ -23,8 +23,8 @@
 
 .heaps {
   --picture-size: 2.75rem;
-  display: flex;
-  flex-wrap: wrap;
+  display: grid;
+  grid-template-columns: repeat(auto-fill, minmax(9.5rem, 1fr));
   align-items: end;
   grid-column: 1 / -1;
   gap: .75rem;
@@ -35,15 +35,15 @@
 
 .heaps li {
   display: flex;
-  flex-wrap: wrap-reverse;
+  flex-wrap: wrap;
   justify-content: center;
-  min-width: 5rem;
-  max-width: 10rem;
   padding: .9rem .7rem .4rem;
   border-bottom: 3px solid var(--primary);
   border-radius: 2.5rem 2.5rem .3rem .3rem;
   background: var(--wash);
 }
+
+.heaps small { width: 100%; margin-top: .3rem; text-align: center; overflow-wrap: anywhere }
 
 /* The figures stay in view while the coordinator goes down the list. */
 .summary {

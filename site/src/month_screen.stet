@@ -100,15 +100,15 @@ view Chooser(everyone: List<Buyer>, saved: List<Buyer>) {
   </div>
 }
 
-// The piles as they would be, in pictures.
+// The piles as they would be, in pictures and in words.
 view Heaps(piles: List<List<Item>>) {
   <ul class="heaps" aria-label={say(:piles)}>
     for pile in piles key pile[0].id {
-      names = locale.list(pile.map(item => item.description.name))
-      <li aria-label={names} title={names}>
+      <li>
         for item in pile {
           <Picture shape={item.description.shape} tint={item.description.tint}/>
         }
+        <small>{locale.list(pile.map(item => item.description.name))}</small>
       </li>
     }
   </ul>
