@@ -1,6 +1,7 @@
 import test_tabs { BrowserTab, css }
 import server/scenarios { day, move_clock, wait }
 import ./cooperative { cooperative }
+import ./items { add_item }
 import ./main { play }
 import ./people { coordinator, sorter }
 import ./example
@@ -106,6 +107,33 @@ test "each pile has a sign, which prints without the rest of the page" {
     expect tab.texts(css(".sign h2")) == ["1", "2", "3", "4"] and not tab.is_visible("Print")
     expect tab.texts(css(".sign"))[1]
       == "2 Blue tubs Red tubs Vale Colored For Vale. Chosen by Admin on March 1, 2027."
+  })
+}
+
+// What an A4 sheet has inside a browser's usual margins, in pixels.
+const sheet_width = 718
+const sheet_height = 1047
+
+// Returns the signs as they're printed, when `count` more items are in the pile of red tubs.
+fn print_signs(count: Int, name: Str) -> BrowserTab {
+  coop = cooperative(["Eco", "Vale", "Zeca"])
+  for i in 0..count {
+    _ = add_item(coop.boss, "{name} {i}")
+    for (buyer, grade) in [("Eco", "Tubs"), ("Vale", "Colored"), ("Zeca", "Plastic")] {
+      coop.grade(buyer, "{name} {i}", grade)
+    }
+  }
+
+  tab = coop.boss.open_tab("/signs")
+  tab.resize(sheet_width, sheet_height)
+  tab.set_printing(true)
+  tab
+}
+
+test "a large pile's sign doesn't run on to a sheet that has no number" {
+  play(() => {
+    tab = print_signs(24, "Pote de margarina")
+    expect tab.bounding_boxes(css(".sign")).all(sign => sign.height <= F64(sheet_height))
   })
 }
 
