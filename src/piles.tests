@@ -137,6 +137,18 @@ test "a large pile's sign doesn't run on to a sheet that has no number" {
   })
 }
 
+test "whatever a pile's size, each item is printed once, on a sheet that has its pile's number" {
+  set_time_limit(2m)
+  play(() => {
+    (count, name) = (each(5, 8, 14, 15, 40), "Pote de margarina ou sorvete colorido")
+    tab = print_signs(count, name)
+    expect tab.bounding_boxes(css(".sign")).all(sign => sign.height <= F64(sheet_height))
+    expect tab.texts(css(".sign:has([aria-label='Pile 3']) li")).sorted()
+      == (List.filled_by(count, i => "{name} {i}") + ["Red tubs"]).sorted()
+    expect tab.count(css(".sign li")) == count + 5
+  })
+}
+
 test "a search reads hints and materials too, lists names first, and draws each item" {
   play(() => {
     boss = coordinator()
