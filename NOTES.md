@@ -39,4 +39,5 @@ The brief doesn't settle these, so each says what the app does until the owner d
 - Removing an item or a buyer removes the grades that were recorded for it. If any of those has been added, changed or taken back since the screen was drawn, nothing is removed, and the member is told and can press again.
 - A pile keeps its number. While the buyers stay the same, an item only moves if its own grades change. When new buyers split or join piles, the larger part keeps the number, so the numbers can have gaps.
 - An item that has moved to another pile is marked with its old one for a week. Meanwhile no new pile takes that number, unless it has an item that was there before.
+- A sign has up to 15 items. A larger pile gets several, each with the pile's number.
 - The page shrinks a photo before sending it, which also drops any record of where it was taken. Each member's photos may take up 200 MB.

@@ -134,6 +134,8 @@ test "a large pile's sign doesn't run on to a sheet that has no number" {
   play(() => {
     tab = print_signs(24, "Pote de margarina")
     expect tab.bounding_boxes(css(".sign")).all(sign => sign.height <= F64(sheet_height))
+    expect tab.texts(css(".sign h2")) == ["1", "2", "3", "3", "4", "5"]
+    expect tab.texts(css(".sign small"))[3].ends_with("2027. Sheet 2 of 2.")
   })
 }
 

@@ -210,6 +210,7 @@
   "site/src/sign_in.Say.username: Username": "Usuário",
   "site/src/signs_screen.Say.empty: There are no piles to make signs for.": "Ainda não há montes para fazer placas.",
   "site/src/signs_screen.Say.intro: There's one to hang over each pile, and each prints on its own sheet.": "Uma placa para pendurar em cada monte, cada uma na sua folha.",
+  "site/src/signs_screen.Say.part: Sheet {number} of {count}.": "Folha {number} de {count}.",
   "site/src/signs_screen.Say.print: Print": "Imprimir",
   "site/src/signs_screen.Say.title: Signs": "Placas",
   "site/src/verdicts.Say.grade_name: What does {buyer} call the grade?": "Como {buyer} chama essa categoria?",
