@@ -38,9 +38,11 @@ The coordinator's preview, the counts of what's left to ask, the marks on items 
 - A sorter can't change a pile's saved number. The compiler stops any mutation from writing one by itself.
 - Every chosen buyer exists, and every recorded grade is one of that buyer's own, for an item that exists. A new release won't start on data where that's false. So looking up the name of an item's grade never panics.
 
+The compiler also refuses any use of `members.allowed_by_app`, so changing a member's role takes a coordinator's permission.
+
 It's also proved that a seller's or a coordinator's change leaves each pile's number saved, that members are then sent those numbers, and that a sorter's change keeps it so (src/places.stet). That isn't checked when a release starts. Which pile keeps a number when the grades or the buyers change is only tested.
 
-**An out-of-date screen** can't replace or remove an item's grade, or the choice of buyers, even by removing the item or the buyer. The compiler only lets a mutation do so with a check from src/overwrites.stet, and refuses a server that calls `Seen.of` to make up what was seen. Each check is proved to pass only if the page sent back the very grades or buyers that are saved. A grade that was changed and changed back counts as unchanged. The example is loaded with no such check, by two methods that panic if there's anything to overwrite. That the page sends back what it showed is only tested, and so is the same protection for a grade's name, or for a buyer's grade that has no items.
+**An out-of-date screen** can't replace or remove an item's grade, or the choice of buyers, even by removing the item or the buyer. The compiler only lets a mutation do so with a check from src/overwrites.stet, and refuses a server that calls `Seen.of` to make up what was seen. Server code could still make one in the way that a request is decoded, by `Seen.from_stand_in`. None does, and only review keeps it so. Each check is proved to pass only if the page sent back the very grades or buyers that are saved. A grade that was changed and changed back counts as unchanged. The example is loaded with no such check, by two methods that panic if there's anything to overwrite. That the page sends back what it showed is only tested, and so is the same protection for a grade's name, or for a buyer's grade that has no items.
 
 It's proved that recording a grade saves what was picked, for just those items, and that choosing buyers saves just those who were ticked.
 

@@ -63,6 +63,11 @@ pub fn line(db: State, item: Item, buyer_id: Str) -> Line {
 export query sheet(_user: User, db: State, buyer_id: Text) -> Sheet {
   claim succeeds == (db.buyers.row(buyer_id) is not none)
   claim if succeeds {
+    result.buyer.id == buyer_id and db.buyers.row(buyer_id) == result.buyer.name
+  }
+
+  claim if succeeds { result.lines.all_distinct(it => it.item.id) }
+  claim if succeeds {
     every id: Text {
       db.items.row(id) is none or (any it in result.lines { it.item.id == id })
     }

@@ -11,6 +11,7 @@ import server/compression
 import server/config
 import server/earlier_pages
 import server/http
+import server/members
 import server/password_reset
 import server/private_rows
 import server/saved_state
@@ -24,7 +25,12 @@ import ./state { database }
 // Only access.contact can look inside a buyer's phone number and notes. Only two exports can ask it
 // to, and each is proved to pass its caller's own role.
 claim never uses private_rows.read_as except [access.contact]
+claim never uses private_rows.Private.read_for_index
 claim never uses access.contact except [buyers.one, buyers.change]
+
+// The proofs about roles would mean little if a member could raise their own. Only an export that
+// takes `Staff` can get any other permission to change a role.
+claim never uses members.allowed_by_app
 
 // Each code's maker is saved, so that the code can be ended when they leave.
 claim never uses password_reset.invite_by_hand except [codes.hand_out]

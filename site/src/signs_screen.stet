@@ -45,6 +45,7 @@ const most_small = 15
 // A pile that needs several sheets has its number on each.
 view Signs(pile: Pile, footnote: Str) {
   count = pile.items.size.ceil_div(most_small)
+
   for i, items in pile.items.chunks(most_small) key i {
     note = if count == 1 { footnote } else { "{footnote} {say(:part(i + 1, count))}" }
     <Sign pile={pile} items={items} footnote={note}/>
