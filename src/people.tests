@@ -1,4 +1,5 @@
 // Scenes get their members from `coordinator`, `seller` and `sorter`.
+import tasks
 import test_tabs { css, open_tab }
 import server/scenarios { TestClient, anonymous, day, wait }
 import ./account { sign_in_by_form, signed_in }
@@ -115,6 +116,22 @@ test "a coordinator can disable another, but can't lock themselves out" {
     expect cida.send(Server.people.set_disabled(own_id, true)) fails e and e.kind is :forbidden
     expect cida.send(Server.people.set_role(own_id, :sorter)) fails e and e.kind is :forbidden
     expect cida.send(Server.people.new_code(own_id)) fails e and e.kind is :forbidden
+  })
+}
+
+test "if two coordinators remove each other at once, just one of them is left" {
+  play(() => {
+    (cida, boss) = (invited("cida", :coordinator), coordinator())
+    (cida_id, boss_id) = (id_of(boss, "cida"), id_of(boss, "admin"))
+    first =
+      each(Server.people.set_disabled(boss_id, true), Server.people.set_role(boss_id, :seller))
+    simulate(only: [], () => {
+      _ = tasks.all(
+        () => cida.post_call(first),
+        () => boss.post_call(Server.people.new_code(cida_id)),
+      )
+      expect [cida, boss].count(it => it.post_call(Server.people.list()).status() == 200) == 1
+    })
   })
 }
 

@@ -7,7 +7,7 @@ import ./buyers { Buyer, Details, add_buyer, seen_buyer }
 import ./items { add_item }
 import ./photos { upload }
 import ./main { play }
-import ./people { coordinator, id_of, seller, sorter }
+import ./people { coordinator, id_of, invited, seller, sorter }
 
 with scenarios
 
@@ -61,11 +61,19 @@ const not_for_sorters = """
 
 const not_for_sellers = "/_calls/example/* /_calls/month/* except /_calls/month/current"
 
+// `leavers` may still use whatever is shared, which here is everything. So one is in `refused` too.
+const not_for_leavers = """
+  /photos/* /_calls/* except /_calls/account/sign_in /_calls/account/choose_password
+  /_calls/account/is_set_up /_calls/live
+  """
+
 // This is called twice, on one server.
 fn set_up_members(name: Str) -> Customer {
   (boss, ana, bia) = (coordinator(), sorter(name), seller("seller-{name}"))
   (signed_out, leaver) = (sorter("old-{name}"), seller("left-{name}"))
   expect signed_out.post("/_calls/sign_out", "").status() == 204
+  disabled = invited("gone-{name}", :coordinator)
+  boss.send(Server.people.set_disabled(id_of(boss, "gone-{name}"), true))
   bia.send(Server.buyers.remove(seen_buyer(bia, add_buyer(bia, "Spare {name}"))))
   _ = add_buyer(bia, "Buyer {name}")
   ana.send(Server.photos.set(add_item(ana, "Item {name}"), upload()))
@@ -73,7 +81,12 @@ fn set_up_members(name: Str) -> Customer {
     people: [copy bia, copy ana],
     staff: [copy boss],
     staff_only: ["/_calls/people/*"],
-    refused: [(signed_out, "/_calls/account/me"), (ana, not_for_sorters), (bia, not_for_sellers)],
+    refused: [
+      (signed_out, "/_calls/account/me"),
+      (ana, not_for_sorters),
+      (bia, not_for_sellers),
+      (disabled, not_for_leavers),
+    ],
     leavers: [
       (leaver, boss.new_call(Server.people.set_disabled(id_of(boss, "left-{name}"), true))),
     ],
