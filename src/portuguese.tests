@@ -28,6 +28,14 @@ test "a Brazilian phone gets the guide, its reasons and its refusals in Portugue
   })
 }
 
+test "a member who opens a screen that isn't for them is told so in Portuguese" {
+  play(() => {
+    expect sorter("ana")
+      .open_tab("/people?lang=pt-BR")
+      .is_visible("Você não tem permissão para isso.")
+  })
+}
+
 test "switching language keeps an invitation's code" {
   play(() => {
     tab = test_tabs.open_tab("/code#abcd-efgh")
