@@ -17,7 +17,7 @@ test "a server with no settings starts, and says how to get in" with scenarios, 
   })
 }
 
-fn screens(item_id: Str, buyer_id: Str) -> List<Text> {
+pub fn screens(item_id: Str, buyer_id: Str) -> List<Text> {
   [
     "/",
     "/?find=w",

@@ -1,6 +1,6 @@
 import test_tabs { css, open_blank_tab }
 import server/scenarios
-import ./main { play }
+import ./main { play, screens }
 import ./people { coordinator, sorter }
 import ./example
 
@@ -33,6 +33,21 @@ test "a member who opens a screen that isn't for them is told so in Portuguese" 
     expect sorter("ana")
       .open_tab("/people?lang=pt-BR")
       .is_visible("Você não tem permissão para isso.")
+  })
+}
+
+// With nothing saved, every heading and sentence is the app's own, and some screens are refusals.
+test "no screen says the same thing in both languages" {
+  play(() => {
+    (ana, words) = (sorter("ana"), css("main :is(h1, h2, p)"))
+    (english, portuguese) = (ana.open_tab("/"), ana.open_tab("/?lang=pt-BR", browser: "phone"))
+    var untranslated = List<Text>()
+    for address in screens("gone", "gone") {
+      for tab in [english, portuguese] { tab.visit(address) }
+      untranslated.append(portuguese.texts(words).filter(it => english.texts(words).has(it)))
+    }
+
+    expect untranslated.filter(it => not it.is_empty()) == []
   })
 }
 
