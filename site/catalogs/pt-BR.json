@@ -322,6 +322,7 @@
   "text: Waiting for the server. Please keep this page open.": "Esperando o servidor. Deixe a página aberta.",
   "text: What you had typed here has been put back.": "O que você tinha digitado aqui foi recuperado.",
   "text: You don't have enough storage left for that.": "Você não tem mais espaço para isso.",
+  "text: You don't have permission to do that.": "Você não tem permissão para isso.",
   "text: You sign in with your organization's account, so you can't add another way to sign in.": "Você entra com a conta da sua organização, e não pode adicionar outra forma de entrar.",
   "text: You're signed in now. Please try again.": "Agora você entrou. Tente de novo.",
   "text: You're signed out on this device. Waiting for the server.": "Você saiu neste aparelho. Esperando o servidor.",
