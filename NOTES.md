@@ -7,6 +7,12 @@ The brief doesn't settle these, so each says what the app does until the owner d
 2. **What if no buyer is ticked?** Read word for word, the rule would put everything in one pile, and mixing can't be undone. So there are no piles until a buyer is ticked.
 3. **May the coordinator record grades too?** Yes, since in a small cooperative that's often the same person. There can be several coordinators, so that one can stand in for another.
 4. **Does the choice of buyers end with the month?** No. The piles stay, and everyone is told that they're from an earlier month until a coordinator confirms or changes the buyers. Months go by the clock in São Paulo.
+5. **May a seller rename one of this month's buyers?** Yes, so that a misspelling can be mended. But renaming Eco to Aurora makes the guide say "For Aurora. Chosen by" the coordinator, who never chose them. The alternative is that only a coordinator renames a chosen buyer.
+6. **Should grading many ticked items ask first?** It doesn't. "Select all" ticks rows on pages that were never opened, so one pick can replace or take back all of a buyer's grades, and there's no undo. The alternative is to say how many recorded grades would be lost, and ask.
+7. **How soon may a pile's number be used again?** At once, unless an item is marked with it or is set aside from it. So if a pile's last item is removed, or has moved twice, the next new pile may take its number while the old heap and sign are still there. The alternative is never to use a number twice, which makes them grow.
+8. **Is there a limit on the items that a member may add?** No. With a script, a sorter can add 30,000 in half a minute. The guide is then 64 MB, the list to ask fails, and they can only be removed one at a time. The alternative is a limit on each member's ungraded items.
+9. **Is it enough to trust a coordinator with the codes?** Their unused codes end when they lose their place, but an account that they've already opened with one stays. So after disabling a coordinator, look through People, and give a new code to anyone in doubt. The alternative is mail, or a second coordinator's approval.
+10. **Is a grade that was changed and changed back still the one that was seen?** Yes, and likewise the choice of buyers. So an older screen can replace it with no warning, though someone has since confirmed it. The alternative is to stop them once.
 
 ## Rules that must always hold
 - Two items share a pile exactly when every chosen buyer grades them alike.

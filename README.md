@@ -29,7 +29,7 @@ The proofs are about the server. They take Stet's store and its sign-in on trust
 - The list to ask has each of this month's buyers who has something left to grade, with just the items that they haven't graded (src/questions.stet).
 - The table of items, a buyer's sheet and an item's screen give the grades that are saved. The table, the guide and an item's screen give it the same pile number.
 
-The coordinator's preview, the counts of what's left to ask, the marks on items that have moved, the grades that a seller is offered and the order of each list are only tested.
+The coordinator's preview, the counts of what's left to ask, the marks on items that have moved, which number a new pile gets, the grades that a seller is offered and the order of each list are only tested.
 
 **Proved for every mutation,** including any that's added later (src/state.stet). These are also checked on every change:
 - Only a coordinator changes the chosen buyers.
@@ -50,7 +50,7 @@ It's proved that recording a grade saves what was picked, for just those items, 
 
 **Checked on every change,** but not proved: only a coordinator sets someone else's name, or is saved as the maker of a code.
 
-**Only tested:** that the right people can make each change, that only members see anything, people acting at once, lost replies, crashes, signing in, and that a coordinator's unused codes end when they lose their place. src/plain_model.tests takes generated steps in each role, from screens that may be out of date, and expects the server to accept just those that a plain model does. test/large_guide.py runs the built server with 500 items and 20 buyers. No native speaker has read the Portuguese.
+**Only tested:** that the right people can make each change, that only members see anything, people acting at once, lost replies, crashes, signing in, and that a coordinator's unused codes end when they lose their place. src/plain_model.tests takes generated steps in each role, from screens that may be out of date, and expects the server to accept just those that a plain model does. test/large_guide.py runs the built server with 500 items and 20 buyers. A printed sign is measured against an A4 sheet with three buyers and names of 40 letters, and many more of either may not fit. No native speaker has read the Portuguese.
 
 ## Stet's parts
 The page uses Stet's look, data_table, menus, dialog, toasts, uploads, avatar and icons. These were left:
@@ -64,5 +64,7 @@ Stet's pages are experimental. For a hosting service, run `stet release --verify
 - STET_BEHIND_PROXY=https says that a proxy in front of it handles TLS. With no proxy, as on a local network, set it to `none`. Passwords and cookies then travel unencrypted, and browsers may refuse to copy a message.
 - DATA is the folder that it saves in, which has to be on a disk that lasts. After the first start, set DATA_THERE=1, so that it won't start empty if that disk is missing. Back it up with `out/backup --from FOLDER --to NEW_FOLDER`, and never with cp.
 - ADMIN_EMAIL and ADMIN_PASSWORD add a coordinator. If no coordinator can sign in, a new ADMIN_EMAIL adds another.
+
+A release won't start on data in which two names count as the same (NOTES.md). It changes nothing and logs their ids, so rename one in the release before.
 
 A coordinator hands out the codes for choosing a password, so could sign in as someone else, even another coordinator. Coordinators can also demote or disable each other.
