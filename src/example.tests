@@ -1,10 +1,24 @@
 import test_tabs { css }
 import server/scenarios
+import ./cooperative { Cooperative }
 import ./items { add_item }
 import ./main { play }
+import ./overviews
 import ./people { coordinator, seller }
 
 with scenarios
+
+// Loads the example in English, for a scene that starts from it.
+pub fn english_example() -> Cooperative {
+  boss = coordinator()
+  boss.send(Server.example.load(:english))
+  (everyone, rows) = (boss.send(Server.buyers.list()), boss.send(Server.overviews.of_items()).rows)
+  Cooperative {
+    boss,
+    buyer_ids: Map.of(everyone, buyer => (buyer.name, buyer.id)),
+    item_ids: Map.of(rows, row => (row.item.description.name, row.item.id)),
+  }
+}
 
 test "a coordinator loads the example into an empty guide" with test_tabs {
   play(() => {

@@ -1,10 +1,12 @@
 import tasks
-import test_tabs { css, role }
+import test_tabs { BrowserTab, css, role }
 import server/scenarios { TestClient, wait }
 import ./buyers { add_buyer, seen_buyer }
+import ./example { english_example }
 import ./items { add_item }
 import ./main { play }
 import ./people { seller, sorter }
+import ./piles
 
 with scenarios
 
@@ -221,5 +223,82 @@ test "a sorter reads a buyer's grades, and is offered no way to change them" wit
     tab = sorter("ana").open_tab("/buyers/{eco}")
     expect tab.texts(css(".verdict")) == ["Metal", "Not asked yet"]
     expect tab.count(css("tbody button, tbody input, .grades button")) == 0
+  })
+}
+
+// ## Asking before answers are lost
+
+fn tick(tab: BrowserTab, names: [Text]) {
+  for name in names { tab.click(test_tabs.in_row(name, role(:checkbox))) }
+}
+
+// Picks one of the menu's lines for the ticked items, or else a new grade with that name.
+fn pick_for_ticked(tab: BrowserTab, pick: Str) {
+  tab.click(css("button[aria-label*='ticked item']"))
+  line = css("[role=menuitemradio]", text: pick)
+  if tab.count(line) == 1 { return tab.click(line) }
+  tab.click("New grade…")
+  tab.type(css("dialog input"), pick)
+  tab.click("Save")
+}
+
+const question = "[role=alertdialog]"
+
+fn is_asking(tab: BrowserTab, buyer: Str, pick: Str, count: Int) -> Bool {
+  lost = count.with_noun("recorded answer", "recorded answers")
+  tab.texts(css("{question} :is(h2, p)")) == [
+    "Change the ticked items to “{pick}” at {buyer}?",
+    "{lost} would be lost, and this can't be undone.",
+  ]
+}
+
+fn cancel(tab: BrowserTab) { tab.click(css("{question} button", text: "Cancel")) }
+
+test "a pick for all of a buyer's items says how many answers it would lose" with test_tabs {
+  play(() => {
+    (coop, bia) = (english_example(), seller("bia"))
+    vale = coop.buyer("Recicla Vale")
+    (tab, saved) = (bia.open_tab("/buyers/{vale}"), bia.send(Server.gradings.sheet(vale)))
+    tab.click("Select all rows shown")
+    for (pick, count) in [("PET", 14), ("Not asked yet", 18), ("Mixed", 18)] {
+      pick_for_ticked(tab, pick)
+      expect is_asking(tab, "Recicla Vale", pick, count)
+      cancel(tab)
+      expect bia.send(Server.gradings.sheet(vale)) == saved
+      expect bia.send(Server.piles.guide()).piles.size == 9
+      expect tab.is_visible("Grade 20 ticked items") and tab.count(css("dialog")) == 0
+    }
+
+    pick_for_ticked(tab, "PET")
+    tab.click("Change items")
+    expect tab.texts(css(".verdict")) == List.filled(20, "PET")
+    expect not tab.is_visible("Grade 20 ticked items")
+  })
+}
+
+test "a pick for ticked items that loses nothing is saved with no question" with test_tabs {
+  play(() => {
+    (vale, bia) = (english_example().buyer("Recicla Vale"), seller("bia"))
+    tab = bia.open_tab("/buyers/{vale}")
+    names: List<Text> = ["Cake trays", "Milk cartons", "Clear bottles"]
+    tick(tab, names)
+    pick_for_ticked(tab, "PET")
+    expect tab.count(css("dialog")) == 0 and names.all(it => grade_of(bia, vale, it) == "PET")
+  })
+}
+
+test "agreeing doesn't overwrite an answer that came while the question was open" with test_tabs {
+  play(() => {
+    (vale, bia) = (english_example().buyer("Recicla Vale"), seller("bia"))
+    tab = bia.open_tab("/buyers/{vale}")
+    tick(tab, ["Drink cans", "Food tins"])
+    pick_for_ticked(tab, "Glass")
+    expect is_asking(tab, "Recicla Vale", "Glass", 2)
+    send_pick(seller("caio"), vale, "Food tins", :not_bought)
+    wait(each(0s, 5s))
+    tab.click("Change items")
+    expect tab.has_text(css("body"), "changed since")
+    expect grade_of(bia, vale, "Drink cans") == "Aluminum"
+    expect grade_of(bia, vale, "Food tins") == "not bought"
   })
 }
