@@ -302,3 +302,47 @@ test "agreeing doesn't overwrite an answer that came while the question was open
     expect grade_of(bia, vale, "Food tins") == "not bought"
   })
 }
+
+// Returns the seller's tab, with all 30 of Ecoplast's items ticked. The last five are on the
+// table's second page, and `answers` has Ecoplast's for the first item and the last.
+fn thirty_ticked(bia: TestClient, eco: Str, answers: [Text]) -> BrowserTab {
+  for i in 1..=30 { _ = add_item(bia, "Item {i.zero_pad(2)}") }
+  for name in ["Metal", "Paper"] { _ = bia.send(Server.grades.add(eco, name)) }
+  for i, item in ["Item 01", "Item 30"] {
+    match answers[i] {
+      "Not asked yet" => {}
+      "Doesn't buy it" => send_pick(bia, eco, item, :not_bought)
+      else => put_in_grade(bia, eco, item, answers[i])
+    }
+  }
+
+  tab = bia.open_tab("/buyers/{eco}")
+  tab.click("Select all rows shown")
+  tab.click("Select all 30")
+  expect tab.count(css("tbody tr")) == 25
+  tab
+}
+
+// The count is held against what the server then really loses.
+test "whatever is ticked and picked, just as many answers are lost as the seller agreed to"
+    with test_tabs {
+  set_time_limit(2m)
+  play(() => {
+    bia = seller("bia")
+    eco = add_buyer(bia, "Ecoplast")
+    kinds: List<Text> = ["Metal", "Paper", "Doesn't buy it", "Not asked yet", "Film"]
+    tab = thirty_ticked(bia, eco, [kinds[each(0, 2, 3)], kinds[each(0..4)]])
+    (before, pick) = (bia.send(Server.gradings.sheet(eco)), kinds[each(0, 2, 3, 4)])
+    pick_for_ticked(tab, pick)
+    told = [1, 2].first_where(count => is_asking(tab, "Ecoplast", pick, count))
+    if told is not none {
+      expect bia.send(Server.gradings.sheet(eco)) == before
+      tab.click("Change items")
+    }
+
+    after = bia.send(Server.gradings.sheet(eco)).lines
+    lost = before.lines.count(line => line.verdict is not :missing and not after.has(line))
+    expect lost == (told else 0)
+    expect tab.texts(css(".verdict")) == List.filled(25, pick)
+  })
+}
