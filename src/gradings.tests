@@ -346,3 +346,19 @@ test "whatever is ticked and picked, just as many answers are lost as the seller
     expect tab.texts(css(".verdict")) == List.filled(25, pick)
   })
 }
+
+test "the question is asked in Portuguese too" with test_tabs {
+  play(() => {
+    (bia, eco) = set_up()
+    tab = bia.open_tab("/buyers/{eco}?lang=pt-BR")
+    tick(tab, ["Cans"])
+    tab.click("Classificar 1 item marcado")
+    tab.click("Não compra")
+    expect tab.texts(css("{question} :is(h2, p, button)")) == [
+      "Mudar os itens marcados para “Não compra” em Ecoplast?",
+      "1 resposta registrada será perdida, e não dá para desfazer.",
+      "Cancelar",
+      "Mudar itens",
+    ]
+  })
+}

@@ -194,9 +194,12 @@
   "site/src/separations.Say.others: {count, plural, one {# pile of other materials} other {# piles of other materials}}": "{count, plural, one {# monte de outros materiais} other {# montes de outros materiais}}",
   "site/src/separations.Say.title: Why it's kept apart": "Por que fica separado",
   "site/src/separations.Say.two_grades: <b>{buyer}</b> buys this as <b>{ours}</b>, and that pile as <b>{theirs}</b>.": "<b>{buyer}</b> compra este item como <b>{ours}</b>, e aquele monte como <b>{theirs}</b>.",
+  "site/src/sheet_table.Say.ask_change: Change the ticked items to “{pick}” at {buyer}?": "Mudar os itens marcados para “{pick}” em {buyer}?",
+  "site/src/sheet_table.Say.change_items: Change items": "Mudar itens",
   "site/src/sheet_table.Say.empty: There are no items to grade yet.": "Ainda não há itens para classificar.",
   "site/src/sheet_table.Say.grade: Grade": "Categoria",
   "site/src/sheet_table.Say.grade_ticked: {count, plural, one {Grade # ticked item} other {Grade # ticked items}}": "{count, plural, one {Classificar # item marcado} other {Classificar # itens marcados}}",
+  "site/src/sheet_table.Say.lost: {count, plural, one {# recorded answer} other {# recorded answers}} would be lost, and this can't be undone.": "{count, plural, one {# resposta registrada será perdida} other {# respostas registradas serão perdidas}}, e não dá para desfazer.",
   "site/src/sheet_table.Say.material: Material": "Material",
   "site/src/sheet_table.Say.title: How they grade each item": "A categoria de cada item",
   "site/src/sign_in.Say.have_code: I have a code": "Tenho um código",

@@ -3,17 +3,21 @@ import calls { Seen }
 import fields
 import messages
 import extra/data_table { DataTable }
-import ../../src/gradings { Line, Sheet }
+import widgets/dialog
+import ../../src/gradings { Line, Pick, Sheet }
 import ./pictures { ItemName, MaterialTag }
 import ./verdicts { GradeMenu, GradePicker, VerdictTag }
 
-table Say                  | text: Literal? {
-  title                    | `How they grade each item`
-  item                     | `Item`
-  material                 | `Material`
-  grade                    | `Grade`
-  empty                    | `There are no items to grade yet.`
-  grade_ticked(count: Int) | `{count, plural, one {Grade # ticked item} other {Grade # ticked items}}`
+table Say                             | text: Literal? {
+  title                               | `How they grade each item`
+  item                                | `Item`
+  material                            | `Material`
+  grade                               | `Grade`
+  empty                               | `There are no items to grade yet.`
+  grade_ticked(count: Int)            | `{count, plural, one {Grade # ticked item} other {Grade # ticked items}}`
+  ask_change(pick: Text, buyer: Text) | `Change the ticked items to “{pick}” at {buyer}?`
+  lost(count: Int)                    | `{count, plural, one {# recorded answer} other {# recorded answers}} would be lost, and this can't be undone.`
+  change_items                        | `Change items`
 }
 
 Say is translated
@@ -32,6 +36,15 @@ fn Row.new(line: Line) -> Row {
   }
 }
 
+// Whether a pick would replace or take back a line's recorded answer.
+fn would_lose(line: Line, pick: Pick) -> Bool {
+  match line.verdict {
+    :grade(grade) => pick != :grade(grade.id)
+    :not_bought => pick is not :not_bought
+    :missing => false
+  }
+}
+
 pub view SheetTable(sheet: Sheet, may_change: Bool) {
   live columns = [
     data_table.column("name", say(:item), cell_class: "wrap"),
@@ -47,6 +60,30 @@ pub view SheetTable(sheet: Sheet, may_change: Bool) {
     selectable: may_change,
   )
   live ticked = @table.rows_when_selected().map(row => row.line)
+
+  // The lines that are counted are the ones that are sent, and the server refuses them if any has
+  // changed. So no more can be lost than the member was told.
+  fn grade_all(lines: List<Line>, pick: Pick) {
+    lost = lines.count(line => would_lose(line, pick))
+    if lost > 0 {
+      is_agreed = await dialog.confirm(
+        say(:ask_change(verdicts.pick_text(pick, sheet.grades), sheet.buyer.name)),
+        say(:lost(lost)),
+        accept: say(:change_items),
+        is_destructive: true,
+      )
+      if not is_agreed { return }
+    }
+
+    // allow(unchecked-edit): these are the rows as they were when they were ticked.
+    await Server.gradings.record(sheet.buyer.id, Seen.of(lines), pick) catch refusal {
+      // They have to be ticked afresh, or every later try would be refused too.
+      if refusal.code == "changed_elsewhere" { @table.clear_selection() }
+      fail refusal
+    }
+
+    @table.clear_selection()
+  }
 
   <DataTable table={@table} label={say(:title)} empty={say(:empty)}>
     view cell(row, field) {
@@ -68,15 +105,7 @@ pub view SheetTable(sheet: Sheet, may_change: Bool) {
           buyer={sheet.buyer}
           grades={sheet.grades}
           current={none}
-          on.pick={
-            // allow(unchecked-edit): these are the rows as they were when they were ticked.
-            await Server.gradings.record(sheet.buyer.id, Seen.of(@ticked), value) catch refusal {
-              // They have to be ticked afresh, or every later try would be refused too.
-              if refusal.code == "changed_elsewhere" { @table.clear_selection() }
-              fail refusal
-            }
-            @table.clear_selection()
-          }
+          on.pick={await grade_all(@ticked, value)}
         >
           {label}
         </GradeMenu>

@@ -29,7 +29,7 @@ pub fn verdict_text(verdict: Verdict) -> Text {
   }
 }
 
-fn pick_text(pick: Pick, grades: [Grade]) -> Text {
+pub fn pick_text(pick: Pick, grades: [Grade]) -> Text {
   match pick {
     :grade(id) => grades.first_where(grade => grade.id == id)?.name else ""
     :new_grade(name) => name
