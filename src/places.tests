@@ -1,6 +1,9 @@
 import test_tabs { css }
 import server/scenarios { day, kill, start, wait }
-import ./cooperative { cooperative }
+import ./cooperative { Cooperative, cooperative }
+import ./example { english_example }
+import ./items { add_item, seen_item }
+import ./lookup
 import ./main { play }
 import ./people { sorter }
 import ./piles { piles_shown }
@@ -85,6 +88,52 @@ test "while an item is marked with its old pile, that number isn't given to a pi
       expect not is_new or after.any((id, pile) => pile == number and has_been_in.has((id, number)))
     }
   }
+}
+
+// ## On the server
+
+fn pile_of(coop: Cooperative, item_id: Str) -> Int? {
+  coop.boss.send(Server.lookup.item(item_id)).pile?.number
+}
+
+// Adds an item to the example that only Recicla Vale buys, in a grade of its own.
+fn add_metal(coop: Cooperative, name: Str, grade: Str) -> Text {
+  id = add_item(coop.boss, name)
+  coop.grade("Plásticos Aurora", name, "-")
+  coop.grade("Recicla Vale", name, grade)
+  id
+}
+
+test "the number of a pile whose last item is removed rests for a week, through a restart"
+    with scenarios {
+  play(() => {
+    (coop, bia) = (english_example(), people.seller("bia"))
+    expect pile_of(coop, coop.item("Drink cans")) == 7
+    bia.send(Server.items.remove(seen_item(bia, coop.item("Drink cans"))))
+    kill()
+    start([])
+    copper = add_metal(coop, "Copper wire", "Copper")
+    expect pile_of(coop, copper) == 10
+    expect bia.send(Server.piles.guide()).piles.all(pile => pile.number != 7)
+
+    wait(day * 8)
+    brass = add_metal(coop, "Brass taps", "Brass")
+    expect pile_of(coop, brass) == 7 and pile_of(coop, copper) == 10
+  })
+}
+
+test "the number of a pile whose item has moved twice is kept for that item" with scenarios {
+  play(() => {
+    coop = english_example()
+    for (grade, pile) in [("Steel", 8), ("Glass", 9)] {
+      coop.grade("Recicla Vale", "Drink cans", grade)
+      expect pile_of(coop, coop.item("Drink cans")) == pile
+    }
+
+    expect pile_of(coop, add_metal(coop, "Copper wire", "Copper")) == 10
+    coop.grade("Recicla Vale", "Drink cans", "Aluminum")
+    expect pile_of(coop, coop.item("Drink cans")) == 7
+  })
 }
 
 // ## Through the page
