@@ -8,23 +8,21 @@ import ./main { play }
 import ./people { sorter }
 import ./piles { piles_shown }
 import ./sorting { Mark, lines_of, state_of }
-import ./state { Choice, force_place }
+import ./state { Choice, after_change }
 
-// Takes a State through several tables of answers, as `state_of` reads them, a `pause` apart.
+// Changes a State to a table of answers, as `state_of` reads them.
+fn changed_to(db: State, lines: [Text], now: Moment, removed: [Int] = []) -> State {
+  var next = state_of(lines)
+  for item in removed { next.items.remove("{item}") }
+  buyer_ids = List.filled_by(lines.first()?.size else 0, buyer => "{buyer}")
+  next.choose_first(Choice { buyer_ids })
+  after_change(db, next, now)
+}
+
+// Takes a State through several tables of answers, a `pause` apart.
 fn state_after(steps: [List<Text>], pause: Duration) -> State {
   var db = state_of([])
-  for i, lines in steps {
-    var next = state_of(lines)
-    buyer_ids = List.filled_by(lines.first()?.size else 0, buyer => "{buyer}")
-    next.choose_first(Choice { buyer_ids })
-    for (id, place) in db.places.all().to_list() { force_place(edit next, id, place) }
-    for id, place in changes(db, next, Moment.epoch() + pause * i) {
-      force_place(edit next, id, place)
-    }
-
-    db = next
-  }
-
+  for i, lines in steps { db = changed_to(db, lines, Moment.epoch() + pause * i) }
   db
 }
 
@@ -88,6 +86,94 @@ test "while an item is marked with its old pile, that number isn't given to a pi
       expect not is_new or after.any((id, pile) => pile == number and has_been_in.has((id, number)))
     }
   }
+}
+
+// ## Numbers that rest
+
+type Slot = Int where 0 <= it <= 3
+type Days = Int where 0 <= it <= 8
+type BuyerCount = Int where 0 <= it <= 2
+
+// To replace an item is to remove it, and add another that has no answers.
+type Event = regrade(Slot, Mark, Mark) | replace(Slot) | choose(BuyerCount) | wait(Days)
+
+// What someone on the floor would remember of each number: the items that have had it since it was
+// last free, and when its pile went.
+data Floor { has_had: Set<(Text, Int)> = Set(), gone_at: Map<Int, Moment> = Map() }
+
+fn Floor.is_resting(self, number: Int, now: Moment) -> Bool {
+  @gone_at.get(number) is some(at) and now - at <= day * 7
+}
+
+fn Floor.watch(edit self, before: State, after: State, now: Moment) {
+  (was, piles) = (current(before), current(after))
+  for number in was.values() {
+    if not piles.values().has(number) { @gone_at[number] = now }
+  }
+
+  for number in piles.values() {
+    if piles.any((id, pile) => pile == number and @has_had.has((id, number))) { continue }
+    expect not was.values().has(number) and not @is_resting(number, now)
+
+    // Nor is any lower number kept back for longer than it has to be.
+    for lower in 1..number {
+      expect @is_resting(lower, now) or piles.values().has(lower) or is_held(before, lower, now)
+    }
+
+    @has_had.retain(it => it.1 != number)
+  }
+
+  for id, number in piles { @has_had.add((id, number)) }
+}
+
+// Whether an item is set aside from this number, or is marked with it.
+fn is_held(db: State, number: Int, now: Moment) -> Bool {
+  db.places.all().values().any(place => {
+    place.pile == number
+      or (place.moved is some(move) and move.from == number and now - move.at <= day * 7)
+  })
+}
+
+fn watch_the_floor(events: [Event]) {
+  var answers: List<Text> = ["aa", "ab", "ba", "??"], slots = [0, 1, 2, 3], removed = List<Int>()
+  var db = state_of([]), floor = Floor {}, now = Moment.epoch(), buyer_count = 2
+  for event in [Event.wait(0)] + events {
+    match event {
+      :regrade(slot, a, b) => answers[slots[slot]] = "{a.letter}{b.letter}"
+      :replace(slot) => {
+        removed.push(slots[slot])
+        slots[slot] = answers.size
+        answers.push("??")
+      }
+      :choose(count) => buyer_count = count
+      :wait(days) => now += day * days
+    }
+
+    next = changed_to(db, answers.map(line => "{line[..buyer_count]}"), now, removed)
+    floor.watch(db, next, now)
+    db = next
+  }
+}
+
+test "for a week after a pile is gone, and no longer, its number is kept from other things" (
+  events: List<Event>,
+) {
+  watch_the_floor(events)
+}
+
+test "the same holds for any three ways for a pile to go, before a new one is made" {
+  set_time_limit(2m)
+  ways: List<Event> = [
+    :regrade(0, :first, :second),
+    :regrade(0, :second, :first),
+    :regrade(0, :missing, :first),
+    :replace(0),
+    :choose(0),
+    :choose(1),
+    :wait(4),
+  ]
+  three = [ways[each(0..7)], ways[each(0..7)], ways[each(0..7)]]
+  watch_the_floor(three + [:wait(each(0, 4)), :choose(2), :regrade(3, :not_bought, :first)])
 }
 
 // ## On the server

@@ -16,7 +16,18 @@ fn sample() -> State {
 
 // Other modules can't make a State or write its `readonly` fields, so their tests use these.
 pub fn empty_state() -> State { State {} }
-pub fn force_place(edit db: State, item_id: Str, place: Place) { db.places.put(item_id, place) }
+
+// What's saved when a coordinator's change leaves the items, gradings and choice that `next` has.
+pub fn after_change(before: State, next: State, now: Moment) -> State {
+  var after = copy before
+  (after.items, after.gradings, after.choice) = (copy next.items, copy next.gradings, next.choice)
+  for id in before.places.all().keys() {
+    if not after.items.has(id) { after.places.remove(id) }
+  }
+
+  after.renumber(before, now)
+  after
+}
 
 fn item(name: Name, added_by: Str) -> Item { Item { description: Description { name }, added_by } }
 fn grading(answer: Answer) -> Grading { Grading { answer, by: "bia", at: Moment.epoch() } }
