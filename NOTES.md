@@ -8,7 +8,6 @@ The brief doesn't settle these, so each says what the app does until the owner d
 3. **May the coordinator record grades too?** Yes, since in a small cooperative that's often the same person. There can be several coordinators, so that one can stand in for another.
 4. **Does the choice of buyers end with the month?** No. The piles stay, and everyone is told that they're from an earlier month until a coordinator confirms or changes the buyers. Months go by the clock in São Paulo.
 5. **May a seller rename one of this month's buyers?** Yes, so that a misspelling can be mended. But renaming Eco to Aurora makes the guide say "For Aurora. Chosen by" the coordinator, who never chose them. The alternative is that only a coordinator renames a chosen buyer.
-7. **How soon may a pile's number be used again?** At once, unless an item is marked with it or is set aside from it. So if a pile's last item is removed, or has moved twice, the next new pile may take its number while the old heap and sign are still there. The alternative is never to use a number twice, which makes them grow.
 8. **Is there a limit on the items that a member may add?** No. With a script, a sorter can add 30,000 in half a minute. The guide is then 64 MB, the list to ask fails, and they can only be removed one at a time. The alternative is a limit on each member's ungraded items.
 9. **Is it enough to trust a coordinator with the codes?** Their unused codes end when they lose their place, but an account that they've already opened with one stays. So after disabling a coordinator, look through People, and give a new code to anyone in doubt. The alternative is mail, or a second coordinator's approval.
 10. **Is a grade that was changed and changed back still the one that was seen?** Yes, and likewise the choice of buyers. So an older screen can replace it with no warning, though someone has since confirmed it. The alternative is to stop them once.
@@ -21,6 +20,7 @@ The brief doesn't settle these, so each says what the app does until the owner d
 - Only a coordinator changes the chosen buyers. Nobody can get round that by removing a chosen buyer.
 - A sorter can add items, but can't change a grade. Nor can they get round that by editing or removing an item that has been graded.
 - A sorter can't renumber the piles.
+- For a week after a pile is gone, its number never goes to a pile of wholly different things.
 - An item is only ever in one of the buyer's own grades, and at most one.
 - Nobody overwrites a grade or a choice of buyers that they haven't seen. Nor can they get round that by removing an item or a buyer.
 - No pick for ticked items loses a recorded answer until the member has been told how many, and has agreed.
@@ -45,6 +45,7 @@ The brief doesn't settle these, so each says what the app does until the owner d
 - A pick for ticked items asks first if it would replace or take back any recorded answer, "Doesn't buy it" included. The question names the buyer and the pick, and counts the ticked rows on every page, apart from those with no answer or with the picked one. Cancelling saves nothing, not even a new grade, and keeps the ticks. An item's own picker doesn't ask.
 - Removing an item or a buyer removes the grades that were recorded for it. If any of those has been added, changed or taken back since the screen was drawn, nothing is removed, and the member is told and can press again.
 - A pile keeps its number. While the buyers stay the same, an item only moves if its own grades change. When new buyers split or join piles, the larger part keeps the number, so the numbers can have gaps.
-- An item that has moved to another pile is marked with its old one for a week. Meanwhile no new pile takes that number, unless it has an item that was there before.
+- When a number goes out of use, for whatever reason, it rests for seven days, also across a restart. Meanwhile it can only go to a pile with an item that has had that number. After that it's free again, unless a set-aside item still holds it.
+- An item that has moved to another pile is marked with its old one for a week. Meanwhile no new pile takes that number, unless it has an item that was there before. For an item that was set aside, that week begins when it comes back.
 - A sign has up to 15 items. A larger pile gets several, each with the pile's number.
 - The page shrinks a photo before sending it, which also drops any record of where it was taken. Each member's photos may take up 200 MB.

@@ -51,21 +51,24 @@ fn last_piles(db: State) -> List<Wish> {
   db.places.all().map(row => Wish { item_id: row.key(), pile: row.value().pile })
 }
 
-// Returns the places to save at the end of a change, by the item's id.
-pub fn changes(before: State, after: State, now: Moment) -> Map<Text, Place> {
+// Returns the places to save at the end of a change, and the pile that each item has left, whether
+// it was moved, set aside or removed. Both are by the item's id.
+pub fn changes(before: State, after: State, now: Moment) -> (Map<Text, Place>, Map<Text, Int>) {
   claim every id: Text {
-    not has_pile(after, id) or number_after(after, result, id) is not none
+    not has_pile(after, id) or number_after(after, result.0, id) is not none
   }
 
   claim every a: Text {
     every b: Text {
       if has_pile(after, a) and has_pile(after, b) {
-        (number_after(after, result, a) == number_after(after, result, b)) == are_alike(after, a, b)
+        (number_after(after, result.0, a) == number_after(after, result.0, b))
+          == are_alike(after, a, b)
       }
     }
   }
 
-  wishes = strongest_first(before, after) + piles_just_left(after, now)
+  was_placed = current(before)
+  wishes = strongest_first(before, after, was_placed) + piles_just_left(before, now)
   piles = sorting.sort(after, after.choice.buyer_ids, wishes: wishes)
   var changed = Map<Text, Place>()
   for id, pile in piles {
@@ -80,7 +83,9 @@ pub fn changes(before: State, after: State, now: Moment) -> Map<Text, Place> {
     changed[id] = Place { pile, moved: last.map(from => Move { from, at: now }) }
   }
 
-  changed
+  var left = was_placed
+  left.retain((id, pile) => piles.get(id) != pile)
+  (changed, left)
 }
 
 // An item's saved number, once `changed` has been saved.
@@ -93,10 +98,10 @@ pub spec fn number_after(db: State, changed: Map<Text, Place>, id: Text) -> Int?
 data Support { unchanged: Int = 0, changed: Int = 0, returning: Int = 0 }
 
 // When a pile splits, or two become one, this order decides which keeps the number.
-fn strongest_first(before: State, after: State) -> List<Wish> {
-  (buyer_ids, was_placed) = (after.choice.buyer_ids, current(before))
+fn strongest_first(before: State, after: State, was_placed: Map<Text, Int>) -> List<Wish> {
+  buyer_ids = after.choice.buyer_ids
   var groups = Map<(Answers, Int), (Wish, Support)>()
-  for wish in last_piles(after) {
+  for wish in last_piles(before) {
     answers = sorting.answers(after, wish.item_id, buyer_ids)
     is_unchanged = answers == sorting.answers(before, wish.item_id, buyer_ids)
     edit support = groups.get_or_insert((answers, wish.pile), (copy wish, Support {})).1
@@ -115,18 +120,24 @@ fn strongest_first(before: State, after: State) -> List<Wish> {
 
 const one_week = 168h
 
+pub fn is_recent(at: Moment, now: Moment) -> Bool { now - at <= one_week }
+
 // An item is marked with its old pile for a week.
 pub fn recent_move(db: State, item_id: Str, now: Moment) -> Move? {
   move = try db.places.get(item_id)?.moved
-  if now - move.at <= one_week { move } else { none }
+  if is_recent(move.at, now) { move } else { none }
 }
 
-// The heap and the sign of a pile that's gone may still be there. So while an item is marked with
-// that number, no new pile takes it, unless the item is going back.
+// The heap and the sign of a pile that's gone may still be there. So for a week after an item
+// leaves a pile, and while it's marked with that number, no new pile takes the number, unless the
+// item is going back.
 fn piles_just_left(db: State, now: Moment) -> List<Wish> {
-  db.places.all().keys().filter_map(item_id => {
+  marked = db.places.all().keys().filter_map(item_id => {
     recent_move(db, item_id, now).map(move => Wish { item_id, pile: move.from })
   })
+
+  departed = db.departures.all().to_list().filter(((_, at)) => is_recent(at, now))
+  marked + departed.map((((pile, item_id), _)) => Wish { item_id, pile })
 }
 
 // A sorter's change leaves every item in the pile that it was shown in, under the same number. This

@@ -86,6 +86,10 @@ pub type State {
 
   // By item. Only `add_to_change` writes these, so no mutation can set a pile's number by itself.
   pub readonly places: store.Table<Text, Place> = store.Table(),
+
+  // When an item last left a pile, by the pile's number and the item. A row lasts for a week, even
+  // if its item is removed, and is written along with `places`.
+  pub readonly departures: store.Table<(Int, Text), Moment> = store.Table(),
 }
 
 pub State is store.Tables
@@ -163,6 +167,7 @@ pub State is saved_state.Stored {
       gradings,
       choice,
       places: numbers,
+      departures,
     } = after
 
     is_sorter = tx.role < Role.seller.rank()
@@ -211,8 +216,10 @@ pub State is saved_state.Stored {
     kept_choice = tx.keeps_rule("only a coordinator changes the chosen buyers", may_choose)
     proved require kept_choice
 
-    same_numbers =
-      numbers.all_changes(before.places, (id, _, place) => place is none and not items.has(id))
+    same_numbers = numbers.all_changes(
+      before.places,
+      (id, _, place) => place is none and not items.has(id),
+    ) and departures.all_changes(before.departures, (_, _, _) => false)
     kept_numbers = tx.keeps_rule("a sorter can't renumber the piles", not is_sorter or same_numbers)
     proved require kept_numbers
 
@@ -257,11 +264,16 @@ pub State is saved_state.Stored {
 }
 
 fn State.renumber(edit self, before: State, now: Moment) {
-  claim identical(self, State { ..old self, places: @places })
+  claim identical(self, State { ..old self, places: @places, departures: @departures })
   claim places.are_up_to_date(self)
 
-  changed = places.changes(before, self, now)
+  (changed, left) = places.changes(before, self, now)
   for id, place in changed { @places.put(id, place) }
+  for (key, at) in @departures.all().to_list() {
+    if not places.is_recent(at, now) { @departures.remove(key) }
+  }
+
+  for id, pile in left { @departures.put((pile, id), now) }
   prove every id: Text {
     @places.row(id)?.pile == places.number_after(old self, changed, id)
   }

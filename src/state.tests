@@ -11,6 +11,7 @@ fn sample() -> State {
   db.grades.put(("eco", "metal"), "Metal")
   db.gradings.put(("cans", "eco"), grading(:grade("metal")))
   db.places.put("tubs", Place { pile: 1 })
+  db.departures.put((1, "tubs"), Moment.epoch())
   db
 }
 
@@ -90,6 +91,8 @@ test "a sorter can't renumber the piles" {
   id = each("cans", "tubs")
   expect who_may(db => db.places.put(id, Place { pile: 2 })) == [:seller, :coordinator]
   expect who_may(db => db.places.remove("tubs")) == [:seller, :coordinator]
+  expect who_may(db => db.departures.put((2, id), Moment.epoch())) == [:seller, :coordinator]
+  expect who_may(db => db.departures.remove((1, "tubs"))) == [:seller, :coordinator]
 
   // Ana's tubs were once in a pile, and the number that's being kept for them goes when they do.
   expect who_may(db => db.items.remove("tubs")) == Role.all
