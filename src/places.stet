@@ -67,6 +67,22 @@ pub fn changes(before: State, after: State, now: Moment) -> (Map<Text, Place>, M
     }
   }
 
+  claim every id, pile in current(before) {
+    result.1.get(id) == pile or (has_pile(after, id) and number_after(after, result.0, id) == pile)
+  }
+
+  claim every id: Text {
+    if has_pile(after, id)
+        and number_after(after, result.0, id) is some(number)
+        and is_resting(before, number, now) {
+      any other: Text {
+        has_pile(after, other)
+          and number_after(after, result.0, other) == number
+          and has_had(before, other, number)
+      }
+    }
+  }
+
   was_placed = current(before)
   wishes = strongest_first(before, after, was_placed) + piles_just_left(before, now)
   piles = sorting.sort(after, after.choice.buyer_ids, wishes: wishes)
@@ -99,9 +115,13 @@ data Support { unchanged: Int = 0, changed: Int = 0, returning: Int = 0 }
 
 // When a pile splits, or two become one, this order decides which keeps the number.
 fn strongest_first(before: State, after: State, was_placed: Map<Text, Int>) -> List<Wish> {
+  claim every wish in result { before.places.row(wish.item_id)?.pile == wish.pile }
+
   buyer_ids = after.choice.buyer_ids
   var groups = Map<(Answers, Int), (Wish, Support)>()
   for wish in last_piles(before) {
+    invariant every _, group in groups { before.places.row(group.0.item_id)?.pile == group.0.pile }
+
     answers = sorting.answers(after, wish.item_id, buyer_ids)
     is_unchanged = answers == sorting.answers(before, wish.item_id, buyer_ids)
     edit support = groups.get_or_insert((answers, wish.pile), (copy wish, Support {})).1
@@ -132,12 +152,61 @@ pub fn recent_move(db: State, item_id: Str, now: Moment) -> Move? {
 // leaves a pile, and while it's marked with that number, no new pile takes the number, unless the
 // item is going back.
 fn piles_just_left(db: State, now: Moment) -> List<Wish> {
+  claim every wish in result { has_had(db, wish.item_id, wish.pile) }
+  claim every number: Int {
+    if is_resting(db, number, now) {
+      any wish in result { wish.pile == number }
+    }
+  }
+
   marked = db.places.all().keys().filter_map(item_id => {
     recent_move(db, item_id, now).map(move => Wish { item_id, pile: move.from })
   })
 
   departed = db.departures.all().to_list().filter(((_, at)) => is_recent(at, now))
   marked + departed.map((((pile, item_id), _)) => Wish { item_id, pile })
+}
+
+// Whether an item has left the pile with this number in the last seven days.
+pub spec fn is_resting(db: State, number: Int, now: Moment) -> Bool {
+  any id: Text {
+    db.departures.row((number, id)) is some(at) and now - at <= 168h
+  }
+}
+
+pub spec fn has_had(db: State, item_id: Text, number: Int) -> Bool {
+  db.places.row(item_id)?.pile == number
+    or db.places.row(item_id)?.moved?.from == number
+    or db.departures.row((number, item_id)) is not none
+}
+
+pub spec fn is_in(db: State, item_id: Text, number: Int) -> Bool {
+  has_pile(db, item_id) and db.places.row(item_id)?.pile == number
+}
+
+// Each item that a change takes out of a pile is noted, and a number that's resting only goes to a
+// pile with an item that has had it.
+pub spec fn numbers_rest(before: State, after: State, now: Moment) -> Bool {
+  (every id, number in current(before) {
+    is_in(after, id, number) or after.departures.row((number, id)) == now
+  })
+    and (every id: Text {
+      every number: Int {
+        if is_in(after, id, number) and is_resting(before, number, now) {
+          any other: Text {
+            is_in(after, other, number) and has_had(before, other, number)
+          }
+        }
+      }
+    })
+}
+
+pub spec fn no_rest_is_cut_short(before: State, after: State, now: Moment) -> Bool {
+  every key: (Int, Text) {
+    if before.departures.row(key) is some(at) and now - at <= 168h {
+      after.departures.row(key) == at or after.departures.row(key) == now
+    }
+  }
 }
 
 // A sorter's change leaves every item in the pile that it was shown in, under the same number. This

@@ -24,6 +24,9 @@ pub fn sort(db: State, buyer_ids: [Text], wishes: [Wish] = []) -> Map<Text, Int>
     }
   }
 
+  // A number that's wished for only goes to a pile with an item that wished for it.
+  claim are_respected(wishes, result)
+
   number_piles(fully_graded(db, buyer_ids), wishes)
 }
 
@@ -117,6 +120,13 @@ pub spec fn do_fit(db: State, buyer_ids: [Text], wishes: [Wish]) -> Bool {
   }
 }
 
+pub spec fn are_respected(wishes: [Wish], piles: Map<Text, Int>) -> Bool {
+  every _, pile in piles {
+    (every wish in wishes { wish.pile != pile })
+      or (any wish in wishes { wish.pile == pile and piles.get(wish.item_id) == pile })
+  }
+}
+
 // What each buyer has said about one item, in the buyers' order.
 pub type Answers = List<Answer?>
 
@@ -151,6 +161,8 @@ fn number_piles(graded: Map<Text, Answers>, wishes: [Wish]) -> Map<Text, Int> {
   claim every a, pile_a in result {
     every b, pile_b in result { (pile_a == pile_b) == (graded.get(a) == graded.get(b)) }
   }
+
+  claim are_respected(wishes, result)
 
   spec fit = every a in wishes {
     every b in wishes {
@@ -199,6 +211,12 @@ fn number_piles(graded: Map<Text, Answers>, wishes: [Wish]) -> Map<Text, Int> {
       }
     }
 
+    invariant every wish in wishes { numbering.taken.has(wish.pile) }
+    invariant every theirs, number in numbering.numbers {
+      (every wish in wishes { wish.pile != number })
+        or (any wish in wishes { wish.pile == number and graded.get(wish.item_id) == theirs })
+    }
+
     invariant every done, pile in piles {
       graded.get(done) is some(theirs) and numbering.numbers.get(theirs) == pile
     }
@@ -225,6 +243,10 @@ fn Numbering.offer(edit self, given: Answers, number: Int) {
 fn Numbering.number_for(edit self, given: Answers) -> Int {
   claim @numbers.get(given) == result
   claim every other, number in old @numbers { @numbers.get(other) == number }
+  claim every number in old @taken { @taken.has(number) }
+  claim every other, number in @numbers {
+    (old @numbers).has(other) or not (old @taken).has(number)
+  }
 
   if @numbers.get(given) is some(number) { return number }
   var lowest = 1

@@ -143,6 +143,8 @@ pub State is saved_state.Stored {
 
   fn add_to_change(before: State, edit after: State, edit tx: saved_state.Tx) {
     claim if tx.role >= Role.seller.rank() { places.are_up_to_date(after) }
+    claim if tx.role >= Role.seller.rank() { places.numbers_rest(before, after, tx.now) }
+    claim places.no_rest_is_cut_short(old after, after, tx.now)
 
     // An item that's set aside keeps its row, for when it comes back.
     for id in after.places.all().keys() {
@@ -265,7 +267,8 @@ pub State is saved_state.Stored {
 
 fn State.renumber(edit self, before: State, now: Moment) {
   claim identical(self, State { ..old self, places: @places, departures: @departures })
-  claim places.are_up_to_date(self)
+  claim places.are_up_to_date(self) and places.numbers_rest(before, self, now)
+  claim places.no_rest_is_cut_short(old self, self, now)
 
   (changed, left) = places.changes(before, self, now)
   for id, place in changed { @places.put(id, place) }
