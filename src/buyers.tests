@@ -2,8 +2,10 @@ import tasks
 import test_tabs { css }
 import server/scenarios { TestClient, wait }
 import ./cooperative { cooperative }
+import ./example { english_example }
 import ./items { add_item }
 import ./main { play }
+import ./overviews
 import ./people { seller, sorter }
 
 with scenarios
@@ -77,7 +79,54 @@ test "if a buyer's grade is recorded as they're removed, just one of the two hap
   })
 }
 
+// The edit that the buyer's form would send, if it were opened now.
+pub fn edit_of(member: TestClient, id: Str, name: Name, phone: Phone? = none) -> Edit<Details> {
+  saved = copy (member.send(Server.buyers.one(id)).details else panic("they deal with buyers"))
+  Edit.of(saved, Details { ..saved, name, phone: phone else saved.phone })
+}
+
+const ask_the_coordinator =
+  "That's one of this month's buyers, so ask the coordinator to rename them."
+
+test "only a coordinator renames one of this month's buyers" {
+  play(() => {
+    (coop, bia) = (english_example(), seller("bia"))
+    (vale, aparas) = (coop.buyer("Recicla Vale"), coop.buyer("Aparas Paulista"))
+    piles = bia.send(Server.overviews.of_items()).rows.map(row => row.pile)
+    renaming = edit_of(bia, vale, each("Ferro Novo", "RECICLA VALE"), phone: "123")
+    expect bia.send(Server.buyers.change(vale, renaming)) fails e
+      and e.message == ask_the_coordinator
+    expect bia.send(Server.buyers.one(vale)).details == Details { name: "Recicla Vale" }
+
+    _ = bia.send(Server.buyers.change(vale, edit_of(bia, vale, "Recicla Vale", phone: "123")))
+    expect bia.send(Server.buyers.one(vale)).details?.phone == "123"
+    _ = bia.send(Server.buyers.change(aparas, edit_of(bia, aparas, "Aparas SP")))
+    expect bia.send(Server.buyers.one(aparas)).buyer.name == "Aparas SP"
+
+    _ = coop.boss.send(Server.buyers.change(vale, edit_of(coop.boss, vale, "Ferro Novo")))
+    expect coop.chosen() == ["Ferro Novo", "Plásticos Aurora"]
+    expect bia.send(Server.overviews.of_items()).rows.map(row => row.pile) == piles
+  })
+}
+
 // ## Through the page
+
+test "a seller whose form was opened before the buyer was chosen is told whom to ask"
+    with test_tabs {
+  play(() => {
+    coop = cooperative([])
+    tab = seller("bia").open_tab("/buyers/{coop.buyer("Eco")}")
+    tab.click("Edit")
+    tab.type("Name", "Ferro Novo")
+    tab.type("Notes", "Pays on Fridays")
+    coop.choose(["Eco"])
+    tab.click("Save")
+    expect tab.has_text(css("dialog"), ask_the_coordinator) and coop.chosen() == ["Eco"]
+    tab.type("Name", "Eco")
+    tab.click("Save")
+    expect tab.texts(css(".contact p")) == ["Pays on Fridays"]
+  })
+}
 
 test "a seller is stopped once if a buyer grades something before being removed" with test_tabs {
   play(() => {
