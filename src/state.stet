@@ -218,6 +218,13 @@ pub State is saved_state.Stored {
     kept_choice = tx.keeps_rule("only a coordinator changes the chosen buyers", may_choose)
     proved require kept_choice
 
+    same_names = choice.buyer_ids.all(id => buyers.get(id) == before.buyers.get(id))
+    kept_names = tx.keeps_rule(
+      "only a coordinator renames a chosen buyer",
+      tx.role >= Role.coordinator.rank() or same_names,
+    )
+    proved require kept_names
+
     same_numbers = numbers.all_changes(
       before.places,
       (id, _, place) => place is none and not items.has(id),

@@ -87,6 +87,10 @@ test "only a coordinator changes the chosen buyers, who have to exist" {
   expect who_may(db => db.buyers.remove("chosen")).is_empty()
 }
 
+test "only a coordinator renames a chosen buyer" {
+  expect who_may(db => db.buyers.put("chosen", each("Other name", "Chosen"))) == [:coordinator]
+}
+
 test "a sorter can't renumber the piles" {
   id = each("cans", "tubs")
   expect who_may(db => db.places.put(id, Place { pile: 2 })) == [:seller, :coordinator]
