@@ -7,7 +7,6 @@ The brief doesn't settle these, so each says what the app does until the owner d
 2. **What if no buyer is ticked?** Read word for word, the rule would put everything in one pile, and mixing can't be undone. So there are no piles until a buyer is ticked.
 3. **May the coordinator record grades too?** Yes, since in a small cooperative that's often the same person. There can be several coordinators, so that one can stand in for another.
 4. **Does the choice of buyers end with the month?** No. The piles stay, and everyone is told that they're from an earlier month until a coordinator confirms or changes the buyers. Months go by the clock in São Paulo.
-5. **May a seller rename one of this month's buyers?** Yes, so that a misspelling can be mended. But renaming Eco to Aurora makes the guide say "For Aurora. Chosen by" the coordinator, who never chose them. The alternative is that only a coordinator renames a chosen buyer.
 8. **Is there a limit on the items that a member may add?** No. With a script, a sorter can add 30,000 in half a minute. The guide is then 64 MB, the list to ask fails, and they can only be removed one at a time. The alternative is a limit on each member's ungraded items.
 9. **Is it enough to trust a coordinator with the codes?** Their unused codes end when they lose their place, but an account that they've already opened with one stays. So after disabling a coordinator, look through People, and give a new code to anyone in doubt. The alternative is mail, or a second coordinator's approval.
 10. **Is a grade that was changed and changed back still the one that was seen?** Yes, and likewise the choice of buyers. So an older screen can replace it with no warning, though someone has since confirmed it. The alternative is to stop them once.
@@ -17,7 +16,7 @@ The brief doesn't settle these, so each says what the app does until the owner d
 - No pile ever holds two things that a chosen buyer keeps apart.
 - An item that a chosen buyer hasn't graded is in no pile, and is on the list to ask that buyer about.
 - Every chosen buyer exists.
-- Only a coordinator changes the chosen buyers. Nobody can get round that by removing a chosen buyer.
+- Only a coordinator changes who this month's buyers are, or what they're called. Nobody can get round that by removing a chosen buyer.
 - A sorter can add items, but can't change a grade. Nor can they get round that by editing or removing an item that has been graded.
 - A sorter can't renumber the piles.
 - For a week after a pile is gone, its number never goes to a pile of wholly different things.
@@ -34,13 +33,14 @@ The brief doesn't settle these, so each says what the app does until the owner d
 | Add, edit or remove buyers and their grades | | yes | yes |
 | Record an item's grade | | yes | yes |
 | See a buyer's phone number and notes | | yes | yes |
-| Choose the month's buyers | | | yes |
+| Choose the month's buyers, or rename one of them | | | yes |
 | Invite people, give roles and disable accounts | | | yes |
 
 ## Other rules
 - Nobody joins by themselves. A coordinator hands over a link or a code, which works once and for a week, so nobody needs an email address.
 - A coordinator's unused codes stop working when that coordinator is disabled, demoted or given a new code. Whoever was waiting to use one needs a new code.
 - Two items, two buyers, or two of one buyer's grades can't have names that differ only in capitals, accents, spaces or characters that can't be seen.
+- A seller who changes the name of one of this month's buyers, even by a capital, is told to ask the coordinator, and nothing in that save is kept. They can still change that buyer's phone number, notes and grades.
 - A grade can't be removed while it has items. Renaming it moves nothing.
 - A pick for ticked items asks first if it would replace or take back any recorded answer, "Doesn't buy it" included. The question names the buyer and the pick, and counts the ticked rows on every page, apart from those with no answer or with the picked one. Cancelling saves nothing, not even a new grade, and keeps the ticks. An item's own picker doesn't ask.
 - Removing an item or a buyer removes the grades that were recorded for it. If any of those has been added, changed or taken back since the screen was drawn, nothing is removed, and the member is told and can press again.

@@ -23,6 +23,13 @@ pub fn permit(rank: Int, action: Action) {
   if refusal(roles.with_rank(rank), action) is some(reason) { fail reason }
 }
 
+// The guide says whom the coordinator chose by name, so a new name is as good as another choice.
+pub fn permit_buyer_name(db: State, rank: Int, id: Str, name: Str) {
+  if db.choice.buyer_ids.has(id) and db.buyers.get(id) != name and not may(rank, :choose_buyers) {
+    fail calls.forbidden("That's one of this month's buyers, so ask the coordinator to rename them.")
+  }
+}
+
 // A grade is for the item as it was described, so editing a graded item is as good as changing its
 // grades.
 pub fn item_refusal(db: State, user_id: Str, rank: Int, id: Str, saved: Item) -> CallError? {

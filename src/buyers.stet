@@ -53,7 +53,7 @@ fn details_of(db: State, rank: Int, id: Str) -> Details? {
 export mutation add(edit db: State, edit tx: Tx, details: Details) -> Text {
   access.permit(tx.role, :deal_with_buyers)
   id = tx.new_id()
-  save(edit db, id, details)
+  save(edit db, tx.role, id, details)
   id
 }
 
@@ -63,11 +63,12 @@ export mutation change(edit db: State, edit tx: Tx, id: Text, details: Edit<Deta
   access.permit(tx.role, :deal_with_buyers)
   saved = details_of(db, tx.role, id) else fail calls.not_found("That buyer has been removed.")
   changed = details.over(saved)
-  save(edit db, id, changed)
+  save(edit db, tx.role, id, changed)
   changed
 }
 
-pub fn save(edit db: State, id: Str, details: Details) {
+pub fn save(edit db: State, rank: Int, id: Str, details: Details) {
+  access.permit_buyer_name(db, rank, id, details.name)
   if db.buyers.find(it => it.name, naming.key(details.name)) is some((other_id, _))
       and other_id != id {
     fail calls.invalid("There's already a buyer with that name.", field: "name")

@@ -109,6 +109,26 @@ test "only a coordinator renames one of this month's buyers" {
   })
 }
 
+test "if a buyer is chosen as a seller renames them, the name doesn't change once they're chosen" {
+  play(() => {
+    (coop, bia) = (cooperative([]), seller("bia"))
+    eco = coop.buyer("Eco")
+    renaming = Server.buyers.change(eco, edit_of(bia, eco, "Ferro Novo"))
+    simulate(only: [], () => {
+      (renamed, first_shown) = tasks.all(
+        () => bia.post_call(renaming),
+        () => {
+          coop.choose(["Eco"])
+          coop.chosen()
+        },
+      )
+
+      expect renamed.status() == if first_shown == ["Eco"] { 403 } else { 200 }
+      expect coop.chosen() == first_shown
+    })
+  })
+}
+
 // ## Through the page
 
 test "a seller whose form was opened before the buyer was chosen is told whom to ask"

@@ -151,7 +151,7 @@ fn add_firm(
   proved require every _, item_id in item_ids { db.items.row(item_id) is not none }
 
   id = tx.new_id()
-  buyers.save(edit db, id, Details { name: firm.name })
+  buyers.save(edit db, tx.role, id, Details { name: firm.name })
 
   var answers = Map<Thing, Answer>()
   for (name, things) in firm.grades {

@@ -285,6 +285,7 @@
   "text: That was the same as your earlier try, so it's been saved only once.": "Era igual à sua tentativa anterior, então foi salvo só uma vez.",
   "text: That wasn't saved, because the server can't be reached. Please try again.": "Não foi salvo, porque não há conexão com o servidor. Tente de novo.",
   "text: That wasn't saved, because this has changed since you opened it. Please check it and try again.": "Não foi salvo, porque isto mudou depois que você abriu. Confira e tente de novo.",
+  "text: That's one of this month's buyers, so ask the coordinator to rename them.": "Esse é um dos compradores do mês. Peça à coordenação para mudar o nome.",
   "text: That's one of this month's buyers. The coordinator has to untick them first.": "Esse é um dos compradores do mês. A coordenação precisa desmarcar primeiro.",
   "text: The change that this page was checking on was saved after all.": "A alteração que a página estava conferindo foi salva.",
   "text: The example can only be loaded while there are no items or buyers.": "O exemplo só pode ser carregado enquanto não há itens nem compradores.",
