@@ -1,3 +1,18 @@
+import calls { Edit }
+import test_tabs { css }
+import server/scenarios
+import ../share/descriptions { Description }
+import ./buyers { add_buyer, edit_of }
+import ./cooperative { Cooperative }
+import ./example { english_example }
+import ./gradings { send_pick }
+import ./items { add_item }
+import ./main { play }
+import ./lookup
+import ./grades
+import ./people
+import ./account
+
 // Every character that has one of these Unicode properties or categories.
 fn unseen_characters() -> List<Char> {
   var found = List<Char>()
@@ -27,4 +42,84 @@ test "nothing that can't be seen makes a name different, wherever it's put" {
 test "a digit or a sign does" {
   keys = ["PET", "PET 1", "PET 2", "PET+", "PET-", "PET 1,5", "PET 15", "PET ★"].map(it => key(it))
   expect Set.of(keys).size == keys.size
+}
+
+// ## Names that show nothing
+
+type Way =
+  | add_item
+  | rename_item
+  | add_buyer
+  | rename_buyer
+  | add_grade
+  | pick_new_grade
+  | rename_grade
+  | invite
+  | rename_member
+
+fn give_name(coop: Cooperative, way: Way, name: Str) {
+  (boss, vale, cans) = (coop.boss, coop.buyer("Recicla Vale"), coop.item("Drink cans"))
+  match way {
+    :add_item => _ = add_item(boss, name)
+    :rename_item => {
+      saved = boss.send(Server.lookup.item(cans)).item.description
+      _ = boss.send(Server.items.change(cans, Edit.of(saved, Description { ..saved, name })))
+    }
+    :add_buyer => _ = add_buyer(boss, name)
+    :rename_buyer => _ = boss.send(Server.buyers.change(vale, edit_of(boss, vale, name)))
+    :add_grade => _ = boss.send(Server.grades.add(vale, name))
+    :pick_new_grade => send_pick(boss, vale, "Drink cans", :new_grade(name))
+    :rename_grade => {
+      grade = copy boss.send(Server.gradings.sheet(vale)).grades[0]
+      _ = boss.send(Server.grades.rename(vale, grade.id, Edit.of(grade.name, name)))
+    }
+    :invite => _ = boss.send(Server.people.invite(name, "user {name}", :sorter))
+    :rename_member =>
+      _ = boss.send(Server.account.rename(Edit.of(boss.send(Server.account.me()).name, name)))
+  }
+}
+
+const needs_a_letter = "A name needs at least one letter or digit."
+
+test "a name is refused unless it has a letter or a digit, wherever it's given" with scenarios {
+  play(() => {
+    (coop, way) = (english_example(), Way.all[each(0..Way.all.size)])
+    for name in ["\u{200b}", "\u{301}", "\u{2800}", "\u{3164}", "---"] {
+      expect give_name(coop, way, name) fails e
+        and e.message == needs_a_letter
+        and e.field == "name"
+    }
+
+    for name in ["7", "Ó", "紙"] { expect give_name(coop, way, name) succeeds }
+  })
+}
+
+test "each form says so at the field that has the name" with scenarios, test_tabs {
+  play(() => {
+    coop = english_example()
+    (buyer, item) = ("/buyers/{coop.buyer("Recicla Vale")}", "/items/{coop.item("Drink cans")}")
+    forms: List<(Text, List<Text>, Text)> = [
+      ("/new-item", [], "Name"),
+      (item, ["Edit"], "Name"),
+      ("/buyers", ["Add a buyer"], "Name"),
+      (buyer, ["Edit"], "Name"),
+      (buyer, [], "New grade"),
+      (buyer, ["Rename PET"], "The grade's name"),
+      (
+        item,
+        ["Drink cans at Recicla Vale: Aluminum", "New grade…"],
+        "What does Recicla Vale call the grade?",
+      ),
+      ("/people", [], "Their name"),
+      ("/account", [], "Your name"),
+    ]
+    (address, presses, field) = forms[each(0..forms.size)]
+    tab = coop.boss.open_tab(address)
+    for label in presses { tab.click(label) }
+    if address == "/people" { tab.type("Their username", "ana") }
+    tab.type(field, "\u{2800}")
+    tab.press_in(field, "enter")
+    expect tab.texts(css(".field-error")) == [needs_a_letter]
+    expect tab.attribute(field, "aria-invalid") == "true"
+  })
 }
