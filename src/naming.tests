@@ -46,6 +46,26 @@ test "a digit or a sign does" {
 
 // ## Names that show nothing
 
+test "no unseen character, mark, punctuation or symbol can be read by itself, or hides a letter" {
+  var characters = unseen_characters() + ['\u{13441}', '\u{13442}']
+  for category in ["M", "P", "S", "Z", "Cf"] {
+    for pair in (unicode.category_ranges(category) else panic("Unicode has it")).chunks(2) {
+      for code in pair[0]..=pair[1] {
+        characters.push(Char.of(code) else panic("it's a character"))
+      }
+    }
+  }
+
+  expect characters.size > 15_000
+  for it in characters {
+    expect not is_readable("{it}{it}") and is_readable("{it}a{it}")
+  }
+}
+
+test "a letter or a digit of any alphabet can be read" {
+  expect is_readable(each("ç", "Ж", "ω", "ش", "א", "क", "한", "ー", "𠮷", "0", "٣", "७"))
+}
+
 type Way =
   | add_item
   | rename_item

@@ -186,6 +186,18 @@ pub State is saved_state.Stored {
 
     tx.guard_rule("only a coordinator makes a code, and in their own name", own_codes)
 
+    // A name that was saved before this rule may stay, so it isn't one of the invariants.
+    are_readable = names.all_new_values(before.names, it => it, it => naming.is_readable(it))
+      and items.all_new_values(
+        before.items,
+        it => it.description.name,
+        it => naming.is_readable(it),
+      )
+      and buyers.all_new_values(before.buyers, it => it, it => naming.is_readable(it))
+      and grades.all_new_values(before.grades, it => it, it => naming.is_readable(it))
+    kept_readable = tx.keeps_rule("a new or changed name can be read", are_readable)
+    proved require kept_readable
+
     own_items = items.all_changes(before.items, (_, old_item, new_item) => {
       new_item is none or new_item?.added_by == (old_item?.added_by else tx.user_id)
     })

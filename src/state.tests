@@ -56,6 +56,14 @@ test "only a coordinator makes a code, and in their own name" {
   expect who_may(db => db.code_makers.put("edu", "bia")).is_empty()
 }
 
+test "a new or changed name can be read" {
+  (id, blank) = (each("new", "eco"), "\u{2800}")
+  expect who_may(db => db.names.put("ana", blank)).is_empty()
+  expect who_may(db => db.items.put(each("new", "tubs"), item(blank, "ana"))).is_empty()
+  expect who_may(db => db.buyers.put(id, blank)).is_empty()
+  expect who_may(db => db.grades.put(("eco", each("new", "metal")), blank)).is_empty()
+}
+
 test "nobody can put an item in someone else's name" {
   expect who_may(db => db.items.put("jars", item("Jars", "ana"))) == Role.all
   expect who_may(db => db.items.put(each("jars", "tubs"), item("Jars", "bia"))).is_empty()
