@@ -40,6 +40,7 @@ The brief doesn't settle these, so each says what the app does until the owner d
 - Nobody joins by themselves. A coordinator hands over a link or a code, which works once and for a week, so nobody needs an email address.
 - A coordinator's unused codes stop working when that coordinator is disabled, demoted or given a new code. Whoever was waiting to use one needs a new code.
 - Two items, two buyers, or two of one buyer's grades can't have names that differ only in capitals, accents, spaces or characters that can't be seen.
+- A new or changed name of an item, a buyer, a grade or a member needs at least one letter or digit that can be seen, in any alphabet, or it's refused at its field. So emoji or signs such as ½ aren't enough by themselves. One that's already saved stays until it's mended, and the rest of its form can still be edited.
 - A seller who changes the name of one of this month's buyers, even by a capital, is told to ask the coordinator, and nothing in that save is kept. They can still change that buyer's phone number, notes and grades.
 - A grade can't be removed while it has items. Renaming it moves nothing.
 - A pick for ticked items asks first if it would replace or take back any recorded answer, "Doesn't buy it" included. The question names the buyer and the pick, and counts the ticked rows on every page, apart from those with no answer or with the picked one. Cancelling saves nothing, not even a new grade, and keeps the ticks. An item's own picker doesn't ask.

@@ -26,6 +26,18 @@ pub type Name = Text
   where not unicode.trim(it).is_empty() and it.char_count() <= 60,
     "Enter a name of up to 60 characters."
 
+// Whether a name has a letter or a digit that can be seen, in any alphabet. This isn't part of the
+// type, since names were once saved without it.
+pub fn is_readable(name: Str) -> Bool {
+  for it in name.chars {
+    // Unicode counts the Hangul fillers and two blank hieroglyphs as letters.
+    is_blank = unicode.is_default_ignorable(it) or it is '\u{13441}' | '\u{13442}'
+    if not is_blank and (unicode.is_letter(it) or unicode.is_digit(it)) { return true }
+  }
+
+  false
+}
+
 pub type Remark = Text where it.char_count() <= 500, "Keep this to 500 characters."
 
 // `hint` says how to tell the item from others that look like it.

@@ -26,7 +26,9 @@ pub fn permit(rank: Int, action: Action) {
 // The guide says whom the coordinator chose by name, so a new name is as good as another choice.
 pub fn permit_buyer_name(db: State, rank: Int, id: Str, name: Str) {
   if db.choice.buyer_ids.has(id) and db.buyers.get(id) != name and not may(rank, :choose_buyers) {
-    fail calls.forbidden("That's one of this month's buyers, so ask the coordinator to rename them.")
+    fail calls.forbidden(
+      "That's one of this month's buyers, so ask the coordinator to rename them."
+    )
   }
 }
 

@@ -4,6 +4,7 @@ import unicode
 import server/backend { Password, Session, User }
 import server/backend_password_reset
 import ./access { Action }
+import ./naming
 import ./roles { Role }
 import ./state { database, State }
 
@@ -47,7 +48,9 @@ export mutation change_password(
 }
 
 export mutation rename(user: User, edit db: State, name: calls.Edit<UserName>) -> UserName {
-  new_name = name.over(db.names.get(user.id) else panic("every account is saved with a name"))
+  saved = db.names.get(user.id) else panic("every account is saved with a name")
+  new_name = name.over(saved)
+  naming.check_readable(new_name, saved: saved)
   db.names.put(user.id, new_name)
   new_name
 }

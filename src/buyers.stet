@@ -69,6 +69,7 @@ export mutation change(edit db: State, edit tx: Tx, id: Text, details: Edit<Deta
 
 pub fn save(edit db: State, rank: Int, id: Str, details: Details) {
   access.permit_buyer_name(db, rank, id, details.name)
+  naming.check_readable(details.name, saved: db.buyers.get(id))
   if db.buyers.find(it => it.name, naming.key(details.name)) is some((other_id, _))
       and other_id != id {
     fail calls.invalid("There's already a buyer with that name.", field: "name")

@@ -6,6 +6,7 @@ import ../share/descriptions { Description, Material, Shape, Tint }
 import ./access
 import ./buyers { Details }
 import ./grades
+import ./naming
 import ./state { Answer, Choice, Grading, Item, State }
 
 pub type Language = english | portuguese
@@ -115,7 +116,9 @@ export mutation load(edit db: State, edit tx: Tx, language: Language) {
     invariant every _, id in item_ids { db.items.row(id) is not none }
 
     id = tx.new_id()
-    db.items.insert(id, Item { description: describe(thing, language), added_by: tx.user_id })
+    description = describe(thing, language)
+    naming.check_readable(description.name)
+    db.items.insert(id, Item { description, added_by: tx.user_id })
     item_ids[thing] = id
   }
 

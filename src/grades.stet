@@ -44,6 +44,7 @@ export mutation rename(
 
 // One grade that's spelled in two ways would split a pile for nothing.
 pub fn save(edit db: State, buyer_id: Str, id: Str, name: Name) {
+  naming.check_readable(name, saved: db.grades.get((buyer_id, id)))
   namesake = db.grades.find(it => it.name, (buyer_id, naming.key(name)))
   if namesake is some(((_, other_id), _)) and other_id != id {
     fail calls.invalid("This buyer already has a grade with that name.", field: "name")

@@ -48,7 +48,7 @@ pub spec fn has(list: [Item], id: Text) -> Bool {
 // Returns the new item's id.
 export mutation add(_user: User, edit db: State, edit tx: Tx, description: Description) -> Text {
   id = tx.new_id()
-  check_name_is_free(db, id, description.name)
+  check_name(db, id, description.name)
   db.items.insert(id, state.Item { description, added_by: tx.user_id })
   id
 }
@@ -61,7 +61,7 @@ export mutation change(
 ) -> Description {
   saved = access.item_to_change(db, tx, id)
   changed = description.over(saved.description)
-  check_name_is_free(db, id, changed.name)
+  check_name(db, id, changed.name)
   db.items.put(id, state.Item { ..saved, description: changed })
   changed
 }
@@ -76,7 +76,8 @@ export mutation remove(edit db: State, edit tx: Tx, seen: Seen<Dossier>) {
   db.items.remove(id)
 }
 
-fn check_name_is_free(db: State, id: Str, name: Str) {
+fn check_name(db: State, id: Str, name: Str) {
+  naming.check_readable(name, saved: db.items.get(id)?.description.name)
   if db.items.find(it => it.name, naming.key(name)) is some((other_id, _)) and other_id != id {
     fail calls.invalid("There's already an item with that name.", field: "name")
   }

@@ -117,7 +117,8 @@ test "if an item is graded as it's removed, just one of the two happens" {
 
 test "any name that fits can be saved, however many bytes it takes" {
   play(() => {
-    (coop, long) = (cooperative([]), each("🧴", "ǰ", "ﷺ", "\u{301}").repeat(60))
+    (coop, long) =
+      (cooperative([]), each("𠮷", "ǰ", "ﷺ") + each("🧴", "𠮷", "ǰ", "ﷺ", "\u{301}").repeat(59))
     expect add_item(coop.boss, long) succeeds
     expect coop.boss.send(Server.grades.add(buyers.add_buyer(coop.boss, long), long)) succeeds
   })

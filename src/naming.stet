@@ -1,6 +1,8 @@
 // What makes a name, and when two count as the same.
+import calls
 import text_search
 import unicode
+import ../share/descriptions { is_readable }
 
 // People type on phones, and often leave out accents. So names that differ only in capitals,
 // accents or spaces have the same key. Pasted text may also have characters that can't be seen.
@@ -19,15 +21,11 @@ fn is_seen(letter: Char) -> Bool {
     and unicode.category(letter) is not :control
 }
 
-// Whether a name has a letter or a digit that can be seen, in any alphabet.
-pub fn is_readable(name: Str) -> Bool {
-  for it in name.chars {
-    // Unicode counts the two blank hieroglyphs as ordinary letters.
-    is_blank = not is_seen(it) or it is '\u{13441}' | '\u{13442}'
-    if not is_blank and (unicode.is_letter(it) or unicode.is_digit(it)) { return true }
+// Refuses a name that can't be read, unless it's the one that's already saved.
+pub fn check_readable(name: Str, saved: Str? = none) {
+  if name != saved and not is_readable(name) {
+    fail calls.invalid("A name needs at least one letter or digit.", field: "name")
   }
-
-  false
 }
 
 expect key(" Papelão  ONDULADO") == key("papelao ondulado")

@@ -1,5 +1,6 @@
 import calls { Edit }
 import test_tabs { css }
+import server/saved_state
 import server/scenarios
 import ../share/descriptions { Description }
 import ./buyers { add_buyer, edit_of }
@@ -8,6 +9,8 @@ import ./example { english_example }
 import ./gradings { send_pick }
 import ./items { add_item }
 import ./main { play }
+import ./roles { Role }
+import ./state
 import ./lookup
 import ./grades
 import ./people
@@ -99,12 +102,15 @@ fn give_name(coop: Cooperative, way: Way, name: Str) {
   }
 }
 
+const unreadable: List<Text> = ["\u{200b}", "\u{301}", "\u{2800}", "\u{3164}", "---"]
 const needs_a_letter = "A name needs at least one letter or digit."
 
 test "a name is refused unless it has a letter or a digit, wherever it's given" with scenarios {
   play(() => {
     (coop, way) = (english_example(), Way.all[each(0..Way.all.size)])
-    for name in ["\u{200b}", "\u{301}", "\u{2800}", "\u{3164}", "---"] {
+    for name in unreadable {
+      // The type refuses this one, so the call can't be built. The next test types it in.
+      if way is :invite | :rename_member and account.UserName.of(name) is none { continue }
       expect give_name(coop, way, name) fails e
         and e.message == needs_a_letter
         and e.field == "name"
@@ -137,9 +143,32 @@ test "each form says so at the field that has the name" with scenarios, test_tab
     tab = coop.boss.open_tab(address)
     for label in presses { tab.click(label) }
     if address == "/people" { tab.type("Their username", "ana") }
-    tab.type(field, "\u{2800}")
-    tab.press_in(field, "enter")
-    expect tab.texts(css(".field-error")) == [needs_a_letter]
-    expect tab.attribute(field, "aria-invalid") == "true"
+    for name in unreadable {
+      tab.type(field, name)
+      tab.press_in(field, "enter")
+      is_blank = address == "/people" and account.UserName.of(name) is none
+      why = if is_blank { "Enter a name of up to 100 characters." } else { needs_a_letter }
+      expect tab.texts(css(".field-error")) == [why]
+      expect tab.attribute(field, "aria-invalid") == "true"
+    }
   })
+}
+
+test "a name that was saved before this rule can stay through an edit, and can be mended" {
+  (blank, now) = ("\u{2800}", Moment.epoch())
+  var before = state.empty_state(), tx = saved_state.fake_tx("ana", now, Role.coordinator.rank())
+  before.items.put("item", state.Item { description: Description { name: blank }, added_by: "ana" })
+  before.buyers.put("buyer", blank)
+  before.grades.put(("buyer", "grade"), blank)
+  before.names.put("ana", blank)
+
+  var db = copy before
+  name = each(blank, "Mended")
+  hinted = Edit.of(Description { name: blank }, Description { name, hint: "Shiny" })
+  expect items.change(edit db, edit tx, "item", hinted) succeeds
+  expect buyers.save(edit db, tx.role, "buyer", buyers.Details { name, phone: "123" }) succeeds
+  expect grades.rename(edit db, edit tx, "buyer", "grade", Edit.of(blank, name)) succeeds
+  db.names.put("ana", name)
+  saved_state.run_rules(before, db, edit tx)
+  expect tx.broken_rule is none
 }

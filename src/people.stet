@@ -9,6 +9,7 @@ import server/backend { ShownOnce, Staff, Tx }
 import server/members
 import ./account { UserName }
 import ./codes
+import ./naming
 import ./roles { Role }
 import ./state { database, State }
 
@@ -59,6 +60,8 @@ export mutation invite(
   username: Login,
   role: Role,
 ) -> ShownOnce {
+  naming.check_readable(name)
+
   // The library would renew an open invitation, and so give one person's account to a namesake.
   login = unicode.trim(username)
   if tx.members.any_by_name(login) is not none {

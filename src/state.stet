@@ -6,7 +6,7 @@ import server/members
 import server/private_rows { Private }
 import server/saved_state
 import server/store
-import ../share/descriptions { Description, Name, Remark }
+import ../share/descriptions { Description, is_readable, Name, Remark }
 import ./naming
 import ./overwrites { SeenChoice, SeenGradings }
 import ./places
@@ -187,14 +187,10 @@ pub State is saved_state.Stored {
     tx.guard_rule("only a coordinator makes a code, and in their own name", own_codes)
 
     // A name that was saved before this rule may stay, so it isn't one of the invariants.
-    are_readable = names.all_new_values(before.names, it => it, it => naming.is_readable(it))
-      and items.all_new_values(
-        before.items,
-        it => it.description.name,
-        it => naming.is_readable(it),
-      )
-      and buyers.all_new_values(before.buyers, it => it, it => naming.is_readable(it))
-      and grades.all_new_values(before.grades, it => it, it => naming.is_readable(it))
+    are_readable = names.all_new_values(before.names, it => it, is_readable)
+      and items.all_new_values(before.items, it => it.description.name, is_readable)
+      and buyers.all_new_values(before.buyers, it => it, is_readable)
+      and grades.all_new_values(before.grades, it => it, is_readable)
     kept_readable = tx.keeps_rule("a new or changed name can be read", are_readable)
     proved require kept_readable
 

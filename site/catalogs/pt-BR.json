@@ -126,6 +126,7 @@
   "site/src/layout.Say.sign_in_again: Sign in again": "Entre de novo",
   "site/src/layout.Say.sign_out: Sign out": "Sair",
   "site/src/layout.Say.to_ask: To ask": "Perguntar",
+  "site/src/layout.Say.unreadable: A name needs at least one letter or digit.": "O nome precisa ter pelo menos uma letra ou um número.",
   "site/src/month_screen.Say.and_to_ask: {piles}, {count, plural, one {# item} other {# items}} to ask about": "{piles}, {count, plural, one {# item} other {# itens}} para perguntar",
   "site/src/month_screen.Say.go_to_buyers: Go to the buyers": "Ir para os compradores",
   "site/src/month_screen.Say.in_use: The floor is now sorting for {names}.": "Hoje o galpão separa para {names}.",
@@ -227,6 +228,7 @@
   "text: A change wasn't kept, because its item has been closed, replaced or removed.": "Uma alteração se perdeu, porque o item foi fechado, trocado ou removido.",
   "text: A file is still uploading, so it may not be included. Continue anyway?": "Um arquivo ainda está sendo enviado e pode ficar de fora. Continuar mesmo assim?",
   "text: A file is still uploading. Please try again once it has finished.": "Um arquivo ainda está sendo enviado. Tente de novo quando terminar.",
+  "text: A name needs at least one letter or digit.": "O nome precisa ter pelo menos uma letra ou um número.",
   "text: A password has to be 1 to 4,096 bytes.": "A senha precisa ter de 1 a 4.096 bytes.",
   "text: A service that this site needs isn't available. Please try again.": "Um serviço de que o site precisa está fora do ar. Tente de novo.",
   "text: Cancel": "Cancelar",

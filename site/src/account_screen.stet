@@ -33,7 +33,13 @@ view AccountScreen() at "/account" in Shell {
       toasts.show(say(:name_saved), kind: :success)
     }
   >
-    <Field label={say(:name)} value={edit @name} required autocomplete="name"/>
+    <Field
+      label={say(:name)}
+      value={edit @name}
+      form-problem={layout.name_problem(@name.text(), @me.name)}
+      required
+      autocomplete="name"
+    />
     <button>{say(:save_name)}</button>
   </form>
   <form

@@ -5,6 +5,7 @@ import icons { Icon }
 import messages
 import ../../src/grades { Grade }
 import ../../src/gradings { Sheet }
+import ./layout
 
 table Say            | text: Literal? {
   title              | `Their grades`
@@ -97,7 +98,15 @@ view RenameForm(buyer_id: Text, grade: Grade, on.close) {
       on.close()
     }
   >
-    <div><input aria-label={say(:name)} value={edit @draft} required autofocus/></div>
+    <div>
+      <input
+        aria-label={say(:name)}
+        value={edit @draft}
+        form-problem={layout.name_problem(@draft.text(), grade.name)}
+        required
+        autofocus
+      />
+    </div>
     <button>{say(:save)}</button>
     <button type="button" class="ghost" on.click={on.close()}>{say(:cancel)}</button>
   </form>

@@ -7,6 +7,7 @@ import router
 import widgets/dialog
 import widgets/menus
 import widgets/toasts
+import ../../share/descriptions
 import ../../src/account
 import ../../src/questions
 import ../../src/roles { Role }
@@ -29,6 +30,7 @@ table Say          | text: Literal? {
   copy_message     | `Copy a message`
   copied           | `Copied. Paste it into WhatsApp.`
   not_copied       | `The browser wouldn't copy it.`
+  unreadable       | `A name needs at least one letter or digit.`
 }
 
 Say is translated
@@ -117,6 +119,13 @@ view AccountMenu(me: account.Me) {
 // An input and its label. If what's typed is refused, Stet puts the reason after the label, inside
 // the div.
 pub view Field(label: Str, ...input) {<div><label>{label} <input .../></label></div>}
+
+// If a form's whole draft is one name, the server's refusal is shown at its end. So its input gives
+// this as its `form-problem`, which is shown at the field.
+pub fn name_problem(typed: Str, saved: Str) -> Text? {
+  if typed == saved or descriptions.is_readable(typed) { return none }
+  say(:unreadable)
+}
 
 // The foot of a form.
 pub view SaveOrCancel(on.cancel) {
