@@ -7,6 +7,7 @@ import ./people { seller, sorter }
 import ./buyers
 import ./grades
 import ./cooperative { cooperative }
+import ./example { english_example }
 import ./gradings
 import ./main { play }
 import ./lookup
@@ -121,6 +122,28 @@ test "any name that fits can be saved, however many bytes it takes" {
       (cooperative([]), each("𠮷", "ǰ", "ﷺ") + each("🧴", "𠮷", "ǰ", "ﷺ", "\u{301}").repeat(59))
     expect add_item(coop.boss, long) succeeds
     expect coop.boss.send(Server.grades.add(buyers.add_buyer(coop.boss, long), long)) succeeds
+  })
+}
+
+// ## A sorter's limit
+
+fn add_many(member: TestClient, count: Int, name: Str = "Thing") {
+  for i in 1..=count { _ = add_item(member, "{name} {i}") }
+}
+
+const too_many = "You already have 200 items that no buyer has answered for, so ask a seller to record some answers first."
+
+test "a sorter can't add an item while 200 of their own have no answer" {
+  set_time_limit(2m)
+  play(() => {
+    (coop, ana) = (english_example(), sorter("ana"))
+    add_many(ana, 200)
+    expect add_item(ana, "One more") fails e and e.message == too_many
+    expect add_item(sorter("edu"), "Egg boxes") succeeds
+
+    gradings.send_pick(seller("bia"), coop.buyer("Sucatas do Zeca"), "Thing 7", :not_bought)
+    expect add_item(ana, "One more") succeeds
+    expect add_item(ana, "Two more") fails e and e.message == too_many
   })
 }
 
