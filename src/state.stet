@@ -19,11 +19,12 @@ pub type UserName = Text
 pub data Photo { id: Text, file: SavedFile }
 pub data Item { description: Description, added_by: Text, photo: Photo? = none }
 
-pub data ItemIndexes { name: store.Index<Text> }
+pub data ItemIndexes { name: store.Index<Text>, added_by: store.Index<Text> }
 
 pub ItemIndexes is store.Indexes<Text, Item> {
   fn add_keys(edit self, _id: Text, item: Item) {
     @name.add_unique(naming.key(item.description.name))
+    @added_by.add(item.added_by)
   }
 }
 
@@ -121,6 +122,15 @@ pub fn State.choose_first(edit self, choice: Choice) {
   require @choice.buyer_ids.is_empty()
 
   @choice = choice
+}
+
+// A sorter who has this many items with no answer can't add another.
+pub const most_unanswered = 200
+
+// Counts the items that a member has added, and that no buyer has answered for.
+pub fn State.unanswered_count(self, user_id: Str) -> Int {
+  own = @items.all_with_key(it => it.added_by, user_id).keys()
+  own.count(id => @gradings.count_under(id) == 0)
 }
 
 pub const database = saved_state.Database<State>.new()
@@ -221,6 +231,16 @@ pub State is saved_state.Stored {
       not is_sorter or only_own_ungraded,
     )
     proved require kept_items
+
+    // By the rules above, all that a sorter adds or removes is their own, and has no answer.
+    growth = items.size() - before.items.size()
+    kept_limit = tx.keeps_rule(
+      "a sorter can't add items beyond their limit",
+      not is_sorter
+        or growth <= 0
+        or before.unanswered_count(tx.user_id) + growth <= most_unanswered,
+    )
+    proved require kept_limit
 
     may_choose = tx.role >= Role.coordinator.rank() or choice == before.choice
     kept_choice = tx.keeps_rule("only a coordinator changes the chosen buyers", may_choose)

@@ -88,6 +88,16 @@ test "a sorter can only change their own item, until it's graded" {
   expect not is_allowed("edu", :sorter, db => db.items.remove("tubs"))
 }
 
+fn add_items(edit db: State, count: Int) {
+  for i in 0..count { db.items.put("{i}", item("Thing {i}", "ana")) }
+}
+
+test "a sorter can't add items beyond their limit" {
+  // Ana's tubs have no answer, and her cans have one.
+  expect who_may(db => add_items(edit db, 199)) == Role.all
+  expect who_may(db => add_items(edit db, 200)) == [:seller, :coordinator]
+}
+
 test "only a coordinator changes the chosen buyers, who have to exist" {
   expect who_may(db => db.choice.buyer_ids.push("eco")) == [:coordinator]
   expect who_may(db => db.choice.buyer_ids.clear()) == [:coordinator]
