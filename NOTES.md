@@ -7,7 +7,6 @@ The brief doesn't settle these, so each says what the app does until the owner d
 2. **What if no buyer is ticked?** Read word for word, the rule would put everything in one pile, and mixing can't be undone. So there are no piles until a buyer is ticked.
 3. **May the coordinator record grades too?** Yes, since in a small cooperative that's often the same person. There can be several coordinators, so that one can stand in for another.
 4. **Does the choice of buyers end with the month?** No. The piles stay, and everyone is told that they're from an earlier month until a coordinator confirms or changes the buyers. Months go by the clock in São Paulo.
-8. **Is there a limit on the items that a member may add?** No. With a script, a sorter can add 30,000 in half a minute. The guide is then 64 MB, the list to ask fails, and they can only be removed one at a time. The alternative is a limit on each member's ungraded items.
 9. **Is it enough to trust a coordinator with the codes?** Their unused codes end when they lose their place, but an account that they've already opened with one stays. So after disabling a coordinator, look through People, and give a new code to anyone in doubt. The alternative is mail, or a second coordinator's approval.
 10. **Is a grade that was changed and changed back still the one that was seen?** Yes, and likewise the choice of buyers. So an older screen can replace it with no warning, though someone has since confirmed it. The alternative is to stop them once.
 
@@ -28,7 +27,7 @@ The brief doesn't settle these, so each says what the app does until the owner d
 | | Sorter | Seller, who deals with buyers | Coordinator |
 |-|-|-|-|
 | See piles, items, grades and what's left to ask | yes | yes | yes |
-| Add an item | yes | yes | yes |
+| Add an item | unless 200 of their own have no answer | yes | yes |
 | Edit or remove an item, or change its photo | their own, until it's graded | yes | yes |
 | Add, edit or remove buyers and their grades | | yes | yes |
 | Record an item's grade | | yes | yes |
@@ -41,6 +40,7 @@ The brief doesn't settle these, so each says what the app does until the owner d
 - A coordinator's unused codes stop working when that coordinator is disabled, demoted or given a new code. Whoever was waiting to use one needs a new code.
 - Two items, two buyers, or two of one buyer's grades can't have names that differ only in capitals, accents, spaces or characters that can't be seen.
 - A new or changed name of an item, a buyer, a grade or a member needs at least one letter or digit that can be seen, in any alphabet, or it's refused at its field. So emoji or signs such as ½ aren't enough by themselves. One that's already saved stays until it's mended, and the rest of its form can still be edited.
+- A sorter who already has 200 items of their own that no buyer has answered for can't add another, and is told why. Any buyer's answer counts, even "Doesn't buy it" from one who isn't chosen. Nothing that's saved is removed, so a sorter may have more than 200.
 - A seller who changes the name of one of this month's buyers, even by a capital, is told to ask the coordinator, and nothing in that save is kept. They can still change that buyer's phone number, notes and grades.
 - A grade can't be removed while it has items. Renaming it moves nothing.
 - A pick for ticked items asks first if it would replace or take back any recorded answer, "Doesn't buy it" included. The question names the buyer and the pick, and counts the ticked rows on every page, apart from those with no answer or with the picked one. Cancelling saves nothing, not even a new grade, and keeps the ticks. An item's own picker doesn't ask.

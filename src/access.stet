@@ -23,6 +23,13 @@ pub fn permit(rank: Int, action: Action) {
   if refusal(roles.with_rank(rank), action) is some(reason) { fail reason }
 }
 
+// Items are removed one at a time, so a sorter mustn't be able to bury the list to ask.
+pub fn permit_new_item(db: State, user_id: Str, rank: Int) {
+  if not may(rank, :deal_with_buyers) and db.unanswered_count(user_id) >= state.most_unanswered {
+    fail calls.forbidden("You already have at least 200 items that no buyer has answered for, so ask a seller to record some answers first.")
+  }
+}
+
 // The guide says whom the coordinator chose by name, so a new name is as good as another choice.
 pub fn permit_buyer_name(db: State, rank: Int, id: Str, name: Str) {
   if db.choice.buyer_ids.has(id) and db.buyers.get(id) != name and not may(rank, :choose_buyers) {

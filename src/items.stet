@@ -47,6 +47,7 @@ pub spec fn has(list: [Item], id: Text) -> Bool {
 
 // Returns the new item's id.
 export mutation add(_user: User, edit db: State, edit tx: Tx, description: Description) -> Text {
+  access.permit_new_item(db, tx.user_id, tx.role)
   id = tx.new_id()
   check_name(db, id, description.name)
   db.items.insert(id, state.Item { description, added_by: tx.user_id })

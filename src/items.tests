@@ -11,6 +11,7 @@ import ./example { english_example }
 import ./gradings
 import ./main { play }
 import ./lookup
+import ./account
 
 with scenarios
 
@@ -127,11 +128,11 @@ test "any name that fits can be saved, however many bytes it takes" {
 
 // ## A sorter's limit
 
-fn add_many(member: TestClient, count: Int, name: Str = "Thing") {
-  for i in 1..=count { _ = add_item(member, "{name} {i}") }
+fn add_many(member: TestClient, count: Int) {
+  for i in 1..=count { _ = add_item(member, "Thing {i}") }
 }
 
-const too_many = "You already have 200 items that no buyer has answered for, so ask a seller to record some answers first."
+const too_many = "You already have at least 200 items that no buyer has answered for, so ask a seller to record some answers first."
 
 test "a sorter can't add an item while 200 of their own have no answer" {
   set_time_limit(2m)
@@ -147,7 +148,51 @@ test "a sorter can't add an item while 200 of their own have no answer" {
   })
 }
 
+test "sellers and coordinators have no limit, and one who's made a sorter keeps every item" {
+  set_time_limit(2m)
+  play(() => {
+    (boss, bia) = (people.coordinator(), people.invited("bia", each(:seller, :coordinator)))
+    add_many(bia, 200)
+    (first, second) = (add_item(bia, "Cans"), add_item(bia, "Jars"))
+    boss.send(Server.people.set_role(people.id_of(boss, "bia"), :sorter))
+    sorting = account.signed_in("bia")
+    expect add_item(sorting, "One more") fails e and e.message == too_many
+    rename(sorting, first, "Tins")
+    send_removal(sorting, second)
+    expect boss.send(Server.overviews.of_items()).rows.size == 201
+  })
+}
+
+test "of three items that a sorter with room for one adds at once, just one is saved" {
+  set_time_limit(5m)
+  play(() => {
+    ana = sorter("ana")
+    add_many(ana, 199)
+    simulate(only: [], () => {
+      replies =
+        tasks.map_index(3, i => ana.post_call(Server.items.add(Description { name: "Last {i}" })))
+      expect replies.map(reply => reply.status()).sorted() == [200, 403, 403]
+    })
+  })
+}
+
 // ## Through the page
+
+test "a sorter at the limit is told why, and can go on after removing an item" with test_tabs {
+  set_time_limit(2m)
+  play(() => {
+    ana = sorter("ana")
+    add_many(ana, 199)
+    last = add_item(ana, "Cans")
+    tab = ana.open_tab("/new-item")
+    tab.type("Name", "Jars")
+    tab.click("Add item")
+    expect tab.is_visible(too_many)
+    send_removal(ana, last)
+    tab.click("Add item")
+    expect tab.texts(css("h1")) == ["Jars"]
+  })
+}
 
 test "a seller edits a graded item, which keeps its pile, and then removes it" with test_tabs {
   play(() => {

@@ -327,6 +327,7 @@
   "text: Use theirs": "Usar o da outra pessoa",
   "text: Waiting for the server. Please keep this page open.": "Esperando o servidor. Deixe a página aberta.",
   "text: What you had typed here has been put back.": "O que você tinha digitado aqui foi recuperado.",
+  "text: You already have at least 200 items that no buyer has answered for, so ask a seller to record some answers first.": "Você já tem pelo menos 200 itens sem resposta de nenhum comprador. Peça a alguém de vendas para registrar algumas respostas primeiro.",
   "text: You don't have enough storage left for that.": "Você não tem mais espaço para isso.",
   "text: You don't have permission to do that.": "Você não tem permissão para isso.",
   "text: You sign in with your organization's account, so you can't add another way to sign in.": "Você entra com a conta da sua organização, e não pode adicionar outra forma de entrar.",
