@@ -8,6 +8,8 @@ limits src/main.stet
   may edit ($DATA or data) including $MORE_DATA
   // A change that called this would be left out of the proofs in src/state.stet.
   nobody may use saved_state.Tx.skip_proof
+  // Only a request may call these, so that their `Seen` comes from a page (src/overwrites.stet).
+  nobody may use src/gradings.record, src/items.remove, src/buyers.remove, src/month.choose
 
 // The sites that the page may load from or send to. It checks each address against this as it runs (stet doc NEEDS, Pages).
 limits site

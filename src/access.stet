@@ -26,7 +26,9 @@ pub fn permit(rank: Int, action: Action) {
 // Items are removed one at a time, so a sorter mustn't be able to bury the list to ask.
 pub fn permit_new_item(db: State, user_id: Str, rank: Int) {
   if not may(rank, :deal_with_buyers) and db.unanswered_count(user_id) >= state.most_unanswered {
-    fail calls.forbidden("You already have at least 200 items that no buyer has answered for, so ask a seller to record some answers first.")
+    fail calls.forbidden(
+      "You already have at least 200 items that no buyer has answered for, so ask a seller to record some answers first."
+    )
   }
 }
 

@@ -83,6 +83,8 @@ pub fn save(edit db: State, rank: Int, id: Str, details: Details) {
 pub data Dossier { buyer: Buyer, grades: List<Grade>, verdicts: Map<Text, Verdict> }
 
 export mutation remove(edit db: State, edit tx: Tx, seen: Seen<Dossier>) {
+  claim never uses Seen.from_stand_in
+
   access.permit(tx.role, :deal_with_buyers)
   id = seen.value.buyer.id
   their_gradings = overwrites.whole_buyer(db, seen)

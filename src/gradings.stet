@@ -94,6 +94,7 @@ export mutation record(
   seen: Seen<List<Line>>,
   pick: Pick,
 ) {
+  claim never uses Seen.from_stand_in
   claim if succeeds {
     every key: (Text, Text) {
       if any shown in seen.value { key == (shown.item.id, buyer_id) } {

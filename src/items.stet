@@ -71,6 +71,8 @@ export mutation change(
 pub data Dossier { item: Item, verdicts: Map<Text, Verdict> }
 
 export mutation remove(edit db: State, edit tx: Tx, seen: Seen<Dossier>) {
+  claim never uses Seen.from_stand_in
+
   id = seen.value.item.id
   _ = access.item_to_change(db, tx, id)
   db.regrade(overwrites.whole_item(db, seen), none)

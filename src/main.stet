@@ -18,6 +18,9 @@ import server/saved_state
 import ./access
 import ./buyers
 import ./codes
+import ./gradings
+import ./items
+import ./month
 import ./people
 import ./routes
 import ./state { database }
@@ -37,6 +40,8 @@ claim never uses password_reset.invite_by_hand except [codes.hand_out]
 
 // What a member has seen only ever comes from their page (overwrites.stet).
 claim never uses calls.Seen.of
+claim never uses state.State.regrade except [gradings.record, items.remove, buyers.remove]
+claim never uses state.State.choose except [month.choose]
 
 fn main() {
   system.private_file_modes()  // so that this machine's other users can't read what it saves

@@ -60,6 +60,7 @@ export mutation choose(
   seen: Seen<List<Buyer>>,
   buyer_ids: List<Text>,
 ) {
+  claim never uses Seen.from_stand_in
   claim if succeeds {
     every id: Text { db.choice.buyer_ids.has(id) == buyer_ids.has(id) }
   }

@@ -1,6 +1,10 @@
 // Nobody overwrites a grade or a choice of buyers that they haven't seen. State only lets those be
 // overwritten with one of the two checks below, which only this module can make, and only from a
-// `Seen`. By the claim in main.stet, the server can't make one of those up.
+// `Seen`.
+//
+// The server can't make up a `Seen` for that. Requests are decoded by `Seen.from_stand_in`, so it
+// can't be ruled out everywhere, as `Seen.of` is. Instead, main.stet lists the exports that may
+// overwrite, each of those claims never to use it, and package.stet lets no other code call them.
 import calls { Seen }
 import ./buyers { Buyer }
 import ./grades
