@@ -1,9 +1,9 @@
 // Runs generated steps on the real server and on a plain model of NOTES.md. The proofs say that
 // nothing wrong is saved or sent, which a server that refused everything would also manage. So this
 // expects each step to be accepted exactly when the rules allow it.
-import calls { Seen }
+import calls { Edit, Seen }
 import server/scenarios { kill, start, TestClient }
-import ./buyers { add_buyer, Buyer, seen_buyer }
+import ./buyers { add_buyer, Buyer, Details, seen_buyer }
 import ./gradings { Pick, Sheet }
 import ./items { add_item, seen_item }
 import ./main { play }
@@ -25,6 +25,7 @@ type Action =
   | add_buyer
   | remove_item(Nth)
   | remove_buyer(Nth)
+  | rename_buyer(Nth, shows_nothing: Bool)
   | grade(item: Nth, buyer: Nth, mark: Mark)
   | choose(Bool, Bool, Bool)
   | restart
@@ -39,6 +40,7 @@ type Steps = List<Step> where it.size <= 12
 data Model {
   added_by: Map<Text, Role> = Map(),
   buyers: List<Text> = [],
+  names: Map<Text, Text> = Map(),
   grades: Set<(Text, Text)> = Set(),
   answers: Map<(Text, Text), Text> = Map(),
   chosen: List<Text> = [],
@@ -96,7 +98,9 @@ fn take_step(edit model: Model, member: TestClient, step: Step, shown: Screens, 
   match step.action {
     :add_item => model.added_by[add_item(member, new_name)] = step.role
     :add_buyer => if may_deal {
-      model.buyers.push(add_buyer(member, new_name))
+      id = add_buyer(member, new_name)
+      model.names[id] = new_name
+      model.buyers.push(id)
     } else {
       expect add_buyer(member, new_name) fails e and e.kind is :forbidden
     }
@@ -117,11 +121,24 @@ fn take_step(edit model: Model, member: TestClient, step: Step, shown: Screens, 
       is_allowed = may_deal
         and model.buyers.has(id)
         and not model.chosen.has(id)
+        and model.names.get(id) == shown.model.names.get(id)
         and model.of_buyer(id) == shown.model.of_buyer(id)
       if expect_reply(member.post_call(Server.buyers.remove(seen)).status(), is_allowed) {
         model.buyers.retain(buyer => buyer != id)
         model.answers.retain((key, _) => key.1 != id)
       }
+    }
+    :rename_buyer(nth, shows_nothing) => {
+      id = shown.model.buyers.get(nth) else return
+      saved = Details { name: shown.model.names[id], phone: "11 5555-0100" }
+      name = if shows_nothing { "\u{2800}" } else { new_name }
+      is_allowed = may_deal
+        and model.buyers.has(id)
+        and model.names.get(id) == saved.name
+        and (step.role is :coordinator or not model.chosen.has(id))
+        and not shows_nothing
+      call = Server.buyers.change(id, Edit.of(saved, Details { ..saved, name }))
+      if expect_reply(member.post_call(call).status(), is_allowed) { model.names[id] = name }
     }
     :grade(item, buyer, mark) => {
       sheet = shown.sheets.get(buyer) else return
@@ -144,6 +161,7 @@ fn take_step(edit model: Model, member: TestClient, step: Step, shown: Screens, 
       ticked = [0, 1, 2].filter(i => [a, b, c][i]).filter_map(i => copy shown.model.buyers.get(i))
       is_allowed = step.role is :coordinator
         and model.chosen == shown.model.chosen
+        and model.chosen.all(id => model.names.get(id) == shown.model.names.get(id))
         and ticked.all(id => model.buyers.has(id))
       call = Server.month.choose(shown.chosen, ticked)
       if expect_reply(member.post_call(call).status(), is_allowed) { model.chosen = ticked }
@@ -170,6 +188,7 @@ fn compare(boss: TestClient, model: Model) -> Map<Text, Int?> {
   asked = boss.send(Server.questions.list()).flat_map(sheet => sheet.lines.map(it => it.item.id))
   expect asked.sorted() == model.chosen.flat_map(id => model.to_ask([id])).sorted()
   for summary in boss.send(Server.overviews.of_buyers()) {
+    expect summary.buyer.name == model.names[summary.buyer.id]
     expect summary.is_chosen == model.chosen.has(summary.buyer.id)
     expect summary.to_ask == model.to_ask([summary.buyer.id]).size
     expect summary.graded == model.answers.count((key, _) => key.1 == summary.buyer.id)
@@ -207,6 +226,7 @@ fn run(steps: [Step]) {
   play(() => {
     (members, boss) = ([sorter("ana"), seller("bia"), coordinator()], coordinator())
     var model = Model {}, history = List<Screens>(), numbers = Map<Text, Int?>()
+    var has_had = Set<(Text, Int)>()
     for i, step in opening + steps {
       history.push(look(boss, model))
       shown = history[max(0, i - step.age)]
@@ -219,6 +239,14 @@ fn run(steps: [Step]) {
         if is_as_it_was and numbers.has(id) { expect numbers[id] == number }
       }
 
+      // No week goes by here, so a number is new, or its pile has an item that has had it.
+      placed = new_numbers.keys().filter_map(id => new_numbers[id].map(number => (id, number)))
+      for (_, number) in placed {
+        expect not has_had.any(it => it.1 == number)
+          or placed.any(it => it.1 == number and has_had.has(it))
+      }
+
+      for it in placed { has_had.add(it) }
       numbers = new_numbers
     }
   })
@@ -239,11 +267,12 @@ test "the same holds for each pair of changes, whether or not the second's scree
     :grade(2, 1, :second),
     :remove_item(0),
     :remove_buyer(1),
+    :rename_buyer(0, false),
     :choose(false, true, false),
     :choose(true, true, false),
   ]
   run([
-    Step { role: :coordinator, action: actions[each(0..7)] },
-    Step { role: :coordinator, action: actions[each(0..7)], age: each(0, 1) },
+    Step { role: :coordinator, action: actions[each(0..8)] },
+    Step { role: :coordinator, action: actions[each(0..8)], age: each(0, 1) },
   ])
 }
