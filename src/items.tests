@@ -128,7 +128,7 @@ test "any name that fits can be saved, however many bytes it takes" {
 
 // ## A sorter's limit
 
-fn add_many(member: TestClient, count: Int) {
+pub fn add_many(member: TestClient, count: Int) {
   for i in 1..=count { _ = add_item(member, "Thing {i}") }
 }
 

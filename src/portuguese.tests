@@ -3,6 +3,7 @@ import server/scenarios
 import ./main { play, screens }
 import ./people { coordinator, sorter }
 import ./example
+import ./items
 
 with scenarios, test_tabs
 
@@ -25,6 +26,39 @@ test "a Brazilian phone gets the guide, its reasons and its refusals in Portugue
     tab.type("Nome", "Cobre")
     tab.click("Salvar")
     expect tab.is_visible("Outra pessoa adicionou esse item. Peça a alguém de vendas para alterar.")
+  })
+}
+
+test "a chosen buyer's new name, and a name that shows nothing, are refused in Portuguese" {
+  play(() => {
+    vale = example.english_example().buyer("Recicla Vale")
+    (tab, no_letter) = (
+      people.seller("bia").open_tab("/buyers/{vale}?lang=pt-BR"),
+      "O nome precisa ter pelo menos uma letra ou um número.",
+    )
+    tab.type("Nova categoria", "---")
+    tab.click("Adicionar")
+    tab.click("Renomear PET")
+    tab.type("Nome da categoria", "---")
+    tab.press_in("Nome da categoria", "enter")
+    expect tab.texts(css(".field-error")) == [no_letter, no_letter]
+
+    tab.click("Editar")
+    tab.type("Nome", "Ferro Novo")
+    tab.press_in("Nome", "enter")
+    expect tab.is_visible("Esse é um dos compradores do mês. Peça à coordenação para mudar o nome.")
+  })
+}
+
+test "a sorter is told of their limit in Portuguese" {
+  set_time_limit(2m)
+  play(() => {
+    ana = sorter("ana")
+    items.add_many(ana, 200)
+    tab = ana.open_tab("/new-item?lang=pt-BR")
+    tab.type("Nome", "Cobre")
+    tab.press_in("Nome", "enter")
+    expect tab.has_text(css(".form-error"), "Você já tem pelo menos 200 itens sem resposta")
   })
 }
 
