@@ -83,7 +83,13 @@ pub fn save(edit db: State, rank: Int, id: Str, details: Details) {
 pub data Dossier { buyer: Buyer, grades: List<Grade>, verdicts: Map<Text, Verdict> }
 
 export mutation remove(edit db: State, edit tx: Tx, seen: Seen<Dossier>) {
-  claim never uses Seen.from_stand_in
+  claim every key: (Text, Text) {
+    fails
+      or db.gradings.row(key) == old db.gradings.row(key)
+      or (key.1 == seen.value.buyer.id
+        and seen.value.verdicts.get(key.0) is some(verdict)
+        and gradings.is_shown_by(old db, key, verdict))
+  }
 
   access.permit(tx.role, :deal_with_buyers)
   id = seen.value.buyer.id
@@ -98,4 +104,5 @@ export mutation remove(edit db: State, edit tx: Tx, seen: Seen<Dossier>) {
   db.contacts.remove(id)
   _ = db.grades.remove_range(:under(id))
   db.regrade(their_gradings, none)
+  prove every key: (Text, Text) { key.1 != id or db.gradings.row(key) is none }
 }

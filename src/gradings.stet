@@ -94,7 +94,14 @@ export mutation record(
   seen: Seen<List<Line>>,
   pick: Pick,
 ) {
-  claim never uses Seen.from_stand_in
+  claim every key: (Text, Text) {
+    fails
+      or db.gradings.row(key) == old db.gradings.row(key)
+      or (any shown in seen.value {
+        key == (shown.item.id, buyer_id) and is_shown_by(old db, key, shown.verdict)
+      })
+  }
+
   claim if succeeds {
     every key: (Text, Text) {
       if any shown in seen.value { key == (shown.item.id, buyer_id) } {

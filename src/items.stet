@@ -71,7 +71,13 @@ export mutation change(
 pub data Dossier { item: Item, verdicts: Map<Text, Verdict> }
 
 export mutation remove(edit db: State, edit tx: Tx, seen: Seen<Dossier>) {
-  claim never uses Seen.from_stand_in
+  claim every key: (Text, Text) {
+    fails
+      or db.gradings.row(key) == old db.gradings.row(key)
+      or (key.0 == seen.value.item.id
+        and seen.value.verdicts.get(key.1) is some(verdict)
+        and gradings.is_shown_by(old db, key, verdict))
+  }
 
   id = seen.value.item.id
   _ = access.item_to_change(db, tx, id)

@@ -60,7 +60,12 @@ export mutation choose(
   seen: Seen<List<Buyer>>,
   buyer_ids: List<Text>,
 ) {
-  claim never uses Seen.from_stand_in
+  claim if succeeds and (old db).is_valid() {
+    every id: Text {
+      (old db).choice.buyer_ids.has(id) == (any buyer in seen.value { buyer.id == id })
+    }
+  }
+
   claim if succeeds {
     every id: Text { db.choice.buyer_ids.has(id) == buyer_ids.has(id) }
   }

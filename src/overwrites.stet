@@ -4,7 +4,8 @@
 //
 // The server can't make up a `Seen` for that. Requests are decoded by `Seen.from_stand_in`, so it
 // can't be ruled out everywhere, as `Seen.of` is. Instead, main.stet lists the exports that may
-// overwrite, each of those claims never to use it, and package.stet lets no other code call them.
+// overwrite, each of those is proved to hold its own `seen` against what it overwrites, and
+// package.stet lets no other code call them.
 import calls { Seen }
 import ./buyers { Buyer }
 import ./grades
