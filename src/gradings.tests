@@ -292,14 +292,16 @@ test "agreeing doesn't overwrite an answer that came while the question was open
     (vale, bia) = (english_example().buyer("Recicla Vale"), seller("bia"))
     tab = bia.open_tab("/buyers/{vale}")
     tick(tab, ["Drink cans", "Food tins"])
-    pick_for_ticked(tab, "Glass")
-    expect is_asking(tab, "Recicla Vale", "Glass", 2)
+    pick = each("Glass", "Mixed")
+    pick_for_ticked(tab, pick)
+    expect is_asking(tab, "Recicla Vale", pick, 2)
     send_pick(seller("caio"), vale, "Food tins", :not_bought)
     wait(each(0s, 5s))
     tab.click("Change items")
     expect tab.has_text(css("body"), "changed since")
     expect grade_of(bia, vale, "Drink cans") == "Aluminum"
     expect grade_of(bia, vale, "Food tins") == "not bought"
+    expect bia.send(Server.gradings.sheet(vale)).grades.size == 6
   })
 }
 
