@@ -57,3 +57,6 @@
 
 .uploads:not(:has(li)) { display: none }
 h1, h2, .item-name, .list li, .card { overflow-wrap: anywhere }
+
+/* The look keeps a list's small print on one line, which would cut a refusal short. */
+.list li .field-error { white-space: normal }

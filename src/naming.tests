@@ -172,3 +172,15 @@ test "a name that was saved before this rule can stay through an edit, and can b
   saved_state.run_rules(before, db, edit tx)
   expect tx.broken_rule is none
 }
+
+test "the message isn't cut short in the list of grades, on a phone" with scenarios, test_tabs {
+  play(() => {
+    coop = english_example()
+    tab = coop.boss.open_tab("/buyers/{coop.buyer("Recicla Vale")}")
+    tab.resize(360, 800)
+    tab.click("Rename PET")
+    tab.type("The grade's name", "---")
+    tab.press_in("The grade's name", "enter")
+    expect not tab.overflows_horizontally(css(".field-error"))
+  })
+}
