@@ -1,14 +1,7 @@
 # Notes
 
 ## Open questions
-The brief doesn't settle these, so each says what the app does until the owner decides.
-
-1. **Is "we don't buy that" a grade?** It's treated as one. Items that a buyer turns down are alike for that buyer, and are kept apart from all that the buyer does take. Items that every chosen buyer turns down share a pile, which is marked as having no buyer. That can mix things that other buyers would pay for, so the coordinator is told how many before saving.
-2. **What if no buyer is ticked?** Read word for word, the rule would put everything in one pile, and mixing can't be undone. So there are no piles until a buyer is ticked.
-3. **May the coordinator record grades too?** Yes, since in a small cooperative that's often the same person. There can be several coordinators, so that one can stand in for another.
-4. **Does the choice of buyers end with the month?** No. The piles stay, and everyone is told that they're from an earlier month until a coordinator confirms or changes the buyers. Months go by the clock in São Paulo.
-9. **Is it enough to trust a coordinator with the codes?** Their unused codes end when they lose their place, but an account that they've already opened with one stays. So after disabling a coordinator, look through People, and give a new code to anyone in doubt. The alternative is mail, or a second coordinator's approval.
-10. **Is a grade that was changed and changed back still the one that was seen?** Yes, and likewise the choice of buyers. So an older screen can replace it with no warning, though someone has since confirmed it. The alternative is to stop them once.
+None.
 
 ## Rules that must always hold
 - Two items share a pile exactly when every chosen buyer grades them alike.
@@ -36,8 +29,13 @@ The brief doesn't settle these, so each says what the app does until the owner d
 | Invite people, give roles and disable accounts | | | yes |
 
 ## Other rules
+- "Doesn't buy it" counts as a grade. Items that a buyer turns down are alike for that buyer, and are kept apart from all that the buyer does take. Items that every chosen buyer turns down share a pile, which is marked as having no buyer. That can mix things that other buyers would pay for, so the coordinator is told how many before saving.
+- There are no piles until a buyer is ticked.
+- A coordinator may do all that a seller may. There can be several coordinators, so that one can stand in for another.
+- The choice of buyers doesn't end with the month. The piles stay, and everyone is told that they're from an earlier month until a coordinator confirms or changes the buyers. Months go by the clock in São Paulo.
 - Nobody joins by themselves. A coordinator hands over a link or a code, which works once and for a week, so nobody needs an email address.
 - A coordinator's unused codes stop working when that coordinator is disabled, demoted or given a new code. Whoever was waiting to use one needs a new code.
+- A coordinator is trusted with the codes, so an account that they've already opened with one stays. After disabling a coordinator, look through People, and give a new code to anyone in doubt.
 - Two items, two buyers, or two of one buyer's grades can't have names that differ only in capitals, accents, spaces or characters that can't be seen.
 - A new or changed name of an item, a buyer, a grade or a member needs at least one letter or digit that can be seen, in any alphabet, or it's refused at its field. So emoji or signs such as ½ aren't enough by themselves. One that's already saved stays until it's mended, and the rest of its form can still be edited.
 - A sorter who already has 200 items of their own that no buyer has answered for can't add another, and is told why. Any buyer's answer counts, even "Doesn't buy it" from one who isn't chosen. Nothing that's saved is removed, so a sorter may have more than 200.
@@ -45,6 +43,7 @@ The brief doesn't settle these, so each says what the app does until the owner d
 - A grade can't be removed while it has items. Renaming it moves nothing.
 - A pick for ticked items asks first if it would replace or take back any recorded answer, "Doesn't buy it" included. The question names the buyer and the pick, and counts the ticked rows on every page, apart from those with no answer or with the picked one. Cancelling saves nothing, not even a new grade, and keeps the ticks. An item's own picker doesn't ask.
 - Removing an item or a buyer removes the grades that were recorded for it. If any of those has been added, changed or taken back since the screen was drawn, nothing is removed, and the member is told and can press again.
+- A grade or a choice of buyers that was changed and changed back still counts as seen, so an older screen can replace it without being told that it has changed.
 - A pile keeps its number. While the buyers stay the same, an item only moves if its own grades change. When new buyers split or join piles, the larger part keeps the number, so the numbers can have gaps.
 - When a number goes out of use, for whatever reason, it rests for seven days, also across a restart. Meanwhile it can only go to a pile with an item that has had that number. After that it's free again, unless a set-aside item still holds it.
 - An item that has moved to another pile is marked with its old one for a week. Meanwhile no new pile takes that number, unless it has an item that was there before. For an item that was set aside, that week begins when it comes back.

@@ -2,7 +2,7 @@
 
 A sorting guide for a waste pickers' cooperative. Members list the items that they find, those who deal with buyers record each buyer's grade for them, and the coordinator ticks this month's buyers. The app works out the fewest piles that suit all of those buyers. A sorter looks up an item to see its pile, and which buyer is the reason that it's kept from each of the others.
 
-It's made for phones, in Brazilian Portuguese and English, with a picture of each item and signs to print. Nobody needs an email address. NOTES.md has the rules, and the questions that the brief left open.
+It's made for phones, in Brazilian Portuguese and English, with a picture of each item and signs to print. Nobody needs an email address. NOTES.md has the rules.
 
 ## Starting it
 
@@ -29,22 +29,26 @@ The proofs are about the server. They take Stet's store and its sign-in on trust
 - The list to ask has each of this month's buyers who has something left to grade, with just the items that they haven't graded (src/questions.stet).
 - The table of items, a buyer's sheet and an item's screen give the grades that are saved. The table, the guide and an item's screen give it the same pile number.
 
-The coordinator's preview, the counts of what's left to ask, the marks on items that have moved, which number a new pile gets, the grades that a seller is offered and the order of each list are only tested.
+The coordinator's preview, the counts of what's left to ask, the marks on items that have moved, which of the free numbers a new pile gets, the grades that a seller is offered and the order of each list are only tested.
 
 **Proved for every mutation,** including any that's added later (src/state.stet). These are also checked on every change:
-- Only a coordinator changes the chosen buyers.
+- Only a coordinator changes the chosen buyers, or renames one of them.
 - A sorter can't change a buyer, a buyer's grades, or the grade that an item is in.
 - A sorter can only edit or remove an item that they added, and only until it's graded. Nobody can put an item in someone else's name.
-- A sorter can't change a pile's saved number. The compiler stops any mutation from writing one by itself.
+- A sorter can't add items that would leave them with more than 200 that have no answer. Counting those is only tested.
+- A new or changed name of an item, a buyer, a grade or a member is readable. That this means a letter or a digit that can be seen is only tested.
+- A sorter can't change a pile's saved number, or end a number's rest. The compiler stops any mutation from writing either by itself.
 - Every chosen buyer exists, and every recorded grade is one of that buyer's own, for an item that exists. A new release won't start on data where that's false. So looking up the name of an item's grade never panics.
 
 The compiler also refuses any use of `members.allowed_by_app`, so changing a member's role takes a coordinator's permission.
 
 It's also proved that a seller's or a coordinator's change leaves each pile's number saved, that members are then sent those numbers, and that a sorter's change keeps it so (src/places.stet). That isn't checked when a release starts. Which pile keeps a number when the grades or the buyers change is only tested.
 
-**An out-of-date screen** can't replace or remove an item's grade, or the choice of buyers, even by removing the item or the buyer. The compiler only lets a mutation do so with a check from src/overwrites.stet, and refuses a server that calls `Seen.of` to make up what was seen. Server code could still make one in the way that a request is decoded, by `Seen.from_stand_in`. None does, and only review keeps it so. Each check is proved to pass only if the page sent back the very grades or buyers that are saved. A grade that was changed and changed back counts as unchanged. The example is loaded with no such check, by two methods that panic if there's anything to overwrite. That the page sends back what it showed is only tested, and so is the same protection for a grade's name, or for a buyer's grade that has no items.
+**A pile's number rests** (src/places.stet). It's proved that every change notes each item that it takes out of a pile, that the note stays for seven days, and that meanwhile the number only goes to a pile with an item that has had it. That the number is then free again, and that an item which comes back gets it, are only tested. Earlier releases kept no such notes, so a pile that went before the upgrade only holds its number while an item is marked with it or set aside from it.
 
-It's proved that recording a grade saves what was picked, for just those items, and that choosing buyers saves just those who were ticked.
+**An out-of-date screen** can't replace or remove an item's grade, or the choice of buyers, even by removing the item or the buyer. The compiler only lets four exports do so, each with a check from src/overwrites.stet, and lets no other server code call them. So a `Seen` that the server makes up, even by `Seen.from_stand_in`, is of no use. Each of the four is proved to overwrite only if its request sent back the very grades or buyers that are saved. A grade that was changed and changed back counts as unchanged. The example is loaded with no such check, by two methods that panic if there's anything to overwrite. That the page sends back what it showed is only tested, and so is the same protection for a grade's name, or for a buyer's grade that has no items.
+
+It's proved that recording a grade saves what was picked, for just those items, and that choosing buyers saves just those who were ticked. That a pick for ticked items asks before it loses answers, and counts them rightly, is only tested. The page does that, so a script that calls the server isn't asked.
 
 **A buyer's phone number and notes** are proved never to be opened for a sorter. One function can open them, and only two exports can reach it, each with its caller's own role. That no reply gives them away in some other way is tested.
 
