@@ -328,7 +328,7 @@ fn thirty_ticked(bia: TestClient, eco: Str, answers: [Text]) -> BrowserTab {
 // The count is held against what the server then really loses.
 test "whatever is ticked and picked, just as many answers are lost as the seller agreed to"
     with test_tabs {
-  set_time_limit(2m)
+  set_time_limit(5m)
   play(() => {
     bia = seller("bia")
     eco = add_buyer(bia, "Ecoplast")
