@@ -15,16 +15,27 @@ None.
 - An item is only ever in one of the buyer's own grades, and at most one.
 - Nobody overwrites a grade or a choice of buyers that they haven't seen. Nor can they get round that by removing an item or a buyer.
 - No pick for ticked items loses a recorded answer until the member has been told how many, and has agreed.
+- A bale is only sold to a buyer who, at that moment, puts everything in it in one grade.
+- Every bale is either in stock or in just one uncancelled sale, unless it was deleted from stock.
+- What a bale holds, and what a sale came to, never change.
+- No bale number is used twice.
+- An item can't be removed while it's in a bale in stock.
+- Prices never affect the piles.
+- Nobody overwrites a weight or a price that they haven't seen, even by deleting the bale or removing the grade or the buyer. Nor is a bale recorded or sold from a screen that's out of date.
 - Only members see anything. Sorters never see a buyer's phone number or the notes about them.
 
 | | Sorter | Seller, who deals with buyers | Coordinator |
 |-|-|-|-|
 | See piles, items, grades and what's left to ask | yes | yes | yes |
+| See prices, the stock and the sales | yes | yes | yes |
+| Record a bale | yes | yes | yes |
 | Add an item | unless 200 of their own have no answer | yes | yes |
 | Edit or remove an item, or change its photo | their own, until it's graded | yes | yes |
 | Add, edit or remove buyers and their grades | | yes | yes |
 | Record an item's grade | | yes | yes |
 | See a buyer's phone number and notes | | yes | yes |
+| Set a price, correct or delete a bale in stock, or make a sale | | yes | yes |
+| Cancel a sale | | | yes |
 | Choose the month's buyers, or rename one of them | | | yes |
 | Invite people, give roles and disable accounts | | | yes |
 
@@ -42,10 +53,25 @@ None.
 - A seller who changes the name of one of this month's buyers, even by a capital, is told to ask the coordinator, and nothing in that save is kept. They can still change that buyer's phone number, notes and grades.
 - A grade can't be removed while it has items. Renaming it moves nothing.
 - A pick for ticked items asks first if it would replace or take back any recorded answer, "Doesn't buy it" included. The question names the buyer and the pick, and counts the ticked rows on every page, apart from those with no answer or with the picked one. Cancelling saves nothing, not even a new grade, and keeps the ticks. An item's own picker doesn't ask.
-- Removing an item or a buyer removes the grades that were recorded for it. If any of those has been added, changed or taken back since the screen was drawn, nothing is removed, and the member is told and can press again.
-- A grade or a choice of buyers that was changed and changed back still counts as seen, so an older screen can replace it without being told that it has changed.
+- Removing an item or a buyer removes the grades that were recorded for it, and a price goes with its grade. If any of those has been added, changed or taken back since the screen was drawn, nothing is removed, and the member is told and can press again.
+- A grade, a price, a weight or a choice of buyers that was changed and changed back still counts as seen, so an older screen can replace it without being told that it has changed.
 - A pile keeps its number. While the buyers stay the same, an item only moves if its own grades change. When new buyers split or join piles, the larger part keeps the number, so the numbers can have gaps.
 - When a number goes out of use, for whatever reason, it rests for seven days, also across a restart. Meanwhile it can only go to a pile with an item that has had that number. After that it's free again, unless a set-aside item still holds it.
 - An item that has moved to another pile is marked with its old one for a week. Meanwhile no new pile takes that number, unless it has an item that was there before. For an item that was set aside, that week begins when it comes back.
 - A sign has up to 15 items. A larger pile gets several, each with the pile's number.
 - The page shrinks a photo before sending it, which also drops any record of where it was taken. Each member's photos may take up 200 MB.
+
+### Bales, prices and sales
+- A weight is from 0.1 to 2,000 kg, with one decimal at most. A grade's price per kg is from R$0.01 to R$999.99, with two at most, or is left blank for none. Both are typed with a decimal comma or point, in either language, and no thousands separator. Zeros count as decimals, so "1.200" is refused.
+- A bale is recorded by its pile's number, and gets the next bale number, from 1. It holds that pile's items. Items that left the pile in the last seven days, and still exist, are listed too, ticked, and only they can be unticked. So a resting number can be baled. A bale needs at least one item.
+- If that list has changed since it was shown, even by an item's name or drawing, nothing is saved, and the member is told and can press again.
+- The items of a bale in stock can still be edited, and it shows them as they're now called.
+- A buyer, chosen or not, takes a bale exactly when they now put all its items in one grade. Its worth is its weight times that grade's price, rounded to the centavo, halves up.
+- A bale's screen lists those who take it by its worth, highest first, and then those with no price. Ties go by name. The first is the best offer in the stock list, which goes by bale number and has the total weight.
+- Each other buyer gets the first reason that applies: the items that they don't buy, the grades that they'd split it into, or the items that they haven't been asked about.
+- The coordinator's preview says how many bales in stock none of the ticked buyers takes, if there are any. A buyer with no price still takes a bale.
+- A sale is of one or more bales that one buyer takes at a price. Its money, for each grade and in all, is the sum of the bales' worth, each rounded by itself.
+- If a ticked bale has gone, or its weight, grade or price is no longer as it was when it was ticked, nothing is sold. The seller is told, and ticks afresh. A grade that has been renamed counts as changed.
+- A sale keeps its date, seller, buyer, bales, items, grades, weights and prices as they were, whatever is later renamed, regraded, repriced or removed. Sales are listed newest first, with each month's weight and money.
+- A sale can be cancelled once, and only while all its items still exist. A new item with the same name doesn't count. The sale stays listed as cancelled and counts in no total, and its bales return to stock.
+- Only a bale in stock has a screen. A sold one is shown in its sale.
