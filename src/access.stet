@@ -6,13 +6,16 @@ import server/private_rows { Private }
 import ./roles { Role }
 import ./state { Contact, Item, State }
 
-// To deal with buyers is to keep their details and their grades.
-pub type Action = deal_with_buyers | choose_buyers
+// To deal with buyers is to keep their details and their grades. To sell is to set prices, correct
+// or delete bales, and make sales.
+pub type Action = deal_with_buyers | choose_buyers | sell
 
 // Returns why a role may not do something, or none if it may.
 table refusal(role: Role, action: Action) -> CallError? {
   :coordinator | _                 => none
   :seller      | :deal_with_buyers => none
+  :seller      | :sell             => none
+  _            | :sell             => calls.forbidden("Only those who deal with buyers can set prices, or change or sell a bale.")
   _            | :deal_with_buyers => calls.forbidden("Only those who deal with buyers can change buyers and grades.")
   _            | :choose_buyers    => calls.forbidden("Only the coordinator can change this month's buyers.")
 }

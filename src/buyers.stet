@@ -2,6 +2,7 @@
 import calls { Edit, Seen }
 import server/backend { Tx, User }
 import server/private_rows { Private }
+import ../share/amounts { Price }
 import ../share/descriptions { Name, Remark }
 import ./access
 import ./grades { Grade }
@@ -79,8 +80,14 @@ pub fn save(edit db: State, rank: Int, id: Str, details: Details) {
   db.contacts.put(id, Private("sellers", Contact { phone: details.phone, notes: details.notes }))
 }
 
-// The grades that go when a buyer is removed. `verdicts` is by item, for those that they've graded.
-pub data Dossier { buyer: Buyer, grades: List<Grade>, verdicts: Map<Text, Verdict> }
+// The grades that go when a buyer is removed. `verdicts` is by item, for those that they've graded,
+// and `prices` is by grade.
+pub data Dossier {
+  buyer: Buyer,
+  grades: List<Grade>,
+  verdicts: Map<Text, Verdict>,
+  prices: Map<Text, Price> = Map(),
+}
 
 export mutation remove(edit db: State, edit tx: Tx, seen: Seen<Dossier>) {
   claim every key: (Text, Text) {
@@ -103,6 +110,7 @@ export mutation remove(edit db: State, edit tx: Tx, seen: Seen<Dossier>) {
   db.buyers.remove(id)
   db.contacts.remove(id)
   _ = db.grades.remove_range(:under(id))
+  _ = db.prices.remove_range(:under(id))
   db.regrade(their_gradings, none)
   prove every key: (Text, Text) { key.1 != id or db.gradings.row(key) is none }
 }

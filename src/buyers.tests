@@ -6,6 +6,7 @@ import ./example { english_example }
 import ./items { add_item }
 import ./main { play }
 import ./overviews
+import ./prices
 import ./people { seller, sorter }
 
 with scenarios
@@ -19,7 +20,8 @@ pub fn seen_buyer(member: TestClient, id: Str) -> Seen<Dossier> {
   sheet = member.send(Server.gradings.sheet(id))
   graded = sheet.lines.filter(line => line.verdict is not :missing)
   verdicts = Map.of(graded, line => (line.item.id, line.verdict))
-  Seen.of(Dossier { buyer: sheet.buyer, grades: sheet.grades, verdicts })
+  prices = member.send(Server.prices.list(id))
+  Seen.of(Dossier { buyer: sheet.buyer, grades: sheet.grades, verdicts, prices })
 }
 
 test "a sorter can't add, edit or remove a buyer, and is told why" {

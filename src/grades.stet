@@ -1,6 +1,7 @@
 // A buyer's grades, which are the categories that they buy by.
 import calls { Edit, Seen }
 import server/backend { Tx }
+import ../share/amounts { Price }
 import ../share/descriptions { Name }
 import ./access
 import ./buyers
@@ -8,6 +9,9 @@ import ./naming
 import ./state { State }
 
 pub data Grade { key id: Text, name: Name }
+
+// A Grade has no price, so that a new price doesn't put every screen that shows it out of date.
+pub data PricedGrade { key id: Text, name: Name, price: Price? = none }
 
 // In the order of their names.
 pub fn of_buyer(db: State, buyer_id: Str) -> List<Grade> {
@@ -18,6 +22,10 @@ pub fn of_buyer(db: State, buyer_id: Str) -> List<Grade> {
 pub fn find(db: State, buyer_id: Str, id: Str) -> Grade {
   name = db.grades.get((buyer_id, id)) else fail calls.not_found("That grade has been removed.")
   Grade { id, name }
+}
+
+pub fn with_price(db: State, buyer_id: Str, id: Str) -> PricedGrade {
+  PricedGrade { id, name: find(db, buyer_id, id).name, price: db.prices.get((buyer_id, id)) }
 }
 
 // Returns the new grade's id.
@@ -53,13 +61,20 @@ pub fn save(edit db: State, buyer_id: Str, id: Str, name: Name) {
   db.grades.put((buyer_id, id), name)
 }
 
-export mutation remove(edit db: State, edit tx: Tx, buyer_id: Text, seen: Seen<Grade>) {
+export mutation remove(edit db: State, edit tx: Tx, buyer_id: Text, seen: Seen<PricedGrade>) {
+  claim if succeeds {
+    old db.prices.row((buyer_id, seen.value.id)) == seen.value.price
+  }
+
+  claim db.prices.differs_only_at(old db.prices, (buyer_id, seen.value.id))
+
   access.permit(tx.role, :deal_with_buyers)
   id = seen.value.id
-  seen.check_unchanged(find(db, buyer_id, id))
+  seen.check_unchanged(with_price(db, buyer_id, id))
   if db.gradings.count_by(it => it.grade, id) > 0 {
     fail calls.invalid("That grade has items in it. Move them to another grade first.")
   }
 
   db.grades.remove((buyer_id, id))
+  db.prices.remove((buyer_id, id))
 }

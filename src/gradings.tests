@@ -7,6 +7,7 @@ import ./items { add_item }
 import ./main { play }
 import ./people { seller, sorter }
 import ./piles
+import ./prices { seen_grade }
 
 with scenarios
 
@@ -64,7 +65,8 @@ test "a sorter can't record, take back, add, rename or remove a grade" {
     renaming = Server.grades.rename(eco, metal.id, calls.Edit.of("Metal", "Mine"))
     expect ana.send(renaming) fails e and e.kind is :forbidden
     expect ana.send(Server.grades.add(eco, "Mine")) fails e and e.kind is :forbidden
-    expect ana.send(Server.grades.remove(eco, Seen.of(metal))) fails e and e.kind is :forbidden
+    expect ana.send(Server.grades.remove(eco, seen_grade(ana, eco, "Metal"))) fails e
+      and e.kind is :forbidden
     expect grade_of(ana, eco, "Cans") == "Metal"
   })
 }
@@ -91,7 +93,7 @@ test "a grade's name that's pasted with a zero-width space is still the same nam
 test "a grade can only be removed once it's empty, but goes with its buyer" {
   play(() => {
     (bia, eco) = set_up()
-    removal = Server.grades.remove(eco, Seen.of(bia.send(Server.gradings.sheet(eco)).grades[0]))
+    removal = Server.grades.remove(eco, seen_grade(bia, eco, "Metal"))
     expect bia.send(removal) fails e and e.message.starts_with("That grade has items in it.")
     put_in_grade(bia, eco, "Cans", "Aluminum")
     bia.send(removal)
@@ -157,7 +159,7 @@ test "a seller grades an item from its menu, whatever the network does" with tes
     tab.click("Save")
     wait(45s)
     expect tab.texts(css("tbody tr")) == ["Cans Plastic Metal", "Tubs Plastic PP"]
-    expect tab.texts(css(".grades li")) == ["Metal 1 item", "PP 1 item"]
+    expect tab.texts(css(".grades li")) == ["Metal 1 item No price", "PP 1 item No price"]
     expect tab.count(role(:dialog)) == 0
   })
 }
@@ -196,11 +198,11 @@ test "a seller adds, renames and removes a buyer's grades" with test_tabs {
     tab.click("Rename Metal")
     tab.type("The grade's name", "Scrap")
     tab.click("Save")
-    expect tab.texts(css(".grades li")) == ["Film No items", "Scrap 1 item"]
+    expect tab.texts(css(".grades li")) == ["Film No items No price", "Scrap 1 item No price"]
     expect tab.texts(css(".verdict")) == ["Scrap", "Not asked yet"]
     expect not tab.is_visible("Remove Scrap")
     tab.click("Remove Film")
-    expect tab.texts(css(".grades li")) == ["Scrap 1 item"]
+    expect tab.texts(css(".grades li")) == ["Scrap 1 item No price"]
   })
 }
 

@@ -12,6 +12,7 @@ import ./grades
 import ./gradings { Line }
 import ./items
 import ./month
+import ./prices
 import ./state { State }
 
 // The gradings, by item and buyer, that a member's screen showed just as they're saved.
@@ -77,6 +78,7 @@ pub fn whole_buyer(db: State, seen: Seen<buyers.Dossier>) -> SeenGradings {
     buyer: buyers.find(db, id),
     grades: grades.of_buyer(db, id),
     verdicts,
+    prices: prices.of_buyer(db, id),
   })
 
   SeenGradings { keys }

@@ -14,6 +14,7 @@ import ./overviews
 import ./people
 import ./photos
 import ./piles
+import ./prices
 import ./questions
 import ./state { database }
 
@@ -38,6 +39,7 @@ pub fn add(edit router: backend.Router) {
   photos.add_routes(edit router)
   router.stream("GET /photos/:id", photos.send)
   piles.add_routes(edit router)
+  prices.add_routes(edit router)
   questions.add_routes(edit router)
   backend.add_sign_out(edit router, database)
 }

@@ -6,6 +6,7 @@ import server/members
 import server/private_rows { Private }
 import server/saved_state
 import server/store
+import ../share/amounts { Price }
 import ../share/descriptions { Description, is_readable, Name, Remark }
 import ./naming
 import ./overwrites { SeenChoice, SeenGradings }
@@ -78,6 +79,9 @@ pub type State {
 
   // By buyer and id.
   pub grades: store.Table<(Text, Text), Name, store.InMemory, GradeIndexes> = store.Table(),
+
+  // By buyer and grade. A grade with no price has no row.
+  pub prices: store.Table<(Text, Text), Price> = store.Table(),
 
   // By item and buyer. These and the choice are written by the methods below.
   pub readonly gradings: store.Table<(Text, Text), Grading, store.InMemory, GradingIndexes> =
@@ -176,6 +180,7 @@ pub State is saved_state.Stored {
       contacts,
       code_makers,
       grades,
+      prices,
       gradings,
       choice,
       places: numbers,
@@ -220,6 +225,10 @@ pub State is saved_state.Stored {
       and gradings.all_changes(before.gradings, (_, _, _) => false)
     kept_grades = tx.keeps_rule("a sorter can't change a grade", not is_sorter or same_grades)
     proved require kept_grades
+
+    same_prices = prices.all_changes(before.prices, (_, _, _) => false)
+    kept_prices = tx.keeps_rule("a sorter can't change a price", not is_sorter or same_prices)
+    proved require kept_prices
 
     only_own_ungraded = items.all_changes(before.items, (id, old_item, _) => {
       previous = old_item else return true
@@ -268,7 +277,7 @@ pub State is saved_state.Stored {
 
   // These are checked after every change, and on all the rows when a new release starts.
   fn invariants(before: State, after: State, edit checks: saved_state.Checks) {
-    State { items, buyers, grades, gradings, choice, .. } = after
+    State { items, buyers, grades, prices, gradings, choice, .. } = after
 
     checks.guard_rule("every chosen buyer exists", choice.buyer_ids.all(id => buyers.has(id)))
 
@@ -293,6 +302,15 @@ pub State is saved_state.Stored {
     checks.guard_rule(
       "no grading is left behind",
       items_go_whole and buyers_go_whole and grades_go_empty,
+    )
+
+    checks.guard_rule(
+      "a price is for one of its buyer's grades",
+      prices.all_changes(before.prices, (key, _, price) => price is none or grades.has(key))
+        and grades.all_changes(
+          before.grades,
+          (key, _, _) => grades.has(key) or not prices.has(key),
+        ),
     )
 
     // These guards are enough, so a server can't start on rows that aren't valid, either.

@@ -9,6 +9,8 @@ fn sample() -> State {
   for id in ["eco", "other", "chosen"] { db.buyers.put(id, id) }
   db.choice.buyer_ids.push("chosen")
   db.grades.put(("eco", "metal"), "Metal")
+  db.grades.put(("eco", "spare"), "Spare")
+  db.prices.put(("eco", "spare"), 2)
   db.gradings.put(("cans", "eco"), grading(:grade("metal")))
   db.places.put("tubs", Place { pile: 1 })
   db.departures.put((1, "tubs"), Moment.epoch())
@@ -130,4 +132,11 @@ test "no grading is left behind" {
   expect who_may(db => db.items.remove("cans")).is_empty()
   expect who_may(db => db.buyers.remove("eco")).is_empty()
   expect who_may(db => db.grades.remove(("eco", "metal"))).is_empty()
+}
+
+test "a sorter can't change a price, which is for one of its buyer's grades" {
+  expect who_may(db => db.prices.put(("eco", "metal"), 1.5)) == [:seller, :coordinator]
+  expect who_may(db => db.prices.remove(("eco", "spare"))) == [:seller, :coordinator]
+  expect who_may(db => db.prices.put(("other", "metal"), 1.5)).is_empty()
+  expect who_may(db => db.grades.remove(("eco", "spare"))).is_empty()
 }

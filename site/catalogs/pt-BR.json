@@ -51,7 +51,7 @@
   "site/src/buyer_screen.Say.change: Edit": "Editar",
   "site/src/buyer_screen.Say.remove: Remove": "Remover",
   "site/src/buyer_screen.Say.remove_buyer: Remove buyer": "Remover comprador",
-  "site/src/buyer_screen.Say.remove_detail: Their grades will be removed too, and this can't be undone.": "As categorias dele também serão removidas, e não dá para desfazer.",
+  "site/src/buyer_screen.Say.remove_detail: Their grades and prices will be removed too, and this can't be undone.": "As categorias e os preços dele também serão removidos, e não dá para desfazer.",
   "site/src/buyers_screen.Say.add: Add a buyer": "Novo comprador",
   "site/src/buyers_screen.Say.chosen: This month": "Este mês",
   "site/src/buyers_screen.Say.empty: There are no buyers yet. Those who deal with buyers add them here.": "Ainda não há compradores. Quem cuida das vendas adiciona aqui.",
@@ -71,14 +71,19 @@
   "site/src/first_steps.Say.step_items: Everyone lists the items that they find.": "Todo mundo anota os itens que encontra.",
   "site/src/first_steps.Say.title: There are no items yet.": "Ainda não há itens.",
   "site/src/grade_list.Say.add: Add": "Adicionar",
+  "site/src/grade_list.Say.blank_price: Leave it blank for no price.": "Deixe em branco para ficar sem preço.",
   "site/src/grade_list.Say.cancel: Cancel": "Cancelar",
   "site/src/grade_list.Say.empty: None have been recorded yet.": "Nenhuma foi registrada ainda.",
   "site/src/grade_list.Say.items: {count, plural, =0 {No items} one {# item} other {# items}}": "{count, plural, =0 {Nenhum item} one {# item} other {# itens}}",
   "site/src/grade_list.Say.name: The grade's name": "Nome da categoria",
   "site/src/grade_list.Say.new_grade: New grade": "Nova categoria",
+  "site/src/grade_list.Say.no_price: No price": "Sem preço",
+  "site/src/grade_list.Say.price: Price per kg, in R$": "Preço por kg, em R$",
+  "site/src/grade_list.Say.price_now: Now: {price}": "Agora: {price}",
   "site/src/grade_list.Say.remove: Remove {name}": "Remover {name}",
   "site/src/grade_list.Say.rename: Rename {name}": "Renomear {name}",
   "site/src/grade_list.Say.save: Save": "Salvar",
+  "site/src/grade_list.Say.set_price: Set the price of {name}": "Definir o preço de {name}",
   "site/src/grade_list.Say.title: Their grades": "Categorias deste comprador",
   "site/src/item_form.Say.add: Add item": "Adicionar item",
   "site/src/item_form.Say.edit_title: Edit this item": "Editar item",
@@ -238,6 +243,7 @@
   "text: Dismiss": "Fechar",
   "text: Done": "Pronto",
   "text: Enable their account first.": "Reative a conta primeiro.",
+  "text: Enter 0.01 to 999.99, with two decimals at most, or leave it blank for no price.": "Digite de 0,01 a 999,99, com até duas casas decimais, ou deixe em branco para ficar sem preço.",
   "text: Enter a name of up to 100 characters.": "Digite um nome de até 100 letras.",
   "text: Enter a name of up to 60 characters.": "Digite um nome de até 60 letras.",
   "text: Enter a short username, with no slash in it.": "Digite um usuário curto, sem barra.",
@@ -250,6 +256,7 @@
   "text: One of those buyers has been removed. Look at the list again.": "Um desses compradores foi removido. Olhe a lista de novo.",
   "text: Only the coordinator can change this month's buyers.": "Só a coordenação pode mudar os compradores do mês.",
   "text: Only those who deal with buyers can change buyers and grades.": "Só quem cuida das vendas pode alterar compradores e categorias.",
+  "text: Only those who deal with buyers can set prices, or change or sell a bale.": "Só quem cuida das vendas pode definir preços, ou alterar ou vender um fardo.",
   "text: Part of it may have been done, so please check.": "Uma parte pode ter sido feita. Confira.",
   "text: Part of this form may not have loaded. Continue anyway?": "Parte deste formulário pode não ter carregado. Continuar mesmo assim?",
   "text: Please sign in.": "Entre na sua conta.",

@@ -4,6 +4,8 @@ import icons { Icon }
 import messages
 import router
 import widgets/dialog
+import ../../share/amounts { Price }
+import ../../src/prices
 import ../../src/buyers { Details, Dossier }
 import ../../src/gradings { Sheet }
 import ./buyer_form { EditBuyerDialog }
@@ -15,7 +17,7 @@ table Say                | text: Literal? {
   change                 | `Edit`
   remove                 | `Remove`
   ask_remove(name: Text) | `Remove {name}?`
-  remove_detail          | `Their grades will be removed too, and this can't be undone.`
+  remove_detail          | `Their grades and prices will be removed too, and this can't be undone.`
   remove_buyer           | `Remove buyer`
 }
 
@@ -24,26 +26,27 @@ Say is translated
 view BuyerScreen(id: Text) at "/buyers/{id}" in Shell {
   live page = await Server.buyers.one(id)
   live sheet = await Server.gradings.sheet(id)
+  live price_list = await Server.prices.list(id)
   live may_change = @page.details is not none
 
   <title>{@page.buyer.name}</title>
   <header>
     <h1>{@page.buyer.name}</h1>
     if @page.details is some(details) {
-      <BuyerButtons dossier={dossier_of(@sheet)} details={details}/>
+      <BuyerButtons dossier={dossier_of(@sheet, @price_list)} details={details}/>
     }
   </header>
   if @page.details is some(details) { <ContactDetails details={details}/> }
   <div class="with-aside">
     <SheetTable sheet={@sheet} may_change={@may_change}/>
-    <GradeList sheet={@sheet} may_change={@may_change}/>
+    <GradeList sheet={@sheet} price_list={@price_list} may_change={@may_change}/>
   </div>
 }
 
-fn dossier_of(sheet: Sheet) -> Dossier {
+fn dossier_of(sheet: Sheet, price_list: Map<Text, Price>) -> Dossier {
   graded = sheet.lines.filter(line => line.verdict is not :missing)
   verdicts = Map.of(graded, line => (line.item.id, line.verdict))
-  Dossier { buyer: sheet.buyer, grades: sheet.grades, verdicts }
+  Dossier { buyer: sheet.buyer, grades: sheet.grades, verdicts, prices: price_list }
 }
 
 view BuyerButtons(dossier: Dossier, details: Details) {

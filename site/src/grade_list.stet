@@ -1,35 +1,45 @@
-// A buyer's own grades, which a seller can add to, rename and remove.
+// A buyer's own grades, which a seller can add to, price, rename and remove.
 import calls
 import editing { Draft }
 import icons { Icon }
 import messages
-import ../../src/grades { Grade }
+import widgets/dialog
+import ../../share/amounts { Price }
+import ../../src/grades { PricedGrade }
+import ../../src/prices
 import ../../src/gradings { Sheet }
-import ./layout
+import ./figures
+import ./layout { Field, SaveOrCancel }
 
-table Say            | text: Literal? {
-  title              | `Their grades`
-  empty              | `None have been recorded yet.`
-  items(count: Int)  | `{count, plural, =0 {No items} one {# item} other {# items}}`
-  new_grade          | `New grade`
-  add                | `Add`
-  rename(name: Text) | `Rename {name}`
-  remove(name: Text) | `Remove {name}`
-  name               | `The grade's name`
-  save               | `Save`
-  cancel             | `Cancel`
+table Say                | text: Literal? {
+  title                  | `Their grades`
+  empty                  | `None have been recorded yet.`
+  items(count: Int)      | `{count, plural, =0 {No items} one {# item} other {# items}}`
+  new_grade              | `New grade`
+  add                    | `Add`
+  rename(name: Text)     | `Rename {name}`
+  remove(name: Text)     | `Remove {name}`
+  name                   | `The grade's name`
+  save                   | `Save`
+  cancel                 | `Cancel`
+  no_price               | `No price`
+  set_price(name: Text)  | `Set the price of {name}`
+  price_now(price: Text) | `Now: {price}`
+  price                  | `Price per kg, in R$`
+  blank_price            | `Leave it blank for no price.`
 }
 
 Say is translated
 
-pub view GradeList(sheet: Sheet, may_change: Bool) {
+pub view GradeList(sheet: Sheet, price_list: Map<Text, Price>, may_change: Bool) {
   <section class="card stack grades">
     <h2>{say(:title)}</h2>
     if sheet.grades.is_empty() { <p class="muted">{say(:empty)}</p> }
     <ul class="list">
       for grade in sheet.grades {
         count = sheet.lines.count(line => line.verdict == :grade(grade))
-        <GradeRow buyer_id={sheet.buyer.id} grade={grade} count={count} may_change={may_change}/>
+        priced = PricedGrade { id: grade.id, name: grade.name, price: price_list.get(grade.id) }
+        <GradeRow buyer_id={sheet.buyer.id} grade={priced} count={count} may_change={may_change}/>
       }
     </ul>
     if may_change {
@@ -55,15 +65,20 @@ pub view GradeList(sheet: Sheet, may_change: Bool) {
   </section>
 }
 
-view GradeRow(buyer_id: Text, grade: Grade, count: Int, may_change: Bool) {
+view GradeRow(buyer_id: Text, grade: PricedGrade, count: Int, may_change: Bool) {
   live decision = calls.deciding_on(grade)
   var is_renaming = false
+  var is_pricing = false
 
   <li tabindex="-1">
     if @is_renaming {
       <RenameForm buyer_id={buyer_id} grade={grade} on.close={@is_renaming = false}/>
     } else {
-      <div>{grade.name} <small>{say(:items(count))}</small></div>
+      <div>
+        {grade.name}
+        <small>{say(:items(count))}</small>
+        <p class="price" class.muted={grade.price is none}>{price_text(grade)}</p>
+      </div>
       if may_change and count == 0 {
         <button
           class="ghost icon"
@@ -76,6 +91,13 @@ view GradeRow(buyer_id: Text, grade: Grade, count: Int, may_change: Bool) {
       if may_change {
         <button
           class="ghost icon"
+          aria-label={say(:set_price(grade.name))}
+          on.click={@is_pricing = true}
+        >
+          <Icon name={icons.banknote}/>
+        </button>
+        <button
+          class="ghost icon"
           aria-label={say(:rename(grade.name))}
           on.click={@is_renaming = true}
         >
@@ -83,10 +105,41 @@ view GradeRow(buyer_id: Text, grade: Grade, count: Int, may_change: Bool) {
         </button>
       }
     }
+    if @is_pricing {
+      <PriceDialog buyer_id={buyer_id} grade={grade} on.close={@is_pricing = false}/>
+    }
   </li>
 }
 
-view RenameForm(buyer_id: Text, grade: Grade, on.close) {
+fn price_text(grade: PricedGrade) -> Text {
+  figures.per_kilo(grade.price else return say(:no_price))
+}
+
+view PriceDialog(buyer_id: Text, grade: PricedGrade, on.close) {
+  live decision = calls.deciding_on(grade)
+
+  <dialog.Dialog aria-label={grade.name} on.close={on.close()}>
+    <form
+      on.submit={
+        await Server.prices.set(buyer_id, @decision.seen, form)
+        on.close()
+      }
+    >
+      <hgroup><h2>{grade.name}</h2><p>{say(:price_now(price_text(grade)))}</p></hgroup>
+      <Field
+        label={say(:price)}
+        name="price"
+        value={grade.price.map(it => figures.as_typed(it)) else ""}
+        inputmode="decimal"
+        autocomplete="off"
+      />
+      <small class="muted">{say(:blank_price)}</small>
+      <SaveOrCancel on.cancel={on.close()}/>
+    </form>
+  </dialog.Dialog>
+}
+
+view RenameForm(buyer_id: Text, grade: PricedGrade, on.close) {
   var draft = Draft.of(grade.name)
 
   <form
