@@ -81,6 +81,10 @@ export mutation remove(edit db: State, edit tx: Tx, seen: Seen<Dossier>) {
 
   id = seen.value.item.id
   _ = access.item_to_change(db, tx, id)
+  if db.is_in_stock(id) {
+    fail calls.invalid("That item is in a bale in stock, so it can't be removed.")
+  }
+
   db.regrade(overwrites.whole_item(db, seen), none)
   db.items.remove(id)
 }

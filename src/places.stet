@@ -142,6 +142,10 @@ const one_week = 168h
 
 pub fn is_recent(at: Moment, now: Moment) -> Bool { now - at <= one_week }
 
+pub fn has_just_left(db: State, item_id: Str, pile: Int, now: Moment) -> Bool {
+  db.departures.get((pile, item_id)) is some(at) and is_recent(at, now)
+}
+
 // An item is marked with its old pile for a week.
 pub fn recent_move(db: State, item_id: Str, now: Moment) -> Move? {
   move = try db.places.get(item_id)?.moved

@@ -3,6 +3,7 @@ import server/backend
 import server/http
 import server/verbs { Verbs }
 import ./account
+import ./bales
 import ./buyers
 import ./example
 import ./grades
@@ -16,6 +17,7 @@ import ./photos
 import ./piles
 import ./prices
 import ./questions
+import ./stock
 import ./state { database }
 
 pub fn config() -> http.Config {
@@ -27,6 +29,7 @@ pub fn config() -> http.Config {
 // A file's add_routes serves its queries and mutations.
 pub fn add(edit router: backend.Router) {
   account.add_routes(edit router)
+  bales.add_routes(edit router)
   buyers.add_routes(edit router)
   example.add_routes(edit router)
   grades.add_routes(edit router)
@@ -41,6 +44,7 @@ pub fn add(edit router: backend.Router) {
   piles.add_routes(edit router)
   prices.add_routes(edit router)
   questions.add_routes(edit router)
+  stock.add_routes(edit router)
   backend.add_sign_out(edit router, database)
 }
 

@@ -3,6 +3,7 @@ import calls { Seen }
 import server/access_test { Customer }
 import server/scenarios { TestClient, anonymous }
 import server/two_worlds
+import ./bales { seen_heap }
 import ./buyers { Buyer, Details, add_buyer, seen_buyer }
 import ./items { add_item }
 import ./photos { upload }
@@ -48,6 +49,7 @@ test "a sorter can't tell what a buyer's phone number or notes are" {
 // `two_worlds` can't make up these calls by itself.
 fn call_the_rest(outsider: TestClient) {
   _ = outsider.post_call(Server.month.choose(Seen.of(List<Buyer>()), []))
+  _ = outsider.post_call(Server.bales.record(seen_heap(outsider, 1), [], "1"))
   _ = outsider.post_call(Server.example.load(:english))
   _ = outsider.post_call(Server.photos.set(add_item(outsider, "Cans"), upload()))
 }
@@ -57,7 +59,7 @@ const not_for_sorters = """
   /_calls/* except /_calls/account/* /_calls/session /_calls/sign_out /_calls/items/*
   /_calls/buyers/list /_calls/buyers/one /_calls/gradings/sheet /_calls/month/current
   /_calls/piles/guide /_calls/photos/* /_calls/overviews/* /_calls/questions/* /_calls/lookup/item
-  /_calls/prices/list
+  /_calls/prices/list /_calls/bales/heap /_calls/bales/record /_calls/stock/*
   """
 
 const not_for_sellers = "/_calls/example/* /_calls/month/* except /_calls/month/current"

@@ -6,7 +6,7 @@ import server/members
 import server/private_rows { Private }
 import server/saved_state
 import server/store
-import ../share/amounts { Price }
+import ../share/amounts { Price, Weight }
 import ../share/descriptions { Description, is_readable, Name, Remark }
 import ./naming
 import ./overwrites { SeenChoice, SeenGradings }
@@ -68,6 +68,26 @@ pub data Choice { buyer_ids: List<Text> = [], by: Text = "", at: Moment? = none 
 pub data Place { pile: Int, moved: Move? = none }
 pub data Move { from: Int, at: Moment }
 
+// A bale's row is never removed, so its number can't be used again.
+pub type Standing = in_stock | deleted
+
+pub data Bale {
+  item_ids: List<Text>,
+  weight: Weight,
+  pile: Int,
+  by: Text,
+  at: Moment,
+  standing: Standing = :in_stock,
+} where item_ids.size > 0
+
+pub data BaleIndexes { in_stock: store.Index<Int> }
+
+pub BaleIndexes is store.Indexes<Int, Bale> {
+  fn add_keys(edit self, number: Int, bale: Bale) {
+    if bale.standing is :in_stock { @in_stock.add(number) }
+  }
+}
+
 pub type State {
   pub names: store.Table<Text, UserName> = store.Table(),                             // by user id
   pub items: store.Table<Text, Item, store.InMemory, ItemIndexes> = store.Table(),    // by id
@@ -95,6 +115,8 @@ pub type State {
   // When an item last left a pile, by the pile's number and the item. A row lasts for a week, even
   // if its item is removed, and is written along with `places`.
   pub readonly departures: store.Table<(Int, Text), Moment> = store.Table(),
+
+  pub bales: store.Table<Int, Bale, store.InMemory, BaleIndexes> = store.Table(),  // by number
 }
 
 pub State is store.Tables
@@ -135,6 +157,13 @@ pub const most_unanswered = 200
 pub fn State.unanswered_count(self, user_id: Str) -> Int {
   own = @items.all_with_key(it => it.added_by, user_id).keys()
   own.count(id => @gradings.count_under(id) == 0)
+}
+
+// The bales in stock, in the order of their numbers.
+pub fn State.stock(self) -> List<(Int, Bale)> { @bales.all_by(it => it.in_stock).to_list() }
+
+pub fn State.is_in_stock(self, item_id: Str) -> Bool {
+  @stock().any(((_, bale)) => bale.item_ids.has(item_id))
 }
 
 pub const database = saved_state.Database<State>.new()
@@ -185,6 +214,7 @@ pub State is saved_state.Stored {
       choice,
       places: numbers,
       departures,
+      bales,
     } = after
 
     is_sorter = tx.role < Role.seller.rank()
@@ -269,6 +299,21 @@ pub State is saved_state.Stored {
     kept_numbers = tx.keeps_rule("a sorter can't renumber the piles", not is_sorter or same_numbers)
     proved require kept_numbers
 
+    same_contents = bales.all_changes(before.bales, (_, old_bale, new_bale) => {
+      old_bale is none or new_bale?.item_ids == old_bale?.item_ids
+    })
+
+    kept_contents = tx.keeps_rule("a bale keeps its number and its items", same_contents)
+    proved require kept_contents
+
+    only_new_bales = bales.all_changes(before.bales, (_, old_bale, new_bale) => {
+      old_bale is none and new_bale?.standing == :in_stock
+    })
+
+    kept_bales =
+      tx.keeps_rule("a sorter can only add a bale to the stock", not is_sorter or only_new_bales)
+    proved require kept_bales
+
     // No mutation ever tries to save rows that aren't valid.
     if not tx.skips_proof {
       proved require if before.is_valid() { after.is_valid() }
@@ -277,7 +322,7 @@ pub State is saved_state.Stored {
 
   // These are checked after every change, and on all the rows when a new release starts.
   fn invariants(before: State, after: State, edit checks: saved_state.Checks) {
-    State { items, buyers, grades, prices, gradings, choice, .. } = after
+    State { items, buyers, grades, prices, gradings, choice, bales, .. } = after
 
     checks.guard_rule("every chosen buyer exists", choice.buyer_ids.all(id => buyers.has(id)))
 
@@ -310,6 +355,20 @@ pub State is saved_state.Stored {
         and grades.all_changes(
           before.grades,
           (key, _, _) => grades.has(key) or not prices.has(key),
+        ),
+    )
+
+    baled_items_exist = bales.all_changes(before.bales, (_, _, new_bale) => {
+      bale = new_bale else return true
+      bale.standing is not :in_stock or bale.item_ids.all(id => items.has(id))
+    })
+
+    checks.guard_rule(
+      "the items of a bale in stock exist",
+      baled_items_exist
+        and items.all_changes(
+          before.items,
+          (id, _, _) => items.has(id) or not after.is_in_stock(id),
         ),
     )
 

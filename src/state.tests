@@ -1,7 +1,8 @@
 // These tests break each rule on purpose. The mutations never do, so nothing else would notice if a
 // rule were weakened or removed.
 
-// Ana has added cans and tubs. The buyer Eco puts the cans in their grade "metal".
+// Ana has added cans, jugs and tubs. The buyer Eco puts the cans and the jugs in their grade
+// "metal". Bale 1 holds jugs.
 fn sample() -> State {
   var db = State {}
   db.items.put("cans", item("Cans", "ana"))
@@ -12,6 +13,9 @@ fn sample() -> State {
   db.grades.put(("eco", "spare"), "Spare")
   db.prices.put(("eco", "spare"), 2)
   db.gradings.put(("cans", "eco"), grading(:grade("metal")))
+  db.items.put("jugs", item("Jugs", "ana"))
+  db.gradings.put(("jugs", "eco"), grading(:grade("metal")))
+  db.bales.put(1, bale(["jugs"]))
   db.places.put("tubs", Place { pile: 1 })
   db.departures.put((1, "tubs"), Moment.epoch())
   db
@@ -34,6 +38,12 @@ pub fn after_change(before: State, next: State, now: Moment) -> State {
 
 fn item(name: Name, added_by: Str) -> Item { Item { description: Description { name }, added_by } }
 fn grading(answer: Answer) -> Grading { Grading { answer, by: "bia", at: Moment.epoch() } }
+
+fn bale(item_ids: List<Text>, standing: Standing = :in_stock) -> Bale {
+  require item_ids.size > 0
+
+  Bale { item_ids, weight: 10, pile: 1, by: "ana", at: Moment.epoch(), standing }
+}
 
 fn is_allowed(user_id: Str, role: Role, make_edit: fn(edit State)) -> Bool {
   before = sample()
@@ -139,4 +149,29 @@ test "a sorter can't change a price, which is for one of its buyer's grades" {
   expect who_may(db => db.prices.remove(("eco", "spare"))) == [:seller, :coordinator]
   expect who_may(db => db.prices.put(("other", "metal"), 1.5)).is_empty()
   expect who_may(db => db.grades.remove(("eco", "spare"))).is_empty()
+}
+
+test "a bale keeps its number and its items" {
+  expect who_may(db => db.bales.remove(1)).is_empty()
+  expect who_may(db => db.bales.put(1, bale(["cans"]))).is_empty()
+  expect who_may(db => db.bales.put(1, bale(["jugs", "cans"]))).is_empty()
+}
+
+test "a sorter can only add a bale to the stock" {
+  expect who_may(db => db.bales.put(db.bales.size() + 1, bale(["cans"]))) == Role.all
+  expect who_may(db => db.bales.put(1, Bale { ..bale(["jugs"]), weight: 9 }))
+    == [:seller, :coordinator]
+  expect who_may(db => db.bales.put(1, bale(["jugs"], standing: :deleted)))
+    == [:seller, :coordinator]
+}
+
+fn remove_graded(edit db: State, item_id: Str) {
+  db.gradings.remove((item_id, "eco"))
+  db.items.remove(item_id)
+}
+
+test "the items of a bale in stock exist" {
+  expect who_may(db => db.bales.put(db.bales.size() + 1, bale(["cans", "jars"]))).is_empty()
+  expect who_may(db => remove_graded(edit db, "jugs")).is_empty()
+  expect who_may(db => remove_graded(edit db, "cans")) == [:seller, :coordinator]
 }

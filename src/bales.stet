@@ -1,0 +1,102 @@
+// Recording a bale.
+import calls { Seen }
+import server/backend { Now, Tx, User }
+import ../share/amounts { TypedWeight, Weight }
+import ../share/descriptions { Shape, Tint }
+import ./items { Item }
+import ./places
+import ./state { Bale, State }
+
+// An item as the list shows it. So a new hint or photo doesn't put the list out of date.
+pub data Listed { key id: Text, name: Text, shape: Shape, tint: Tint }
+
+// What may be lying under a pile's number. `leavers` have left that pile in the last seven days.
+pub data Heap { pile: Int, items: List<Listed>, leavers: List<Listed> }
+
+export query heap(_user: User, db: State, now: Now, pile: Int) -> Heap { heap_at(db, pile, now) }
+
+fn heap_at(db: State, pile: Int, now: Moment) -> Heap {
+  claim result.pile == pile and is_true(db, result, now)
+
+  (numbers, everything) = (places.current(db), items.all(db))
+  members = everything.filter(item => numbers.get(item.id) == pile)
+  leavers = everything.filter(item => {
+    numbers.get(item.id) != pile and places.has_just_left(db, item.id, pile, now)
+  })
+
+  Heap { pile, items: members.map(listed), leavers: leavers.map(listed) }
+}
+
+fn listed(item: Item) -> Listed {
+  about = item.description
+  Listed { id: item.id, name: about.name, shape: about.shape, tint: about.tint }
+}
+
+// Returns the new bale's number. `unticked` has the ids of the leavers that aren't in it.
+export mutation record(
+  edit db: State,
+  edit tx: Tx,
+  seen: Seen<Heap>,
+  unticked: List<Text>,
+  weight: TypedWeight,
+) -> Int {
+  claim if succeeds { is_true(old db, seen.value, old tx.now) }
+  claim if succeeds {
+    old db.bales.row(result) is none and db.bales.differs_only_at(old db.bales, result)
+  }
+
+  claim if succeeds {
+    db.bales.row(result) is some(bale)
+      and amounts.read_weight(weight) == bale.weight
+      and (every id: Text {
+        bale.item_ids.has(id)
+          == (has(seen.value.items, id) or (has(seen.value.leavers, id) and not unticked.has(id)))
+      })
+  }
+
+  shown = seen.value
+  seen.check_unchanged(heap_at(db, shown.pile, tx.now))
+  if not unticked.all(id => shown.leavers.any(it => it.id == id)) {
+    fail calls.invalid("Only an item that has left the pile can be unticked.")
+  }
+
+  item_ids =
+    shown.items.map(it => it.id) + shown.leavers.map(it => it.id).filter(id => not unticked.has(id))
+  if item_ids.is_empty() { fail calls.invalid("A bale needs at least one item.") }
+
+  number = db.bales.size() + 1
+  db.bales.insert(number, Bale {
+    item_ids,
+    weight: weight_of(weight),
+    pile: shown.pile,
+    by: tx.user_id,
+    at: tx.now,
+  })
+
+  number
+}
+
+fn weight_of(typed: TypedWeight) -> Weight {
+  amounts.read_weight(typed) else panic("its type only lets a weight through")
+}
+
+// ## What the claims say
+
+// A heap has just its pile's items, and just those others that left it in the last seven days and
+// still exist.
+spec fn is_true(db: State, shown: Heap, now: Moment) -> Bool {
+  (every id: Text {
+    has(shown.items, id) == (places.current(db).get(id) == shown.pile)
+  })
+    and (every id: Text {
+      has(shown.leavers, id)
+        == (db.items.row(id) is not none
+          and not has(shown.items, id)
+          and db.departures.row((shown.pile, id)) is some(at)
+          and now - at <= 168h)
+    })
+}
+
+spec fn has(list: [Listed], id: Text) -> Bool {
+  any item in list { item.id == id }
+}
