@@ -76,6 +76,14 @@ export mutation record(
   number
 }
 
+pub fn in_stock(db: State, number: Int) -> Bale {
+  bale = db.bales.get(number) else fail calls.not_found("There's no bale with that number.")
+  match bale.standing {
+    :in_stock => bale
+    :deleted => fail calls.not_found("That bale has been deleted.")
+  }
+}
+
 fn weight_of(typed: TypedWeight) -> Weight {
   amounts.read_weight(typed) else panic("its type only lets a weight through")
 }
