@@ -1,10 +1,13 @@
 // Scenes run the real main on a simulated network, disk and clock.
 import test_tabs
 import server/scenarios
+import ./bales
 import ./buyers
-import ./cooperative { cooperative }
+import ./cooperative { Cooperative, cooperative }
 import ./items
+import ./lookup
 import ./people { coordinator, seller, sorter }  // so that stet eval has them
+import ./prices
 
 // Starts the server, with a coordinator whose username is "admin", and runs a scene.
 pub fn play(scene: fn()) {
@@ -30,7 +33,17 @@ pub fn screens(item_id: Str, buyer_id: Str) -> List<Text> {
     "/month",
     "/people",
     "/signs",
+    "/stock",
+    "/stock/bales/1",
   ]
+}
+
+// Every screen has something to show for this one.
+fn trading_cooperative() -> Cooperative {
+  coop = cooperative(["Eco", "Vale"])
+  prices.set_price(coop.boss, coop.buyer("Vale"), "PET", "2")
+  _ = bales.add_bale(coop.boss, 1, "10")
+  coop
 }
 
 test "no screen is wider than a phone or a tablet, even with the longest names"
@@ -40,6 +53,9 @@ test "no screen is wider than a phone or a tablet, even with the longest names"
     (coop, long) = (cooperative(["Eco"]), "W".repeat(60))
     (item_id, buyer_id) = (items.add_item(coop.boss, long), buyers.add_buyer(coop.boss, long))
     coop.grade("Eco", long, long)
+    prices.set_price(coop.boss, coop.buyer("Eco"), long, "999.99")
+    pile = coop.boss.send(Server.lookup.item(item_id)).pile?.number else panic("it's graded")
+    _ = bales.add_bale(coop.boss, pile, "1999.9")
     tab = people.invited(long, :coordinator).open_tab("/?lang=pt-BR")
     var too_wide = List<Text>()
     for address in screens(item_id, buyer_id) + ["/buyers/{coop.buyer("Eco")}"] {
@@ -60,7 +76,7 @@ test "a phone shows every sentence, figure and link that a wide screen does"
     with scenarios, test_tabs {
   set_time_limit(2m)
   play(() => {
-    coop = cooperative(["Eco", "Vale"])
+    coop = trading_cooperative()
     tab = coop.boss.open_tab("/")
     words = test_tabs.css("main :is(h1, h2, h3, p, small, dt, dd, a, .badge, .verdict)")
     var hidden = List<Text>()
@@ -81,7 +97,7 @@ test "a phone shows every sentence, figure and link that a wide screen does"
 test "no screen keeps anything in a tooltip, which only a mouse can open"
     with scenarios, test_tabs {
   play(() => {
-    coop = cooperative(["Eco", "Vale"])
+    coop = trading_cooperative()
     tab = coop.boss.open_tab("/")
     var with_tooltips = List<Text>()
     for address in screens(coop.item("Red tubs"), coop.buyer("Eco")) {

@@ -41,6 +41,13 @@
   "site/src/account_screen.Say.save_name: Save name": "Salvar nome",
   "site/src/account_screen.Say.title: Your account": "Sua conta",
   "site/src/app.Say.start: Go to the start": "Ir para o início",
+  "site/src/bale_screen.Say.baled: Baled from pile {pile} by {by} on {on, date, long}.": "Enfardado do monte {pile} por {by} em {on, date, long}.",
+  "site/src/bale_screen.Say.nobody: No buyer puts all of it in one grade.": "Nenhum comprador põe tudo numa categoria só.",
+  "site/src/bale_screen.Say.not_asked: Hasn't been asked about {items}.": "Falta perguntar sobre {items}.",
+  "site/src/bale_screen.Say.not_bought: Doesn't buy {items}.": "Não compra {items}.",
+  "site/src/bale_screen.Say.others: Who doesn't": "Quem não leva",
+  "site/src/bale_screen.Say.split: Would split it into {grades}.": "Separaria em {grades}.",
+  "site/src/bale_screen.Say.takers: Who takes it": "Quem leva",
   "site/src/buyer_form.Say.add_title: Add a buyer": "Novo comprador",
   "site/src/buyer_form.Say.edit_title: Edit this buyer": "Editar comprador",
   "site/src/buyer_form.Say.name: Name": "Nome",
@@ -130,6 +137,7 @@
   "site/src/layout.Say.role: {role, select, sorter {Sorter} seller {Seller} other {Coordinator}}": "{role, select, sorter {Triagem} seller {Vendas} other {Coordenação}}",
   "site/src/layout.Say.sign_in_again: Sign in again": "Entre de novo",
   "site/src/layout.Say.sign_out: Sign out": "Sair",
+  "site/src/layout.Say.stock: Stock": "Estoque",
   "site/src/layout.Say.to_ask: To ask": "Perguntar",
   "site/src/layout.Say.unreadable: A name needs at least one letter or digit.": "O nome precisa ter pelo menos uma letra ou um número.",
   "site/src/month_screen.Say.and_to_ask: {piles}, {count, plural, one {# item} other {# items}} to ask about": "{piles}, {count, plural, one {# item} other {# itens}} para perguntar",
@@ -222,12 +230,22 @@
   "site/src/signs_screen.Say.part: Sheet {number} of {count}.": "Folha {number} de {count}.",
   "site/src/signs_screen.Say.print: Print": "Imprimir",
   "site/src/signs_screen.Say.title: Signs": "Placas",
+  "site/src/stock_screen.Say.bale: Bale": "Fardo",
+  "site/src/stock_screen.Say.best: Best offer": "Melhor oferta",
+  "site/src/stock_screen.Say.empty: There are no bales in stock.": "Não há fardos no estoque.",
+  "site/src/stock_screen.Say.items: Items": "Itens",
+  "site/src/stock_screen.Say.nobody: Nobody takes it": "Ninguém leva",
+  "site/src/stock_screen.Say.numbered: Bale {number}": "Fardo {number}",
+  "site/src/stock_screen.Say.title: Stock": "Estoque",
+  "site/src/stock_screen.Say.total: {count, plural, one {# bale} other {# bales}}, {weight} in all": "{count, plural, =0 {0 fardos} one {# fardo} other {# fardos}}, {weight} no total",
+  "site/src/stock_screen.Say.weight: Weight": "Peso",
   "site/src/verdicts.Say.grade_name: What does {buyer} call the grade?": "Como {buyer} chama essa categoria?",
   "site/src/verdicts.Say.missing: Not asked yet": "Falta perguntar",
   "site/src/verdicts.Say.new_grade: New grade…": "Nova categoria…",
   "site/src/verdicts.Say.not_bought: Doesn't buy it": "Não compra",
   "site/src/verdicts.Say.picker: {item} at {buyer}: {grade}": "{item} em {buyer}: {grade}",
   "text: (what you haven't saved will be lost)": "(o que você não salvou será perdido)",
+  "text: A bale needs at least one item.": "Um fardo precisa ter pelo menos um item.",
   "text: A buyer has graded that item, so ask a seller to change it.": "Um comprador já classificou esse item. Peça a alguém de vendas para alterar.",
   "text: A change made by the previous account may or may not have been saved.": "Uma alteração da conta anterior pode ter sido salva ou não.",
   "text: A change wasn't kept, because its item has been closed, replaced or removed.": "Uma alteração se perdeu, porque o item foi fechado, trocado ou removido.",
@@ -254,6 +272,7 @@
   "text: Notifications": "Avisos",
   "text: OK": "OK",
   "text: One of those buyers has been removed. Look at the list again.": "Um desses compradores foi removido. Olhe a lista de novo.",
+  "text: Only an item that has left the pile can be unticked.": "Só dá para desmarcar um item que saiu do monte.",
   "text: Only the coordinator can change this month's buyers.": "Só a coordenação pode mudar os compradores do mês.",
   "text: Only those who deal with buyers can change buyers and grades.": "Só quem cuida das vendas pode alterar compradores e categorias.",
   "text: Only those who deal with buyers can set prices, or change or sell a bale.": "Só quem cuida das vendas pode definir preços, ou alterar ou vender um fardo.",
@@ -272,6 +291,7 @@
   "text: Something went wrong.": "Algo deu errado.",
   "text: That account has been disabled.": "Essa conta foi desativada.",
   "text: That account needs a code to sign in, and this page can't take one.": "Essa conta precisa de um código para entrar, e esta página não aceita.",
+  "text: That bale has been deleted.": "Esse fardo foi excluído.",
   "text: That buyer has been removed.": "Esse comprador foi removido.",
   "text: That changed just as you pressed it, so nothing was done. Please check it and press again.": "Isso mudou bem na hora do toque, e nada foi feito. Confira e toque de novo.",
   "text: That didn't get through, and wasn't saved. Please try again.": "Não chegou ao servidor e não foi salvo. Tente de novo.",
@@ -285,6 +305,7 @@
   "text: That isn't your current password.": "Essa não é a sua senha atual.",
   "text: That isn't your password.": "Essa não é a sua senha.",
   "text: That item has been removed.": "Esse item foi removido.",
+  "text: That item is in a bale in stock, so it can't be removed.": "Esse item está num fardo do estoque, então não pode ser removido.",
   "text: That name or email address already has an account.": "Esse usuário já tem uma conta.",
   "text: That name or email address already has an account. If it's yours, sign in.": "Esse usuário já tem uma conta. Se for sua, entre.",
   "text: That password is too common.": "Essa senha é comum demais.",
@@ -312,6 +333,7 @@
   "text: There have been too many tries. Please wait a while, and try again.": "Foram muitas tentativas. Espere um pouco e tente de novo.",
   "text: There's already a buyer with that name.": "Já existe um comprador com esse nome.",
   "text: There's already an item with that name.": "Já existe um item com esse nome.",
+  "text: There's no bale with that number.": "Não há fardo com esse número.",
   "text: There's nothing at this address.": "Não há nada neste endereço.",
   "text: This browser is too old for this page, so parts of it may not work.": "Este navegador é muito antigo, e partes da página podem não funcionar.",
   "text: This buyer already has a grade with that name.": "Este comprador já tem uma categoria com esse nome.",

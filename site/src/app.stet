@@ -3,6 +3,7 @@ import calls { CallError }
 import messages
 import site
 import ./account_screen
+import ./bale_screen
 import ./buyer_screen
 import ./buyers_screen
 import ./code_screen
@@ -15,6 +16,7 @@ import ./people_screen
 import ./piles_screen
 import ./questions_screen
 import ./signs_screen
+import ./stock_screen
 import ./sign_in { Doorway, SignInForm }
 
 const config = site.Config {}

@@ -17,6 +17,7 @@ nav a { position: relative }
 
 @media print { header { display: none } }
 
-/* A tablet's bar only has room for the links. */
-@media (48rem <= width < 68rem) { .roomy { display: none } }
+/* A tablet's bar only has room for the links, and a small one's only for their words. */
+@media (48rem <= width < 78rem) { .roomy { display: none } }
+@media (48rem <= width < 58rem) { nav a :global(svg) { display: none } }
 .member { max-width: 9rem; overflow: hidden; text-overflow: ellipsis }

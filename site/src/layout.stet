@@ -20,6 +20,7 @@ table Say          | text: Literal? {
   items            | `Items`
   to_ask           | `To ask`
   buyers           | `Buyers`
+  stock            | `Stock`
   save             | `Save`
   cancel           | `Cancel`
   month            | `This month`
@@ -84,6 +85,7 @@ pub view Shell(children: view()) in Layout {
           if @to_ask > 0 { <span class="tally">"{@to_ask}"</span> }
         </NavLink>
         <NavLink section="buyers" icon={icons.truck} href="/buyers">{say(:buyers)}</NavLink>
+        <NavLink section="stock" icon={icons.warehouse} href="/stock">{say(:stock)}</NavLink>
         if @me.may.has(:choose_buyers) {
           <NavLink section="month" icon={icons.calendar_check} href="/month">{say(:month)}</NavLink>
         }

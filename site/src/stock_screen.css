@@ -1,0 +1,1 @@
+.best strong { display: block }
