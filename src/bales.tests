@@ -1,5 +1,6 @@
 import tasks
-import server/scenarios { TestClient, day, kill, move_clock, start }
+import test_tabs { BrowserTab, css }
+import server/scenarios { TestClient, day, kill, move_clock, start, wait }
 import ./example { english_example }
 import ./items { add_item, seen_item }
 import ./main { play }
@@ -147,5 +148,91 @@ test "if an item is baled and removed at once, just one of the two happens" {
       expect removed.status() < 500 and baled.status() < 500
       expect stock_of(ana).is_empty() == (removed.status() == 200)
     })
+  })
+}
+
+// ## Through the page
+
+pub fn start_bale(member: TestClient, pile: Str, weight: Str) -> BrowserTab {
+  tab = member.open_tab("/stock")
+  tab.click("Record a bale")
+  tab.type("Pile number", pile)
+  tab.type("Weight, in kg", weight)
+  tab
+}
+
+test "a sorter records a bale once, whatever the network does, and is told its number"
+    with test_tabs {
+  play(() => {
+    (_, ana) = (english_example(), sorter("ana"))
+    tab = start_bale(ana, "1", "100,3")
+    expect tab.texts(css(".heap li")) == ["Blue water bottles", "Clear bottles"]
+    expect tab.count(css("[type=checkbox]")) == 0
+    tab.set_network(each(:ok, :lost_reply(1), :lost_request(1)))
+    tab.click("Save")
+    wait(30s)
+    expect tab.is_visible("Write 1 on the bale.")
+    expect stock_of(ana) == ["1: 100.3 Blue water bottles, Clear bottles"]
+  })
+}
+
+test "the form refuses a weight at its field, and says when a number has no pile" with test_tabs {
+  play(() => {
+    (_, ana) = (english_example(), sorter("ana"))
+    tab = start_bale(ana, "1", "1")
+    for weight in ["0", "2000.1", "12.34", "1.200"] {
+      tab.type("Weight, in kg", weight)
+      tab.click("Save")
+      expect tab.has_text(css(".field-error"), "Enter 0.1 to 2000 kg")
+    }
+
+    tab.type("Pile number", "10")
+    expect tab.has_text(css(".alert"), "No pile has that number") and not tab.is_visible("Save")
+    expect stock_of(ana).is_empty()
+  })
+}
+
+test "items that have left the pile start ticked, and those that are unticked are left out"
+    with test_tabs {
+  play(() => {
+    (coop, ana) = (english_example(), sorter("ana"))
+    coop.choose(["Plásticos Aurora", "Aparas Paulista"])
+    tab = start_bale(ana, "6", "100")
+    expect tab.texts(css(".heap li")) == ["Cereal boxes", "Newspaper"]
+    expect tab.is_checked("Cardboard") and tab.is_checked("Office paper")
+    for item in ["Cardboard", "Office paper", "Office paper"] { tab.click(item) }
+    tab.click("Save")
+    expect stock_of(ana) == ["1: 100.0 Cereal boxes, Newspaper, Office paper"]
+  })
+}
+
+test "a pile that's gone can't be baled with its only item unticked" with test_tabs {
+  play(() => {
+    (coop, ana) = (english_example(), sorter("ana"))
+    coop.grade("Recicla Vale", "Drink cans", "Steel")
+    tab = start_bale(ana, "7", "5")
+    tab.click("Drink cans")
+    tab.click("Save")
+    expect tab.is_visible("A bale needs at least one item.")
+    tab.click("Drink cans")
+    tab.click("Save")
+    expect stock_of(ana) == ["1: 5.0 Drink cans"]
+  })
+}
+
+test "a sorter is stopped once if the list changes, whether or not their page has heard"
+    with test_tabs {
+  play(() => {
+    (coop, ana) = (english_example(), sorter("ana"))
+    tab = start_bale(ana, "1", "50")
+    coop.grade("Plásticos Aurora", "Cake trays", "Clear PET")
+    coop.grade("Recicla Vale", "Cake trays", "PET")
+    wait(each(0s, 5s))
+    tab.click("Save")
+    expect tab.has_text(css(".form-error"), "changed") and stock_of(ana).is_empty()
+    expect tab.texts(css(".heap li")) == ["Blue water bottles", "Cake trays", "Clear bottles"]
+    wait(2s)
+    tab.click("Save")
+    expect stock_of(ana) == ["1: 50.0 Blue water bottles, Cake trays, Clear bottles"]
   })
 }

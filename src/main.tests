@@ -34,6 +34,7 @@ pub fn screens(item_id: Str, buyer_id: Str) -> List<Text> {
     "/people",
     "/signs",
     "/stock",
+    "/stock/new-bale",
     "/stock/bales/1",
   ]
 }

@@ -41,6 +41,13 @@
   "site/src/account_screen.Say.save_name: Save name": "Salvar nome",
   "site/src/account_screen.Say.title: Your account": "Sua conta",
   "site/src/app.Say.start: Go to the start": "Ir para o início",
+  "site/src/bale_form.Say.holds: In the pile": "No monte",
+  "site/src/bale_form.Say.leavers: Left this pile in the last seven days": "Saíram deste monte nos últimos sete dias",
+  "site/src/bale_form.Say.leavers_help: Untick any that aren't in the bale.": "Desmarque o que não está no fardo.",
+  "site/src/bale_form.Say.no_pile: No pile has that number, or has had it in the last seven days.": "Nenhum monte tem esse número, nem teve nos últimos sete dias.",
+  "site/src/bale_form.Say.pile: Pile number": "Número do monte",
+  "site/src/bale_form.Say.title: Record a bale": "Novo fardo",
+  "site/src/bale_form.Say.weight: Weight, in kg": "Peso, em kg",
   "site/src/bale_screen.Say.baled: Baled from pile {pile} by {by} on {on, date, long}.": "Enfardado do monte {pile} por {by} em {on, date, long}.",
   "site/src/bale_screen.Say.nobody: No buyer puts all of it in one grade.": "Nenhum comprador põe tudo numa categoria só.",
   "site/src/bale_screen.Say.not_asked: Hasn't been asked about {items}.": "Falta perguntar sobre {items}.",
@@ -48,6 +55,7 @@
   "site/src/bale_screen.Say.others: Who doesn't": "Quem não leva",
   "site/src/bale_screen.Say.split: Would split it into {grades}.": "Separaria em {grades}.",
   "site/src/bale_screen.Say.takers: Who takes it": "Quem leva",
+  "site/src/bale_screen.Say.write: Write {number} on the bale.": "Escreva {number} no fardo.",
   "site/src/buyer_form.Say.add_title: Add a buyer": "Novo comprador",
   "site/src/buyer_form.Say.edit_title: Edit this buyer": "Editar comprador",
   "site/src/buyer_form.Say.name: Name": "Nome",
@@ -236,6 +244,7 @@
   "site/src/stock_screen.Say.items: Items": "Itens",
   "site/src/stock_screen.Say.nobody: Nobody takes it": "Ninguém leva",
   "site/src/stock_screen.Say.numbered: Bale {number}": "Fardo {number}",
+  "site/src/stock_screen.Say.record: Record a bale": "Novo fardo",
   "site/src/stock_screen.Say.title: Stock": "Estoque",
   "site/src/stock_screen.Say.total: {count, plural, one {# bale} other {# bales}}, {weight} in all": "{count, plural, =0 {0 fardos} one {# fardo} other {# fardos}}, {weight} no total",
   "site/src/stock_screen.Say.weight: Weight": "Peso",
@@ -262,6 +271,7 @@
   "text: Done": "Pronto",
   "text: Enable their account first.": "Reative a conta primeiro.",
   "text: Enter 0.01 to 999.99, with two decimals at most, or leave it blank for no price.": "Digite de 0,01 a 999,99, com até duas casas decimais, ou deixe em branco para ficar sem preço.",
+  "text: Enter 0.1 to 2000 kg, with one decimal at most and no thousands separator.": "Digite de 0,1 a 2000 kg, com até uma casa decimal e sem ponto de milhar.",
   "text: Enter a name of up to 100 characters.": "Digite um nome de até 100 letras.",
   "text: Enter a name of up to 60 characters.": "Digite um nome de até 60 letras.",
   "text: Enter a short username, with no slash in it.": "Digite um usuário curto, sem barra.",
@@ -294,6 +304,7 @@
   "text: That bale has been deleted.": "Esse fardo foi excluído.",
   "text: That buyer has been removed.": "Esse comprador foi removido.",
   "text: That changed just as you pressed it, so nothing was done. Please check it and press again.": "Isso mudou bem na hora do toque, e nada foi feito. Confira e toque de novo.",
+  "text: That could be two numbers. Write {whole} or {decimal}.": "Isso pode ser dois números. Escreva {whole} ou {decimal}.",
   "text: That didn't get through, and wasn't saved. Please try again.": "Não chegou ao servidor e não foi salvo. Tente de novo.",
   "text: That didn't go through, because this has changed since you saw it. Please check it and try again.": "Não foi feito, porque isto mudou depois que você viu. Confira e tente de novo.",
   "text: That email address already has an account. If it's yours, sign in.": "Esse e-mail já tem uma conta. Se for sua, entre.",

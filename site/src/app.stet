@@ -3,6 +3,7 @@ import calls { CallError }
 import messages
 import site
 import ./account_screen
+import ./bale_form
 import ./bale_screen
 import ./buyer_screen
 import ./buyers_screen

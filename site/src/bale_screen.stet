@@ -11,6 +11,7 @@ import ./stock_screen { bale_name, worth_text }
 
 table Say                                   | text: Literal? {
   baled(pile: Int, by: Text, on: time.Date) | `Baled from pile {pile} by {by} on {on, date, long}.`
+  write(number: Text)                       | `Write {number} on the bale.`
   takers                                    | `Who takes it`
   nobody                                    | `No buyer puts all of it in one grade.`
   others                                    | `Who doesn't`
@@ -21,7 +22,7 @@ table Say                                   | text: Literal? {
 
 Say is translated
 
-view BaleScreen(number: Int) at "/stock/bales/{number}" in Shell {
+view BaleScreen(number: Int, is_new: Bool = false) at "/stock/bales/{number}" in Shell {
   live bale = await Server.stock.one(number)
 
   <title>{bale_name(number)}</title>
@@ -31,6 +32,9 @@ view BaleScreen(number: Int) at "/stock/bales/{number}" in Shell {
       <p>{say(:baled(@bale.pile, @bale.by, @bale.on))}</p>
     </hgroup>
   </header>
+  if is_new {
+    <p class="alert success" role="status">{say(:write("{number}"))}</p>
+  }
   <div class="card stack">
     <h2 class="weight">{figures.kilos(@bale.weight)}</h2>
     <ItemTiles items={@bale.items}/>

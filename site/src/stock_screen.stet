@@ -1,5 +1,6 @@
 // The bales that haven't been sold, each with its best offer.
 import fields
+import icons { Icon }
 import locale
 import messages
 import extra/data_table { DataTable }
@@ -12,6 +13,7 @@ import ./layout { Shell }
 table Say                         | text: Literal? {
   title                           | `Stock`
   total(count: Int, weight: Text) | `{count, plural, one {# bale} other {# bales}}, {weight} in all`
+  record                          | `Record a bale`
   bale                            | `Bale`
   numbered(number: Text)          | `Bale {number}`
   items                           | `Items`
@@ -63,6 +65,7 @@ view StockScreen() at "/stock" in Shell {
       <h1>{say(:title)}</h1>
       <p class="total">{say(:total(@rows.size, figures.kilos(@all.weight)))}</p>
     </hgroup>
+    <a class="button primary" href="/stock/new-bale"><Icon name={icons.plus}/>{say(:record)}</a>
   </header>
   <DataTable table={@table} label={say(:title)} empty={say(:empty)}>
     view cell(row, field) {
