@@ -1,8 +1,9 @@
-// Recording a bale.
+// Recording a bale, and correcting or deleting one that's in stock.
 import calls { Seen }
 import server/backend { Now, Tx, User }
 import ../share/amounts { TypedWeight, Weight }
 import ../share/descriptions { Shape, Tint }
+import ./access
 import ./items { Item }
 import ./places
 import ./state { Bale, State }
@@ -74,6 +75,41 @@ export mutation record(
   })
 
   number
+}
+
+// What a seller decides on when they correct or delete a bale.
+pub data Weighing { number: Int, weight: Weight }
+
+export mutation correct(edit db: State, edit tx: Tx, seen: Seen<Weighing>, weight: TypedWeight) {
+  spec key = seen.value.number
+  claim db.bales.differs_only_at(old db.bales, key)
+  claim if succeeds {
+    old db.bales.row(key)?.weight == seen.value.weight
+      and db.bales.row(key)?.weight == amounts.read_weight(weight)
+  }
+
+  access.permit(tx.role, :sell)
+  bale = as_seen(db, seen)
+  db.bales.put(seen.value.number, Bale { ..bale, weight: weight_of(weight) })
+}
+
+export mutation delete(edit db: State, edit tx: Tx, seen: Seen<Weighing>) {
+  spec key = seen.value.number
+  claim db.bales.differs_only_at(old db.bales, key)
+  claim if succeeds {
+    old db.bales.row(key)?.weight == seen.value.weight and db.bales.row(key)?.standing == :deleted
+  }
+
+  access.permit(tx.role, :sell)
+  bale = as_seen(db, seen)
+  db.bales.put(seen.value.number, Bale { ..bale, standing: :deleted })
+}
+
+fn as_seen(db: State, seen: Seen<Weighing>) -> Bale {
+  number = seen.value.number
+  bale = in_stock(db, number)
+  seen.check_unchanged(Weighing { number, weight: bale.weight })
+  bale
 }
 
 pub fn in_stock(db: State, number: Int) -> Bale {

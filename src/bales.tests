@@ -24,6 +24,11 @@ pub fn stock_of(member: TestClient) -> List<Text> {
   entries.map(it => "{it.number}: {it.weight} {it.items.join(", ")}")
 }
 
+// What the bale's screen would show the member now.
+pub fn seen_bale(member: TestClient, number: Int) -> Seen<Weighing> {
+  Seen.of(Weighing { number, weight: member.send(Server.stock.one(number)).weight })
+}
+
 fn leavers(member: TestClient, pile: Int) -> List<Text> {
   member.send(Server.bales.heap(pile)).leavers.map(it => it.name)
 }
@@ -151,6 +156,46 @@ test "if an item is baled and removed at once, just one of the two happens" {
   })
 }
 
+test "a seller corrects a bale's weight or deletes it, and a sorter can't, even their own" {
+  play(() => {
+    (_, ana, bia) = (english_example(), sorter("ana"), seller("bia"))
+    seen = seen_bale(ana, add_bale(ana, 7, "5"))
+    expect ana.send(Server.bales.correct(seen, "6")) fails e and e.kind is :forbidden
+    expect ana.send(Server.bales.delete(seen)) fails e and e.kind is :forbidden
+    bia.send(Server.bales.correct(seen, "6,5"))
+    expect bia.send(Server.bales.correct(seen, "7")) fails e and e.code == "changed_elsewhere"
+    expect bia.send(Server.bales.delete(seen)) fails e and e.code == "changed_elsewhere"
+    expect stock_of(ana) == ["1: 6.5 Drink cans"]
+
+    corrected = seen_bale(bia, 1)
+    bia.send(Server.bales.delete(corrected))
+    expect bia.send(Server.bales.correct(corrected, "7")) fails e
+      and e.message == "That bale has been deleted."
+    expect stock_of(ana).is_empty()
+  })
+}
+
+test "deleting a bale frees its items, but not its number, even after a restart" {
+  play(() => {
+    (coop, ana, bia) = (english_example(), sorter("ana"), seller("bia"))
+    coop.grade("Recicla Vale", "Drink cans", "Steel")
+    expect add_bale(ana, 7, "5") == 1
+    removal = Server.items.remove(seen_item(bia, coop.item("Drink cans")))
+    expect bia.send(removal) fails e and e.kind is :invalid
+    bia.send(Server.bales.delete(seen_bale(bia, 1)))
+    bia.send(removal)
+    kill()
+    start([])
+
+    seen = seen_heap(ana, 1)
+    coop.grade("Plásticos Aurora", "Cake trays", "Clear PET")
+    coop.grade("Recicla Vale", "Cake trays", "PET")
+    expect ana.send(Server.bales.record(seen, [], "9")) fails e and e.code == "changed_elsewhere"
+    expect add_bale(ana, 1, "9") == 2
+    expect stock_of(ana) == ["2: 9.0 Blue water bottles, Cake trays, Clear bottles"]
+  })
+}
+
 // ## Through the page
 
 pub fn start_bale(member: TestClient, pile: Str, weight: Str) -> BrowserTab {
@@ -234,5 +279,41 @@ test "a sorter is stopped once if the list changes, whether or not their page ha
     wait(2s)
     tab.click("Save")
     expect stock_of(ana) == ["1: 50.0 Blue water bottles, Cake trays, Clear bottles"]
+  })
+}
+
+test "a seller corrects and deletes a bale on its screen, where a sorter has no such buttons"
+    with test_tabs {
+  play(() => {
+    (_, ana) = (english_example(), sorter("ana"))
+    address = "/stock/bales/{add_bale(ana, 7, "1200")}"
+    expect ana.open_tab(address).count(css("main button")) == 0
+    tab = seller("bia").open_tab(address)
+    tab.click("Correct the weight")
+    expect tab.value("Weight, in kg") == "1200.0"
+    tab.type("Weight, in kg", "120,5")
+    tab.click("Save")
+    expect tab.texts(css(".weight")) == ["120.5 kg"]
+    tab.click("Delete")
+    tab.click("Delete bale")
+    expect tab.address() == "/stock" and stock_of(ana).is_empty()
+  })
+}
+
+test "a seller is stopped once, and shown the weight that another has saved meanwhile"
+    with test_tabs {
+  play(() => {
+    boss = english_example().boss
+    tab = seller("bia").open_tab("/stock/bales/{add_bale(boss, 7, "5")}")
+    tab.click("Correct the weight")
+    tab.type("Weight, in kg", "6")
+    boss.send(Server.bales.correct(seen_bale(boss, 1), "7"))
+    wait(each(0s, 5s))
+    tab.click("Save")
+    expect tab.has_text(css(".form-error"), "changed") and tab.is_visible("Now: 7 kg")
+    expect stock_of(boss) == ["1: 7.0 Drink cans"]
+    wait(2s)
+    tab.click("Save")
+    expect stock_of(boss) == ["1: 6.0 Drink cans"]
   })
 }

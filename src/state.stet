@@ -306,6 +306,13 @@ pub State is saved_state.Stored {
     kept_contents = tx.keeps_rule("a bale keeps its number and its items", same_contents)
     proved require kept_contents
 
+    only_in_stock = bales.all_changes(before.bales, (_, old_bale, _) => {
+      old_bale is none or old_bale?.standing == :in_stock
+    })
+
+    kept_stock = tx.keeps_rule("only a bale in stock is corrected or deleted", only_in_stock)
+    proved require kept_stock
+
     only_new_bales = bales.all_changes(before.bales, (_, old_bale, new_bale) => {
       old_bale is none and new_bale?.standing == :in_stock
     })

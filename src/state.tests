@@ -2,7 +2,7 @@
 // rule were weakened or removed.
 
 // Ana has added cans, jugs and tubs. The buyer Eco puts the cans and the jugs in their grade
-// "metal". Bale 1 holds jugs.
+// "metal". Bales of jugs are numbered 1, which is in stock, and 2, which was deleted.
 fn sample() -> State {
   var db = State {}
   db.items.put("cans", item("Cans", "ana"))
@@ -16,6 +16,7 @@ fn sample() -> State {
   db.items.put("jugs", item("Jugs", "ana"))
   db.gradings.put(("jugs", "eco"), grading(:grade("metal")))
   db.bales.put(1, bale(["jugs"]))
+  db.bales.put(2, bale(["jugs"], standing: :deleted))
   db.places.put("tubs", Place { pile: 1 })
   db.departures.put((1, "tubs"), Moment.epoch())
   db
@@ -163,6 +164,11 @@ test "a sorter can only add a bale to the stock" {
     == [:seller, :coordinator]
   expect who_may(db => db.bales.put(1, bale(["jugs"], standing: :deleted)))
     == [:seller, :coordinator]
+}
+
+test "only a bale in stock is corrected or deleted" {
+  expect who_may(db => db.bales.put(2, bale(["jugs"]))).is_empty()
+  expect who_may(db => _ = db.bales.update(2, it => { it.weight = 9 })).is_empty()
 }
 
 fn remove_graded(edit db: State, item_id: Str) {

@@ -48,13 +48,19 @@
   "site/src/bale_form.Say.pile: Pile number": "Número do monte",
   "site/src/bale_form.Say.title: Record a bale": "Novo fardo",
   "site/src/bale_form.Say.weight: Weight, in kg": "Peso, em kg",
+  "site/src/bale_screen.Say.ask_delete: Delete bale {number}?": "Excluir o fardo {number}?",
   "site/src/bale_screen.Say.baled: Baled from pile {pile} by {by} on {on, date, long}.": "Enfardado do monte {pile} por {by} em {on, date, long}.",
+  "site/src/bale_screen.Say.correct: Correct the weight": "Corrigir o peso",
+  "site/src/bale_screen.Say.delete: Delete": "Excluir",
+  "site/src/bale_screen.Say.delete_bale: Delete bale": "Excluir fardo",
+  "site/src/bale_screen.Say.delete_detail: Its number won't be used again, and this can't be undone.": "O número dele não será usado de novo, e não dá para desfazer.",
   "site/src/bale_screen.Say.nobody: No buyer puts all of it in one grade.": "Nenhum comprador põe tudo numa categoria só.",
   "site/src/bale_screen.Say.not_asked: Hasn't been asked about {items}.": "Falta perguntar sobre {items}.",
   "site/src/bale_screen.Say.not_bought: Doesn't buy {items}.": "Não compra {items}.",
   "site/src/bale_screen.Say.others: Who doesn't": "Quem não leva",
   "site/src/bale_screen.Say.split: Would split it into {grades}.": "Separaria em {grades}.",
   "site/src/bale_screen.Say.takers: Who takes it": "Quem leva",
+  "site/src/bale_screen.Say.weight_now: Now: {weight}": "Agora: {weight}",
   "site/src/bale_screen.Say.write: Write {number} on the bale.": "Escreva {number} no fardo.",
   "site/src/buyer_form.Say.add_title: Add a buyer": "Novo comprador",
   "site/src/buyer_form.Say.edit_title: Edit this buyer": "Editar comprador",

@@ -1,17 +1,30 @@
 // One bale in stock, with who takes it and why the others don't.
+import calls
+import icons { Icon }
 import locale
 import messages
+import router
 import time
+import widgets/dialog
+import ../../src/account
+import ../../src/bales { Weighing }
 import ../../src/offers { Offer, Reason, Refusal }
 import ../../src/stock
+import ./bale_form { WeightField }
 import ./figures
-import ./layout { Shell }
+import ./layout { SaveOrCancel, Shell }
 import ./pile_card { ItemTiles }
 import ./stock_screen { bale_name, worth_text }
 
 table Say                                   | text: Literal? {
   baled(pile: Int, by: Text, on: time.Date) | `Baled from pile {pile} by {by} on {on, date, long}.`
   write(number: Text)                       | `Write {number} on the bale.`
+  correct                                   | `Correct the weight`
+  weight_now(weight: Text)                  | `Now: {weight}`
+  delete                                    | `Delete`
+  ask_delete(number: Text)                  | `Delete bale {number}?`
+  delete_detail                             | `Its number won't be used again, and this can't be undone.`
+  delete_bale                               | `Delete bale`
   takers                                    | `Who takes it`
   nobody                                    | `No buyer puts all of it in one grade.`
   others                                    | `Who doesn't`
@@ -23,6 +36,7 @@ table Say                                   | text: Literal? {
 Say is translated
 
 view BaleScreen(number: Int, is_new: Bool = false) at "/stock/bales/{number}" in Shell {
+  live me = await Server.account.me()
   live bale = await Server.stock.one(number)
 
   <title>{bale_name(number)}</title>
@@ -31,6 +45,9 @@ view BaleScreen(number: Int, is_new: Bool = false) at "/stock/bales/{number}" in
       <h1>{bale_name(number)}</h1>
       <p>{say(:baled(@bale.pile, @bale.by, @bale.on))}</p>
     </hgroup>
+    if @me.may.has(:sell) {
+      <BaleButtons weighing={Weighing { number, weight: @bale.weight }}/>
+    }
   </header>
   if is_new {
     <p class="alert success" role="status">{say(:write("{number}"))}</p>
@@ -43,6 +60,57 @@ view BaleScreen(number: Int, is_new: Bool = false) at "/stock/bales/{number}" in
     <Offers offers={@bale.offers}/>
     if not @bale.refusals.is_empty() { <Refusals refusals={@bale.refusals}/> }
   </div>
+}
+
+view BaleButtons(weighing: Weighing) {
+  live decision = calls.deciding_on(weighing)
+  var is_correcting = false
+
+  <div class="row">
+    <button class="ghost" on.click={@is_correcting = true}>
+      <Icon name={icons.pencil}/>{say(:correct)}
+    </button>
+    <button
+      class="ghost"
+      on.click={
+        if await dialog.confirm(
+          say(:ask_delete("{weighing.number}")),
+          say(:delete_detail),
+          accept: say(:delete_bale),
+          is_destructive: true,
+        ) {
+          await Server.bales.delete(@decision.seen)
+          router.replace("/stock")
+        }
+      }
+    >
+      <Icon name={icons.trash_2}/>
+      {say(:delete)}
+    </button>
+  </div>
+  if @is_correcting {
+    <WeightDialog weighing={weighing} on.close={@is_correcting = false}/>
+  }
+}
+
+view WeightDialog(weighing: Weighing, on.close) {
+  live decision = calls.deciding_on(weighing)
+
+  <dialog.Dialog aria-label={say(:correct)} on.close={on.close()}>
+    <form
+      on.submit={
+        await Server.bales.correct(@decision.seen, form)
+        on.close()
+      }
+    >
+      <hgroup>
+        <h2>{bale_name(weighing.number)}</h2>
+        <p>{say(:weight_now(figures.kilos(weighing.weight)))}</p>
+      </hgroup>
+      <WeightField typed={figures.as_typed(weighing.weight)}/>
+      <SaveOrCancel on.cancel={on.close()}/>
+    </form>
+  </dialog.Dialog>
 }
 
 view Offers(offers: List<Offer>) {
