@@ -7,6 +7,7 @@ import ./access
 import ./account
 import ./buyers { Buyer }
 import ./items { Item }
+import ./offers
 import ./overwrites
 import ./sorting
 import ./state { Choice, State }
@@ -88,11 +89,13 @@ pub data Outcome { piles: Int, to_ask: Int }
 pub data Candidate { buyer: Buyer, is_ticked: Bool, if_switched: Outcome }
 
 // `piles` has the items that would share each pile, and `unsold` counts those that nobody buys.
+// `stranded` counts the bales in stock that none of the ticked buyers takes.
 pub data Preview {
   outcome: Outcome,
   saved: Outcome,
   piles: List<List<Item>>,
   unsold: Int,
+  stranded: Int,
   candidates: List<Candidate>,
 }
 
@@ -111,6 +114,8 @@ export query preview(user: User, db: State, ticked: List<Text>) -> Preview {
     saved: outcome(db, db.choice.buyer_ids),
     piles: grouped(db, ids),
     unsold: db.items.all().keys().count(id => is_unsold(db, id, ids)),
+    stranded: db.stock()
+      .count(((_, bale)) => ids.all(id => offers.grade_for(db, bale, id) is none)),
     candidates,
   }
 }

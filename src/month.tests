@@ -6,6 +6,8 @@ import ./cooperative { cooperative }
 import ./main { play }
 import ./people { coordinator, id_of, invited, seller, sorter }
 import ./example
+import ./bales { add_bale, seen_bale }
+import ./prices { priced_example }
 
 with scenarios
 
@@ -119,6 +121,22 @@ test "the coordinator is warned of items that would have no buyer" with test_tab
     expect tab.texts(css(".unsold")) == ["10 items would have no buyer, and would share one pile."]
     tab.click("Plásticos Aurora")
     expect tab.count(css(".unsold")) == 0 and tab.texts(css(".count")) == ["0", "0"]
+  })
+}
+
+test "the coordinator is told how many bales in stock no ticked buyer takes" with test_tabs {
+  play(() => {
+    boss = priced_example().boss
+    for pile in [6, 7, 5] { _ = add_bale(boss, pile, "200") }
+    boss.send(Server.bales.delete(seen_bale(boss, 3)))
+    tab = boss.open_tab("/month")
+    expect tab.count(css(".stranded")) == 0
+    for buyer in ["Aparas Paulista", "Recicla Vale"] { tab.click(buyer) }
+    expect tab.texts(css(".stranded")) == ["2 bales in stock have no buyer among those ticked."]
+
+    // They take the cans, though they have no price for them.
+    tab.click("Sucatas do Zeca")
+    expect tab.texts(css(".stranded")) == ["1 bale in stock has no buyer among those ticked."]
   })
 }
 

@@ -162,6 +162,7 @@
   "site/src/month_screen.Say.now: Now {count}": "Hoje {count}",
   "site/src/month_screen.Say.only_coordinator: Only the coordinator can change this month's buyers.": "Só a coordenação pode mudar os compradores do mês.",
   "site/src/month_screen.Say.pile_count: {count, plural, =0 {no piles} one {# pile} other {# piles}}": "{count, plural, =0 {nenhum monte} one {# monte} other {# montes}}",
+  "site/src/month_screen.Say.stranded: {count, plural, one {# bale in stock has} other {# bales in stock have}} no buyer among those ticked.": "{count, plural, one {# fardo do estoque fica} other {# fardos do estoque ficam}} sem comprador entre os marcados.",
   "site/src/month_screen.Say.title: This month's buyers": "Compradores do mês",
   "site/src/month_screen.Say.to_ask: Items to ask about": "Itens para perguntar",
   "site/src/month_screen.Say.unsold: {count, plural, one {# item would have no buyer.} other {# items would have no buyer, and would share one pile.}}": "{count, plural, one {# item ficaria sem comprador.} other {# itens ficariam sem comprador, juntos em um só monte.}}",

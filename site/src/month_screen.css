@@ -5,7 +5,7 @@
 .candidate input { width: 1.5rem; height: 1.5rem; flex: none; margin: 0 }
 .candidate strong { font-size: 1.1rem }
 .candidate small { display: block; min-height: 1lh; font-size: .9rem }
-.is-stale :is(.candidate small, .outcome, .unsold, .heaps) { opacity: .5 }
+.is-stale :is(.candidate small, .outcome, .unsold, .stranded, .heaps) { opacity: .5 }
 
 .outcome { display: grid; grid-template-columns: 1fr 1fr; gap: 1rem; margin: 0 }
 

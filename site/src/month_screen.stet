@@ -23,6 +23,7 @@ table Say                             | text: Literal? {
   piles                               | `Piles`
   to_ask                              | `Items to ask about`
   unsold(count: Int)                  | `{count, plural, one {# item would have no buyer.} other {# items would have no buyer, and would share one pile.}}`
+  stranded(count: Int)                | `{count, plural, one {# bale in stock has} other {# bales in stock have}} no buyer among those ticked.`
   now(count: Int)                     | `Now {count}`
   in_use(names: Text)                 | `The floor is now sorting for {names}.`
   use                                 | `Use these buyers`
@@ -135,6 +136,9 @@ view Figures(preview: Preview) {
   // Leaving out a buyer can look like a saving, when it really throws good things in with the rest.
   if preview.unsold > 0 {
     <p class="warning unsold">{say(:unsold(preview.unsold))}</p>
+  }
+  if preview.stranded > 0 {
+    <p class="warning stranded">{say(:stranded(preview.stranded))}</p>
   }
 }
 
