@@ -116,6 +116,7 @@ pub fn in_stock(db: State, number: Int) -> Bale {
   bale = db.bales.get(number) else fail calls.not_found("There's no bale with that number.")
   match bale.standing {
     :in_stock => bale
+    :sold(_) => fail calls.not_found("That bale has been sold.")
     :deleted => fail calls.not_found("That bale has been deleted.")
   }
 }

@@ -37,10 +37,13 @@ pub fn all(db: State) -> List<Item> {
   db.items.all_by(it => it.name).to_map().map((id, saved) => shown(id, saved))
 }
 
+pub fn name_in_stock(db: State, id: Str) -> Text {
+  db.items.get(id)?.description.name else panic("an item that's in stock can't be removed")
+}
+
 // The names of some of a bale's items, in order.
 pub fn names(db: State, ids: [Text]) -> List<Text> {
-  found = ids.map(id => db.items.get(id) else panic("an item that's in stock can't be removed"))
-  found.map(item => Text(item.description.name)).sorted_by(name => naming.key(name))
+  ids.map(id => name_in_stock(db, id)).sorted_by(name => naming.key(name))
 }
 
 pub spec fn are_listed_once(db: State, list: [Item]) -> Bool {

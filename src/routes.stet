@@ -17,6 +17,7 @@ import ./photos
 import ./piles
 import ./prices
 import ./questions
+import ./sales
 import ./stock
 import ./state { database }
 
@@ -44,6 +45,7 @@ pub fn add(edit router: backend.Router) {
   piles.add_routes(edit router)
   prices.add_routes(edit router)
   questions.add_routes(edit router)
+  sales.add_routes(edit router)
   stock.add_routes(edit router)
   backend.add_sign_out(edit router, database)
 }

@@ -6,7 +6,7 @@ import server/members
 import server/private_rows { Private }
 import server/saved_state
 import server/store
-import ../share/amounts { Price, Weight }
+import ../share/amounts { Price, Reais, Weight }
 import ../share/descriptions { Description, is_readable, Name, Remark }
 import ./naming
 import ./overwrites { SeenChoice, SeenGradings }
@@ -69,7 +69,7 @@ pub data Place { pile: Int, moved: Move? = none }
 pub data Move { from: Int, at: Moment }
 
 // A bale's row is never removed, so its number can't be used again.
-pub type Standing = in_stock | deleted
+pub type Standing = in_stock | sold(sale: Int) | deleted
 
 pub data Bale {
   item_ids: List<Text>,
@@ -87,6 +87,20 @@ pub BaleIndexes is store.Indexes<Int, Bale> {
     if bale.standing is :in_stock { @in_stock.add(number) }
   }
 }
+
+// A sale has its own copy of each name and figure, so nothing that's done later changes it.
+pub data Named { id: Text, name: Text }
+
+pub data SoldBale {
+  number: Int,
+  items: List<Named>,
+  grade: Named,
+  weight: Weight,
+  price: Price,
+  worth: Reais,
+}
+
+pub data Sale { at: Moment, seller: Named, buyer: Named, bales: List<SoldBale> }
 
 pub type State {
   pub names: store.Table<Text, UserName> = store.Table(),                             // by user id
@@ -117,6 +131,7 @@ pub type State {
   pub readonly departures: store.Table<(Int, Text), Moment> = store.Table(),
 
   pub bales: store.Table<Int, Bale, store.InMemory, BaleIndexes> = store.Table(),  // by number
+  pub sales: store.Table<Int, Sale> = store.Table(),                               // by number
 }
 
 pub State is store.Tables
@@ -164,6 +179,31 @@ pub fn State.stock(self) -> List<(Int, Bale)> { @bales.all_by(it => it.in_stock)
 
 pub fn State.is_in_stock(self, item_id: Str) -> Bool {
   @stock().any(((_, bale)) => bale.item_ids.has(item_id))
+}
+
+// Whether a bale could be sold like this now. It's in stock, the buyer puts all of it in that
+// grade, and the figures are the saved ones. This shares no code with the making of a sale.
+pub fn State.is_fair(self, buyer_id: Str, sold: SoldBale) -> Bool {
+  bale = @bales.get(sold.number) else return false
+  bale.standing is :in_stock
+    and sold.items.map(it => it.id) == bale.item_ids
+    and bale.item_ids.all(
+      id => @gradings.get((id, buyer_id))?.answer == some(:grade(sold.grade.id))
+    )
+    and sold.weight == bale.weight
+    and @prices.get((buyer_id, sold.grade.id)) == sold.price
+    and amounts.is_worth(sold.worth, sold.weight, sold.price)
+}
+
+pub fn are_different(numbers: [Int]) -> Bool {
+  claim result == numbers.all_distinct(it => it)
+
+  Set.of(numbers).size == numbers.size
+}
+
+// Whether a sale has this bale in it.
+fn State.has_sold(self, sale_number: Int, bale_number: Int) -> Bool {
+  @sales.read(sale_number, sale => sale.bales.any(it => it.number == bale_number)) else false
 }
 
 pub const database = saved_state.Database<State>.new()
@@ -215,6 +255,7 @@ pub State is saved_state.Stored {
       places: numbers,
       departures,
       bales,
+      sales,
     } = after
 
     is_sorter = tx.role < Role.seller.rank()
@@ -321,6 +362,25 @@ pub State is saved_state.Stored {
       tx.keeps_rule("a sorter can only add a bale to the stock", not is_sorter or only_new_bales)
     proved require kept_bales
 
+    same_sales = sales.all_changes(before.sales, (_, _, _) => false)
+    kept_sales = tx.keeps_rule("a sorter can't make a sale", not is_sorter or same_sales)
+    proved require kept_sales
+
+    are_fair = sales.all_changes(before.sales, (_, old_sale, new_sale) => {
+      sale = new_sale else return true
+      old_sale is not none
+        or (are_different(sale.bales.map(it => it.number))
+          and sale.bales.all(it => before.is_fair(sale.buyer.id, it)))
+    })
+
+    kept_fair =
+      tx.keeps_rule("a bale is only sold to a buyer who takes it, at their price", are_fair)
+    proved require kept_fair
+
+    are_fixed = sales.all_old_rows(before.sales, _ => false)
+    kept_fixed = tx.keeps_rule("a sale never changes", are_fixed)
+    proved require kept_fixed
+
     // No mutation ever tries to save rows that aren't valid.
     if not tx.skips_proof {
       proved require if before.is_valid() { after.is_valid() }
@@ -329,7 +389,7 @@ pub State is saved_state.Stored {
 
   // These are checked after every change, and on all the rows when a new release starts.
   fn invariants(before: State, after: State, edit checks: saved_state.Checks) {
-    State { items, buyers, grades, prices, gradings, choice, bales, .. } = after
+    State { items, buyers, grades, prices, gradings, choice, bales, sales, .. } = after
 
     checks.guard_rule("every chosen buyer exists", choice.buyer_ids.all(id => buyers.has(id)))
 
@@ -377,6 +437,26 @@ pub State is saved_state.Stored {
           before.items,
           (id, _, _) => items.has(id) or not after.is_in_stock(id),
         ),
+    )
+
+    // A bale says which sale it's in, so if the two tables agree, it can't be in two.
+    bales_agree = bales.all_changes(before.bales, (number, old_bale, new_bale) => {
+      (was, now) = (old_bale?.standing, new_bale?.standing)
+      if now is some(:sold(sale)) and not after.has_sold(sale, number) { return false }
+      some(:sold(earlier)) = was else return true
+      was == now or not after.has_sold(earlier, number)
+    })
+
+    sales_agree = sales.all_changes(before.sales, (number, old_sale, new_sale) => {
+      named = (old_sale?.bales else []) + (new_sale?.bales else [])
+      named.all(it => {
+        (bales.get(it.number)?.standing == some(:sold(number))) == after.has_sold(number, it.number)
+      })
+    })
+
+    checks.guard_rule(
+      "a bale is sold just when it's in a sale, and in only one",
+      bales_agree and sales_agree,
     )
 
     // These guards are enough, so a server can't start on rows that aren't valid, either.

@@ -2,7 +2,7 @@
 // rule were weakened or removed.
 
 // Ana has added cans, jugs and tubs. The buyer Eco puts the cans and the jugs in their grade
-// "metal". Bales of jugs are numbered 1, which is in stock, and 2, which was deleted.
+// "metal". Of three bales of jugs, 1 is in stock, 2 was deleted and 3 was sold to Eco.
 fn sample() -> State {
   var db = State {}
   db.items.put("cans", item("Cans", "ana"))
@@ -17,6 +17,9 @@ fn sample() -> State {
   db.gradings.put(("jugs", "eco"), grading(:grade("metal")))
   db.bales.put(1, bale(["jugs"]))
   db.bales.put(2, bale(["jugs"], standing: :deleted))
+  db.prices.put(("eco", "metal"), 3)
+  db.bales.put(3, bale(["jugs"], standing: :sold(1)))
+  db.sales.put(1, sale([sold_bale(3)]))
   db.places.put("tubs", Place { pile: 1 })
   db.departures.put((1, "tubs"), Moment.epoch())
   db
@@ -44,6 +47,23 @@ fn bale(item_ids: List<Text>, standing: Standing = :in_stock) -> Bale {
   require item_ids.size > 0
 
   Bale { item_ids, weight: 10, pile: 1, by: "ana", at: Moment.epoch(), standing }
+}
+
+fn named(id: Str) -> Named { Named { id, name: id } }
+
+fn sold_bale(number: Int) -> SoldBale {
+  SoldBale {
+    number,
+    items: [named("jugs")],
+    grade: named("metal"),
+    weight: 10,
+    price: 3,
+    worth: 30,
+  }
+}
+
+fn sale(bales: List<SoldBale>, to: Str = "eco") -> Sale {
+  Sale { at: Moment.epoch(), seller: named("ana"), buyer: named(to), bales }
 }
 
 fn is_allowed(user_id: Str, role: Role, make_edit: fn(edit State)) -> Bool {
@@ -168,7 +188,8 @@ test "a sorter can only add a bale to the stock" {
 
 test "only a bale in stock is corrected or deleted" {
   expect who_may(db => db.bales.put(2, bale(["jugs"]))).is_empty()
-  expect who_may(db => _ = db.bales.update(2, it => { it.weight = 9 })).is_empty()
+  expect who_may(db => db.bales.put(3, bale(["jugs"], standing: :deleted))).is_empty()
+  expect who_may(db => _ = db.bales.update(each(2, 3), it => { it.weight = 9 })).is_empty()
 }
 
 fn remove_graded(edit db: State, item_id: Str) {
@@ -180,4 +201,44 @@ test "the items of a bale in stock exist" {
   expect who_may(db => db.bales.put(db.bales.size() + 1, bale(["cans", "jars"]))).is_empty()
   expect who_may(db => remove_graded(edit db, "jugs")).is_empty()
   expect who_may(db => remove_graded(edit db, "cans")) == [:seller, :coordinator]
+}
+
+fn sell(edit db: State, made: Sale) {
+  for it in made.bales {
+    _ = db.bales.update(it.number, row => { row.standing = :sold(2) })
+  }
+
+  db.sales.put(2, made)
+}
+
+test "a sorter can't make a sale" {
+  expect who_may(db => sell(edit db, sale([sold_bale(1)]))) == [:seller, :coordinator]
+}
+
+test "a bale is only sold to a buyer who takes it, at their price" {
+  fair = sold_bale(1)
+  unfair: List<Sale> = [
+    sale([fair], to: "other"),
+    sale([fair, fair]),
+    sale([sold_bale(2)]),
+    sale([sold_bale(3)]),
+    sale([SoldBale { ..fair, items: [named("cans")] }]),
+    sale([SoldBale { ..fair, grade: named("spare"), price: 2, worth: 20 }]),
+    sale([SoldBale { ..fair, weight: 20, worth: 60 }]),
+    sale([SoldBale { ..fair, price: 4, worth: 40 }]),
+    sale([SoldBale { ..fair, worth: 30.01 }]),
+  ]
+  for made in unfair { expect who_may(db => sell(edit db, made)).is_empty() }
+}
+
+test "a sale never changes" {
+  expect who_may(db => db.sales.put(1, sale([SoldBale { ..sold_bale(3), worth: 1 }]))).is_empty()
+  expect who_may(db => db.sales.put(1, sale([sold_bale(3)], to: "other"))).is_empty()
+  expect who_may(db => db.sales.remove(1)).is_empty()
+}
+
+test "a bale is sold just when it's in a sale, and in only one" {
+  expect who_may(db => db.sales.put(2, sale([sold_bale(1)]))).is_empty()
+  expect who_may(db => db.bales.put(1, bale(["jugs"], standing: :sold(each(1, 2))))).is_empty()
+  expect who_may(db => db.bales.put(3, bale(["jugs"]))).is_empty()
 }

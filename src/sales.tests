@@ -1,0 +1,143 @@
+import tasks
+import server/scenarios { TestClient }
+import ./bales { add_bale, seen_bale, stock_of }
+import ./cooperative { Cooperative }
+import ./main { play }
+import ./offers { stocked_example }
+import ./people { seller, sorter }
+import ./prices { seen_grade, set_price }
+import ./grades
+import ./stock
+
+with scenarios
+
+const vale = "Recicla Vale"
+
+// What a seller would have been shown on ticking these bales.
+pub fn seen_lots(member: TestClient, buyer_id: Str, numbers: [Int]) -> Seen<List<Lot>> {
+  lots = member.send(Server.sales.offered(buyer_id)).map(line => line.lot)
+  Seen.of(
+    numbers.map(
+      number => copy (lots.first_where(it => it.number == number) else panic("not offered"))
+    )
+  )
+}
+
+// Returns the sale's number.
+pub fn sell(member: TestClient, buyer_id: Str, numbers: [Int]) -> Int {
+  member.send(Server.sales.make(buyer_id, seen_lots(member, buyer_id, numbers)))
+}
+
+pub fn in_stock(member: TestClient) -> List<Int> {
+  member.send(Server.stock.list()).entries.map(it => it.number)
+}
+
+test "sold bales leave the stock together, and can't be corrected, deleted or sold again" {
+  play(() => {
+    (coop, bia) = (stocked_example(), seller("bia"))
+    _ = add_bale(bia, 5, "10")
+    (lots, third) = (seen_lots(bia, coop.buyer(vale), [1, 2, 3]), seen_bale(bia, 3))
+    expect lots.value.map(it => "{it.grade} {it.worth}")
+      == ["PET 210.63", "PET 168.00", "Aluminum 140.00"]
+    call = Server.sales.make(coop.buyer(vale), lots)
+    expect sorter("ana").send(call) fails e and e.kind is :forbidden
+    expect bia.send(call) == 1 and in_stock(bia) == [4]
+    expect bia.send(call) fails e and e.code == "changed_elsewhere"
+    for member in [bia, coop.boss] {
+      expect member.send(Server.bales.correct(third, "9")) fails e
+        and e.message == "That bale has been sold."
+      expect member.send(Server.bales.delete(third)) fails e
+        and e.message == "That bale has been sold."
+    }
+  })
+}
+
+test "a script can't sell a bale to a buyer who doesn't take it at that price" {
+  play(() => {
+    (coop, bia) = (stocked_example(), seller("bia"))
+    (zeca, aurora) = (coop.buyer("Sucatas do Zeca"), coop.buyer("Plásticos Aurora"))
+    _ = add_bale(bia, 5, "10")
+    expect bia.send(Server.sales.offered(zeca)).is_empty()
+    expect bia.send(Server.sales.offered(aurora)).map(it => it.lot.number) == [1, 2]
+
+    cans = copy seen_lots(bia, coop.buyer(vale), [3]).value[0]
+    made_up: List<(Text, List<Lot>)> = [
+      (zeca, [cans]),
+      (zeca, [Lot { ..cans, grade_id: seen_grade(bia, zeca, "Cans").value.id, grade: "Cans" }]),
+      (aurora, [cans]),
+      (coop.buyer(vale), [Lot { ..cans, number: 4, weight: 10, worth: 70 }]),
+      (coop.buyer(vale), [Lot { ..cans, number: 99 }]),
+      (coop.buyer(vale), [Lot { ..cans, worth: 1 }]),
+      (coop.buyer(vale), [cans, cans]),
+      (coop.buyer(vale), []),
+      ("nobody", [cans]),
+    ]
+    for (buyer_id, lots) in made_up {
+      expect 400 <= bia.post_call(Server.sales.make(buyer_id, Seen.of(lots))).status() < 500
+    }
+
+    expect in_stock(bia) == [1, 2, 3, 4]
+  })
+}
+
+// Each of these spoils a sale of bales 1 and 3 to Recicla Vale.
+type Meddling = reprice | unprice | reweigh | delete | sell_one | take_back | regrade | rename_grade
+
+fn meddle(coop: Cooperative, how: Meddling) {
+  (other, id) = (coop.boss, coop.buyer(vale))
+  match how {
+    :reprice => set_price(other, id, "PET", "2.00")
+    :unprice => set_price(other, id, "PET", "")
+    :reweigh => other.send(Server.bales.correct(seen_bale(other, 1), "99"))
+    :delete => other.send(Server.bales.delete(seen_bale(other, 1)))
+    :sell_one => _ = sell(other, id, [3])
+    :take_back => coop.grade(vale, "Blue water bottles", "?")
+    :regrade => {
+      set_price(other, id, "Steel", "7")
+      coop.grade(vale, "Drink cans", "Steel")
+    }
+    :rename_grade => {
+      pet = seen_grade(other, id, "PET").value.id
+      _ = other.send(Server.grades.rename(id, pet, calls.Edit.of("PET", "Bottles")))
+    }
+  }
+}
+
+test "nothing is sold if a bale has gone, or its weight, grade or price has changed" {
+  play(() => {
+    (coop, bia) = (stocked_example(), seller("bia"))
+    lots = seen_lots(bia, coop.buyer(vale), [1, 3])
+    meddle(coop, Meddling.all[each(0..8)])
+    before = stock_of(bia)
+    expect bia.send(Server.sales.make(coop.buyer(vale), lots)) fails e
+      and e.code == "changed_elsewhere"
+    expect stock_of(bia) == before
+  })
+}
+
+test "a change to another bale or another price stops nothing" {
+  play(() => {
+    (coop, bia) = (stocked_example(), seller("bia"))
+    lots = seen_lots(bia, coop.buyer(vale), [1, 3])
+    _ = sell(coop.boss, coop.buyer(vale), [2])
+    _ = add_bale(coop.boss, 1, "5")
+    set_price(coop.boss, coop.buyer("Plásticos Aurora"), "Clear PET", "9")
+    coop.choose([])
+    expect bia.send(Server.sales.make(coop.buyer(vale), lots)) == 2 and in_stock(bia) == [4]
+  })
+}
+
+test "if two sellers sell a bale at once, just one sale is made, and all of it" {
+  play(() => {
+    (coop, bia, edu) = (stocked_example(), seller("bia"), seller("edu"))
+    (to_vale, to_aurora) = (coop.buyer(vale), coop.buyer("Plásticos Aurora"))
+    ours = Server.sales.make(to_vale, seen_lots(bia, to_vale, [3, 1]))
+    theirs = Server.sales.make(to_aurora, seen_lots(edu, to_aurora, [2, 1]))
+    simulate(only: [], () => {
+      (first, second) = tasks.all(() => bia.post_call(ours), () => edu.post_call(theirs))
+      expect (first.status() == 200) != (second.status() == 200)
+      expect first.status() < 500 and second.status() < 500
+      expect in_stock(bia) == [if first.status() == 200 { 2 } else { 3 }]
+    })
+  })
+}
