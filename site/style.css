@@ -56,7 +56,7 @@
 @media (width > 62rem) { .with-aside { grid-template-columns: minmax(0, 1fr) 24rem } }
 
 .uploads:not(:has(li)) { display: none }
-h1, h2, .item-name, .list li, .card { overflow-wrap: anywhere }
+h1, h2, hgroup p, .item-name, .list li, .card { overflow-wrap: anywhere }
 
 /* The look keeps a list's small print on one line, which would cut a refusal short. */
 .list li .field-error { white-space: normal }

@@ -4,10 +4,12 @@ import server/scenarios
 import ./bales
 import ./buyers
 import ./cooperative { Cooperative, cooperative }
+import ./gradings
 import ./items
 import ./lookup
 import ./people { coordinator, seller, sorter }  // so that stet eval has them
 import ./prices
+import ./sales
 
 // Starts the server, with a coordinator whose username is "admin", and runs a scene.
 pub fn play(scene: fn()) {
@@ -36,6 +38,8 @@ pub fn screens(item_id: Str, buyer_id: Str) -> List<Text> {
     "/stock",
     "/stock/new-bale",
     "/stock/bales/1",
+    "/stock/sales",
+    "/stock/sales/1",
   ]
 }
 
@@ -43,7 +47,8 @@ pub fn screens(item_id: Str, buyer_id: Str) -> List<Text> {
 fn trading_cooperative() -> Cooperative {
   coop = cooperative(["Eco", "Vale"])
   prices.set_price(coop.boss, coop.buyer("Vale"), "PET", "2")
-  _ = bales.add_bale(coop.boss, 1, "10")
+  for _ in 0..2 { _ = bales.add_bale(coop.boss, 1, "10") }
+  _ = sales.sell(coop.boss, coop.buyer("Vale"), [2])
   coop
 }
 
@@ -54,10 +59,13 @@ test "no screen is wider than a phone or a tablet, even with the longest names"
     (coop, long) = (cooperative(["Eco"]), "W".repeat(60))
     (item_id, buyer_id) = (items.add_item(coop.boss, long), buyers.add_buyer(coop.boss, long))
     coop.grade("Eco", long, long)
-    prices.set_price(coop.boss, coop.buyer("Eco"), long, "999.99")
+    gradings.put_in_grade(coop.boss, buyer_id, long, long)
+    for id in [coop.buyer("Eco"), buyer_id] { prices.set_price(coop.boss, id, long, "999.99") }
     pile = coop.boss.send(Server.lookup.item(item_id)).pile?.number else panic("it's graded")
-    _ = bales.add_bale(coop.boss, pile, "1999.9")
-    tab = people.invited(long, :coordinator).open_tab("/?lang=pt-BR")
+    member = people.invited(long, :coordinator)
+    for _ in 0..2 { _ = bales.add_bale(member, pile, "1999.9") }
+    _ = sales.sell(member, buyer_id, [2])
+    tab = member.open_tab("/?lang=pt-BR")
     var too_wide = List<Text>()
     for address in screens(item_id, buyer_id) + ["/buyers/{coop.buyer("Eco")}"] {
       tab.visit(address)

@@ -9,6 +9,7 @@ import ./example
 import ./grades
 import ./gradings
 import ./items
+import ./ledger
 import ./lookup
 import ./month
 import ./overviews
@@ -36,6 +37,7 @@ pub fn add(edit router: backend.Router) {
   grades.add_routes(edit router)
   gradings.add_routes(edit router)
   items.add_routes(edit router)
+  ledger.add_routes(edit router)
   lookup.add_routes(edit router)
   month.add_routes(edit router)
   overviews.add_routes(edit router)

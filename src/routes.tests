@@ -59,7 +59,7 @@ const not_for_sorters = """
   /_calls/* except /_calls/account/* /_calls/session /_calls/sign_out /_calls/items/*
   /_calls/buyers/list /_calls/buyers/one /_calls/gradings/sheet /_calls/month/current
   /_calls/piles/guide /_calls/photos/* /_calls/overviews/* /_calls/questions/* /_calls/lookup/item
-  /_calls/prices/list /_calls/bales/heap /_calls/bales/record /_calls/stock/*
+  /_calls/prices/list /_calls/bales/heap /_calls/bales/record /_calls/stock/* /_calls/ledger/*
   """
 
 const not_for_sellers = "/_calls/example/* /_calls/month/* except /_calls/month/current"

@@ -23,6 +23,10 @@ pub data Lot {
 // `items` has their names, in order.
 pub data Line { lot: Lot, items: List<Text> }
 
+pub fn find(db: State, number: Int) -> Sale {
+  db.sales.get(number) else fail calls.not_found("There's no such sale.")
+}
+
 fn lot_of(sold: SoldBale) -> Lot {
   SoldBale { number, grade, weight, price, worth, .. } = sold
   Lot { number, grade_id: grade.id, grade: grade.name, weight, price, worth }

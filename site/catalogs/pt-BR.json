@@ -218,6 +218,18 @@
   "site/src/questions_screen.Say.items: {count, plural, one {# item} other {# items}}": "{count, plural, one {# item} other {# itens}}",
   "site/src/questions_screen.Say.message: Hello! Do you buy these, and in which grade?": "Olá! Vocês compram estes itens? Em qual categoria?",
   "site/src/questions_screen.Say.title: To ask": "Perguntar",
+  "site/src/sale_parts.Say.by_grade: By grade": "Por categoria",
+  "site/src/sale_parts.Say.in_all: In all": "Total",
+  "site/src/sale_parts.Say.items: Items": "Itens",
+  "site/src/sale_parts.Say.price: Price": "Preço",
+  "site/src/sale_parts.Say.weight: Weight": "Peso",
+  "site/src/sale_parts.Say.worth: Worth": "Valor",
+  "site/src/sale_screen.Say.bales: Bales": "Fardos",
+  "site/src/sale_screen.Say.sold: Sold by {by} on {on, date, long}.": "Vendido por {by} em {on, date, long}.",
+  "site/src/sale_screen.Say.title: Sale to {buyer}": "Venda para {buyer}",
+  "site/src/sales_screen.Say.detail: {on, date, medium} · {count, plural, one {# bale} other {# bales}} · {weight}": "{on, date, short} · {count, plural, one {# fardo} other {# fardos}} · {weight}",
+  "site/src/sales_screen.Say.empty: Nothing has been sold yet.": "Nada foi vendido ainda.",
+  "site/src/sales_screen.Say.title: Sales": "Vendas",
   "site/src/separations.Say.only_ours: <b>{buyer}</b> buys this as <b>{ours}</b>, and doesn't buy that pile.": "<b>{buyer}</b> compra este item como <b>{ours}</b>, e não compra aquele monte.",
   "site/src/separations.Say.only_theirs: <b>{buyer}</b> doesn't buy this, and buys that pile as <b>{theirs}</b>.": "<b>{buyer}</b> não compra este item, e compra aquele monte como <b>{theirs}</b>.",
   "site/src/separations.Say.others: {count, plural, one {# pile of other materials} other {# piles of other materials}}": "{count, plural, one {# monte de outros materiais} other {# montes de outros materiais}}",
@@ -252,6 +264,7 @@
   "site/src/stock_screen.Say.nobody: Nobody takes it": "Ninguém leva",
   "site/src/stock_screen.Say.numbered: Bale {number}": "Fardo {number}",
   "site/src/stock_screen.Say.record: Record a bale": "Novo fardo",
+  "site/src/stock_screen.Say.sales: Sales": "Vendas",
   "site/src/stock_screen.Say.title: Stock": "Estoque",
   "site/src/stock_screen.Say.total: {count, plural, one {# bale} other {# bales}}, {weight} in all": "{count, plural, =0 {0 fardos} one {# fardo} other {# fardos}}, {weight} no total",
   "site/src/stock_screen.Say.weight: Weight": "Peso",
@@ -269,6 +282,7 @@
   "text: A file is still uploading. Please try again once it has finished.": "Um arquivo ainda está sendo enviado. Tente de novo quando terminar.",
   "text: A name needs at least one letter or digit.": "O nome precisa ter pelo menos uma letra ou um número.",
   "text: A password has to be 1 to 4,096 bytes.": "A senha precisa ter de 1 a 4.096 bytes.",
+  "text: A sale needs one or more different bales.": "Uma venda precisa de um ou mais fardos diferentes.",
   "text: A service that this site needs isn't available. Please try again.": "Um serviço de que o site precisa está fora do ar. Tente de novo.",
   "text: Cancel": "Cancelar",
   "text: Choose one of the options.": "Escolha uma das opções.",
@@ -309,6 +323,7 @@
   "text: That account has been disabled.": "Essa conta foi desativada.",
   "text: That account needs a code to sign in, and this page can't take one.": "Essa conta precisa de um código para entrar, e esta página não aceita.",
   "text: That bale has been deleted.": "Esse fardo foi excluído.",
+  "text: That bale has been sold.": "Esse fardo foi vendido.",
   "text: That buyer has been removed.": "Esse comprador foi removido.",
   "text: That changed just as you pressed it, so nothing was done. Please check it and press again.": "Isso mudou bem na hora do toque, e nada foi feito. Confira e toque de novo.",
   "text: That could be two numbers. Write {whole} or {decimal}.": "Isso pode ser dois números. Escreva {whole} ou {decimal}.",
@@ -352,6 +367,7 @@
   "text: There's already a buyer with that name.": "Já existe um comprador com esse nome.",
   "text: There's already an item with that name.": "Já existe um item com esse nome.",
   "text: There's no bale with that number.": "Não há fardo com esse número.",
+  "text: There's no such sale.": "Essa venda não existe.",
   "text: There's nothing at this address.": "Não há nada neste endereço.",
   "text: This browser is too old for this page, so parts of it may not work.": "Este navegador é muito antigo, e partes da página podem não funcionar.",
   "text: This buyer already has a grade with that name.": "Este comprador já tem uma categoria com esse nome.",

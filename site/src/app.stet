@@ -16,6 +16,8 @@ import ./month_screen
 import ./people_screen
 import ./piles_screen
 import ./questions_screen
+import ./sale_screen
+import ./sales_screen
 import ./signs_screen
 import ./stock_screen
 import ./sign_in { Doorway, SignInForm }

@@ -14,6 +14,7 @@ table Say                         | text: Literal? {
   title                           | `Stock`
   total(count: Int, weight: Text) | `{count, plural, one {# bale} other {# bales}}, {weight} in all`
   record                          | `Record a bale`
+  sales                           | `Sales`
   bale                            | `Bale`
   numbered(number: Text)          | `Bale {number}`
   items                           | `Items`
@@ -65,7 +66,10 @@ view StockScreen() at "/stock" in Shell {
       <h1>{say(:title)}</h1>
       <p class="total">{say(:total(@rows.size, figures.kilos(@all.weight)))}</p>
     </hgroup>
-    <a class="button primary" href="/stock/new-bale"><Icon name={icons.plus}/>{say(:record)}</a>
+    <div class="row">
+      <a class="button ghost" href="/stock/sales"><Icon name={icons.receipt_text}/>{say(:sales)}</a>
+      <a class="button primary" href="/stock/new-bale"><Icon name={icons.plus}/>{say(:record)}</a>
+    </div>
   </header>
   <DataTable table={@table} label={say(:title)} empty={say(:empty)}>
     view cell(row, field) {

@@ -1,0 +1,1 @@
+.in-all { font-size: 1.15rem; font-weight: 700 }

@@ -1,0 +1,1 @@
+.list .sale small { white-space: normal }

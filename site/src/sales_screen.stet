@@ -1,0 +1,46 @@
+// Every sale, newest first, under its month's weight and money.
+import locale
+import messages
+import time
+import ../../src/ledger { MonthOfSales, Summary }
+import ./figures
+import ./layout { Shell }
+
+table Say | text: Literal? {
+  title   | `Sales`
+  empty   | `Nothing has been sold yet.`
+  detail(on: time.Date, count: Int, weight: Text) | `{on, date, medium} · {count, plural, one {# bale} other {# bales}} · {weight}`
+}
+
+Say is translated
+
+view SalesScreen() at "/stock/sales" in Shell {
+  live months = await Server.ledger.months()
+
+  <title>{say(:title)}</title>
+  <h1>{say(:title)}</h1>
+  if @months.is_empty() { <p class="empty">{say(:empty)}</p> }
+  for period in @months { <MonthCard period={period}/> }
+}
+
+view MonthCard(period: MonthOfSales) {
+  <div class="card stack">
+    <div class="row month">
+      <h2>{locale.date(period.month.first_day(), :month_and_year)}</h2>
+      <strong class="end">"{figures.kilos(period.weight)} · {figures.reais(period.money)}"</strong>
+    </div>
+    <ul class="list">
+      for sale in period.sales { <SaleRow sale={sale}/> }
+    </ul>
+  </div>
+}
+
+view SaleRow(sale: Summary) {
+  <li class="sale">
+    <div>
+      <a href="/stock/sales/{sale.number}">{sale.buyer}</a>
+      <small>{say(:detail(sale.on, sale.bales, figures.kilos(sale.weight)))}</small>
+    </div>
+    <span>{figures.reais(sale.money)}</span>
+  </li>
+}

@@ -1,0 +1,55 @@
+// The sales that have been made, which every member sees.
+import time
+import server/backend { User }
+import ../share/amounts { Kilos, Reais }
+import ./month
+import ./sales { Line }
+import ./state { Sale, State }
+
+pub data Summary {
+  key number: Int,
+  on: time.Date,
+  buyer: Text,
+  seller: Text,
+  bales: Int,
+  weight: Kilos,
+  money: Reais,
+}
+
+pub data MonthOfSales {
+  key month: time.YearMonth,
+  weight: Kilos,
+  money: Reais,
+  sales: List<Summary>,
+}
+
+fn summary(number: Int, sale: Sale) -> Summary {
+  Summary {
+    number,
+    on: month.local_date(sale.at),
+    buyer: sale.buyer.name,
+    seller: sale.seller.name,
+    bales: sale.bales.size,
+    weight: sale.bales.sum(it => Kilos(it.weight)),
+    money: sale.bales.sum(it => it.worth),
+  }
+}
+
+// Newest first.
+export query months(_user: User, db: State) -> List<MonthOfSales> {
+  newest = db.sales.all().reversed().map(row => row.read(sale => summary(row.key(), sale)))
+  by_month = newest.group_by(it => time.YearMonth { year: it.on.year, month: it.on.month })
+  by_month.map((period, made) => MonthOfSales {
+    month: period,
+    weight: made.sum(it => it.weight),
+    money: made.sum(it => it.money),
+    sales: made,
+  })
+}
+
+pub data Receipt { summary: Summary, lines: List<Line> }
+
+export query one(_user: User, db: State, number: Int) -> Receipt {
+  sale = sales.find(db, number)
+  Receipt { summary: summary(number, sale), lines: sale.bales.map(sales.line_of) }
+}
