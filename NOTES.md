@@ -71,7 +71,7 @@ None.
 - Each other buyer gets the first reason that applies: the items that they don't buy, the grades that they'd split it into, or the items that they haven't been asked about.
 - The coordinator's preview says how many bales in stock none of the ticked buyers takes, if there are any. A buyer with no price still takes a bale.
 - A sale is of one or more bales that one buyer takes at a price. Its money, for each grade and in all, is the sum of the bales' worth, each rounded by itself.
-- If a ticked bale has gone, or its weight, grade or price is no longer as it was when it was ticked, nothing is sold. The seller is told, and ticks afresh. A grade that has been renamed counts as changed.
+- The list of bales to sell stands still while any is ticked. If a ticked bale has gone, or its weight, grade or price is no longer as shown, nothing is sold. The seller is told, and ticks afresh. A grade that has been renamed counts as changed.
 - A sale keeps its date, seller, buyer, bales, items, grades, weights and prices as they were, whatever is later renamed, regraded, repriced or removed. Sales are listed newest first, with each month's weight and money.
 - A sale can be cancelled once, and only while all its items still exist. A new item with the same name doesn't count. The sale stays listed as cancelled and counts in no total, and its bales return to stock.
 - Only a bale in stock has a screen. A sold one is shown in its sale.

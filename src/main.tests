@@ -38,6 +38,7 @@ pub fn screens(item_id: Str, buyer_id: Str) -> List<Text> {
     "/stock",
     "/stock/new-bale",
     "/stock/bales/1",
+    "/stock/sell?buyer={buyer_id}",
     "/stock/sales",
     "/stock/sales/1",
   ]
@@ -46,9 +47,9 @@ pub fn screens(item_id: Str, buyer_id: Str) -> List<Text> {
 // Every screen has something to show for this one.
 fn trading_cooperative() -> Cooperative {
   coop = cooperative(["Eco", "Vale"])
-  prices.set_price(coop.boss, coop.buyer("Vale"), "PET", "2")
+  prices.set_price(coop.boss, coop.buyer("Eco"), "Clear PET", "2")
   for _ in 0..2 { _ = bales.add_bale(coop.boss, 1, "10") }
-  _ = sales.sell(coop.boss, coop.buyer("Vale"), [2])
+  _ = sales.sell(coop.boss, coop.buyer("Eco"), [2])
   coop
 }
 

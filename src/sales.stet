@@ -78,10 +78,7 @@ export mutation make(edit db: State, edit tx: Tx, buyer_id: Text, seen: Seen<Lis
   }
 
   sold = seen.value.filter_map(lot => if_sold(db, lot.number, buyer))
-  seen.check_unchanged(
-    sold.map(lot_of),
-    message: "One of those bales has gone, or its weight, grade or price has changed. Nothing was sold, so tick them again.",
-  )
+  seen.check_unchanged(sold.map(lot_of))
 
   number = db.sales.size() + 1
   for it in sold {

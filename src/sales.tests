@@ -1,7 +1,9 @@
 import tasks
-import server/scenarios { TestClient }
+import test_tabs { BrowserTab, css }
+import server/scenarios { TestClient, wait }
 import ./bales { add_bale, seen_bale, stock_of }
 import ./cooperative { Cooperative }
+import ./ledger { months_of }
 import ./main { play }
 import ./offers { stocked_example }
 import ./people { seller, sorter }
@@ -139,5 +141,79 @@ test "if two sellers sell a bale at once, just one sale is made, and all of it" 
       expect first.status() < 500 and second.status() < 500
       expect in_stock(bia) == [if first.status() == 200 { 2 } else { 3 }]
     })
+  })
+}
+
+// ## Through the page
+
+fn tick(member: TestClient, numbers: [Int]) -> BrowserTab {
+  tab = member.open_tab("/stock")
+  tab.click("Sell")
+  tab.type("Buyer", vale)
+  for number in numbers { tab.click("Select {number}") }
+  tab
+}
+
+test "a seller sees what the ticked bales come to, and sells them once, whatever the network does"
+    with test_tabs {
+  play(() => {
+    (_, bia) = (stocked_example(), seller("bia"))
+    _ = add_bale(bia, 5, "10")
+    tab = tick(bia, [])
+    expect tab.count(css("tbody tr")) == 3 and tab.is_disabled("Confirm the sale")
+    for number in [1, 3] { tab.click("Select {number}") }
+    expect tab.texts(css(".totals li"))
+      == ["Aluminum 20 kg R$140.00", "PET 100.3 kg R$210.63", "In all 120.3 kg R$350.63"]
+    tab.click("Select 2")
+    expect tab.texts(css(".totals li"))
+      == ["Aluminum 20 kg R$140.00", "PET 180.3 kg R$378.63", "In all 200.3 kg R$518.63"]
+    tab.set_network(each(:ok, :lost_reply(1), :lost_request(1)))
+    tab.click("Confirm the sale")
+    wait(30s)
+    expect tab.is_visible("Sale to Recicla Vale") and in_stock(bia) == [4]
+    expect months_of(bia) == ["2027-03: 200.3 kg, 518.63, #1"]
+  })
+}
+
+test "ticks don't carry over to another buyer, and a sorter isn't offered a sale" with test_tabs {
+  play(() => {
+    tab = tick(stocked_example().boss, [1])
+    tab.type("Buyer", "Plásticos Aurora")
+    expect tab.count(css("tbody tr")) == 2 and tab.is_disabled("Confirm the sale")
+    tab.type("Buyer", "Sucatas do Zeca")
+    expect tab.is_visible("They take no bale in stock at a price.")
+
+    other = sorter("ana").open_tab("/stock")
+    expect not other.is_visible("Sell")
+    other.visit("/stock/sell")
+    expect other.has_text(css(".alert"), "Only those who deal with buyers")
+  })
+}
+
+test "a seller is told of any such change, whether or not their page has heard of it"
+    with test_tabs {
+  set_time_limit(2m)
+  play(() => {
+    (coop, bia) = (stocked_example(), seller("bia"))
+    tab = tick(bia, [1, 3])
+    meddle(coop, Meddling.all[each(0..8)])
+    before = stock_of(bia)
+    wait(each(0s, 5s))
+    tab.click("Confirm the sale")
+    expect tab.has_text(css("body"), "Nothing was sold") and stock_of(bia) == before
+    expect tab.is_disabled("Confirm the sale")
+  })
+}
+
+test "after that they tick afresh, and sell at the new price" with test_tabs {
+  play(() => {
+    (coop, bia) = (stocked_example(), seller("bia"))
+    tab = tick(bia, [1])
+    meddle(coop, :reprice)
+    tab.click("Confirm the sale")
+    wait(2s)
+    tab.click("Select 1")
+    tab.click("Confirm the sale")
+    expect months_of(bia) == ["2027-03: 100.3 kg, 200.60, #1"]
   })
 }

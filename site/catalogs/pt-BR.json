@@ -230,6 +230,15 @@
   "site/src/sales_screen.Say.detail: {on, date, medium} · {count, plural, one {# bale} other {# bales}} · {weight}": "{on, date, short} · {count, plural, one {# fardo} other {# fardos}} · {weight}",
   "site/src/sales_screen.Say.empty: Nothing has been sold yet.": "Nada foi vendido ainda.",
   "site/src/sales_screen.Say.title: Sales": "Vendas",
+  "site/src/sell_screen.Say.buyer: Buyer": "Comprador",
+  "site/src/sell_screen.Say.changed: One of those bales has gone, or its weight, grade or price has changed. Nothing was sold, so tick them again.": "Um desses fardos saiu do estoque, ou mudou de peso, categoria ou preço. Nada foi vendido. Marque de novo.",
+  "site/src/sell_screen.Say.confirm: Confirm the sale": "Confirmar a venda",
+  "site/src/sell_screen.Say.empty: They take no bale in stock at a price.": "Ele não leva nenhum fardo do estoque, ou falta o preço.",
+  "site/src/sell_screen.Say.offered: Bales that they take at a price": "Fardos que ele leva e que têm preço",
+  "site/src/sell_screen.Say.only_sellers: Only those who deal with buyers can set prices, or change or sell a bale.": "Só quem cuida das vendas pode definir preços, ou alterar ou vender um fardo.",
+  "site/src/sell_screen.Say.pick: Pick a buyer": "Escolha um comprador",
+  "site/src/sell_screen.Say.tick: Tick the bales to sell.": "Marque os fardos da venda.",
+  "site/src/sell_screen.Say.title: Sell bales": "Vender fardos",
   "site/src/separations.Say.only_ours: <b>{buyer}</b> buys this as <b>{ours}</b>, and doesn't buy that pile.": "<b>{buyer}</b> compra este item como <b>{ours}</b>, e não compra aquele monte.",
   "site/src/separations.Say.only_theirs: <b>{buyer}</b> doesn't buy this, and buys that pile as <b>{theirs}</b>.": "<b>{buyer}</b> não compra este item, e compra aquele monte como <b>{theirs}</b>.",
   "site/src/separations.Say.others: {count, plural, one {# pile of other materials} other {# piles of other materials}}": "{count, plural, one {# monte de outros materiais} other {# montes de outros materiais}}",
@@ -265,6 +274,7 @@
   "site/src/stock_screen.Say.numbered: Bale {number}": "Fardo {number}",
   "site/src/stock_screen.Say.record: Record a bale": "Novo fardo",
   "site/src/stock_screen.Say.sales: Sales": "Vendas",
+  "site/src/stock_screen.Say.sell: Sell": "Vender",
   "site/src/stock_screen.Say.title: Stock": "Estoque",
   "site/src/stock_screen.Say.total: {count, plural, one {# bale} other {# bales}}, {weight} in all": "{count, plural, =0 {0 fardos} one {# fardo} other {# fardos}}, {weight} no total",
   "site/src/stock_screen.Say.weight: Weight": "Peso",

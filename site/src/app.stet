@@ -18,6 +18,7 @@ import ./piles_screen
 import ./questions_screen
 import ./sale_screen
 import ./sales_screen
+import ./sell_screen
 import ./signs_screen
 import ./stock_screen
 import ./sign_in { Doorway, SignInForm }

@@ -5,6 +5,7 @@ import locale
 import messages
 import extra/data_table { DataTable }
 import ../../share/amounts { Kilos, Reais }
+import ../../src/account
 import ../../src/offers { Offer }
 import ../../src/stock { Entry }
 import ./figures
@@ -15,6 +16,7 @@ table Say                         | text: Literal? {
   total(count: Int, weight: Text) | `{count, plural, one {# bale} other {# bales}}, {weight} in all`
   record                          | `Record a bale`
   sales                           | `Sales`
+  sell                            | `Sell`
   bale                            | `Bale`
   numbered(number: Text)          | `Bale {number}`
   items                           | `Items`
@@ -50,6 +52,7 @@ fn Row.new(entry: Entry) -> Row {
 }
 
 view StockScreen() at "/stock" in Shell {
+  live me = await Server.account.me()
   live all = await Server.stock.list()
   live rows = @all.entries.map(entry => Row(entry))
   live columns = [
@@ -68,6 +71,9 @@ view StockScreen() at "/stock" in Shell {
     </hgroup>
     <div class="row">
       <a class="button ghost" href="/stock/sales"><Icon name={icons.receipt_text}/>{say(:sales)}</a>
+      if @me.may.has(:sell) {
+        <a class="button ghost" href="/stock/sell"><Icon name={icons.truck}/>{say(:sell)}</a>
+      }
       <a class="button primary" href="/stock/new-bale"><Icon name={icons.plus}/>{say(:record)}</a>
     </div>
   </header>
