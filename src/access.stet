@@ -8,7 +8,7 @@ import ./state { Contact, Item, State }
 
 // To deal with buyers is to keep their details and their grades. To sell is to set prices, correct
 // or delete bales, and make sales.
-pub type Action = deal_with_buyers | choose_buyers | sell
+pub type Action = deal_with_buyers | choose_buyers | sell | cancel_sales
 
 // Returns why a role may not do something, or none if it may.
 table refusal(role: Role, action: Action) -> CallError? {
@@ -18,6 +18,7 @@ table refusal(role: Role, action: Action) -> CallError? {
   _            | :sell             => calls.forbidden("Only those who deal with buyers can set prices, or change or sell a bale.")
   _            | :deal_with_buyers => calls.forbidden("Only those who deal with buyers can change buyers and grades.")
   _            | :choose_buyers    => calls.forbidden("Only the coordinator can change this month's buyers.")
+  _            | :cancel_sales     => calls.forbidden("Only the coordinator can cancel a sale.")
 }
 
 pub fn may(rank: Int, action: Action) -> Bool { refusal(roles.with_rank(rank), action) is none }

@@ -14,8 +14,10 @@ pub data Summary {
   bales: Int,
   weight: Kilos,
   money: Reais,
+  is_cancelled: Bool,
 }
 
+// The weight and the money leave out the sales that were cancelled.
 pub data MonthOfSales {
   key month: time.YearMonth,
   weight: Kilos,
@@ -32,6 +34,7 @@ fn summary(number: Int, sale: Sale) -> Summary {
     bales: sale.bales.size,
     weight: sale.bales.sum(it => Kilos(it.weight)),
     money: sale.bales.sum(it => it.worth),
+    is_cancelled: sale.is_cancelled,
   }
 }
 
@@ -39,11 +42,14 @@ fn summary(number: Int, sale: Sale) -> Summary {
 export query months(_user: User, db: State) -> List<MonthOfSales> {
   newest = db.sales.all().reversed().map(row => row.read(sale => summary(row.key(), sale)))
   by_month = newest.group_by(it => time.YearMonth { year: it.on.year, month: it.on.month })
-  by_month.map((period, made) => MonthOfSales {
-    month: period,
-    weight: made.sum(it => it.weight),
-    money: made.sum(it => it.money),
-    sales: made,
+  by_month.map((period, made) => {
+    counted = made.filter(it => not it.is_cancelled)
+    MonthOfSales {
+      month: period,
+      weight: counted.sum(it => it.weight),
+      money: counted.sum(it => it.money),
+      sales: made,
+    }
   })
 }
 

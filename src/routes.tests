@@ -62,7 +62,8 @@ const not_for_sorters = """
   /_calls/prices/list /_calls/bales/heap /_calls/bales/record /_calls/stock/* /_calls/ledger/*
   """
 
-const not_for_sellers = "/_calls/example/* /_calls/month/* except /_calls/month/current"
+const not_for_sellers =
+  "/_calls/example/* /_calls/sales/cancel /_calls/month/* except /_calls/month/current"
 
 // `leavers` may still use whatever is shared, which here is everything. So one is in `refused` too.
 const not_for_leavers = """

@@ -1,4 +1,4 @@
-// Selling bales.
+// Selling bales, and cancelling a sale.
 import calls { Seen }
 import server/backend { Tx, User }
 import ../share/amounts { Price, Reais, Weight }
@@ -93,6 +93,22 @@ export mutation make(edit db: State, edit tx: Tx, buyer_id: Text, seen: Seen<Lis
   })
 
   number
+}
+
+// A sale can't change in any other way, so there's no need to be told what was seen.
+export mutation cancel(edit db: State, edit tx: Tx, number: Int) {
+  access.permit(tx.role, :cancel_sales)
+  sale = find(db, number)
+  if sale.is_cancelled { fail calls.invalid("That sale has already been cancelled.") }
+  if not sale.bales.all(sold => sold.items.all(item => db.items.has(item.id))) {
+    fail calls.invalid("An item in that sale has been removed, so it can't be cancelled.")
+  }
+
+  for it in sale.bales {
+    _ = db.bales.update(it.number, bale => { bale.standing = :in_stock })
+  }
+
+  db.sales.put(number, Sale { ..sale, is_cancelled: true })
 }
 
 spec fn is_as_shown(sold: SoldBale, lot: Lot) -> Bool {

@@ -1,9 +1,12 @@
 import tasks
-import test_tabs { BrowserTab, css }
-import server/scenarios { TestClient, wait }
+import test_tabs { BrowserTab, css, role }
+import server/scenarios { TestClient, kill, start, wait }
 import ./bales { add_bale, seen_bale, stock_of }
 import ./cooperative { Cooperative }
-import ./ledger { months_of }
+import ./ledger { months_of, sold_example }
+import ./buyers { seen_buyer }
+import ./items { add_item, seen_item }
+import ./account { signed_in }
 import ./main { play }
 import ./offers { stocked_example }
 import ./people { seller, sorter }
@@ -144,6 +147,55 @@ test "if two sellers sell a bale at once, just one sale is made, and all of it" 
   })
 }
 
+test "only a coordinator cancels a sale, and only once, even after its buyer has gone" {
+  play(() => {
+    (coop, bia) = (sold_example(), signed_in("bia"))
+    coop.choose(["Plásticos Aurora"])
+    coop.boss.send(Server.buyers.remove(seen_buyer(bia, coop.buyer(vale))))
+    kill()
+    start([])
+    for member in [bia, sorter("ana")] {
+      expect member.send(Server.sales.cancel(1)) fails e
+        and e.message == "Only the coordinator can cancel a sale."
+    }
+
+    coop.boss.send(Server.sales.cancel(1))
+    expect months_of(bia) == ["2027-03: 0.0 kg, 0.00, #1"] and in_stock(bia) == [1, 2, 3, 4]
+    expect bia.send(Server.stock.list()).entries[0].best?.quote?.worth == 315.95
+
+    // A second cancelling mustn't take back a bale that has been sold again.
+    _ = sell(bia, coop.buyer("Plásticos Aurora"), [1])
+    expect coop.boss.send(Server.sales.cancel(1)) fails e
+      and e.message == "That sale has already been cancelled."
+    expect coop.boss.send(Server.sales.cancel(3)) fails e and e.kind is :not_found
+    expect months_of(bia) == ["2027-03: 100.3 kg, 315.95, #2 #1"] and in_stock(bia) == [2, 3, 4]
+  })
+}
+
+test "a sale can't be cancelled once one of its items is gone, even if another takes its name" {
+  play(() => {
+    (coop, bia) = (sold_example(), signed_in("bia"))
+    bia.send(Server.items.remove(seen_item(bia, coop.item("Drink cans"))))
+    if each(false, true) { _ = add_item(bia, "Drink cans") }
+    expect coop.boss.send(Server.sales.cancel(1)) fails e and e.message.contains("has been removed")
+    expect months_of(bia) == ["2027-03: 200.3 kg, 518.63, #1"] and in_stock(bia) == [4]
+  })
+}
+
+test "if a sale is cancelled as one of its items is removed, just one of the two happens" {
+  play(() => {
+    (coop, bia) = (sold_example(), signed_in("bia"))
+    removal = Server.items.remove(seen_item(bia, coop.item("Drink cans")))
+    simulate(only: [], () => {
+      (removed, cancelled) =
+        tasks.all(() => bia.post_call(removal), () => coop.boss.post_call(Server.sales.cancel(1)))
+      expect (removed.status() == 200) != (cancelled.status() == 200)
+      expect removed.status() < 500 and cancelled.status() < 500
+      expect in_stock(bia).has(3) == (cancelled.status() == 200)
+    })
+  })
+}
+
 // ## Through the page
 
 fn tick(member: TestClient, numbers: [Int]) -> BrowserTab {
@@ -215,5 +267,24 @@ test "after that they tick afresh, and sell at the new price" with test_tabs {
     tab.click("Select 1")
     tab.click("Confirm the sale")
     expect months_of(bia) == ["2027-03: 100.3 kg, 200.60, #1"]
+  })
+}
+
+test "a coordinator cancels a sale on its screen, and it stays listed" with test_tabs {
+  play(() => {
+    boss = sold_example().boss
+    expect not signed_in("bia").open_tab("/stock/sales/1").is_visible("Cancel the sale")
+    tab = boss.open_tab("/stock/sales/1")
+    tab.click("Cancel the sale")
+    tab.click("Keep it")
+    expect in_stock(boss) == [4]
+    tab.click("Cancel the sale")
+    tab.click(css("dialog .danger"))
+    expect tab.is_visible("This sale was cancelled, and counts in no total.")
+    expect not tab.is_visible("Cancel the sale")
+    tab.visit("/stock/sales")
+    expect tab.texts(css(".month")) == ["March 2027 0 kg · R$0.00"]
+    expect tab.texts(css(".sale"))
+      == ["Recicla Vale Mar 1, 2027 · 3 bales · 200.3 kg Cancelled R$518.63"]
   })
 }

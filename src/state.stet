@@ -100,7 +100,13 @@ pub data SoldBale {
   worth: Reais,
 }
 
-pub data Sale { at: Moment, seller: Named, buyer: Named, bales: List<SoldBale> }
+pub data Sale {
+  at: Moment,
+  seller: Named,
+  buyer: Named,
+  bales: List<SoldBale>,
+  is_cancelled: Bool = false,
+}
 
 pub type State {
   pub names: store.Table<Text, UserName> = store.Table(),                             // by user id
@@ -201,9 +207,12 @@ pub fn are_different(numbers: [Int]) -> Bool {
   Set.of(numbers).size == numbers.size
 }
 
-// Whether a sale has this bale in it.
+// Whether a sale has this bale in it, and hasn't been cancelled.
 fn State.has_sold(self, sale_number: Int, bale_number: Int) -> Bool {
-  @sales.read(sale_number, sale => sale.bales.any(it => it.number == bale_number)) else false
+  @sales.read(
+    sale_number,
+    sale => not sale.is_cancelled and sale.bales.any(it => it.number == bale_number),
+  ) else false
 }
 
 pub const database = saved_state.Database<State>.new()
@@ -347,8 +356,13 @@ pub State is saved_state.Stored {
     kept_contents = tx.keeps_rule("a bale keeps its number and its items", same_contents)
     proved require kept_contents
 
-    only_in_stock = bales.all_changes(before.bales, (_, old_bale, _) => {
-      old_bale is none or old_bale?.standing == :in_stock
+    only_in_stock = bales.all_changes(before.bales, (_, old_bale, new_bale) => {
+      previous = old_bale else return true
+      match previous.standing {
+        :in_stock => true
+        :sold(_) => new_bale == Bale { ..previous, standing: :in_stock }
+        :deleted => false
+      }
     })
 
     kept_stock = tx.keeps_rule("only a bale in stock is corrected or deleted", only_in_stock)
@@ -377,8 +391,12 @@ pub State is saved_state.Stored {
       tx.keeps_rule("a bale is only sold to a buyer who takes it, at their price", are_fair)
     proved require kept_fair
 
-    are_fixed = sales.all_old_rows(before.sales, _ => false)
-    kept_fixed = tx.keeps_rule("a sale never changes", are_fixed)
+    are_fixed = sales.all_changes(before.sales, (_, old_sale, new_sale) => {
+      previous = old_sale else return new_sale?.is_cancelled == false
+      tx.role >= Role.coordinator.rank() and new_sale == Sale { ..previous, is_cancelled: true }
+    })
+
+    kept_fixed = tx.keeps_rule("a sale never changes, unless a coordinator cancels it", are_fixed)
     proved require kept_fixed
 
     // No mutation ever tries to save rows that aren't valid.
@@ -455,7 +473,7 @@ pub State is saved_state.Stored {
     })
 
     checks.guard_rule(
-      "a bale is sold just when it's in a sale, and in only one",
+      "a bale is sold just when it's in an uncancelled sale, and in only one",
       bales_agree and sales_agree,
     )
 

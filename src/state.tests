@@ -231,13 +231,25 @@ test "a bale is only sold to a buyer who takes it, at their price" {
   for made in unfair { expect who_may(db => sell(edit db, made)).is_empty() }
 }
 
-test "a sale never changes" {
+fn cancel(edit db: State, standing: Standing = :in_stock) {
+  _ = db.sales.update(1, it => { it.is_cancelled = true })
+  db.bales.put(3, bale(["jugs"], standing: standing))
+}
+
+test "a sale never changes, unless a coordinator cancels it" {
+  expect who_may(db => cancel(edit db)) == [:coordinator]
+  expect who_may(db => cancel(edit db, standing: each(:deleted, :sold(1)))).is_empty()
+  expect who_may(db => {
+    cancel(edit db)
+    _ = db.sales.update(1, it => { it.bales[0].worth = 1 })
+  }).is_empty()
+
   expect who_may(db => db.sales.put(1, sale([SoldBale { ..sold_bale(3), worth: 1 }]))).is_empty()
   expect who_may(db => db.sales.put(1, sale([sold_bale(3)], to: "other"))).is_empty()
   expect who_may(db => db.sales.remove(1)).is_empty()
 }
 
-test "a bale is sold just when it's in a sale, and in only one" {
+test "a bale is sold just when it's in an uncancelled sale, and in only one" {
   expect who_may(db => db.sales.put(2, sale([sold_bale(1)]))).is_empty()
   expect who_may(db => db.bales.put(1, bale(["jugs"], standing: :sold(each(1, 2))))).is_empty()
   expect who_may(db => db.bales.put(3, bale(["jugs"]))).is_empty()

@@ -107,6 +107,7 @@
   "site/src/grade_list.Say.set_price: Set the price of {name}": "Definir o preço de {name}",
   "site/src/grade_list.Say.title: Their grades": "Categorias deste comprador",
   "site/src/item_form.Say.add: Add item": "Adicionar item",
+  "site/src/item_form.Say.cancel: Cancel": "Cancelar",
   "site/src/item_form.Say.edit_title: Edit this item": "Editar item",
   "site/src/item_form.Say.hint: How to recognize it (optional)": "Como reconhecer (opcional)",
   "site/src/item_form.Say.keep_meaning: Its grades stay as they are. If it's really a different thing, add a new item.": "As categorias continuam as mesmas. Se for outra coisa, adicione um novo item.",
@@ -141,6 +142,7 @@
   "site/src/layout.Say.account: Your account": "Sua conta",
   "site/src/layout.Say.app_name: How Many Piles": "Quantos Montes",
   "site/src/layout.Say.buyers: Buyers": "Compradores",
+  "site/src/layout.Say.cancel: Cancel": "Cancelar",
   "site/src/layout.Say.copied: Copied. Paste it into WhatsApp.": "Copiado. Cole no WhatsApp.",
   "site/src/layout.Say.copy_message: Copy a message": "Copiar mensagem",
   "site/src/layout.Say.items: Items": "Itens",
@@ -188,7 +190,7 @@
   "site/src/people_screen.Say.new_code: Make a new code": "Gerar novo código",
   "site/src/people_screen.Say.new_code_detail: They'll be signed out, and their old password or code will stop working.": "A pessoa sai do aplicativo, e a senha ou o código antigo deixa de funcionar.",
   "site/src/people_screen.Say.role: Their role": "Função",
-  "site/src/people_screen.Say.roles: Sorters look things up and add items. Sellers deal with buyers, and record their grades. Coordinators also choose the buyers, and can change anyone else's account.": "A triagem consulta e adiciona itens. Vendas fala com os compradores e registra as categorias. A coordenação também escolhe os compradores e pode alterar a conta de qualquer outra pessoa.",
+  "site/src/people_screen.Say.roles: Sorters look things up, add items and record bales. Sellers deal with buyers, record their grades and prices, and sell. Coordinators also choose the buyers, cancel sales, and can change anyone else's account.": "A triagem consulta, adiciona itens e registra fardos. Vendas fala com os compradores, registra categorias e preços, e vende. A coordenação também escolhe os compradores, cancela vendas e pode alterar a conta de qualquer outra pessoa.",
   "site/src/people_screen.Say.title: People": "Pessoas",
   "site/src/people_screen.Say.username: Their username": "Usuário da pessoa",
   "site/src/photo_card.Say.add: Add a photo": "Adicionar foto",
@@ -224,9 +226,15 @@
   "site/src/sale_parts.Say.price: Price": "Preço",
   "site/src/sale_parts.Say.weight: Weight": "Peso",
   "site/src/sale_parts.Say.worth: Worth": "Valor",
+  "site/src/sale_screen.Say.ask_cancel: Cancel this sale?": "Cancelar esta venda?",
   "site/src/sale_screen.Say.bales: Bales": "Fardos",
+  "site/src/sale_screen.Say.cancel: Cancel the sale": "Cancelar a venda",
+  "site/src/sale_screen.Say.cancel_detail: Its bales will return to stock, and this can't be undone.": "Os fardos voltam para o estoque, e não dá para desfazer.",
+  "site/src/sale_screen.Say.cancelled: This sale was cancelled, and counts in no total.": "Esta venda foi cancelada, e não entra em nenhum total.",
+  "site/src/sale_screen.Say.keep: Keep it": "Manter a venda",
   "site/src/sale_screen.Say.sold: Sold by {by} on {on, date, long}.": "Vendido por {by} em {on, date, long}.",
   "site/src/sale_screen.Say.title: Sale to {buyer}": "Venda para {buyer}",
+  "site/src/sales_screen.Say.cancelled: Cancelled": "Cancelada",
   "site/src/sales_screen.Say.detail: {on, date, medium} · {count, plural, one {# bale} other {# bales}} · {weight}": "{on, date, short} · {count, plural, one {# fardo} other {# fardos}} · {weight}",
   "site/src/sales_screen.Say.empty: Nothing has been sold yet.": "Nada foi vendido ainda.",
   "site/src/sales_screen.Say.title: Sales": "Vendas",
@@ -294,6 +302,7 @@
   "text: A password has to be 1 to 4,096 bytes.": "A senha precisa ter de 1 a 4.096 bytes.",
   "text: A sale needs one or more different bales.": "Uma venda precisa de um ou mais fardos diferentes.",
   "text: A service that this site needs isn't available. Please try again.": "Um serviço de que o site precisa está fora do ar. Tente de novo.",
+  "text: An item in that sale has been removed, so it can't be cancelled.": "Um item dessa venda foi removido, então ela não pode ser cancelada.",
   "text: Cancel": "Cancelar",
   "text: Choose one of the options.": "Escolha uma das opções.",
   "text: Choose up to 1 file.": "Escolha no máximo 1 arquivo.",
@@ -314,6 +323,7 @@
   "text: OK": "OK",
   "text: One of those buyers has been removed. Look at the list again.": "Um desses compradores foi removido. Olhe a lista de novo.",
   "text: Only an item that has left the pile can be unticked.": "Só dá para desmarcar um item que saiu do monte.",
+  "text: Only the coordinator can cancel a sale.": "Só a coordenação pode cancelar uma venda.",
   "text: Only the coordinator can change this month's buyers.": "Só a coordenação pode mudar os compradores do mês.",
   "text: Only those who deal with buyers can change buyers and grades.": "Só quem cuida das vendas pode alterar compradores e categorias.",
   "text: Only those who deal with buyers can set prices, or change or sell a bale.": "Só quem cuida das vendas pode definir preços, ou alterar ou vender um fardo.",
@@ -352,6 +362,7 @@
   "text: That name or email address already has an account.": "Esse usuário já tem uma conta.",
   "text: That name or email address already has an account. If it's yours, sign in.": "Esse usuário já tem uma conta. Se for sua, entre.",
   "text: That password is too common.": "Essa senha é comum demais.",
+  "text: That sale has already been cancelled.": "Essa venda já foi cancelada.",
   "text: That was saved, but the server's reply was lost. Please reload the page.": "Foi salvo, mas a resposta do servidor se perdeu. Recarregue a página.",
   "text: That was saved, but this page couldn't be brought up to date. {reason}": "Foi salvo, mas não deu para atualizar a página. {reason}",
   "text: That was saved, but this page is out of date. Please reload it.": "Foi salvo, mas a página está desatualizada. Recarregue.",

@@ -17,7 +17,7 @@ table Say                             | text: Literal? {
   name                                | `Their name`
   username                            | `Their username`
   role                                | `Their role`
-  roles                               | `Sorters look things up and add items. Sellers deal with buyers, and record their grades. Coordinators also choose the buyers, and can change anyone else's account.`
+  roles                               | `Sorters look things up, add items and record bales. Sellers deal with buyers, record their grades and prices, and sell. Coordinators also choose the buyers, cancel sales, and can change anyone else's account.`
   invite                              | `Invite`
   invited                             | `No password yet`
   disabled                            | `Disabled`

@@ -6,9 +6,10 @@ import ../../src/ledger { MonthOfSales, Summary }
 import ./figures
 import ./layout { Shell }
 
-table Say | text: Literal? {
-  title   | `Sales`
-  empty   | `Nothing has been sold yet.`
+table Say   | text: Literal? {
+  title     | `Sales`
+  empty     | `Nothing has been sold yet.`
+  cancelled | `Cancelled`
   detail(on: time.Date, count: Int, weight: Text) | `{on, date, medium} · {count, plural, one {# bale} other {# bales}} · {weight}`
 }
 
@@ -41,6 +42,11 @@ view SaleRow(sale: Summary) {
       <a href="/stock/sales/{sale.number}">{sale.buyer}</a>
       <small>{say(:detail(sale.on, sale.bales, figures.kilos(sale.weight)))}</small>
     </div>
-    <span>{figures.reais(sale.money)}</span>
+    if sale.is_cancelled {
+      <span class="badge warning">{say(:cancelled)}</span>
+      <del class="muted">{figures.reais(sale.money)}</del>
+    } else {
+      <span>{figures.reais(sale.money)}</span>
+    }
   </li>
 }
