@@ -1,6 +1,6 @@
 #!/usr/bin/env python3
-"""Runs the built server on a guide that's several times a real one's size, compares its piles with
-a plain model, and prints how long each screen's query takes."""
+"""Runs the built server on a guide that's several times a real one's size, compares its piles and
+its sales with a plain model, and prints how long each screen's query takes."""
 import json
 import os
 import random
@@ -8,8 +8,9 @@ import subprocess
 import time
 import urllib.request
 import uuid
+from decimal import ROUND_HALF_UP, Decimal
 
-ITEMS, BUYERS, CHOSEN = 500, 20, 6
+ITEMS, BUYERS, CHOSEN, BALES = 500, 20, 6, 1000
 URL = os.environ["URL"]
 browser = urllib.request.build_opener(
     urllib.request.ProxyHandler({}), urllib.request.HTTPCookieProcessor()
@@ -18,9 +19,9 @@ browser = urllib.request.build_opener(
 
 def call(path, **arguments):
     headers = {"content-type": "application/json", "idempotency-key": str(uuid.uuid4())}
-    request = urllib.request.Request(f"{URL}/_calls/{path}", json.dumps(arguments).encode(), headers)
+    request = urllib.request.Request(f"{URL}/_calls/{path}", json.dumps(arguments, default=float).encode(), headers)
     with browser.open(request, timeout=60) as reply:
-        return json.load(reply)
+        return json.load(reply, parse_float=Decimal)
 
 
 def timed(path, **arguments):
@@ -67,6 +68,37 @@ def expected_piles(sheets):
     return {frozenset(pile) for pile in piles.values()}
 
 
+def check_sales(pile, buyer_id, sheets, spare_item_id):
+    """Fills the stock with bales of one pile, and sells them all at once at the highest price."""
+    for grade in call("gradings/sheet", buyer_id=buyer_id)["grades"]:
+        call("prices/set", buyer_id=buyer_id, seen=grade, price="999,99")
+    heap = timed("bales/heap", pile=pile["number"])
+    weights = [Decimal(20000 - number) / 10 for number in range(BALES)]
+    for weight in weights[:-1]:
+        call("bales/record", seen=heap, unticked=[], weight=str(weight))
+    assert timed("bales/record", seen=heap, unticked=[], weight=str(weights[-1])) == BALES
+    assert timed("stock/list")["weight"] == sum(weights)
+
+    answers = {it: {sheet.get(item["id"]) for item in pile["items"]} for it, sheet in sheets.items()}
+    takers = {it for it, given in answers.items() if given in ({"A"}, {"B"})}
+    bale = timed("stock/one", number=BALES)
+    assert {offer["buyer"]["id"] for offer in bale["offers"]} == takers
+    assert len(bale["refusals"]) == BUYERS - len(takers)
+    assert timed("month/preview", ticked=list(sheets.keys() - takers))["stranded"] == BALES
+
+    lots = [line["lot"] for line in timed("sales/offered", buyer_id=buyer_id)]
+    number = timed("sales/make", buyer_id=buyer_id, seen=lots)
+    money = sum((it * Decimal("999.99")).quantize(Decimal("0.01"), ROUND_HALF_UP) for it in weights)
+    assert timed("ledger/months")[0]["money"] == money
+    assert len(timed("ledger/one", number=number)["lines"]) == BALES
+    timed("sales/cancel", number=number)
+    assert len(call("stock/list")["entries"]) == BALES
+
+    found = call("lookup/item", id=spare_item_id)
+    verdicts = {it["buyer"]["id"]: it["verdict"] for it in found["opinions"] if it["verdict"] != "missing"}
+    timed("items/remove", seen={"item": found["item"], "verdicts": verdicts})
+
+
 def check():
     call("account/sign_in", username="admin", password="a-long-password")
     add_items()
@@ -87,6 +119,9 @@ def check():
     preview = timed("month/preview", ticked=list(sheets))
     assert preview["outcome"]["piles"] == len(expected_piles(list(sheets.values())))
     assert len(timed("overviews/of_items")["rows"]) == ITEMS
+
+    largest = max(guide["piles"], key=lambda pile: len(pile["items"]))
+    check_sales(largest, chosen[0], sheets, guide["unplaced"][0]["id"])
 
     # Removing a buyer sends back every grade that they've given.
     sheet = call("gradings/sheet", buyer_id=list(sheets)[-1])
