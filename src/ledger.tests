@@ -45,8 +45,8 @@ test "sales are listed newest first, and their money is the sum of each bale's o
     tab.click("Sales")
     expect tab.texts(css(".month")) == ["March 2027 400.9 kg · R$1,150.53"]
     expect tab.texts(css(".sale")) == [
-      "Plásticos Aurora Mar 1, 2027 · 2 bales · 200.6 kg R$631.90",
-      "Recicla Vale Mar 1, 2027 · 3 bales · 200.3 kg R$518.63",
+      "Plásticos Aurora Mar 1, 2027 · 2 bales R$631.90 200.6 kg",
+      "Recicla Vale Mar 1, 2027 · 3 bales R$518.63 200.3 kg",
     ]
 
     tab.click("Recicla Vale")

@@ -4,6 +4,7 @@ import ./main { play, screens }
 import ./people { coordinator, sorter }
 import ./example
 import ./items
+import ./offers
 
 with scenarios, test_tabs
 
@@ -47,6 +48,37 @@ test "a chosen buyer's new name, and a name that shows nothing, are refused in P
     tab.type("Nome", "Ferro Novo")
     tab.press_in("Nome", "enter")
     expect tab.is_visible("Esse é um dos compradores do mês. Peça à coordenação para mudar o nome.")
+  })
+}
+
+test "a bale is recorded, priced and sold in Portuguese, with decimal commas" {
+  play(() => {
+    coop = offers.stocked_example()
+    tab = people.seller("bia").open_tab("/stock/new-bale?lang=pt-BR")
+    tab.type("Número do monte", "7")
+    tab.type("Peso, em kg", "1.200")
+    tab.click("Salvar")
+    expect tab.has_text(css(".field-error"), "sem ponto de milhar")
+    tab.type("Peso, em kg", "1200,5")
+    tab.click("Salvar")
+    expect tab.is_visible("Escreva 4 no fardo.") and tab.is_visible("1.200,5 kg")
+    tab.click("Corrigir o peso")
+    expect tab.value("Peso, em kg") == "1200,5"
+
+    tab.visit("/buyers/{coop.buyer("Recicla Vale")}")
+    tab.click("Definir o preço de Aluminum")
+    expect tab.value("Preço por kg, em R$") == "7,00"
+    tab.type("Preço por kg, em R$", "7,5")
+    tab.click("Salvar")
+
+    tab.visit("/stock/sell")
+    tab.type("Comprador", "Recicla Vale")
+    tab.click("Marcar 4")
+    tab.click("Confirmar a venda")
+    tab.visit("/stock/sales")
+    expect tab.texts(css(".month")) == ["março de 2027 1.200,5 kg · R$ 9.003,75"]
+    tab.visit("/stock/bales/4")
+    expect tab.is_visible("Esse fardo foi vendido.")
   })
 }
 

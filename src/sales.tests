@@ -285,6 +285,6 @@ test "a coordinator cancels a sale on its screen, and it stays listed" with test
     tab.visit("/stock/sales")
     expect tab.texts(css(".month")) == ["March 2027 0 kg · R$0.00"]
     expect tab.texts(css(".sale"))
-      == ["Recicla Vale Mar 1, 2027 · 3 bales · 200.3 kg Cancelled R$518.63"]
+      == ["Recicla Vale Mar 1, 2027 · 3 bales Cancelled R$518.63 200.3 kg"]
   })
 }

@@ -235,7 +235,7 @@
   "site/src/sale_screen.Say.sold: Sold by {by} on {on, date, long}.": "Vendido por {by} em {on, date, long}.",
   "site/src/sale_screen.Say.title: Sale to {buyer}": "Venda para {buyer}",
   "site/src/sales_screen.Say.cancelled: Cancelled": "Cancelada",
-  "site/src/sales_screen.Say.detail: {on, date, medium} · {count, plural, one {# bale} other {# bales}} · {weight}": "{on, date, short} · {count, plural, one {# fardo} other {# fardos}} · {weight}",
+  "site/src/sales_screen.Say.detail: {on, date, medium} · {count, plural, one {# bale} other {# bales}}": "{on, date, short} · {count, plural, one {# fardo} other {# fardos}}",
   "site/src/sales_screen.Say.empty: Nothing has been sold yet.": "Nada foi vendido ainda.",
   "site/src/sales_screen.Say.title: Sales": "Vendas",
   "site/src/sell_screen.Say.buyer: Buyer": "Comprador",

@@ -1,1 +1,4 @@
 .list .sale small { white-space: normal }
+.figures { text-align: end }
+.figures small { display: block }
+.is-cancelled .figures { color: var(--muted-foreground); text-decoration: line-through }

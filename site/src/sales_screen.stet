@@ -6,11 +6,11 @@ import ../../src/ledger { MonthOfSales, Summary }
 import ./figures
 import ./layout { Shell }
 
-table Say   | text: Literal? {
-  title     | `Sales`
-  empty     | `Nothing has been sold yet.`
-  cancelled | `Cancelled`
-  detail(on: time.Date, count: Int, weight: Text) | `{on, date, medium} · {count, plural, one {# bale} other {# bales}} · {weight}`
+table Say                           | text: Literal? {
+  title                             | `Sales`
+  empty                             | `Nothing has been sold yet.`
+  cancelled                         | `Cancelled`
+  detail(on: time.Date, count: Int) | `{on, date, medium} · {count, plural, one {# bale} other {# bales}}`
 }
 
 Say is translated
@@ -37,16 +37,12 @@ view MonthCard(period: MonthOfSales) {
 }
 
 view SaleRow(sale: Summary) {
-  <li class="sale">
+  <li class="sale" class.is-cancelled={sale.is_cancelled}>
     <div>
       <a href="/stock/sales/{sale.number}">{sale.buyer}</a>
-      <small>{say(:detail(sale.on, sale.bales, figures.kilos(sale.weight)))}</small>
+      <small>{say(:detail(sale.on, sale.bales))}</small>
+      if sale.is_cancelled { <span class="badge warning">{say(:cancelled)}</span> }
     </div>
-    if sale.is_cancelled {
-      <span class="badge warning">{say(:cancelled)}</span>
-      <del class="muted">{figures.reais(sale.money)}</del>
-    } else {
-      <span>{figures.reais(sale.money)}</span>
-    }
+    <p class="figures">{figures.reais(sale.money)} <small>{figures.kilos(sale.weight)}</small></p>
   </li>
 }
