@@ -3,9 +3,10 @@ import calls { Seen }
 import server/access_test { Customer }
 import server/scenarios { TestClient, anonymous }
 import server/two_worlds
-import ./bales { seen_heap }
+import ./bales { add_bale }
 import ./buyers { Buyer, Details, add_buyer, seen_buyer }
-import ./items { add_item }
+import ./gradings { put_in_grade }
+import ./items { add_item, seen_item }
 import ./photos { upload }
 import ./main { play }
 import ./people { coordinator, id_of, invited, seller, sorter }
@@ -49,9 +50,16 @@ test "a sorter can't tell what a buyer's phone number or notes are" {
 // `two_worlds` can't make up these calls by itself.
 fn call_the_rest(outsider: TestClient) {
   _ = outsider.post_call(Server.month.choose(Seen.of(List<Buyer>()), []))
-  _ = outsider.post_call(Server.bales.record(seen_heap(outsider, 1), [], "1"))
   _ = outsider.post_call(Server.example.load(:english))
   _ = outsider.post_call(Server.photos.set(add_item(outsider, "Cans"), upload()))
+
+  // Only a pile can be baled.
+  boss = coordinator()
+  buyer_id = add_buyer(boss, "Zeca")
+  put_in_grade(boss, buyer_id, "Cans", "Metal")
+  boss.send(Server.month.choose(Seen.of(List<Buyer>()), [buyer_id]))
+  _ = add_bale(outsider, 1, "1")
+  outsider.send(Server.items.remove(seen_item(outsider, add_item(outsider, "Tubs"))))
 }
 
 // What a role may use is listed after `except`, so a route that's added later has to refuse it.
