@@ -98,6 +98,12 @@ export mutation remove(edit db: State, edit tx: Tx, seen: Seen<Dossier>) {
         and gradings.is_shown_by(old db, key, verdict))
   }
 
+  claim every key: (Text, Text) {
+    fails
+      or db.prices.row(key) == old db.prices.row(key)
+      or (key.0 == seen.value.buyer.id and seen.value.prices.get(key.1) == old db.prices.row(key))
+  }
+
   access.permit(tx.role, :deal_with_buyers)
   id = seen.value.buyer.id
   their_gradings = overwrites.whole_buyer(db, seen)

@@ -35,6 +35,7 @@ pub fn offer(db: State, bale: Bale, buyer: Buyer) -> Offer? {
 
   id = try grade_for(db, bale, buyer.id)
   name = db.grades.get((buyer.id, id)) else panic("a grade that's in use can't be removed")
+  prove is_all_in(db, bale.item_ids, buyer.id, id)
   price = db.prices.get((buyer.id, id))
   quote = price.map(it => Quote { price: it, worth: amounts.worth(bale.weight, it) })
   Offer { buyer, grade: Grade { id, name }, quote }

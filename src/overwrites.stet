@@ -67,6 +67,12 @@ pub fn whole_buyer(db: State, seen: Seen<buyers.Dossier>) -> SeenGradings {
     }
   }
 
+  claim if succeeds {
+    every grade: Text {
+      seen.value.prices.get(grade) == db.prices.row((seen.value.buyer.id, grade))
+    }
+  }
+
   id = seen.value.buyer.id
   keys = db.gradings.all_with_key(it => it.buyer, id).keys()
   verdicts = Map.of(keys, ((item_id, _)) => (item_id, gradings.verdict(db, item_id, id)))

@@ -8,6 +8,8 @@ import ./state { State }
 
 // By the grade's id. A grade with no price is left out.
 pub fn of_buyer(db: State, buyer_id: Str) -> Map<Text, Price> {
+  claim every id: Text { result.get(id) == db.prices.row((buyer_id, id)) }
+
   Map.of(db.prices.all().under(buyer_id).to_list(), ((key, price)) => (key.1, price))
 }
 

@@ -8,7 +8,7 @@ import ./buyers { Buyer }
 import ./items
 import ./naming
 import ./offers
-import ./state { Bale, Named, Sale, SoldBale, State }
+import ./state { Bale, Bale, Named, Sale, SoldBale, State }
 
 // What a seller decides on, for each bale that they tick.
 pub data Lot {
@@ -81,10 +81,7 @@ export mutation make(edit db: State, edit tx: Tx, buyer_id: Text, seen: Seen<Lis
   seen.check_unchanged(sold.map(lot_of))
 
   number = db.sales.size() + 1
-  for it in sold {
-    _ = db.bales.update(it.number, bale => { bale.standing = :sold(number) })
-  }
-
+  move_bales(edit db.bales, sold, :sold(number))
   db.sales.insert(number, Sale {
     at: tx.now,
     seller: Named { id: tx.user_id, name: account.name_of(db, tx.user_id) },
@@ -100,15 +97,30 @@ export mutation cancel(edit db: State, edit tx: Tx, number: Int) {
   access.permit(tx.role, :cancel_sales)
   sale = find(db, number)
   if sale.is_cancelled { fail calls.invalid("That sale has already been cancelled.") }
-  if not sale.bales.all(sold => sold.items.all(item => db.items.has(item.id))) {
+  if not sale.bales.all(sold => has_all_its_items(db, sold.number)) {
     fail calls.invalid("An item in that sale has been removed, so it can't be cancelled.")
   }
 
-  for it in sale.bales {
-    _ = db.bales.update(it.number, bale => { bale.standing = :in_stock })
+  move_bales(edit db.bales, sale.bales, :in_stock)
+  db.sales.put(number, Sale { ..sale, is_cancelled: true })
+}
+
+fn has_all_its_items(db: State, bale_number: Int) -> Bool {
+  db.bales.get(bale_number) is some(bale) and bale.item_ids.all(id => db.items.has(id))
+}
+
+fn move_bales(edit bales: state.Bales, moved: [SoldBale], standing: state.Standing) {
+  claim every number: Int {
+    if old bales.row(number) is some(bale) and (any it in moved { it.number == number }) {
+      bales.row(number) == Bale { ..bale, standing }
+    } else {
+      bales.row(number) == old bales.row(number)
+    }
   }
 
-  db.sales.put(number, Sale { ..sale, is_cancelled: true })
+  for it in moved {
+    _ = bales.update(it.number, bale => { bale.standing = standing })
+  }
 }
 
 spec fn is_as_shown(sold: SoldBale, lot: Lot) -> Bool {

@@ -88,6 +88,8 @@ pub BaleIndexes is store.Indexes<Int, Bale> {
   }
 }
 
+pub type Bales = store.Table<Int, Bale, store.InMemory, BaleIndexes>
+
 // A sale has its own copy of each name and figure, so nothing that's done later changes it.
 pub data Named { id: Text, name: Text }
 
@@ -136,8 +138,8 @@ pub type State {
   // if its item is removed, and is written along with `places`.
   pub readonly departures: store.Table<(Int, Text), Moment> = store.Table(),
 
-  pub bales: store.Table<Int, Bale, store.InMemory, BaleIndexes> = store.Table(),  // by number
-  pub sales: store.Table<Int, Sale> = store.Table(),                               // by number
+  pub bales: Bales = store.Table(),                   // by number
+  pub sales: store.Table<Int, Sale> = store.Table(),  // by number
 }
 
 pub State is store.Tables
@@ -184,6 +186,10 @@ pub fn State.unanswered_count(self, user_id: Str) -> Int {
 pub fn State.stock(self) -> List<(Int, Bale)> { @bales.all_by(it => it.in_stock).to_list() }
 
 pub fn State.is_in_stock(self, item_id: Str) -> Bool {
+  claim result == (any number: Int {
+    @bales.row(number) is some(bale) and bale.standing is :in_stock and bale.item_ids.has(item_id)
+  })
+
   @stock().any(((_, bale)) => bale.item_ids.has(item_id))
 }
 
@@ -209,10 +215,27 @@ pub fn are_different(numbers: [Int]) -> Bool {
 
 // Whether a sale has this bale in it, and hasn't been cancelled.
 fn State.has_sold(self, sale_number: Int, bale_number: Int) -> Bool {
+  claim result == @is_sold_in(bale_number, sale_number)
+
   @sales.read(
     sale_number,
     sale => not sale.is_cancelled and sale.bales.any(it => it.number == bale_number),
   ) else false
+}
+
+// Whether each bale that a sale names is marked as sold in it, just if it really is.
+fn State.agrees_with(self, number: Int, named: Sale?) -> Bool {
+  claim result
+    == (if named is some(sale) {
+      every it in sale.bales {
+        (@bales.row(it.number)?.standing == some(:sold(number))) == @is_sold_in(it.number, number)
+      }
+    })
+
+  sale = named else return true
+  sale.bales.all(it => {
+    (@bales.get(it.number)?.standing == some(:sold(number))) == @has_sold(number, it.number)
+  })
 }
 
 pub const database = saved_state.Database<State>.new()
@@ -365,8 +388,7 @@ pub State is saved_state.Stored {
       }
     })
 
-    kept_stock = tx.keeps_rule("only a bale in stock is corrected or deleted", only_in_stock)
-    proved require kept_stock
+    tx.guard_rule("only a bale in stock is corrected or deleted", only_in_stock)
 
     only_new_bales = bales.all_changes(before.bales, (_, old_bale, new_bale) => {
       old_bale is none and new_bale?.standing == :in_stock
@@ -402,6 +424,10 @@ pub State is saved_state.Stored {
     // No mutation ever tries to save rows that aren't valid.
     if not tx.skips_proof {
       proved require if before.is_valid() { after.is_valid() }
+      proved require if before.bales_add_up() { after.bales_add_up() and only_in_stock }
+      proved require if before.bales_add_up() and before.has_baled_items() {
+        after.has_baled_items()
+      }
     }
   }
 
@@ -466,10 +492,7 @@ pub State is saved_state.Stored {
     })
 
     sales_agree = sales.all_changes(before.sales, (number, old_sale, new_sale) => {
-      named = (old_sale?.bales else []) + (new_sale?.bales else [])
-      named.all(it => {
-        (bales.get(it.number)?.standing == some(:sold(number))) == after.has_sold(number, it.number)
-      })
+      after.agrees_with(number, old_sale) and after.agrees_with(number, new_sale)
     })
 
     checks.guard_rule(
@@ -479,6 +502,8 @@ pub State is saved_state.Stored {
 
     // These guards are enough, so a server can't start on rows that aren't valid, either.
     proved require if before.is_valid() and checks.have_passed() { after.is_valid() }
+    proved require if before.bales_add_up() and checks.have_passed() { after.bales_add_up() }
+    proved require if before.has_baled_items() and checks.have_passed() { after.has_baled_items() }
   }
 }
 
@@ -518,6 +543,41 @@ pub spec fn State.is_valid(self) -> Bool {
     })
 }
 
+// A bale is marked as sold in a sale exactly when that sale has it, and hasn't been cancelled.
+pub spec fn State.bales_add_up(self) -> Bool {
+  every bale: Int {
+    every sale: Int {
+      (@bales.row(bale)?.standing == some(:sold(sale))) == @is_sold_in(bale, sale)
+    }
+  }
+}
+
+pub spec fn State.is_sold_in(self, bale_number: Int, sale_number: Int) -> Bool {
+  @sales.row(sale_number) is some(sale)
+    and not sale.is_cancelled
+    and (any sold in sale.bales { sold.number == bale_number })
+}
+
+// Every item of a bale in stock exists.
+pub spec fn State.has_baled_items(self) -> Bool {
+  every number: Int {
+    if @bales.row(number) is some(bale) and bale.standing is :in_stock {
+      every id in bale.item_ids { @items.row(id) is not none }
+    }
+  }
+}
+
+// No bale is counted twice, or goes missing without having been deleted.
+pub proof fn each_bale_is_in_one_place(db: State, number: Int, a: Int, b: Int) {
+  require db.bales_add_up()
+
+  spec standing = db.bales.row(number)?.standing
+  claim if db.is_sold_in(number, a) and db.is_sold_in(number, b) { a == b }
+  claim if standing is some(:in_stock | :deleted) { not db.is_sold_in(number, a) }
+  claim if standing is some(:sold(sale)) { db.is_sold_in(number, sale) }
+}
+
 pub proof fn new_state_is_valid() {
+  claim State {}.bales_add_up() and State {}.has_baled_items()
   claim State {}.is_valid() and places.are_up_to_date(State {})
 }

@@ -17,6 +17,15 @@ pub data Stock { entries: List<Entry>, weight: Kilos }
 
 // In the order of their numbers.
 export query list(_user: User, db: State) -> Stock {
+  claim succeeds
+    and (every number: Int {
+      (db.bales.row(number)?.standing == :in_stock)
+        == (any entry in result.entries { entry.number == number })
+    })
+
+  claim succeeds
+    and (every entry in result.entries { db.bales.row(entry.number)?.weight == entry.weight })
+
   everyone = buyers.all(db)
   entries = db.stock().map(((number, bale)) => Entry {
     number,
