@@ -257,7 +257,16 @@ test "a seller is told of any such change, whether or not their page has heard o
   })
 }
 
-test "after that they tick afresh, and sell at the new price" with test_tabs {
+test "a bale's screen then says why the buyer no longer takes it" with test_tabs {
+  play(() => {
+    coop = stocked_example()
+    meddle(coop, :take_back)
+    expect coop.boss.open_tab("/stock/bales/1").texts(css(".refusals li"))[1]
+      == "Recicla Vale Hasn't been asked about Blue water bottles."
+  })
+}
+
+test "a seller who has been refused ticks afresh, and sells at the new price" with test_tabs {
   play(() => {
     (coop, bia) = (stocked_example(), seller("bia"))
     tab = tick(bia, [1])
