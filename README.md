@@ -2,6 +2,8 @@
 
 A sorting guide for a waste pickers' cooperative. Members list the items that they find, those who deal with buyers record each buyer's grade for them, and the coordinator ticks this month's buyers. The app works out the fewest piles that suit all of those buyers. A sorter looks up an item to see its pile, and which buyer is the reason that it's kept from each of the others.
 
+What's sorted is then baled. Any member records a bale, and the stock shows who still takes each one, and who pays most. Sellers keep the prices and make the sales, and every member sees what each month came to.
+
 It's made for phones, in Brazilian Portuguese and English, with a picture of each item and signs to print. Nobody needs an email address. NOTES.md has the rules.
 
 ## Starting it
@@ -13,7 +15,7 @@ That adds the first coordinator. ADMIN_EMAIL is their username, and needn't be a
     stet prove              # proves the claims
     stet test --scripts     # runs the tests, which need Node 22.15, Chromium and Python 3
 
-Start reading at src/sorting.stet, which makes the piles. src/state.stet has the data and its rules, and src/access.stet says who may do what. The screens are in site/src/, and their Portuguese is in site/catalogs/.
+Start reading at src/sorting.stet, which makes the piles, and src/offers.stet, which says who takes a bale. src/state.stet has the data and its rules, and src/access.stet says who may do what. The screens are in site/src/, and their Portuguese is in site/catalogs/.
 
 ## What's proved, and what's only tested
 
@@ -50,16 +52,32 @@ It's also proved that a seller's or a coordinator's change leaves each pile's nu
 
 It's proved that recording a grade saves what was picked, for just those items, and that choosing buyers saves just those who were ticked. That a pick for ticked items asks before it loses answers, and counts them rightly, is only tested. The page does that, so a script that calls the server isn't asked.
 
+**Proved about bales and sales, for every mutation** (src/state.stet). These are also checked on every change:
+- A bale is only sold from stock, to a buyer who at that moment puts everything in it in one grade. The sale has the bale's own items and weight, that grade's price, and their worth, rounded to the centavo with halves up.
+- Every bale is in stock, in just one uncancelled sale, or deleted. Only one in stock can be corrected or deleted, and a deleted one never comes back.
+- A bale's items never change, and its number never goes to another bale. The items of a bale in stock all exist.
+- A sale never changes and is never removed, except that a coordinator can cancel it, once.
+- A sorter can't change a price, a bale or a sale. They can only add a bale to the stock.
+
+**Proved about today's exports,** which doesn't cover one that's added later:
+- A bale is only recorded if the request's list has just the pile's items, and just those others that left it in the last seven days and still exist. It holds all of those, apart from the leavers that were unticked (src/bales.stet).
+- The stock lists just the bales in stock, with their weights. A bale's screen has an offer from just those buyers who put all of it in one grade, with the right grade, price and worth. The highest worth comes first, and those with no price last (src/stock.stet).
+- A sale is of just the bales that its request sent back, with the same weights, grades and prices (src/sales.stet).
+- Setting a price, or removing a grade or a buyer, only overwrites a price that the request sent back. So does correcting or deleting a bale, for its weight.
+
+Reading a typed weight or price, that bale numbers count up from 1, the order of ties, a buyer's reason for not taking a bale, the best offer in the stock list, the preview's count of bales, the names and the date that a sale copies, and every total are only tested. src/trading_model.tests compares the server with a plain model of bales, prices and sales, from screens that may be out of date.
+
 **A buyer's phone number and notes** are proved never to be opened for a sorter. One function can open them, and only two exports can reach it, each with its caller's own role. That no reply gives them away in some other way is tested.
 
-**Checked on every change,** but not proved: only a coordinator sets someone else's name, or is saved as the maker of a code.
+**Checked on every change,** but not proved: only a coordinator sets someone else's name, or is saved as the maker of a code. A price is only kept for a grade that exists.
 
-**Only tested:** that the right people can make each change, that only members see anything, people acting at once, lost replies, crashes, signing in, and that a coordinator's unused codes end when they lose their place. src/plain_model.tests takes generated steps in each role, from screens that may be out of date, and expects the server to accept just those that a plain model does. test/large_guide.py runs the built server with 500 items and 20 buyers. A printed sign is measured against an A4 sheet with three buyers and names of 40 letters, and many more of either may not fit. No native speaker has read the Portuguese.
+**Only tested:** that the right people can make each change, that only members see anything, people acting at once, lost replies, crashes, signing in, and that a coordinator's unused codes end when they lose their place. src/plain_model.tests takes generated steps in each role, from screens that may be out of date, and expects the server to accept just those that a plain model does. test/large_guide.py runs the built server with 500 items, 20 buyers and 1,000 bales. A printed sign is measured against an A4 sheet with three buyers and names of 40 letters, and many more of either may not fit. No native speaker has read the Portuguese.
 
 ## Stet's parts
 The page uses Stet's look, data_table, menus, dialog, toasts, uploads, avatar and icons. These were left:
 - **combobox,** for the search. Each result shows its pile's number in large type, and the results stay on the screen.
 - **data_table's grid,** for grades. It's made for a keyboard, and these are picked on a phone.
+- **data_table,** for the list of sales, a bale's offers and a sale's totals. Each row is a name and its figures, in an order that the rules fix. A group's subtotal would also follow the search, and a month's total mustn't. The stock, the bales to sell and a sale's bales do use it.
 - **icons,** for the items' pictures, which need a shape that can be filled with the item's color.
 
 ## Putting it online
