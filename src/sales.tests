@@ -227,6 +227,21 @@ test "a seller sees what the ticked bales come to, and sells them once, whatever
   })
 }
 
+test "a ticked bale stays in the sale from page to page, and no search can hide it" with test_tabs {
+  play(() => {
+    boss = stocked_example().boss
+    for _ in 0..23 { _ = add_bale(boss, 7, "20") }
+    tab = tick(boss, [1])
+    expect tab.count(css("main [type=search]")) == 0
+    tab.click("Next page")
+    expect tab.count(css("tbody tr")) == 1
+    tab.click("Select 26")
+    expect tab.texts(css(".totals li")).last() == "In all 120.3 kg R$350.63"
+    tab.click("Confirm the sale")
+    expect months_of(boss) == ["2027-03: 120.3 kg, 350.63, #1"]
+  })
+}
+
 test "ticks don't carry over to another buyer, and a sorter isn't offered a sale" with test_tabs {
   play(() => {
     tab = tick(stocked_example().boss, [1])

@@ -2,7 +2,7 @@
 import calls { Seen }
 import messages
 import router
-import extra/data_table { DataTable }
+import extra/data_table
 import ../../src/account
 import ../../src/buyers
 import ../../src/sales { Line }
@@ -82,7 +82,9 @@ view Offered(buyer_id: Text) {
     router.push("/stock/sales/{number}")
   }
 
-  <DataTable table={@table} label={say(:offered)} empty={say(:empty)} cell={Cell}/>
+  // There's no search or filter, since the table drops the ticks of the rows that those hide.
+  <data_table.Table table={@table} label={say(:offered)} empty={say(:empty)} cell={Cell}/>
+  <data_table.Footer table={@table}/>
   <div class="card stack slim">
     if not @ticked.is_empty() {
       <Totals lots={@ticked}/>
