@@ -96,6 +96,7 @@ export mutation remove(edit db: State, edit tx: Tx, seen: Seen<Dossier>) {
 
   db.regrade(overwrites.whole_item(db, seen), none)
   db.items.remove(id)
+  prove every key: (Text, Text) { key.0 != id or db.gradings.row(key) is none }
 }
 
 fn check_name(db: State, id: Str, name: Str) {
