@@ -78,6 +78,7 @@ The page uses Stet's look, data_table, menus, dialog, toasts, uploads, avatar an
 - **combobox,** for the search. Each result shows its pile's number in large type, and the results stay on the screen.
 - **data_table's grid,** for grades. It's made for a keyboard, and these are picked on a phone.
 - **data_table,** for the list of sales, a bale's offers and a sale's totals. Each row is a name and its figures, in an order that the rules fix. A group's subtotal would also follow the search, and a month's total mustn't. The stock, the bales to sell and a sale's bales do use it.
+- **data_table's search and filters,** for the bales to sell. They drop the ticks of the rows that they hide.
 - **icons,** for the items' pictures, which need a shape that can be filled with the item's color.
 
 ## Putting it online
