@@ -1,7 +1,7 @@
 # Notes
 
 ## Open questions
-None.
+- **May a join add items to a bale?** Two bales from one pile can hold different things, since items move between piles, leavers can be unticked and a number is used again. The ticket lets any two from one pile be joined, but what a bale holds never changes, and a bale is only sold to a buyer who takes everything in it. So for now a join is refused if the other bale holds an item that the kept one doesn't. If one holds all that the other does, they can be joined from its screen. If each has something of its own, they can't be joined. To allow that, the kept bale would have to gain items, and could lose buyers.
 
 ## Rules that must always hold
 - Two items share a pile exactly when every chosen buyer grades them alike.
@@ -16,12 +16,15 @@ None.
 - Nobody overwrites a grade or a choice of buyers that they haven't seen. Nor can they get round that by removing an item or a buyer.
 - No pick for ticked items loses a recorded answer until the member has been told how many, and has agreed.
 - A bale is only sold to a buyer who, at that moment, puts everything in it in one grade.
-- Every bale is either in stock or in just one uncancelled sale, unless it was deleted from stock.
+- Every bale is either in stock or in just one uncancelled sale, unless it was deleted from stock or joined into another.
+- Joining never changes the total weight in stock.
+- A bale that was joined into another is never in stock or sold again.
+- A sorter can't join bales.
 - What a bale holds, and what a sale came to, never change.
 - No bale number is used twice.
 - An item can't be removed while it's in a bale in stock.
 - Prices never affect the piles.
-- Nobody overwrites a weight or a price that they haven't seen, even by deleting the bale or removing the grade or the buyer. Nor is a bale recorded or sold from a screen that's out of date.
+- Nobody overwrites a weight or a price that they haven't seen, even by deleting or joining the bale, or removing the grade or the buyer. Nor is a bale recorded or sold from a screen that's out of date.
 - Only members see anything. Sorters never see a buyer's phone number or the notes about them.
 
 | | Sorter | Seller, who deals with buyers | Coordinator |
@@ -34,7 +37,7 @@ None.
 | Add, edit or remove buyers and their grades | | yes | yes |
 | Record an item's grade | | yes | yes |
 | See a buyer's phone number and notes | | yes | yes |
-| Set a price, correct or delete a bale in stock, or make a sale | | yes | yes |
+| Set a price, correct, delete or join a bale in stock, or make a sale | | yes | yes |
 | Cancel a sale | | | yes |
 | Choose the month's buyers, or rename one of them | | | yes |
 | Invite people, give roles and disable accounts | | | yes |
@@ -74,4 +77,8 @@ None.
 - The list of bales to sell stands still while any is ticked. If a ticked bale has gone, or its weight, grade or price is no longer as shown, nothing is sold. The seller is told, and ticks afresh. A grade that has been renamed counts as changed.
 - A sale keeps its date, seller, buyer, bales, items, grades, weights and prices as they were, whatever is later renamed, regraded, repriced or removed. Sales are listed newest first, with each month's weight and money.
 - A sale can be cancelled once, and only while all its items still exist. A new item with the same name doesn't count. The sale stays listed as cancelled and counts in no total, and its bales return to stock.
-- Only a bale in stock has a screen. A sold one is shown in its sale.
+- Only a bale in stock has a screen. A sold one is shown in its sale. Opening a joined one tells any member which bale it was joined into, even if that has since left the stock too.
+- On a bale's screen, another bale in stock from the same pile can be joined into it. The choices go by number, with their weights, and if there are none the screen says so. One that holds an item that this bale doesn't is listed with those items, and can't be picked. Before confirming, the seller sees the combined weight and the number to write on the bale.
+- The bale whose screen it is keeps its number, its items, and who baled it and when, and its weight becomes the sum. It can then be corrected, deleted, sold or joined again. Joining can't be undone.
+- A join is refused if the sum would be over 2,000 kg, or if either bale has left the stock or no longer weighs what it did when the seller picked. Nothing changes, and the seller is told why and picks afresh.
+- On a phone, a buyer's grades and prices are one tap from the top of that buyer's screen.
