@@ -6,8 +6,8 @@ import server/private_rows { Private }
 import ./roles { Role }
 import ./state { Contact, Item, State }
 
-// To deal with buyers is to keep their details and their grades. To sell is to set prices, correct
-// or delete bales, and make sales.
+// To deal with buyers is to keep their details and their grades. To sell is to set prices, correct,
+// delete or join bales, and make sales.
 pub type Action = deal_with_buyers | choose_buyers | sell | cancel_sales
 
 // Returns why a role may not do something, or none if it may.

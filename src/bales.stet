@@ -1,7 +1,7 @@
-// Recording a bale, and correcting or deleting one that's in stock.
+// Recording a bale, and correcting, deleting or joining one that's in stock.
 import calls { Seen }
 import server/backend { Now, Tx, User }
-import ../share/amounts { TypedWeight, Weight }
+import ../share/amounts { Kilos, TypedWeight, Weight }
 import ../share/descriptions { Shape, Tint }
 import ./access
 import ./items { Item }
@@ -77,7 +77,7 @@ export mutation record(
   number
 }
 
-// What a seller decides on when they correct or delete a bale.
+// What a seller decides on when they correct, delete or join a bale.
 pub data Weighing { number: Int, weight: Weight }
 
 export mutation correct(edit db: State, edit tx: Tx, seen: Seen<Weighing>, weight: TypedWeight) {
@@ -105,6 +105,38 @@ export mutation delete(edit db: State, edit tx: Tx, seen: Seen<Weighing>) {
   db.bales.put(seen.value.number, Bale { ..bale, standing: :deleted })
 }
 
+// `kept` keeps its number, and `other` is pressed into it.
+pub data Pair { kept: Weighing, other: Weighing }
+
+export mutation join(edit db: State, edit tx: Tx, seen: Seen<Pair>) {
+  access.permit(tx.role, :sell)
+  (into, from) = (seen.value.kept.number, seen.value.other.number)
+  (kept, other) = (in_stock(db, into), in_stock(db, from))
+  if into == from or kept.pile != other.pile {
+    fail calls.invalid("Only two different bales from the same pile can be joined.")
+  }
+
+  // A bale's items never change, and its buyer has to take all that's really in it.
+  if not extra_items(kept, other).is_empty() {
+    fail calls.invalid("The other bale holds something that this one doesn't.")
+  }
+
+  seen.check_unchanged(Pair {
+    kept: Weighing { number: into, weight: kept.weight },
+    other: Weighing { number: from, weight: other.weight },
+  })
+
+  weight = Weight.of(Kilos(kept.weight) + Kilos(other.weight))
+    else fail calls.invalid("Together they'd be too heavy. A bale can't be over 2,000 kg.")
+  db.bales.put(into, Bale { ..kept, weight })
+  db.bales.put(from, Bale { ..other, standing: :joined(into) })
+}
+
+// The ids of the items that only `other` holds. A pile's items can change between two bales.
+fn extra_items(kept: Bale, other: Bale) -> List<Text> {
+  other.item_ids.filter(id => not kept.item_ids.has(id))
+}
+
 fn as_seen(db: State, seen: Seen<Weighing>) -> Bale {
   number = seen.value.number
   bale = in_stock(db, number)
@@ -118,6 +150,8 @@ pub fn in_stock(db: State, number: Int) -> Bale {
     :in_stock => bale
     :sold(_) => fail calls.not_found("That bale has been sold.")
     :deleted => fail calls.not_found("That bale has been deleted.")
+    :joined(into) =>
+      fail calls.not_found(`That bale was joined into bale {number}.`).with_value("number", "{into}")
   }
 }
 

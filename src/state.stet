@@ -69,7 +69,7 @@ pub data Place { pile: Int, moved: Move? = none }
 pub data Move { from: Int, at: Moment }
 
 // A bale's row is never removed, so its number can't be used again.
-pub type Standing = in_stock | sold(sale: Int) | deleted
+pub type Standing = in_stock | sold(sale: Int) | deleted | joined(into: Int)
 
 pub data Bale {
   item_ids: List<Text>,
@@ -79,6 +79,11 @@ pub data Bale {
   at: Moment,
   standing: Standing = :in_stock,
 } where item_ids.size > 0
+
+// What a bale adds to the stock's weight, in tenths of a kilo.
+fn tenths_in_stock(bale: Bale) -> Int {
+  if bale.standing is :in_stock { bale.weight.units } else { 0 }
+}
 
 pub data BaleIndexes { in_stock: store.Index<Int> }
 
@@ -384,11 +389,35 @@ pub State is saved_state.Stored {
       match previous.standing {
         :in_stock => true
         :sold(_) => new_bale == Bale { ..previous, standing: :in_stock }
-        :deleted => false
+        :deleted | :joined(_) => false
       }
     })
 
-    tx.guard_rule("only a bale in stock is corrected or deleted", only_in_stock)
+    tx.guard_rule("only a bale in stock is corrected, deleted or joined", only_in_stock)
+
+    joins_nothing =
+      bales.all_changes(before.bales, (_, _, bale) => bale?.standing is not some(:joined(_)))
+    kept_weight = tx.keeps_rule(
+      "joining never changes the total weight in stock",
+      joins_nothing or bales.total_change(before.bales, tenths_in_stock) == 0,
+    )
+    proved require kept_weight
+
+    // Otherwise a buyer could be sold something that the bale's list doesn't have.
+    hides_nothing = bales.all_changes(before.bales, (_, _, new_bale) => {
+      bale = new_bale else return true
+      :joined(into) = bale.standing else return true
+      kept = bales.get(into) else return false
+      kept.standing is :in_stock
+        and kept.pile == bale.pile
+        and bale.item_ids.all(id => kept.item_ids.has(id))
+    })
+
+    kept_listed = tx.keeps_rule(
+      "a bale is only joined into one in stock, from its pile, that has all its items",
+      hides_nothing,
+    )
+    proved require kept_listed
 
     only_new_bales = bales.all_changes(before.bales, (_, old_bale, new_bale) => {
       old_bale is none and new_bale?.standing == :in_stock
@@ -567,13 +596,13 @@ pub spec fn State.has_baled_items(self) -> Bool {
   }
 }
 
-// No bale is counted twice, or goes missing without having been deleted.
+// No bale is counted twice, or goes missing without having been deleted or joined.
 pub proof fn each_bale_is_in_one_place(db: State, number: Int, a: Int, b: Int) {
   require db.bales_add_up()
 
   spec standing = db.bales.row(number)?.standing
   claim if db.is_sold_in(number, a) and db.is_sold_in(number, b) { a == b }
-  claim if standing is some(:in_stock | :deleted) { not db.is_sold_in(number, a) }
+  claim if standing is some(:in_stock | :deleted | :joined(_)) { not db.is_sold_in(number, a) }
   claim if standing is some(:sold(sale)) { db.is_sold_in(number, sale) }
 }
 

@@ -67,7 +67,10 @@ fn sale(bales: List<SoldBale>, to: Str = "eco") -> Sale {
 }
 
 fn is_allowed(user_id: Str, role: Role, make_edit: fn(edit State)) -> Bool {
-  before = sample()
+  is_allowed_from(sample(), user_id, role, make_edit)
+}
+
+fn is_allowed_from(before: State, user_id: Str, role: Role, make_edit: fn(edit State)) -> Bool {
   var after = copy before, tx = saved_state.fake_tx(user_id, Moment.epoch(), role.rank())
   make_edit(edit after)
   saved_state.run_rules(before, after, edit tx)
@@ -190,6 +193,39 @@ test "only a bale in stock is corrected or deleted" {
   expect who_may(db => db.bales.put(2, bale(["jugs"]))).is_empty()
   expect who_may(db => db.bales.put(3, bale(["jugs"], standing: :deleted))).is_empty()
   expect who_may(db => _ = db.bales.update(each(2, 3), it => { it.weight = 9 })).is_empty()
+}
+
+// Gives bale 1 this weight, and marks bale 4 as joined into a bale.
+fn join(edit db: State, weight: Weight, into: Int = 1) {
+  _ = db.bales.update(1, it => { it.weight = weight })
+  _ = db.bales.update(4, it => { it.standing = :joined(into) })
+}
+
+// As `who_may`, when the sample also has this as its bale 4.
+fn who_may_with(fourth: Bale, make_edit: fn(edit State)) -> List<Role> {
+  var before = sample()
+  before.bales.put(4, fourth)
+  Role.all.filter(role => is_allowed_from(before, "ana", role, make_edit))
+}
+
+test "a sorter can't join bales, and joining never changes the total weight in stock" {
+  expect who_may_with(bale(["jugs"]), db => join(edit db, 20)) == [:seller, :coordinator]
+  expect who_may_with(bale(["jugs"]), db => join(edit db, each(10, 19.9, 20.1))).is_empty()
+}
+
+test "a bale is only joined into one in stock, from its pile, that has all its items" {
+  expect who_may_with(bale(["jugs"]), db => join(edit db, 20, into: each(2, 3, 4, 99))).is_empty()
+  expect who_may_with(Bale { ..bale(["jugs"]), pile: 2 }, db => join(edit db, 20)).is_empty()
+  expect who_may_with(bale(["jugs", "cans"]), db => join(edit db, 20)).is_empty()
+}
+
+test "a bale that was joined is never in stock or sold again" {
+  joined = bale(["jugs"], standing: :joined(1))
+  for standing in [Standing.in_stock, :deleted] {
+    expect who_may_with(joined, db => db.bales.put(4, Bale { ..joined, standing })).is_empty()
+  }
+
+  expect who_may_with(joined, db => sell(edit db, sale([sold_bale(4)]))).is_empty()
 }
 
 fn remove_graded(edit db: State, item_id: Str) {

@@ -327,6 +327,7 @@
   "text: Only the coordinator can change this month's buyers.": "Só a coordenação pode mudar os compradores do mês.",
   "text: Only those who deal with buyers can change buyers and grades.": "Só quem cuida das vendas pode alterar compradores e categorias.",
   "text: Only those who deal with buyers can set prices, or change or sell a bale.": "Só quem cuida das vendas pode definir preços, ou alterar ou vender um fardo.",
+  "text: Only two different bales from the same pile can be joined.": "Só dá para juntar dois fardos diferentes do mesmo monte.",
   "text: Part of it may have been done, so please check.": "Uma parte pode ter sido feita. Confira.",
   "text: Part of this form may not have loaded. Continue anyway?": "Parte deste formulário pode não ter carregado. Continuar mesmo assim?",
   "text: Please sign in.": "Entre na sua conta.",
@@ -344,6 +345,7 @@
   "text: That account needs a code to sign in, and this page can't take one.": "Essa conta precisa de um código para entrar, e esta página não aceita.",
   "text: That bale has been deleted.": "Esse fardo foi excluído.",
   "text: That bale has been sold.": "Esse fardo foi vendido.",
+  "text: That bale was joined into bale {number}.": "Esse fardo foi juntado ao fardo {number}.",
   "text: That buyer has been removed.": "Esse comprador foi removido.",
   "text: That changed just as you pressed it, so nothing was done. Please check it and press again.": "Isso mudou bem na hora do toque, e nada foi feito. Confira e toque de novo.",
   "text: That could be two numbers. Write {whole} or {decimal}.": "Isso pode ser dois números. Escreva {whole} ou {decimal}.",
@@ -375,6 +377,7 @@
   "text: The example can only be loaded while there are no items or buyers.": "O exemplo só pode ser carregado enquanto não há itens nem compradores.",
   "text: The form was busy, so it didn't take what you typed: “{text}”": "O formulário estava ocupado e não aceitou o que você digitou: “{text}”",
   "text: The form was busy, so your last press didn't count.": "O formulário estava ocupado, e seu último toque não valeu.",
+  "text: The other bale holds something that this one doesn't.": "O outro fardo tem algo que este não tem.",
   "text: The password is too long. It can be at most {count} bytes.": "A senha é longa demais. O limite é {count} bytes.",
   "text: The password is too long. It can have at most {count} characters.": "A senha é longa demais. O limite é {count} caracteres.",
   "text: The password is too short. It needs at least {count} characters.": "A senha é curta demais. Precisa de pelo menos {count} caracteres.",
@@ -407,6 +410,7 @@
   "text: This page is out of date. Please reload it.": "Esta página está desatualizada. Recarregue.",
   "text: This site has no room to save that. Please try again later.": "O site está sem espaço para salvar. Tente mais tarde.",
   "text: Those details don't match an account.": "Usuário ou senha não conferem.",
+  "text: Together they'd be too heavy. A bale can't be over 2,000 kg.": "Juntos, ficariam pesados demais. Um fardo não pode passar de 2.000 kg.",
   "text: Try again": "Tentar de novo",
   "text: Use theirs": "Usar o da outra pessoa",
   "text: Waiting for the server. Please keep this page open.": "Esperando o servidor. Deixe a página aberta.",
