@@ -5,7 +5,7 @@ import calls { Seen }
 import server/scenarios { day, kill, move_clock, start, TestClient }
 import ../share/amounts { Kilos, Price, Reais, Weight }
 import ./account { signed_in }
-import ./bales { Heap, Listed, Weighing }
+import ./bales { Heap, Listed, Pair, Weighing }
 import ./buyers { add_buyer }
 import ./cooperative { Cooperative }
 import ./grades { PricedGrade }
@@ -41,6 +41,7 @@ type Action =
   | record(pile: Of3, unticked: Of3?, weight: Tenths)
   | correct(bale: Of3, weight: Tenths)
   | delete(bale: Of3)
+  | join(bale: Of4, into: Of4)
   | sell(buyer: Of2, Bool, Bool, Bool)
   | cancel(sale: Of2)
   // The coordinator does the rest, from a fresh screen.
@@ -57,7 +58,14 @@ type Steps = List<Step> where it.size <= 12
 // ## The model
 
 // Everything goes by its name.
-data Bale { items: List<Text>, tenths: Int, is_in_stock: Bool = true }
+data Bale {
+  items: List<Text>,
+  tenths: Int,
+  pile: Int,
+  is_in_stock: Bool = true,
+  joined_into: Int? = none,
+}
+
 data Sold { number: Int, items: List<Text>, grade: Text, tenths: Int, price: Int }
 data Sale { buyer: Text, bales: List<Sold>, is_cancelled: Bool = false }
 
@@ -112,6 +120,11 @@ fn Model.if_sold(self, number: Int, buyer: Str) -> Sold? {
     tenths: bale.tenths,
     price: try @prices.get((buyer, grade)),
   }
+}
+
+// The other bales in stock from the same pile.
+fn Model.choices(self, number: Int) -> List<Int> {
+  @stock().filter(other => other != number and @bales[other - 1].pile == @bales[number - 1].pile)
 }
 
 // The pile's items, and those that have just left it.
@@ -184,7 +197,9 @@ fn take_step(edit model: Model, world: World, member: TestClient, step: Step, sh
       seen = Seen.of(world.heap(shown, nth + 1))
       call =
         Server.bales.record(seen, left_out.map(item => coop.item(item)), "{Kilos.units(tenths)}")
-      if is_accepted(member, call, is_allowed) { model.bales.push(Bale { items: held, tenths }) }
+      if is_accepted(member, call, is_allowed) {
+        model.bales.push(Bale { items: held, tenths, pile: nth + 1 })
+      }
     }
     :correct(nth, tenths) => {
       was = shown.bales.get(nth)?.tenths else return
@@ -199,6 +214,25 @@ fn take_step(edit model: Model, world: World, member: TestClient, step: Step, sh
       call = Server.bales.delete(Seen.of(Weighing { number: nth + 1, weight: weight_of(was) }))
       if is_accepted(member, call, may_sell and model.in_stock(nth + 1)?.tenths == was) {
         model.bales[nth].is_in_stock = false
+      }
+    }
+    :join(nth, into) => {
+      (other, kept) = (shown.bales.get(nth) else return, shown.bales.get(into) else return)
+      is_allowed = may_sell
+        and model.in_stock(into + 1)?.tenths == kept.tenths
+        and model.in_stock(nth + 1)?.tenths == other.tenths
+        and model.choices(into + 1).has(nth + 1)
+        and other.items.all(item => kept.items.has(item))
+        and kept.tenths + other.tenths <= 20_000
+      seen = Seen.of(Pair {
+        kept: Weighing { number: into + 1, weight: weight_of(kept.tenths) },
+        other: Weighing { number: nth + 1, weight: weight_of(other.tenths) },
+      })
+
+      if is_accepted(member, Server.bales.join(seen), is_allowed) {
+        model.bales[into].tenths += other.tenths
+        model.bales[nth].is_in_stock = false
+        model.bales[nth].joined_into = into + 1
       }
     }
     :sell(nth, a, b, c) => {
@@ -278,6 +312,11 @@ fn compare_stock(world: World, model: Model) {
 
     expect page.offers.map(it => (it.quote?.worth.units else -1, it.buyer.name))
       == offered.sorted_by(((money, buyer)) => (-money, buyer))
+  }
+
+  for i, bale in model.bales {
+    into = bale.joined_into else continue
+    expect boss.send(Server.stock.one(i + 1)) fails e and e.message.ends_with("into bale {into}.")
   }
 
   for buyer in buyer_names {
@@ -379,5 +418,27 @@ test "the same holds for each pair of changes, whether or not the second's scree
   run([
     Step { role: :coordinator, action: actions[each(0..9)] },
     Step { role: :coordinator, action: actions[each(0..9)], age: each(0, 1) },
+  ])
+}
+
+test "and for a join before or after another change" {
+  set_time_limit(5m)
+  actions: List<Action> = [
+    :join(3, 1),
+    :join(1, 3),
+    :join(2, 1),
+    :correct(1, 19_994),
+    :delete(1),
+    :sell(1, false, true, false),
+    :cancel(0),
+  ]
+  (join, other) = (actions[each(0..3)], actions[each(0..7)])
+  (first, second) = each((join, other), (other, join))
+  run([
+    // The caps move to the second pile, so bale 4 holds more than bales 2 and 3 do.
+    Step { action: :grade(0, 0, 1) },
+    Step { action: :record(1, none, 7) },
+    Step { role: :coordinator, action: first },
+    Step { role: :coordinator, action: second, age: each(0, 1) },
   ])
 }
