@@ -105,6 +105,20 @@ export mutation delete(edit db: State, edit tx: Tx, seen: Seen<Weighing>) {
   db.bales.put(seen.value.number, Bale { ..bale, standing: :deleted })
 }
 
+// `extra_items` has the names of any items that stop it being joined.
+pub data Candidate { bale: Weighing, extra_items: List<Text> }
+
+// The other bales in stock from a bale's pile, in the order of their numbers.
+export query candidates(user: User, db: State, number: Int) -> List<Candidate> {
+  access.permit(user.role, :sell)
+  kept = in_stock(db, number)
+  others = db.stock().filter(((other, bale)) => other != number and bale.pile == kept.pile)
+  others.map(((other, bale)) => Candidate {
+    bale: Weighing { number: other, weight: bale.weight },
+    extra_items: items.names(db, extra_items(kept, bale)),
+  })
+}
+
 // `kept` keeps its number, and `other` is pressed into it.
 pub data Pair { kept: Weighing, other: Weighing }
 
@@ -150,8 +164,8 @@ pub fn in_stock(db: State, number: Int) -> Bale {
     :in_stock => bale
     :sold(_) => fail calls.not_found("That bale has been sold.")
     :deleted => fail calls.not_found("That bale has been deleted.")
-    :joined(into) =>
-      fail calls.not_found(`That bale was joined into bale {number}.`).with_value("number", "{into}")
+    :joined(into) => fail calls.not_found(`That bale was joined into bale {number}.`)
+      .with_value("number", "{into}")
   }
 }
 

@@ -1,9 +1,9 @@
 // Joining two bales into one.
 import calls { Seen }
 import tasks
-import server/scenarios { TestClient, day, kill, move_clock, start }
-import ./account { signed_in }
-import ./bales { Pair, Weighing, add_bale, seen_bale, seen_heap, stock_of }
+import test_tabs { BrowserTab, css }
+import server/scenarios { TestClient, day, kill, move_clock, start, wait }
+import ./bales { Pair, Weighing, add_bale, seen_bale, stock_of }
 import ./cooperative { Cooperative }
 import ./ledger { months_of }
 import ./main { play }
@@ -206,5 +206,138 @@ test "a cancelled sale stays as it was, and a joined bale returns to stock as on
     boss.send(Server.sales.cancel(2))
     expect boss.send(Server.sales.cancel(1)) fails e and e.kind is :invalid
     expect weights(boss) == "1: 140.8, 3: 20.0 = 160.8"
+  })
+}
+
+// ## Through the page
+
+fn start_join(member: TestClient, into: Int) -> BrowserTab {
+  tab = member.open_tab("/stock/bales/{into}")
+  tab.click("Join another bale")
+  tab
+}
+
+fn choices(tab: BrowserTab) -> List<Text> { tab.texts(css(".candidates li")) }
+
+test "a seller sees the sum and the number, and joins once, whatever the network does"
+    with test_tabs {
+  play(() => {
+    (_, bia) = (small_bales(), seller("bia"))
+    tab = start_join(bia, 1)
+    expect choices(tab) == ["Bale 2 · 40.5 kg"]
+    tab.click("Bale 2 · 40.5 kg")
+    expect tab.texts(css(".outcome li"))
+      == ["Bale 1 100.3 kg", "Bale 2 40.5 kg", "Together 140.8 kg"]
+    expect tab.is_visible("Write 1 on the bale.") and in_stock(bia) == [1, 2, 3]
+    tab.set_network(each(:ok, :lost_reply(1), :lost_request(1)))
+    tab.click("Join the bales")
+    wait(30s)
+    expect tab.count(css("dialog")) == 0 and tab.texts(css(".weight")) == ["140.8 kg"]
+    expect tab.texts(css(".offers li")) == [
+      "Plásticos Aurora Clear PET · R$3.15/kg R$443.52",
+      "Recicla Vale PET · R$2.10/kg R$295.68",
+    ]
+
+    tab.visit("/stock")
+    expect tab.texts(css(".total")) == ["2 bales, 160.8 kg in all"]
+  })
+}
+
+test "the choices go by number, and a seller can go back and pick another" with test_tabs {
+  play(() => {
+    boss = small_bales().boss
+    _ = add_bale(boss, 1, "9.2")
+    tab = start_join(boss, 2)
+    expect choices(tab) == ["Bale 1 · 100.3 kg", "Bale 4 · 9.2 kg"]
+    tab.click("Bale 4 · 9.2 kg")
+    tab.click("Back")
+    tab.click("Bale 1 · 100.3 kg")
+    expect tab.is_visible("Write 2 on the bale.")
+    expect tab.is_visible("Bale 1 leaves the stock, and this can't be undone.")
+    tab.click("Join the bales")
+    tab.click("Join another bale")
+    expect choices(tab) == ["Bale 4 · 9.2 kg"]
+    tab.click("Cancel")
+    expect weights(boss) == "2: 140.8, 3: 20.0, 4: 9.2 = 170.0"
+  })
+}
+
+test "the screen says when there's no bale to join, or why one can't be picked" with test_tabs {
+  play(() => {
+    coop = small_bales()
+    bale_with_trays(coop)
+    expect start_join(coop.boss, 3)
+      .is_visible("There's no other bale in stock from this pile to join.")
+    tab = start_join(coop.boss, 1)
+    expect choices(tab) == [
+      "Bale 2 · 40.5 kg",
+      "Bale 4 · 9.2 kg Can't be joined into this one, since it also holds Cake trays.",
+    ]
+    expect tab.is_disabled("Bale 4 · 9.2 kg")
+    expect start_join(coop.boss, 4).is_enabled("Bale 1 · 100.3 kg")
+  })
+}
+
+test "a seller is told that a join is too heavy" with test_tabs {
+  play(() => {
+    boss = small_bales().boss
+    boss.send(Server.bales.correct(seen_bale(boss, 1), "1959.6"))
+    tab = start_join(boss, 1)
+    tab.click("Bale 2 · 40.5 kg")
+    tab.click("Join the bales")
+    expect tab.texts(css("[role=alert]")).filter(it => not it.is_empty())
+      == ["Nothing was joined. Together they'd be too heavy. A bale can't be over 2,000 kg."]
+    expect tab.is_disabled("Join the bales")
+  })
+}
+
+table explanation(how: Meddling) -> Str {
+  :correct_kept or :correct_other => "Nothing was joined. The weight of one of those bales has changed."
+  :delete_other                   => "Nothing was joined. That bale has been deleted."
+  :sell_kept                      => "That bale has been sold."
+  :join_the_other_way             => "That bale was joined into bale 2."
+}
+
+test "a seller is told of any such change, whether or not their page has heard of it"
+    with test_tabs {
+  set_time_limit(2m)
+  play(() => {
+    (coop, bia, how) = (small_bales(), seller("bia"), Meddling.all[each(0..5)])
+    tab = start_join(bia, 1)
+    tab.click("Bale 2 · 40.5 kg")
+    meddle(coop, how)
+    (before, delay) = (weights(bia), each(0s, 5s))
+    wait(delay)
+
+    // A page that hears that its own bale has gone says so at once, in place of the screen.
+    if delay == 0s or in_stock(bia).has(1) { tab.click("Join the bales") }
+    wait(2s)
+    expect tab.is_visible(explanation(how)) and not tab.is_visible("Write 1 on the bale.")
+    expect weights(bia) == before
+  })
+}
+
+test "a seller who has been refused picks afresh, and joins the new weights" with test_tabs {
+  play(() => {
+    (coop, bia) = (small_bales(), seller("bia"))
+    tab = start_join(bia, 1)
+    tab.click("Bale 2 · 40.5 kg")
+    for how in [Meddling.correct_kept, :correct_other] { meddle(coop, how) }
+    tab.click("Join the bales")
+    wait(2s)
+    tab.click("Bale 2 · 41 kg")
+    expect tab.texts(css(".outcome li")) == ["Bale 1 99 kg", "Bale 2 41 kg", "Together 140 kg"]
+    tab.click("Join the bales")
+    expect weights(bia) == "1: 140.0, 3: 20.0 = 160.0"
+  })
+}
+
+test "a sorter isn't offered a join, but can read where a bale went" with test_tabs {
+  play(() => {
+    join(small_bales().boss, 2, 1)
+    tab = sorter("ana").open_tab("/stock/bales/1")
+    expect tab.is_visible("140.8 kg") and not tab.is_visible("Join another bale")
+    tab.visit("/stock/bales/2")
+    expect tab.is_visible("That bale was joined into bale 1.")
   })
 }

@@ -4,6 +4,8 @@ import ./main { play, screens }
 import ./people { coordinator, sorter }
 import ./example
 import ./items
+import ./bales
+import ./joining
 import ./offers
 
 with scenarios, test_tabs
@@ -79,6 +81,25 @@ test "a bale is recorded, priced and sold in Portuguese, with decimal commas" {
     expect tab.texts(css(".month")) == ["março de 2027 1.200,5 kg · R$ 9.003,75"]
     tab.visit("/stock/bales/4")
     expect tab.is_visible("Esse fardo foi vendido.")
+  })
+}
+
+test "bales are joined on a phone in Portuguese" {
+  play(() => {
+    boss = joining.small_bales().boss
+    _ = bales.add_bale(boss, 1, "1900")
+    tab = boss.open_tab("/stock/bales/1?lang=pt-BR")
+    tab.resize(360, 640)
+    tab.click("Juntar outro fardo")
+    tab.click("Fardo 4 · 1.900 kg")
+    tab.click("Juntar os fardos")
+    expect tab.has_text(css("dialog .alert"), "Nada foi juntado. Juntos, ficariam pesados demais.")
+    tab.click("Fardo 2 · 40,5 kg")
+    expect tab.is_visible("140,8 kg") and tab.is_visible("Escreva 1 no fardo.")
+    expect not tab.overflows_horizontally(css("dialog"))
+    tab.click("Juntar os fardos")
+    tab.visit("/stock/bales/2")
+    expect tab.is_visible("Esse fardo foi juntado ao fardo 1.")
   })
 }
 

@@ -302,6 +302,13 @@ fn compare_stock(world: World, model: Model) {
     (bale, page) = (model.bales[entry.number - 1], boss.send(Server.stock.one(entry.number)))
     expect entry.items == bale.items and entry.weight.units == bale.tenths
     expect entry.best == page.offers.first()
+    candidates = boss.send(Server.bales.candidates(entry.number))
+    expect candidates.map(it => (it.bale.number, it.bale.weight.units, it.extra_items))
+      == model.choices(entry.number).map(number => {
+        other = model.bales[number - 1]
+        (number, other.tenths, other.items.filter(item => not bale.items.has(item)))
+      })
+
     expect page.refusals.map(it => (it.buyer.name, it.reason))
       == buyer_names.filter_map(buyer => model.reason(bale, buyer).map(why => (buyer, why)))
 

@@ -54,6 +54,7 @@
   "site/src/bale_screen.Say.delete: Delete": "Excluir",
   "site/src/bale_screen.Say.delete_bale: Delete bale": "Excluir fardo",
   "site/src/bale_screen.Say.delete_detail: Its number won't be used again, and this can't be undone.": "O número dele não será usado de novo, e não dá para desfazer.",
+  "site/src/bale_screen.Say.join: Join another bale": "Juntar outro fardo",
   "site/src/bale_screen.Say.nobody: No buyer puts all of it in one grade.": "Nenhum comprador põe tudo numa categoria só.",
   "site/src/bale_screen.Say.not_asked: Hasn't been asked about {items}.": "Falta perguntar sobre {items}.",
   "site/src/bale_screen.Say.not_bought: Doesn't buy {items}.": "Não compra {items}.",
@@ -139,6 +140,15 @@
   "site/src/items_screen.Say.no_pile: None": "Nenhum",
   "site/src/items_screen.Say.pile: Pile": "Monte",
   "site/src/items_screen.Say.title: Items": "Itens",
+  "site/src/join_dialog.Say.cancel: Cancel": "Cancelar",
+  "site/src/join_dialog.Say.changed: The weight of one of those bales has changed.": "O peso de um desses fardos mudou.",
+  "site/src/join_dialog.Say.confirm: Join the bales": "Juntar os fardos",
+  "site/src/join_dialog.Say.empty: There's no other bale in stock from this pile to join.": "Não há outro fardo deste monte no estoque para juntar.",
+  "site/src/join_dialog.Say.for_good: Bale {number} leaves the stock, and this can't be undone.": "O fardo {number} sai do estoque, e não dá para desfazer.",
+  "site/src/join_dialog.Say.holds_more: Can't be joined into this one, since it also holds {items}.": "Não dá para juntar a este, porque também tem {items}.",
+  "site/src/join_dialog.Say.not_joined: Nothing was joined. {reason}": "Nada foi juntado. {reason}",
+  "site/src/join_dialog.Say.title: Join another bale into bale {number}": "Juntar outro fardo ao fardo {number}",
+  "site/src/join_dialog.Say.together: Together": "Juntos",
   "site/src/layout.Say.account: Your account": "Sua conta",
   "site/src/layout.Say.app_name: How Many Piles": "Quantos Montes",
   "site/src/layout.Say.buyers: Buyers": "Compradores",

@@ -12,6 +12,7 @@ import ../../src/offers { Offer, Reason, Refusal }
 import ../../src/stock
 import ./bale_form { WeightField }
 import ./figures
+import ./join_dialog { JoinDialog }
 import ./layout { SaveOrCancel, Shell }
 import ./pile_card { ItemTiles }
 import ./stock_screen { bale_name, worth_text }
@@ -21,6 +22,7 @@ table Say                                   | text: Literal? {
   write(number: Text)                       | `Write {number} on the bale.`
   correct                                   | `Correct the weight`
   weight_now(weight: Text)                  | `Now: {weight}`
+  join                                      | `Join another bale`
   delete                                    | `Delete`
   ask_delete(number: Text)                  | `Delete bale {number}?`
   delete_detail                             | `Its number won't be used again, and this can't be undone.`
@@ -65,10 +67,14 @@ view BaleScreen(number: Int, is_new: Bool = false) at "/stock/bales/{number}" in
 view BaleButtons(weighing: Weighing) {
   live decision = calls.deciding_on(weighing)
   var is_correcting = false
+  var is_joining = false
 
   <div class="row">
     <button class="ghost" on.click={@is_correcting = true}>
       <Icon name={icons.pencil}/>{say(:correct)}
+    </button>
+    <button class="ghost" on.click={@is_joining = true}>
+      <Icon name={icons.merge}/>{say(:join)}
     </button>
     <button
       class="ghost"
@@ -90,6 +96,9 @@ view BaleButtons(weighing: Weighing) {
   </div>
   if @is_correcting {
     <WeightDialog weighing={weighing} on.close={@is_correcting = false}/>
+  }
+  if @is_joining {
+    <JoinDialog kept={weighing} on.close={@is_joining = false}/>
   }
 }
 
