@@ -128,6 +128,25 @@ test "a seller types a price, and every member sees it" with test_tabs {
   })
 }
 
+test "on a phone, one tap shows all of a buyer's grades and prices" with test_tabs {
+  play(() => {
+    vale = priced_example().buyer("Recicla Vale")
+    (language, label) = each(("en", "Prices"), ("pt-BR", "Preços"))
+    tab = seller("bia").open_tab("/buyers/{vale}?lang={language}")
+    tab.resize(360, 640)
+    (top, bottom) =
+      (tab.bounding_box(css(".shell > header")), tab.bounding_box(css(".shell > header nav")))
+    button = tab.bounding_box(label)
+    expect top.y + top.height <= button.y and button.y + button.height <= bottom.y
+
+    tab.click(label)
+    wait(2s)
+    rows = tab.bounding_boxes(css(".grades :is(h2, li)"))
+    expect rows.size == 7 and tab.count(css(".grades .price")) == 6
+    expect rows.all(row => top.y + top.height <= row.y and row.y + row.height <= bottom.y)
+  })
+}
+
 test "a seller is stopped once, and shown the price that another has set meanwhile" with test_tabs {
   play(() => {
     coop = priced_example()

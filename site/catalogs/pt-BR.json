@@ -71,6 +71,7 @@
   "site/src/buyer_form.Say.private: Sorters don't see the phone number or the notes.": "O pessoal da triagem não vê o telefone nem as anotações.",
   "site/src/buyer_screen.Say.ask_remove: Remove {name}?": "Remover {name}?",
   "site/src/buyer_screen.Say.change: Edit": "Editar",
+  "site/src/buyer_screen.Say.prices: Prices": "Preços",
   "site/src/buyer_screen.Say.remove: Remove": "Remover",
   "site/src/buyer_screen.Say.remove_buyer: Remove buyer": "Remover comprador",
   "site/src/buyer_screen.Say.remove_detail: Their grades and prices will be removed too, and this can't be undone.": "As categorias e os preços dele também serão removidos, e não dá para desfazer.",

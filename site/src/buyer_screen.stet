@@ -14,6 +14,7 @@ import ./layout { Shell }
 import ./sheet_table { SheetTable }
 
 table Say                | text: Literal? {
+  prices                 | `Prices`
   change                 | `Edit`
   remove                 | `Remove`
   ask_remove(name: Text) | `Remove {name}?`
@@ -32,6 +33,9 @@ view BuyerScreen(id: Text) at "/buyers/{id}" in Shell {
   <title>{@page.buyer.name}</title>
   <header>
     <h1>{@page.buyer.name}</h1>
+    <button class="to-prices" on.click={grade_list.go_to()}>
+      <Icon name={icons.banknote}/>{say(:prices)}
+    </button>
     if @page.details is some(details) {
       <BuyerButtons dossier={dossier_of(@sheet, @price_list)} details={details}/>
     }

@@ -31,8 +31,14 @@ table Say                | text: Literal? {
 
 Say is translated
 
+// On a narrow screen the list is below all of the buyer's items.
+pub fn go_to() {
+  Window.focus("grades")
+  Window.scroll_to("grades")
+}
+
 pub view GradeList(sheet: Sheet, price_list: Map<Text, Price>, may_change: Bool) {
-  <section class="card stack grades">
+  <section id="grades" class="card stack grades" tabindex="-1">
     <h2>{say(:title)}</h2>
     if sheet.grades.is_empty() { <p class="muted">{say(:empty)}</p> }
     <ul class="list">
@@ -76,8 +82,10 @@ view GradeRow(buyer_id: Text, grade: PricedGrade, count: Int, may_change: Bool) 
     } else {
       <div>
         {grade.name}
-        <small>{say(:items(count))}</small>
-        <p class="price" class.muted={grade.price is none}>{price_text(grade)}</p>
+        <div class="facts">
+          <small>{say(:items(count))}</small>
+          <p class="price" class.muted={grade.price is none}>{price_text(grade)}</p>
+        </div>
       </div>
       if may_change and count == 0 {
         <button

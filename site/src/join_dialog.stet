@@ -57,7 +57,9 @@ pub view JoinDialog(kept: Weighing, on.close) {
   <dialog.Dialog aria-label={title} on.close={on.close()}>
     <form tabindex="-1" on.submit={await join()}>
       <h2>{title}</h2>
-      if @reason is some(why) { <p class="alert warning" role="alert">{say(:not_joined(why))}</p> }
+      if @reason is some(why) {
+        <p class="alert warning" role="alert">{say(:not_joined(why))}</p>
+      }
       if @picked is some(pair) {
         <Outcome pair={pair}/>
       } else if @candidates is some(all) {
