@@ -6,6 +6,7 @@ import ../share/descriptions { Shape, Tint }
 import ./access
 import ./items { Item }
 import ./places
+import ./roles { Role }
 import ./state { Bale, State }
 
 // An item as the list shows it. So a new hint or photo doesn't put the list out of date.
@@ -110,6 +111,19 @@ pub data Candidate { bale: Weighing, extra_items: List<Text> }
 
 // The other bales in stock from a bale's pile, in the order of their numbers.
 export query candidates(user: User, db: State, number: Int) -> List<Candidate> {
+  claim if succeeds {
+    every other: Int {
+      (any it in result { it.bale.number == other })
+        == (other != number
+          and db.bales.row(other)?.standing == :in_stock
+          and db.bales.row(other)?.pile == db.bales.row(number)?.pile)
+    }
+  }
+
+  claim if succeeds {
+    every it in result { db.bales.row(it.bale.number)?.weight == it.bale.weight }
+  }
+
   access.permit(user.role, :sell)
   kept = in_stock(db, number)
   others = db.stock().filter(((other, bale)) => other != number and bale.pile == kept.pile)
@@ -123,6 +137,15 @@ export query candidates(user: User, db: State, number: Int) -> List<Candidate> {
 pub data Pair { kept: Weighing, other: Weighing }
 
 export mutation join(edit db: State, edit tx: Tx, seen: Seen<Pair>) {
+  spec pair = seen.value
+  claim succeeds == (old tx.role >= Role.seller.rank() and can_be_joined(old db, pair))
+  claim if succeeds { are_joined(old db, db, pair.kept.number, pair.other.number) }
+  claim every number: Int {
+    number == pair.kept.number
+      or number == pair.other.number
+      or db.bales.row(number) == old db.bales.row(number)
+  }
+
   access.permit(tx.role, :sell)
   (into, from) = (seen.value.kept.number, seen.value.other.number)
   (kept, other) = (in_stock(db, into), in_stock(db, from))
@@ -188,6 +211,31 @@ spec fn is_true(db: State, shown: Heap, now: Moment) -> Bool {
           and db.departures.row((shown.pile, id)) is some(at)
           and now - at <= 168h)
     })
+}
+
+// They're two bales in stock from one pile, which weigh what was shown, and 2,000 kg at most
+// together. The one that's kept has all of the other's items.
+spec fn can_be_joined(db: State, pair: Pair) -> Bool {
+  pair.kept.number != pair.other.number
+    and db.bales.row(pair.kept.number) is some(kept)
+    and db.bales.row(pair.other.number) is some(other)
+    and kept.standing is :in_stock
+    and other.standing is :in_stock
+    and kept.pile == other.pile
+    and kept.weight == pair.kept.weight
+    and other.weight == pair.other.weight
+    and kept.weight.units + other.weight.units <= 20_000
+    and (every id in other.item_ids { kept.item_ids.has(id) })
+}
+
+// One has both weights, and the other says where it went. Nothing else about either has changed.
+spec fn are_joined(before: State, after: State, into: Int, from: Int) -> Bool {
+  before.bales.row(into) is some(kept)
+    and before.bales.row(from) is some(other)
+    and after.bales.row(into) is some(joined)
+    and joined.weight.units == kept.weight.units + other.weight.units
+    and joined == Bale { ..kept, weight: joined.weight }
+    and after.bales.row(from) == Bale { ..other, standing: :joined(into) }
 }
 
 spec fn has(list: [Listed], id: Text) -> Bool {
