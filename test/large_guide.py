@@ -68,6 +68,17 @@ def expected_piles(sheets):
     return {frozenset(pile) for pile in piles.values()}
 
 
+def check_join(heap, total):
+    """Tops up the lightest bale to 2,000 kg, with all the rest of the stock to pick from."""
+    number = call("bales/record", seen=heap, unticked=[], weight="99,9")
+    choices = [it["bale"] for it in timed("bales/candidates", number=number)]
+    assert [it["number"] for it in choices] == list(range(1, BALES + 1))
+    timed("bales/join", seen={"kept": {"number": number, "weight": 99.9}, "other": choices[-1]})
+    stock = call("stock/list")
+    assert stock["weight"] == total + Decimal("99.9") and len(stock["entries"]) == BALES
+    assert stock["entries"][-1]["weight"] == 2000
+
+
 def check_sales(pile, buyer_id, sheets, spare_item_id):
     """Fills the stock with bales of one pile, and sells them all at once at the highest price."""
     for grade in call("gradings/sheet", buyer_id=buyer_id)["grades"]:
@@ -93,6 +104,8 @@ def check_sales(pile, buyer_id, sheets, spare_item_id):
     assert len(timed("ledger/one", number=number)["lines"]) == BALES
     timed("sales/cancel", number=number)
     assert len(call("stock/list")["entries"]) == BALES
+
+    check_join(heap, sum(weights))
 
     found = call("lookup/item", id=spare_item_id)
     verdicts = {it["buyer"]["id"]: it["verdict"] for it in found["opinions"] if it["verdict"] != "missing"}
