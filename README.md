@@ -2,7 +2,7 @@
 
 A sorting guide for a waste pickers' cooperative. Members list the items that they find, those who deal with buyers record each buyer's grade for them, and the coordinator ticks this month's buyers. The app works out the fewest piles that suit all of those buyers. A sorter looks up an item to see its pile, and which buyer is the reason that it's kept from each of the others.
 
-What's sorted is then baled. Any member records a bale, and the stock shows who still takes each one, and who pays most. Sellers keep the prices and make the sales, and every member sees what each month came to.
+What's sorted is then baled. Any member records a bale, and the stock shows who still takes each one, and who pays most. Sellers keep the prices, join small bales and make the sales, and every member sees what each month came to.
 
 It's made for phones, in Brazilian Portuguese and English, with a picture of each item and signs to print. Nobody needs an email address. NOTES.md has the rules.
 
@@ -54,18 +54,20 @@ It's proved that recording a grade saves what was picked, for just those items, 
 
 **Proved about bales and sales, for every mutation** (src/state.stet). These are also checked on every change:
 - A bale is only sold from stock, to a buyer who at that moment puts everything in it in one grade. The sale has the bale's own items and weight, that grade's price, and their worth, rounded to the centavo with halves up.
-- Every bale is in stock, in just one uncancelled sale, or deleted. Only one in stock can be corrected or deleted, and a deleted one never comes back.
+- Every bale is in stock, in just one uncancelled sale, deleted, or joined into another. Only one in stock can be corrected, deleted or joined, and one that was deleted or joined into another is never in stock or sold again.
+- Joining never changes the total weight in stock. A bale is only joined into one that's in stock, is from the same pile, and has all its items.
 - A bale's items never change, and its number never goes to another bale. The items of a bale in stock all exist.
 - A sale never changes and is never removed, except that a coordinator can cancel it, once.
-- A sorter can't change a price, a bale or a sale. They can only add a bale to the stock.
+- A sorter can't change a price, a bale or a sale, so they can't join bales. They can only add a bale to the stock.
 
 **Proved about today's exports,** which doesn't cover one that's added later:
 - A bale is only recorded if the request's list has just the pile's items, and just those others that left it in the last seven days and still exist. It holds all of those, apart from the leavers that were unticked (src/bales.stet).
 - The stock lists just the bales in stock, with their weights. A bale's screen has an offer from just those buyers who put all of it in one grade, with the right grade, price and worth. The highest worth comes first, and those with no price last (src/stock.stet).
 - A sale is of just the bales that its request sent back, with the same weights, grades and prices (src/sales.stet).
+- A join is accepted exactly when a seller or a coordinator asks, the two are different bales in stock from one pile, they weigh what the request sent back and 2,000 kg at most together, and the kept one has all of the other's items. The kept one then has both weights, the other is marked as joined into it, and nothing else about any bale changes. The bales to pick from are just the others in stock from that pile, with their weights (src/bales.stet).
 - Setting a price, or removing a grade or a buyer, only overwrites a price that the request sent back. So does correcting or deleting a bale, for its weight.
 
-Reading a typed weight or price, that bale numbers count up from 1, the order of ties, a buyer's reason for not taking a bale, the best offer in the stock list, the preview's count of bales, the names and the date that a sale copies, and every total are only tested. src/trading_model.tests compares the server with a plain model of bales, prices and sales, from screens that may be out of date.
+Reading a typed weight or price, that bale numbers count up from 1, the order of ties, a buyer's reason for not taking a bale, the best offer in the stock list, the preview's count of bales, the order of the bales to join and the items that rule one out, the wording of a refusal, such as where a joined bale went, the names and the date that a sale copies, and every total that's shown are only tested. src/trading_model.tests compares the server with a plain model of bales, joins, prices and sales, from screens that may be out of date.
 
 **A buyer's phone number and notes** are proved never to be opened for a sorter. One function can open them, and only two exports can reach it, each with its caller's own role. That no reply gives them away in some other way is tested.
 
@@ -78,6 +80,7 @@ The page uses Stet's look, data_table, menus, dialog, toasts, uploads, avatar an
 - **combobox,** for the search. Each result shows its pile's number in large type, and the results stay on the screen.
 - **data_table's grid,** for grades. It's made for a keyboard, and these are picked on a phone.
 - **data_table,** for the list of sales, a bale's offers and a sale's totals. Each row is a name and its figures, in an order that the rules fix. A group's subtotal would also follow the search, and a month's total mustn't. The stock, the bales to sell and a sale's bales do use it.
+- **data_table or combobox,** for the bales to join. They're a few buttons in a dialog, in the order of their numbers, with nothing to sort or type.
 - **data_table's search and filters,** for the bales to sell. They drop the ticks of the rows that they hide.
 - **icons,** for the items' pictures, which need a shape that can be filled with the item's color.
 
@@ -89,5 +92,7 @@ Stet's pages are experimental. For a hosting service, run `stet release --verify
 - ADMIN_EMAIL and ADMIN_PASSWORD add a coordinator. If no coordinator can sign in, a new ADMIN_EMAIL adds another.
 
 A release won't start on data in which two names count as the same (NOTES.md). It changes nothing and logs their ids, so rename one in the release before.
+
+Once a bale has been joined, a release from before joining won't start on that data.
 
 A coordinator hands out the codes for choosing a password, so could sign in as someone else, even another coordinator. Coordinators can also demote or disable each other.
