@@ -19,15 +19,17 @@ Start reading at src/sorting.stet, which makes the piles, and src/offers.stet, w
 
 ## What's proved, and what's only tested
 
-The proofs are about the server. They take Stet's store and its sign-in on trust, and what they say of a reply holds if the call doesn't panic. They stop at what an export is given and returns, so all that the page shows or sends is only tested.
+The proofs are about the server, so all that the page shows or sends is only tested. They take Stet's store and its sign-in on trust, and what they say of a reply holds if the call doesn't panic. Most say what a change may do, and not that a fair request is accepted.
+
+Below, an export is a request that the server answers, and a mutation is one that changes the data.
 
 **Proved about the piles,** for any saved grades and any list of buyers (src/sorting.stet):
 - An item is in a pile exactly when there's at least one buyer, and all of them have answered for it. Two such items share a pile exactly when every buyer grades them alike.
-- No pile mixes things that one of the buyers grades differently, and no other way of sorting that suits them all can put together what these piles keep apart.
+- No pile mixes things that one of the buyers grades differently, and no way of sorting that suits them all has fewer piles.
 
 **Proved about what members are sent:**
 - The guide has those piles for this month's buyers. Every item is in just one pile, or else set aside. Each pile says what each of those buyers takes it as, and that's true of every item in it (src/piles.stet).
-- Looking up an item gives its pile, if it has one, and then every other pile. The buyers who are named as the reason for a separation are just those of this month's who grade the two differently. There's always at least one, and their grades are quoted rightly (src/lookup.stet).
+- Looking up an item that has a pile gives that pile, and why it's kept from each of the others. The buyers who are named as the reason are just those of this month's who grade the two differently. There's always at least one, and their grades are quoted rightly (src/lookup.stet).
 - The list to ask has each of this month's buyers who has something left to grade, with just the items that they haven't graded (src/questions.stet).
 - The table of items, a buyer's sheet and an item's screen give the grades that are saved. The table, the guide and an item's screen give it the same pile number.
 
@@ -36,44 +38,58 @@ The coordinator's preview, the counts of what's left to ask, the marks on items 
 **Proved for every mutation,** including any that's added later (src/state.stet). These are also checked on every change:
 - Only a coordinator changes the chosen buyers, or renames one of them.
 - A sorter can't change a buyer, a buyer's grades, or the grade that an item is in.
-- A sorter can only edit or remove an item that they added, and only until it's graded. Nobody can put an item in someone else's name.
+- A sorter can only edit or remove an item that they added, and only while no buyer's answer is recorded for it. If all its answers are taken back, they can again. Nobody can put an item in someone else's name.
 - A sorter can't add items that would leave them with more than 200 that have no answer. Counting those is only tested.
 - A new or changed name of an item, a buyer, a grade or a member is readable. That this means a letter or a digit that can be seen is only tested.
 - A sorter can't change a pile's saved number, or end a number's rest. The compiler stops any mutation from writing either by itself.
-- Every chosen buyer exists, and every recorded grade is one of that buyer's own, for an item that exists. A new release won't start on data where that's false. So looking up the name of an item's grade never panics.
+- Every chosen buyer exists, and every recorded grade is one of that buyer's own, for an item that exists. A new release won't start on data where that's false.
 
-The compiler also refuses any use of `members.allowed_by_app`, so changing a member's role takes a coordinator's permission.
+The compiler also makes sure that changing a member's role takes a coordinator's permission.
 
-It's also proved that a seller's or a coordinator's change leaves each pile's number saved, that members are then sent those numbers, and that a sorter's change keeps it so (src/places.stet). That isn't checked when a release starts. Which pile keeps a number when the grades or the buyers change is only tested.
+**Proved about the piles' numbers** (src/places.stet):
+- Every change leaves each pile's number saved, and members are sent the saved numbers. That isn't checked when a release starts.
+- When an item leaves a pile, that's noted, and the note is kept for seven days.
+- While a number has such a note, a later change can only give it to a pile with an item that has had that number. That may be an item which was set aside long ago.
 
-**A pile's number rests** (src/places.stet). It's proved that every change notes each item that it takes out of a pile, that the note stays for seven days, and that meanwhile the number only goes to a pile with an item that has had it. That the number is then free again, and that an item which comes back gets it, are only tested. Earlier releases kept no such notes, so a pile that went before the upgrade only holds its number while an item is marked with it or set aside from it.
+Which pile gets a number in the very change that splits, joins or empties its pile is only tested. So is that a number is free again after the seven days, and that an item which comes back gets it. Early releases kept no such notes, so a pile that was gone before the upgrade only holds its number while an item is marked with it or set aside from it.
 
-**An out-of-date screen** can't replace or remove an item's grade, or the choice of buyers, even by removing the item or the buyer. The compiler only lets four exports do so, each with a check from src/overwrites.stet, and lets no other server code call them. So a `Seen` that the server makes up, even by `Seen.from_stand_in`, is of no use. Each of the four is proved to overwrite only if its request sent back the very grades or buyers that are saved. A grade that was changed and changed back counts as unchanged. The example is loaded with no such check, by two methods that panic if there's anything to overwrite. That the page sends back what it showed is only tested, and so is the same protection for a grade's name, or for a buyer's grade that has no items.
+**Proved about out-of-date screens** (src/overwrites.stet):
+- An item's grade, or the choice of buyers, is only replaced or removed if the request sent back the one that's saved. That goes for removing the item or the buyer too. A grade that was changed and changed back counts as unchanged.
+- Only four exports can overwrite those, and no other server code may call them. Loading the example can't overwrite anything.
+- Recording a grade saves what was picked, for just those items. Choosing buyers saves just those who were ticked.
 
-It's proved that recording a grade saves what was picked, for just those items, and that choosing buyers saves just those who were ticked. That a pick for ticked items asks before it loses answers, and counts them rightly, is only tested. The page does that, so a script that calls the server isn't asked.
+The same protection for a grade's name, or for a buyer's grade that has no items, is only tested. So is the question that a pick for ticked items asks before it loses answers. The page asks it, so a script that calls the server isn't asked.
 
-**Proved about bales and sales, for every mutation** (src/state.stet). These are also checked on every change:
+**Proved about bales and sales, for every mutation** (src/state.stet). These are also checked on every change. A bale's items are those that were listed when it was recorded, and that list leaves out any item that had been removed from the guide.
 - A bale is only sold from stock, to a buyer who at that moment puts everything in it in one grade. The sale has the bale's own items and weight, that grade's price, and their worth, rounded to the centavo with halves up.
 - Every bale is in stock, in just one uncancelled sale, deleted, or joined into another. Only one in stock can be corrected, deleted or joined, and one that was deleted or joined into another is never in stock or sold again.
-- Joining never changes the total weight in stock. A bale is only joined into one that's in stock, is from the same pile, and has all its items.
-- A bale's items never change, and its number never goes to another bale. The items of a bale in stock all exist.
+- Joining never changes the total weight in stock. A bale is only joined into one that's in stock, has the same pile number, and has all its items.
+- A bale's record is never removed, and its items never change. The items of a bale in stock all exist.
 - A sale never changes and is never removed, except that a coordinator can cancel it, once.
 - A sorter can't change a price, a bale or a sale, so they can't join bales. They can only add a bale to the stock.
 
 **Proved about today's exports,** which doesn't cover one that's added later:
-- A bale is only recorded if the request's list has just the pile's items, and just those others that left it in the last seven days and still exist. It holds all of those, apart from the leavers that were unticked (src/bales.stet).
+- A new bale gets a number that no bale has had. It holds the pile's items, and any others that left the pile in the last seven days, still exist and weren't unticked. It's only recorded if the request sent back just those two lists (src/bales.stet).
 - The stock lists just the bales in stock, with their weights. A bale's screen has an offer from just those buyers who put all of it in one grade, with the right grade, price and worth. The highest worth comes first, and those with no price last (src/stock.stet).
 - A sale is of just the bales that its request sent back, with the same weights, grades and prices (src/sales.stet).
-- A join is accepted exactly when a seller or a coordinator asks, the two are different bales in stock from one pile, they weigh what the request sent back and 2,000 kg at most together, and the kept one has all of the other's items. The kept one then has both weights, the other is marked as joined into it, and nothing else about any bale changes. The bales to pick from are just the others in stock from that pile, with their weights (src/bales.stet).
+- A join is accepted exactly when a seller or a coordinator asks, and all of this is true. The two are different bales in stock, with the same pile number. They weigh what the request sent back, and 2,000 kg at most together. The kept one has all of the other's items (src/bales.stet).
+- After a join, the kept bale has both weights, the other is marked as joined into it, and nothing else about any bale has changed. The bales to pick from are just the others in stock with that pile number, with their weights.
 - Setting a price, or removing a grade or a buyer, only overwrites a price that the request sent back. So does correcting or deleting a bale, for its weight.
 
-Reading a typed weight or price, that bale numbers count up from 1, the order of ties, a buyer's reason for not taking a bale, the best offer in the stock list, the preview's count of bales, the order of the bales to join and the items that rule one out, the wording of a refusal, such as where a joined bale went, the names and the date that a sale copies, and every total that's shown are only tested. src/trading_model.tests compares the server with a plain model of bales, joins, prices and sales, from screens that may be out of date.
+These parts of bales and sales are only tested. src/trading_model.tests compares the server with a plain model of bales, joins, prices and sales, from screens that may be out of date.
+- Reading a typed weight or price, and that bale numbers count up from 1.
+- That a bale is saved with the right pile number, member and date. Joining relies on that pile number.
+- The names and the date that a sale copies.
+- That the items shown for a bale, the prices on a buyer's screen and all that's shown of a past sale are the saved ones.
+- Every total, the best offer in the stock list, and the preview's count of bales.
+- A buyer's reason for not taking a bale, the items that rule out a join, and the wording of a refusal, such as where a joined bale went.
+- The order of tied offers, and of the bales to join.
 
 **A buyer's phone number and notes** are proved never to be opened for a sorter. One function can open them, and only two exports can reach it, each with its caller's own role. That no reply gives them away in some other way is tested.
 
 **Checked on every change,** but not proved: only a coordinator sets someone else's name, or is saved as the maker of a code. A price is only kept for a grade that exists.
 
-**Only tested:** that the right people can make each change, that only members see anything, people acting at once, lost replies, crashes, signing in, and that a coordinator's unused codes end when they lose their place. src/plain_model.tests takes generated steps in each role, from screens that may be out of date, and expects the server to accept just those that a plain model does. test/large_guide.py runs the built server with 500 items, 20 buyers and 1,000 bales. A printed sign is measured against an A4 sheet with three buyers and names of 40 letters, and many more of either may not fit. No native speaker has read the Portuguese.
+**Only tested:** that the right people can make each change, that only members see anything, people acting at once, lost replies, crashes, signing in, and that a coordinator's unused codes end when they lose their place. src/plain_model.tests takes generated steps in each role, from screens that may be out of date, and expects the server to accept just those that a plain model does. test/large_guide.py runs the built server with 500 items, 20 buyers and 1,000 bales. A printed sign is measured against an A4 sheet with three buyers and names of 40 letters. A full one may not fit with names of 60 letters, or with eight buyers. No native speaker has read the Portuguese.
 
 ## Stet's parts
 The page uses Stet's look, data_table, menus, dialog, toasts, uploads, avatar and icons. These were left:
