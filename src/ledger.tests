@@ -10,8 +10,8 @@ import ./grades
 import ./items { seen_item }
 import ./main { play }
 import ./offers { stocked_example }
-import ./people { coordinator, seller, sorter }
-import ./prices { seen_grade, set_price }
+import ./people { coordinator, id_of, seller, sorter }
+import ./prices { priced_example, seen_grade, set_price }
 import ./sales { sell }
 import ./stock
 
@@ -125,5 +125,39 @@ test "someone who isn't signed in sees no price, bale or sale" {
       visitor.post_call(Server.ledger.one(1)),
     ]
     expect replies.all(reply => reply.status() == 401)
+  })
+}
+
+// ## Who made a sale
+
+fn rename(member: TestClient, name: account.UserName) {
+  _ = member.send(Server.account.rename(Edit.of(member.send(Server.account.me()).name, name)))
+}
+
+// What the sale's screen tells a member about who made it.
+fn sold_by(member: TestClient, number: Int) -> Text {
+  tab = member.open_tab("/stock/sales/{number}")
+  sentence = tab.texts(css("hgroup p")).join(" ")
+  tab.close()
+  sentence
+}
+
+test "a sale that's made under a colleague's name shows the seller's own username" with test_tabs {
+  play(() => {
+    (coop, bia, edu, ana) = (priced_example(), seller("bia"), seller("edu"), sorter("ana"))
+    rename(bia, "Bia")
+    rename(edu, "Bia")
+    for member in [edu, bia] {
+      _ = sell(member, coop.buyer("Recicla Vale"), [add_bale(ana, 1, "100")])
+    }
+
+    rename(edu, "Edu")
+    expect sold_by(ana, 1) == "Sold by Bia (edu) on March 1, 2027."
+    coop.boss.send(Server.people.set_disabled(id_of(coop.boss, "edu"), true))
+    kill()
+    start([])
+    expect sold_by(ana, 1) == "Sold by Bia (edu) on March 1, 2027."
+    expect sold_by(ana, 2) == "Sold by Bia (bia) on March 1, 2027."
+    expect ana.open_tab("/stock/sales/1").texts(css(".in-all")) == ["In all 100 kg R$210.00"]
   })
 }
