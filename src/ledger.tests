@@ -1,6 +1,6 @@
 import calls { Edit }
 import test_tabs { css }
-import server/scenarios { TestClient, anonymous, day, kill, move_clock, start }
+import server/scenarios { TestClient, anonymous, day, kill, move_clock, start, wait }
 import ../share/descriptions { Description }
 import ./account { signed_in }
 import ./bales { add_bale }
@@ -159,5 +159,47 @@ test "a sale that's made under a colleague's name shows the seller's own usernam
     expect sold_by(ana, 1) == "Sold by Bia (edu) on March 1, 2027."
     expect sold_by(ana, 2) == "Sold by Bia (bia) on March 1, 2027."
     expect ana.open_tab("/stock/sales/1").texts(css(".in-all")) == ["In all 100 kg R$210.00"]
+  })
+}
+
+const usernames: List<Text> = ["bia", "edu"]
+const disguises: List<Text> = ["Bia", "bia", "edu", "Bia (bia)", "Bia (edu) on March 1, 2027."]
+
+type Who = Int where 0 <= it <= 1
+type Disguise = Int where 0 <= it <= 4
+
+// What becomes of a seller's account after their last sale.
+type Fate = stays | demoted | disabled | given_a_code
+
+// A seller takes a name, and sells a bale.
+type Turns = List<(Who, Disguise)> where it.size <= 4
+
+test "each sale shows the account that made it, whatever anyone is called then or later" (
+  turns: Turns,
+  fate: Fate,
+) with test_tabs {
+  set_time_limit(2m)
+  play(() => {
+    (coop, sellers) = (priced_example(), usernames.map(name => seller(name)))
+    for (who, disguise) in turns {
+      rename(sellers[who], disguises[disguise])
+      _ = sell(sellers[who], coop.buyer("Recicla Vale"), [add_bale(coop.boss, 1, "1")])
+    }
+
+    id = id_of(coop.boss, "edu")
+    match fate {
+      :stays => rename(sellers[1], "Someone else")
+      :demoted => coop.boss.send(Server.people.set_role(id, :sorter))
+      :disabled => coop.boss.send(Server.people.set_disabled(id, true))
+      :given_a_code => _ = coop.boss.send(Server.people.new_code(id))
+    }
+
+    // By now a code that wasn't used has expired.
+    wait(day * 8)
+    ana = sorter("ana")
+    for i, (who, disguise) in turns {
+      expect sold_by(ana, i + 1)
+        == "Sold by {disguises[disguise]} ({usernames[who]}) on March 1, 2027."
+    }
   })
 }

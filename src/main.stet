@@ -35,6 +35,13 @@ claim never uses access.contact except [buyers.one, buyers.change]
 // takes `Staff` can get any other permission to change a role.
 claim never uses members.allowed_by_app
 
+// A sale is shown with its account's username, so that's never changed or given to someone else.
+claim never uses members.set_name
+claim never uses members.change_name
+claim never uses members.remove_account
+claim never uses members.withdraw_invitation
+claim never uses members.delete_account
+
 // Each code's maker is saved, so that the code can be ended when they leave.
 claim never uses password_reset.invite_by_hand except [codes.hand_out]
 

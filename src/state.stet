@@ -431,6 +431,10 @@ pub State is saved_state.Stored {
     kept_sales = tx.keeps_rule("a sorter can't make a sale", not is_sorter or same_sales)
     proved require kept_sales
 
+    own_sales = sales.all_new_values(before.sales, it => it.seller.id, id => id == tx.user_id)
+    kept_sellers = tx.keeps_rule("a sale is saved under the account that made it", own_sales)
+    proved require kept_sellers
+
     are_fair = sales.all_changes(before.sales, (_, old_sale, new_sale) => {
       sale = new_sale else return true
       old_sale is not none

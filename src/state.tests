@@ -251,6 +251,11 @@ test "a sorter can't make a sale" {
   expect who_may(db => sell(edit db, sale([sold_bale(1)]))) == [:seller, :coordinator]
 }
 
+test "a sale is saved under the account that made it" {
+  made = Sale { ..sale([sold_bale(1)]), seller: Named { id: "bia", name: "ana" } }
+  expect who_may(db => sell(edit db, made)).is_empty()
+}
+
 test "a bale is only sold to a buyer who takes it, at their price" {
   fair = sold_bale(1)
   unfair: List<Sale> = [
