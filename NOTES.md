@@ -21,6 +21,7 @@
 - A bale that was joined into another is never in stock or sold again.
 - A sorter can't join bales.
 - What a bale holds, and what a sale came to, never change.
+- Every sale shows which account made it, whatever anyone has called themselves.
 - No bale number is used twice.
 - An item can't be removed while it's in a bale in stock.
 - Prices never affect the piles.
@@ -76,6 +77,7 @@
 - A sale is of one or more bales that one buyer takes at a price. Its money, for each grade and in all, is the sum of the bales' worth, each rounded by itself.
 - The list of bales to sell stands still while any is ticked. If a ticked bale has gone, or its weight, grade or price is no longer as shown, nothing is sold. The seller is told, and ticks afresh. A grade that has been renamed counts as changed.
 - A sale keeps its date, seller, buyer, bales, items, grades, weights and prices as they were, whatever is later renamed, regraded, repriced or removed. Sales are listed newest first, with each month's weight and money.
+- A sale's screen gives every member the username of the account that made it, after the name that was kept, as in "Sold by Bia (edu)". That goes for older sales and disabled accounts too. A username never changes, and is never given to anyone else.
 - A sale can be cancelled once, and only while all its items still exist. A new item with the same name doesn't count. The sale stays listed as cancelled and counts in no total, and its bales return to stock.
 - Only a bale in stock has a screen. A sold one is shown in its sale. Opening a joined one tells any member which bale it was joined into, even if that has since left the stock too.
 - On a bale's screen, another bale in stock from the same pile can be joined into it. The choices go by number, with their weights, and if there are none the screen says so. One that holds an item that this bale doesn't is listed with those items, and can't be picked. Before confirming, the seller sees the combined weight and the number to write on the bale.

@@ -4,7 +4,7 @@ import server/backend { User }
 import ../share/amounts { Kilos, Reais }
 import ./month
 import ./sales { Line }
-import ./state { Sale, State }
+import ./state { database, Sale, State }
 
 pub data Summary {
   key number: Int,
@@ -53,9 +53,15 @@ export query months(_user: User, db: State) -> List<MonthOfSales> {
   })
 }
 
-pub data Receipt { summary: Summary, lines: List<Line> }
+// Members choose their own names, so only `username` says for sure who made the sale.
+pub data Receipt { summary: Summary, username: Text, lines: List<Line> }
 
-export query one(_user: User, db: State, number: Int) -> Receipt {
-  sale = sales.find(db, number)
-  Receipt { summary: summary(number, sale), lines: sale.bales.map(sales.line_of) }
+export query one(_user: User, number: Int) -> Receipt {
+  sale = sales.find(database.state(), number)
+  seller = database.members().get(sale.seller.id) else panic("an account is never removed")
+  Receipt {
+    summary: summary(number, sale),
+    username: seller.name,
+    lines: sale.bales.map(sales.line_of),
+  }
 }

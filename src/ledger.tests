@@ -51,7 +51,7 @@ test "sales are listed newest first, and their money is the sum of each bale's o
 
     tab.click("Recicla Vale")
     expect tab.is_visible("Sale to Recicla Vale")
-      and tab.is_visible("Sold by bia on March 1, 2027.")
+      and tab.is_visible("Sold by bia (bia) on March 1, 2027.")
     expect tab.texts(css(".totals li"))
       == ["Aluminum 20 kg R$140.00", "PET 180.3 kg R$378.63", "In all 200.3 kg R$518.63"]
     expect tab.texts(css("tbody tr")) == [
@@ -159,6 +159,16 @@ test "a sale that's made under a colleague's name shows the seller's own usernam
     expect sold_by(ana, 1) == "Sold by Bia (edu) on March 1, 2027."
     expect sold_by(ana, 2) == "Sold by Bia (bia) on March 1, 2027."
     expect ana.open_tab("/stock/sales/1").texts(css(".in-all")) == ["In all 100 kg R$210.00"]
+  })
+}
+
+test "a name that's written to turn the sentence round doesn't move the username" with test_tabs {
+  play(() => {
+    (coop, edu) = (stocked_example(), seller("edu"))
+    rename(edu, each("Bia\u{202e}", "Bia\u{2069}\u{202e}", "Bia\u{2029}\u{202e}", "بيا"))
+    tab = coop.boss.open_tab("/stock/sales/{sell(edu, coop.buyer("Recicla Vale"), [1])}")
+    (name, username) = (tab.bounding_box(css(".seller")), tab.bounding_box(css(".username")))
+    expect 0.0 < username.x - (name.x + name.width) < 20.0
   })
 }
 

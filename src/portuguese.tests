@@ -77,6 +77,7 @@ test "a bale is recorded, priced and sold in Portuguese, with decimal commas" {
     tab.type("Comprador", "Recicla Vale")
     tab.click("Marcar 4")
     tab.click("Confirmar a venda")
+    expect tab.is_visible("Vendido por bia (bia) em 1 de março de 2027.")
     tab.visit("/stock/sales")
     expect tab.texts(css(".month")) == ["março de 2027 1.200,5 kg · R$ 9.003,75"]
     tab.visit("/stock/bales/4")

@@ -19,7 +19,7 @@ test "each route refuses visitors, leavers and the roles that it isn't for" {
   access_test.run(play, set_up_members, [:shared("/*")])
 }
 
-test "only a coordinator can tell what a member's username is" {
+test "only a coordinator can tell the username of a member who has made no sale" {
   set_time_limit(5m)
   two_worlds.run(play, worlds => {
     (boss, bia) = (coordinator(), seller("bia"))

@@ -243,7 +243,7 @@
   "site/src/sale_screen.Say.cancel_detail: Its bales will return to stock, and this can't be undone.": "Os fardos voltam para o estoque, e não dá para desfazer.",
   "site/src/sale_screen.Say.cancelled: This sale was cancelled, and counts in no total.": "Esta venda foi cancelada, e não entra em nenhum total.",
   "site/src/sale_screen.Say.keep: Keep it": "Manter a venda",
-  "site/src/sale_screen.Say.sold: Sold by {by} on {on, date, long}.": "Vendido por {by} em {on, date, long}.",
+  "site/src/sale_screen.Say.sold: Sold by <name>{by}</name> (<username>{username}</username>) on {on, date, long}.": "Vendido por <name>{by}</name> (<username>{username}</username>) em {on, date, long}.",
   "site/src/sale_screen.Say.title: Sale to {buyer}": "Venda para {buyer}",
   "site/src/sales_screen.Say.cancelled: Cancelled": "Cancelada",
   "site/src/sales_screen.Say.detail: {on, date, medium} · {count, plural, one {# bale} other {# bales}}": "{on, date, short} · {count, plural, one {# fardo} other {# fardos}}",

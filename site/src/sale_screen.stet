@@ -5,20 +5,20 @@ import time
 import extra/data_table { DataTable }
 import widgets/dialog
 import ../../src/account
-import ../../src/ledger
+import ../../src/ledger { Receipt }
 import ../../src/sales
 import ./layout { Shell }
 import ./sale_parts { Cell, Row, Totals }
 
-table Say                       | text: Literal? {
-  title(buyer: Text)            | `Sale to {buyer}`
-  sold(by: Text, on: time.Date) | `Sold by {by} on {on, date, long}.`
-  cancel                        | `Cancel the sale`
-  ask_cancel                    | `Cancel this sale?`
-  cancel_detail                 | `Its bales will return to stock, and this can't be undone.`
-  keep                          | `Keep it`
-  cancelled                     | `This sale was cancelled, and counts in no total.`
-  bales                         | `Bales`
+table Say            | text: Literal? {
+  title(buyer: Text) | `Sale to {buyer}`
+  sold(by: Text, username: Text, on: time.Date) | `Sold by <name>{by}</name> (<username>{username}</username>) on {on, date, long}.`
+  cancel             | `Cancel the sale`
+  ask_cancel         | `Cancel this sale?`
+  cancel_detail      | `Its bales will return to stock, and this can't be undone.`
+  keep               | `Keep it`
+  cancelled          | `This sale was cancelled, and counts in no total.`
+  bales              | `Bales`
 }
 
 Say is translated
@@ -33,12 +33,26 @@ view SaleScreen(number: Int) at "/stock/sales/{number}" in Shell {
 
   <title>{say(:title(@sale.buyer))}</title>
   <header>
-    <hgroup><h1>{say(:title(@sale.buyer))}</h1><p>{say(:sold(@sale.seller, @sale.on))}</p></hgroup>
+    <hgroup><h1>{say(:title(@sale.buyer))}</h1><SoldBy receipt={@receipt}/></hgroup>
     if @me.may.has(:cancel_sales) and not @sale.is_cancelled { <CancelButton number={number}/> }
   </header>
   if @sale.is_cancelled { <p class="alert warning">{say(:cancelled)}</p> }
   <div class="card slim"><Totals lots={@rows.map(row => row.lot)}/></div>
   <DataTable table={@table} label={say(:bales)} cell={Cell}/>
+}
+
+view SoldBy(receipt: Receipt) {
+  live sale = receipt.summary
+
+  <p>
+    for i, part in say_parts(:sold(@sale.seller, receipt.username, @sale.on)) key i {
+      match part.tag {
+        "name" => <bdi class="seller">{part.text}</bdi>
+        "username" => <bdi class="username">{part.text}</bdi>
+        else => "{part.text}"
+      }
+    }
+  </p>
 }
 
 view CancelButton(number: Int) {
