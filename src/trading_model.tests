@@ -2,6 +2,7 @@
 // sales, as plain_model.tests does for the guide. The model takes the piles' numbers from the
 // server.
 import calls { Seen }
+import test_tabs { css }
 import server/scenarios { day, kill, move_clock, start, TestClient }
 import ../share/amounts { Kilos, Price, Reais, Weight }
 import ./account { signed_in }
@@ -19,6 +20,7 @@ import ./people { coordinator, seller, sorter }
 import ./prices
 import ./roles { Role }
 import ./sales { Lot }
+import ./stays { ticks_shown }
 import ./stock
 
 with scenarios
@@ -48,6 +50,7 @@ type Action =
   | grade(item: Of3, buyer: Of2, mark: Of4)
   | choose(Bool, Bool)
   | remove_item(Of3)
+  | wait_five_minutes
   | wait_four_days
   | restart
 
@@ -69,13 +72,17 @@ data Bale {
 data Sold { number: Int, items: List<Text>, grade: Text, tenths: Int, price: Int }
 data Sale { buyer: Text, bales: List<Sold>, is_cancelled: Bool = false }
 
+// An item's stay in a pile, once it's over. Times are in minutes.
+data Stay { item: Text, pile: Int, came: Int, left: Int }
+
 data Model {
   items: List<Text> = item_names,
   answers: Map<(Text, Text), Text> = Map(),
   prices: Map<(Text, Text), Int> = Map(),
   piles: Map<Text, Int> = Map(),
-  left_on: Map<(Int, Text), Int> = Map(),
-  today: Int = 0,
+  came: Map<Text, Int> = Map(),
+  stays: List<Stay> = [],
+  now: Int = 0,
   bales: List<Bale> = [],
   sales: List<Sale> = [],
 }
@@ -127,11 +134,16 @@ fn Model.choices(self, number: Int) -> List<Int> {
   @stock().filter(other => other != number and @bales[other - 1].pile == @bales[number - 1].pile)
 }
 
-// The pile's items, and those that have just left it.
-fn Model.heap(self, pile: Int) -> (List<Text>, List<Text>) {
+fn Model.weeks_stays(self, item: Str, pile: Int) -> List<Stay> {
+  @stays.filter(it => it.item == item and it.pile == pile and @now - it.left <= 7 * 24 * 60)
+}
+
+// The pile's items, those that have just left it, and which of those start unticked.
+fn Model.heap(self, pile: Int) -> (List<Text>, List<Text>, List<Text>) {
   members = @items.filter(item => @piles.get(item) == pile)
-  leavers = @items.filter(item => @left_on.get((pile, item)) is some(on) and @today - on <= 7)
-  (members, leavers.filter(item => not members.has(item)))
+  leavers = @items.filter(item => not members.has(item) and not @weeks_stays(item, pile).is_empty())
+  brief = leavers.filter(item => @weeks_stays(item, pile).all(it => it.left - it.came < 10))
+  (members, leavers, brief)
 }
 
 // ## The server
@@ -157,7 +169,7 @@ fn World.listed(self, names: [Text]) -> List<Listed> {
 }
 
 fn World.heap(self, model: Model, pile: Int) -> Heap {
-  (members, leavers) = model.heap(pile)
+  (members, leavers, _) = model.heap(pile)
   Heap { pile, items: @listed(members), leavers: @listed(leavers) }
 }
 
@@ -188,7 +200,7 @@ fn take_step(edit model: Model, world: World, member: TestClient, step: Step, sh
       }
     }
     :record(nth, unticked, tenths) => {
-      (members, leavers) = model.heap(nth + 1)
+      (members, leavers, _) = model.heap(nth + 1)
       left_out = item_names.filter(item => unticked is some(i) and item == item_names[i])
       held = (members + leavers).filter(item => not left_out.has(item)).sorted()
       is_allowed = model.heap(nth + 1) == shown.heap(nth + 1)
@@ -269,9 +281,13 @@ fn take_step(edit model: Model, world: World, member: TestClient, step: Step, sh
         model.items.retain(it => it != item_names[nth])
       }
     }
+    :wait_five_minutes => {
+      move_clock(5m)
+      model.now += 5
+    }
     :wait_four_days => {
       move_clock(day * 4)
-      model.today += 4
+      model.now += 4 * 24 * 60
     }
     :restart => {
       kill()
@@ -287,7 +303,13 @@ fn follow_piles(edit model: Model, member: TestClient) {
   }
 
   for item, pile in model.piles {
-    if piles.get(item) != pile { model.left_on[(pile, item)] = model.today }
+    if piles.get(item) != pile {
+      model.stays.push(Stay { item, pile, came: model.came[item], left: model.now })
+    }
+  }
+
+  for item, pile in piles {
+    if model.piles.get(item) != pile { model.came[item] = model.now }
   }
 
   model.piles = piles
@@ -381,6 +403,10 @@ fn new_world() -> World {
 }
 
 fn run(steps: [Step]) {
+  run_and_then(steps, (_, _) => {})
+}
+
+fn run_and_then(steps: [Step], finish: fn(World, Model)) {
   play(() => {
     var world = new_world(), model = Model {}, history = List<Model>()
     var members: List<TestClient> = [sorter("ana"), seller("bia"), coordinator()]
@@ -399,6 +425,8 @@ fn run(steps: [Step]) {
       compare_stock(world, model)
       compare_sales(world, model)
     }
+
+    finish(world, model)
   })
 }
 
@@ -448,4 +476,63 @@ test "and for a join before or after another change" {
     Step { role: :coordinator, action: first },
     Step { role: :coordinator, action: second, age: each(0, 1) },
   ])
+}
+
+// ## The form for a bale
+
+// Records a bale of each pile that has ever lost an item, without touching a tick.
+fn compare_forms(world: World, model: Model) {
+  boss = world.coop.boss
+  for pile in Set.of(model.stays.map(it => it.pile)) {
+    (members, leavers, brief) = model.heap(pile)
+    tab = boss.open_tab("/stock/new-bale")
+    tab.type("Pile number", "{pile}")
+    expect tab.texts(css(".heap li")) == members
+    expect ticks_shown(tab)
+      == leavers.map(it => if brief.has(it) { "[ ] {it}" } else { "[x] {it}" })
+
+    held = (members + leavers).filter(it => not brief.has(it)).sorted()
+    if not held.is_empty() {
+      tab.type("Weight, in kg", "1")
+      tab.click("Save")
+      expect boss.send(Server.stock.list()).entries.last()?.items == held
+    }
+
+    tab.close()
+  }
+}
+
+// All that can bring the caps to a pile or take them away, and waits on both sides of each limit.
+const moves: List<Action> = [
+  :grade(0, 0, 0),
+  :grade(0, 0, 1),
+  :grade(0, 0, 3),
+  :choose(true, false),
+  :choose(false, true),
+  :choose(false, false),
+  :wait_five_minutes,
+  :wait_four_days,
+  :restart,
+]
+
+type Move = Int where 0 <= it <= 8
+type Moves = List<Move> where it.size <= 12
+
+test "a leaver starts ticked just if one of the week's stays lasted, however it came and went" (
+  drawn: Moves,
+) with test_tabs {
+  set_time_limit(5m)
+  run_and_then(drawn.map(it => Step { action: moves[it] }), compare_forms)
+}
+
+test "the same holds for any two stays in one pile, and however long ago they were" with test_tabs {
+  set_time_limit(5m)
+  (home, away) = (Action.grade(0, 0, 0), each(Action.grade(0, 0, 1), Action.grade(0, 0, 3)))
+  var actions = List<Action>()
+  for _ in 0..2 {
+    actions += [home] + List.filled(each(1, 2), Action.wait_five_minutes)
+    actions += [away] + List.filled(each(0, 1), Action.wait_four_days)
+  }
+
+  run_and_then(actions.map(action => Step { action }), compare_forms)
 }
