@@ -22,6 +22,7 @@
 - A sorter can't join bales.
 - What a bale holds, and what a sale came to, never change.
 - Every sale shows which account made it, whatever anyone has called themselves.
+- A bale holds an item that has left its pile only if that item was ticked when the member saved.
 - No bale number is used twice.
 - An item can't be removed while it's in a bale in stock.
 - Prices never affect the piles.
@@ -67,8 +68,10 @@
 
 ### Bales, prices and sales
 - A weight is from 0.1 to 2,000 kg, with one decimal at most. A grade's price per kg is from R$0.01 to R$999.99, with two at most, or is left blank for none. Both are typed with a decimal comma or point, in either language, and no thousands separator. Zeros count as decimals, so "1.200" is refused.
-- A bale is recorded by its pile's number, and gets the next bale number, from 1. It holds that pile's items. Items that left the pile in the last seven days, and still exist, are listed too, ticked, and only they can be unticked. So a resting number can be baled. A bale needs at least one item.
-- If that list has changed since it was shown, even by an item's name or drawing, nothing is saved, and the member is told and can press again.
+- A bale is recorded by its pile's number, and gets the next bale number, from 1. It holds that pile's items. Items that left the pile in the last seven days, and still exist, are listed too, and only they can be ticked or unticked. So a resting number can be baled. A bale needs at least one item.
+- An item's stay in a pile is brief if it leaves less than ten minutes after it came, whatever brought it or moved it. Being set aside ends a stay, and coming back begins another. A stay that the example began, or that began before stays were timed, is never brief.
+- An item that has left the pile starts unticked if all of its stays there that ended in the last seven days were brief, and ticked otherwise. A brief stay marks an item and rests a number as any other does.
+- If that list has changed since it was shown, even by an item's name or drawing, or by which start ticked, nothing is saved, and the member is told and can press again.
 - The items of a bale in stock can still be edited, and it shows them as they're now called.
 - A buyer, chosen or not, takes a bale exactly when they now put all its items in one grade. Its worth is its weight times that grade's price, rounded to the centavo, halves up.
 - A bale's screen lists those who take it by its worth, highest first, and then those with no price. Ties go by name. The first is the best offer in the stock list, which goes by bale number and has the total weight.

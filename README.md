@@ -6,6 +6,8 @@ What's sorted is then baled. Any member records a bale, and the stock shows who 
 
 It's made for phones, in Brazilian Portuguese and English, with a picture of each item and signs to print. Nobody needs an email address. NOTES.md has the rules.
 
+The app can't know what's in a heap. An item that has left a pile in the last seven days starts ticked for a bale of it, unless each of its stays there that ended in those days was under ten minutes. So a slip that's mended after ten minutes still starts ticked, and something that really was thrown in during a shorter stay doesn't. Whoever records the bale has to look, and can change either.
+
 ## Starting it
 
     ADMIN_EMAIL=cida ADMIN_PASSWORD=a-long-password stet run --watch    # http://127.0.0.1:8081

@@ -8,12 +8,14 @@ import ./items { Item }
 import ./places
 import ./roles { Role }
 import ./state { Bale, State }
+import ./stays
 
 // An item as the list shows it. So a new hint or photo doesn't put the list out of date.
 pub data Listed { key id: Text, name: Text, shape: Shape, tint: Tint }
 
-// What may be lying under a pile's number. `leavers` have left that pile in the last seven days.
-pub data Heap { pile: Int, items: List<Listed>, leavers: List<Listed> }
+// What may be lying under a pile's number. `leavers` have left that pile in the last seven days,
+// and `brief` has the ids of those that only stayed briefly, which start unticked.
+pub data Heap { pile: Int, items: List<Listed>, leavers: List<Listed>, brief: List<Text> }
 
 export query heap(_user: User, db: State, now: Now, pile: Int) -> Heap { heap_at(db, pile, now) }
 
@@ -26,7 +28,8 @@ fn heap_at(db: State, pile: Int, now: Moment) -> Heap {
     numbers.get(item.id) != pile and places.has_just_left(db, item.id, pile, now)
   })
 
-  Heap { pile, items: members.map(listed), leavers: leavers.map(listed) }
+  brief = leavers.map(item => item.id).filter(id => stays.were_all_brief(db, id, pile, now))
+  Heap { pile, items: members.map(listed), leavers: leavers.map(listed), brief }
 }
 
 fn listed(item: Item) -> Listed {

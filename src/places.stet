@@ -94,9 +94,19 @@ pub fn changes(before: State, after: State, now: Moment) -> (Map<Text, Place>, M
 
     invariant every done, _ in changed { not _rest.has(done) }
 
-    last = after.places.get(id)?.pile
-    if last == pile { continue }
-    changed[id] = Place { pile, moved: last.map(from => Move { from, at: now }) }
+    (last, has_come) = (after.places.get(id), was_placed.get(id) != pile)
+    if last?.pile == pile and not has_come { continue }
+    changed[id] = Place {
+      pile,
+      moved: if last?.pile == pile {
+        last?.moved
+      } else {
+        last.map(it => Move { from: it.pile, at: now })
+      },
+
+      // Only the example adds an item and places it in one change.
+      since: if has_come and before.items.has(id) { now } else { none },
+    }
   }
 
   var left = was_placed

@@ -9,6 +9,7 @@ import ./people { sorter }
 import ./piles { piles_shown }
 import ./sorting { Mark, lines_of, state_of }
 import ./state { Choice, after_change }
+import ./stays
 
 // Changes a State to a table of answers, as `state_of` reads them.
 fn changed_to(db: State, lines: [Text], now: Moment, removed: [Int] = []) -> State {
@@ -250,4 +251,19 @@ test "numbers outlast a restart, and an item that has moved is marked for a week
       later.close()
     }
   })
+}
+
+// ## Brief stays
+
+test "a stay is brief until exactly ten minutes, and a long one counts for exactly seven days" {
+  (began, stay) = (Moment.epoch(), each(0ms, 599_999ms, 10m))
+  var db = changed_to(state_after([["a", "b"]], 1h), ["b", "b"], began)
+  db = changed_to(db, ["a", "b"], began + stay)
+  expect stays.were_all_brief(db, "0", 2, began + stay) == (stay < 10m)
+
+  // Its first stay in pile 1 had no start noted, as for an item from an earlier release.
+  db = changed_to(db, ["b", "b"], began + stay + 1m)
+  expect not stays.were_all_brief(db, "0", 1, began + day * 7)
+  expect stays.were_all_brief(db, "0", 1, began + day * 7 + 1ms)
+  expect changed_to(db, ["b", "b"], began + day * 8).brief_stays.size() == 0
 }

@@ -12,6 +12,7 @@ import ./naming
 import ./overwrites { SeenChoice, SeenGradings }
 import ./places
 import ./roles { Role }
+import ./stays
 
 // A form shows the message that follows each `where`.
 pub type UserName = Text
@@ -64,9 +65,13 @@ pub GradingIndexes is store.Indexes<(Text, Text), Grading> {
 // The buyers that the floor sorts for. `at` is none until some have first been chosen.
 pub data Choice { buyer_ids: List<Text> = [], by: Text = "", at: Moment? = none }
 
-// The pile that an item was last in, and the one before that. See places.stet.
-pub data Place { pile: Int, moved: Move? = none }
+// The pile that an item was last in, and the one before that. See places.stet. `since` is when it
+// came, unless the example placed it, or a release that didn't note that.
+pub data Place { pile: Int, moved: Move? = none, since: Moment? = none }
 pub data Move { from: Int, at: Moment }
+
+// `long_one_ended` is when the item last left that pile after a stay that wasn't brief.
+pub data BriefStay { long_one_ended: Moment? }
 
 // A bale's row is never removed, so its number can't be used again.
 pub type Standing = in_stock | sold(sale: Int) | deleted | joined(into: Int)
@@ -142,6 +147,9 @@ pub type State {
   // When an item last left a pile, by the pile's number and the item. A row lasts for a week, even
   // if its item is removed, and is written along with `places`.
   pub readonly departures: store.Table<(Int, Text), Moment> = store.Table(),
+
+  // This has a row beside each of those departures that ended a brief stay. See stays.stet.
+  pub readonly brief_stays: store.Table<(Int, Text), BriefStay> = store.Table(),
 
   pub bales: Bales = store.Table(),                   // by number
   pub sales: store.Table<Int, Sale> = store.Table(),  // by number
@@ -291,6 +299,7 @@ pub State is saved_state.Stored {
       choice,
       places: numbers,
       departures,
+      brief_stays,
       bales,
       sales,
     } = after
@@ -373,7 +382,9 @@ pub State is saved_state.Stored {
     same_numbers = numbers.all_changes(
       before.places,
       (id, _, place) => place is none and not items.has(id),
-    ) and departures.all_changes(before.departures, (_, _, _) => false)
+    )
+      and departures.all_changes(before.departures, (_, _, _) => false)
+      and brief_stays.all_changes(before.brief_stays, (_, _, _) => false)
     kept_numbers = tx.keeps_rule("a sorter can't renumber the piles", not is_sorter or same_numbers)
     proved require kept_numbers
 
@@ -541,17 +552,32 @@ pub State is saved_state.Stored {
 }
 
 fn State.renumber(edit self, before: State, now: Moment) {
-  claim identical(self, State { ..old self, places: @places, departures: @departures })
+  claim identical(self, State {
+    ..old self,
+    places: @places,
+    departures: @departures,
+    brief_stays: @brief_stays,
+  })
+
   claim places.are_up_to_date(self) and places.numbers_rest(before, self, now)
   claim places.no_rest_is_cut_short(old self, self, now)
 
   (changed, left) = places.changes(before, self, now)
   for id, place in changed { @places.put(id, place) }
   for (key, at) in @departures.all().to_list() {
-    if not places.is_recent(at, now) { @departures.remove(key) }
+    if places.is_recent(at, now) { continue }
+    @departures.remove(key)
+    @brief_stays.remove(key)
   }
 
-  for id, pile in left { @departures.put((pile, id), now) }
+  for id, pile in left {
+    @departures.put((pile, id), now)
+    match stays.if_brief(before, id, pile, now) {
+      some(stay) => @brief_stays.put((pile, id), stay)
+      none => @brief_stays.remove((pile, id))
+    }
+  }
+
   prove every id: Text {
     @places.row(id)?.pile == places.number_after(old self, changed, id)
   }

@@ -151,6 +151,8 @@ test "a sorter can't renumber the piles" {
   expect who_may(db => db.places.remove("tubs")) == [:seller, :coordinator]
   expect who_may(db => db.departures.put((2, id), Moment.epoch())) == [:seller, :coordinator]
   expect who_may(db => db.departures.remove((1, "tubs"))) == [:seller, :coordinator]
+  expect who_may(db => db.brief_stays.put((1, "tubs"), BriefStay { long_one_ended: none }))
+    == [:seller, :coordinator]
 
   // Ana's tubs were once in a pile, and the number that's being kept for them goes when they do.
   expect who_may(db => db.items.remove("tubs")) == Role.all

@@ -169,8 +169,13 @@ fn World.listed(self, names: [Text]) -> List<Listed> {
 }
 
 fn World.heap(self, model: Model, pile: Int) -> Heap {
-  (members, leavers, _) = model.heap(pile)
-  Heap { pile, items: @listed(members), leavers: @listed(leavers) }
+  (members, leavers, brief) = model.heap(pile)
+  Heap {
+    pile,
+    items: @listed(members),
+    leavers: @listed(leavers),
+    brief: brief.map(it => @coop.item(it)),
+  }
 }
 
 fn is_accepted<T: Owned>(member: TestClient, call: calls.ExportCall<T>, is_allowed: Bool) -> Bool {

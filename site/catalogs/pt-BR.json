@@ -41,9 +41,10 @@
   "site/src/account_screen.Say.save_name: Save name": "Salvar nome",
   "site/src/account_screen.Say.title: Your account": "Sua conta",
   "site/src/app.Say.start: Go to the start": "Ir para o início",
+  "site/src/bale_form.Say.brief_help: Any that stayed for less than ten minutes start unticked.": "O que ficou menos de dez minutos começa desmarcado.",
   "site/src/bale_form.Say.holds: In the pile": "No monte",
   "site/src/bale_form.Say.leavers: Left this pile in the last seven days": "Saíram deste monte nos últimos sete dias",
-  "site/src/bale_form.Say.leavers_help: Untick any that aren't in the bale.": "Desmarque o que não está no fardo.",
+  "site/src/bale_form.Say.leavers_help: Only those that are ticked go in the bale.": "Só o que estiver marcado entra no fardo.",
   "site/src/bale_form.Say.no_pile: No pile has that number, or has had it in the last seven days.": "Nenhum monte tem esse número, nem teve nos últimos sete dias.",
   "site/src/bale_form.Say.pile: Pile number": "Número do monte",
   "site/src/bale_form.Say.title: Record a bale": "Novo fardo",

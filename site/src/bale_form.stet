@@ -12,7 +12,8 @@ table Say      | text: Literal? {
   no_pile      | `No pile has that number, or has had it in the last seven days.`
   holds        | `In the pile`
   leavers      | `Left this pile in the last seven days`
-  leavers_help | `Untick any that aren't in the bale.`
+  leavers_help | `Only those that are ticked go in the bale.`
+  brief_help   | `Any that stayed for less than ten minutes start unticked.`
   weight       | `Weight, in kg`
 }
 
@@ -40,10 +41,11 @@ view PileToBale(pile: Int) {
 
 view HeapForm(heap: Heap) {
   live decision = calls.deciding_on(heap)
-  var changed = Set<Text>()
+  var left_out = Map<Text, Bool>()  // for just the ticks that the member has changed
 
   // An item that has gone back into the pile is in the bale, even if it had been unticked.
-  live unticked = heap.leavers.map(item => item.id).filter(id => @changed.has(id))
+  live unticked =
+    heap.leavers.map(item => item.id).filter(id => @left_out.get(id) else heap.brief.has(id))
 
   if heap.items.is_empty() and heap.leavers.is_empty() {
     <p class="alert">{say(:no_pile)}</p>
@@ -63,15 +65,16 @@ view HeapForm(heap: Heap) {
     if not heap.leavers.is_empty() {
       <fieldset class="leavers">
         <legend>{say(:leavers)}</legend>
-        <small class="muted">{say(:leavers_help)}</small>
+        <small class="muted">
+          {say(:leavers_help)}
+          if not heap.brief.is_empty() { " {say(:brief_help)}" }
+        </small>
         for item in heap.leavers {
           <label>
             <input
               type="checkbox"
-              checked={not @changed.has(item.id)}
-              on.change={
-                if checked { _ = @changed.swap_remove(item.id) } else { @changed.add(item.id) }
-              }
+              checked={not @unticked.has(item.id)}
+              on.change={@left_out[item.id] = not checked}
             />
             <ListedItem item={item}/>
           </label>
