@@ -202,7 +202,7 @@ fn weight_of(typed: TypedWeight) -> Weight {
 // ## What the claims say
 
 // A heap has just its pile's items, and just those others that left it in the last seven days and
-// still exist.
+// still exist. Of those, the ones that start ticked are those whose long stay ended in those days.
 spec fn is_true(db: State, shown: Heap, now: Moment) -> Bool {
   (every id: Text {
     has(shown.items, id) == (places.current(db).get(id) == shown.pile)
@@ -213,6 +213,11 @@ spec fn is_true(db: State, shown: Heap, now: Moment) -> Bool {
           and not has(shown.items, id)
           and db.departures.row((shown.pile, id)) is some(at)
           and now - at <= 168h)
+    })
+    and (every id: Text {
+      shown.brief.has(id)
+        == (has(shown.leavers, id)
+          and not (stays.last_long(db, (shown.pile, id)) is some(at) and now - at <= 168h))
     })
 }
 

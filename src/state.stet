@@ -273,6 +273,8 @@ pub State is saved_state.Stored {
     claim if tx.role >= Role.seller.rank() { places.are_up_to_date(after) }
     claim if tx.role >= Role.seller.rank() { places.numbers_rest(before, after, tx.now) }
     claim places.no_rest_is_cut_short(old after, after, tx.now)
+    claim if tx.role >= Role.seller.rank() { stays.are_noted(before, after, tx.now) }
+    claim stays.are_kept(old after, after, tx.now)
 
     // An item that's set aside keeps its row, for when it comes back.
     for id in after.places.all().keys() {
@@ -561,16 +563,30 @@ fn State.renumber(edit self, before: State, now: Moment) {
 
   claim places.are_up_to_date(self) and places.numbers_rest(before, self, now)
   claim places.no_rest_is_cut_short(old self, self, now)
+  claim stays.are_noted(before, self, now) and stays.are_kept(old self, self, now)
 
   (changed, left) = places.changes(before, self, now)
   for id, place in changed { @places.put(id, place) }
   for (key, at) in @departures.all().to_list() {
+    invariant every kept: (Int, Text) {
+      if old @departures.row(kept) is some(left_at) and now - left_at <= 168h {
+        @departures.row(kept) == left_at and @brief_stays.row(kept) == old @brief_stays.row(kept)
+      }
+    }
+
     if places.is_recent(at, now) { continue }
     @departures.remove(key)
     @brief_stays.remove(key)
   }
 
   for id, pile in left {
+    invariant stays.are_kept(old self, self, now)
+    invariant every done, number in left {
+      _rest.has(done)
+        or (@departures.row((number, done)) == now
+          and stays.is_noted(before, self, (number, done), now))
+    }
+
     @departures.put((pile, id), now)
     match stays.if_brief(before, id, pile, now) {
       some(stay) => @brief_stays.put((pile, id), stay)

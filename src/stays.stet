@@ -22,3 +22,35 @@ fn long_one_ended(db: State, item_id: Str, pile: Int) -> Moment? {
   stay = db.brief_stays.get((pile, item_id)) else return db.departures.get((pile, item_id))
   stay.long_one_ended
 }
+
+// ## What the claims say
+
+// When an item last left a pile after a stay that wasn't brief, as far as that's still noted.
+pub spec fn last_long(db: State, key: (Int, Text)) -> Moment? {
+  if db.brief_stays.row(key) is some(stay) { stay.long_one_ended } else { db.departures.row(key) }
+}
+
+pub spec fn are_noted(before: State, after: State, now: Moment) -> Bool {
+  every id, number in places.current(before) {
+    places.is_in(after, id, number) or is_noted(before, after, (number, id), now)
+  }
+}
+
+// An item that leaves a pile has had a long stay there, unless it came less than ten minutes ago. A
+// brief stay neither counts as a long one nor hides one.
+pub spec fn is_noted(before: State, after: State, key: (Int, Text), now: Moment) -> Bool {
+  if before.places.row(key.1)?.since is some(since) and now - since < 10m {
+    last_long(after, key) == last_long(before, key)
+  } else {
+    last_long(after, key) == now
+  }
+}
+
+// What's noted of an item and a pile is kept for seven days, unless it leaves that pile again.
+pub spec fn are_kept(before: State, after: State, now: Moment) -> Bool {
+  every key: (Int, Text) {
+    if before.departures.row(key) is some(at) and now - at <= 168h {
+      last_long(after, key) == last_long(before, key) or after.departures.row(key) == now
+    }
+  }
+}
