@@ -28,6 +28,7 @@
 - Prices never affect the piles.
 - Nobody overwrites a weight or a price that they haven't seen, even by deleting or joining the bale, or removing the grade or the buyer. Nor is a bale recorded or sold from a screen that's out of date.
 - Only members see anything. Sorters never see a buyer's phone number or the notes about them.
+- On a phone from 320 wide, upright or sideways, in either language, every name can be read and every control can be reached.
 
 | | Sorter | Seller, who deals with buyers | Coordinator |
 |-|-|-|-|

@@ -1,4 +1,4 @@
-.contact { --gap: .25rem 1.25rem; margin-top: -.75rem }
+.contact { --gap: .25rem 1.25rem; margin-top: -.75rem; overflow-wrap: anywhere }
 .contact a { display: inline-flex; align-items: center; gap: .4rem }
 .contact p { white-space: pre-line }
 

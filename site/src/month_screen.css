@@ -45,14 +45,18 @@
 
 .heaps small { width: 100%; margin-top: .3rem; text-align: center; overflow-wrap: anywhere }
 
-/* The figures stay in view while the coordinator goes down the list. */
-.summary {
-  position: sticky;
-  bottom: calc(var(--look-bars) / 2 + .75rem);
-  box-shadow: 0 0 1.25rem #0003;
+/* In a tall window the figures stay in view while the coordinator goes down the list. They always
+   leave room for a buyer, however many names and warnings they have. */
+@media (width <= 50rem) and (height >= 32rem) {
+  .summary {
+    position: sticky;
+    bottom: calc(var(--look-bars) / 2 + .75rem);
+    max-height: calc(100dvh - var(--look-bars) - 7rem);
+    overflow-y: auto;
+    box-shadow: 0 0 1.25rem #0003;
+  }
+
+  .summary > * { flex: none }
 }
 
-@media (width > 50rem) {
-  .chooser { grid-template-columns: 1fr 23rem }
-  .summary { position: static; box-shadow: none }
-}
+@media (width > 50rem) { .chooser { grid-template-columns: 1fr 23rem } }
