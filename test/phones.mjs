@@ -1,14 +1,14 @@
 #!/usr/bin/env node
 // Opens every screen, menu and dialog of the built program on phones of several sizes, upright and
-// sideways, in both languages, and lists whatever a member couldn't reach. It drives Chromium
+// sideways, in both languages, and lists whatever a member couldn't reach or read. It drives Chromium
 // itself, since a scene can't ask what's on top of a thing, or where a line breaks.
 import { spawn } from "node:child_process"
 import { once } from "node:events"
-import { readFileSync, writeFileSync } from "node:fs"
+import { readFileSync } from "node:fs"
 import { setTimeout as sleep } from "node:timers/promises"
 
 const PHONES = [[320, 568], [360, 640], [568, 320], [640, 360], [780, 360], [915, 412]]
-const { PROGRAM, URL: ORIGIN, SKIP_FILE, CHROME_PATH = "chromium" } = process.env
+const { PROGRAM, URL: ORIGIN, CHROME_PATH = "chromium" } = process.env
 const PASSWORD = "a-long-password"
 
 // ## What's measured, in the page
@@ -42,6 +42,38 @@ function findFaults() {
     }
   }
 
+  const overlayOf = it => it && (/sticky|fixed/.test(getComputedStyle(it).position) ? it : overlayOf(it.parentElement))
+  const texts = document.createTreeWalker(layer, NodeFilter.SHOW_TEXT)
+  while (texts.nextNode()) {
+    const [text, parent] = [texts.currentNode, texts.currentNode.parentElement]
+    if (!text.data.trim() || !isShown(parent) || parent.closest("option, textarea")) continue
+    if (!canBeUncovered(parent, top => (overlayOf(top) ?? layer).contains(parent))) faults.push(`can't see "${text.data}"`)
+
+    // A word that's wider than one of these is cut off, or spills over its neighbors.
+    const boxes = []
+    for (let it = parent; it !== layer.parentElement; it = it.parentElement) {
+      const { display, position } = getComputedStyle(it)
+      if (display !== "inline" && display !== "contents") boxes.push(it.getBoundingClientRect())
+      if (position === "absolute" || it.localName === "table") break
+    }
+
+    // A real word has to be whole. One of 30 letters or more needn't be, but still needs some room.
+    for (const { 0: word, index } of text.data.matchAll(/\S{30,}|[\p{L}\p{N}]+/gu)) {
+      const range = new Range()
+      range.setStart(text, index)
+      range.setEnd(text, index + word.length)
+      const [pieces, what] = [[...range.getClientRects()], `"${word}" in ${parent.localName}.${parent.className}`]
+      if (word.length < 30 ? pieces.length > 1 : pieces.length > word.length / 6) faults.push(`${what} is broken`)
+      if (pieces.some(it => boxes.some(box => it.left < box.left - 1 || it.right > box.right + 1))) faults.push(`${what} doesn't fit`)
+    }
+  }
+
+  // On a phone, a table's style sheet writes each column's name in its cells.
+  for (const cell of layer.querySelectorAll("td")) {
+    const { content, textWrapMode } = getComputedStyle(cell, "::before")
+    if (content.length > 30 && textWrapMode === "nowrap") faults.push(`the heading ${content} is cut short`)
+  }
+
   return faults
 }
 
@@ -61,7 +93,7 @@ async function call(path, values = {}) {
 async function fillGuide() {
   await call("account/sign_in", { username: "admin", password: PASSWORD })
   await call("example/load", { language: "portuguese" })
-  const [firm, film, longest] = ["Cooperativa Metropolitana de Reciclagem", "Embalagem metalizada de salgadinho", "W".repeat(60)]
+  const [firm, film, longest] = ["Descontaminadora Metropolitana de Resíduos", "Embalagem de eletrodomésticos", "W".repeat(60)]
   const link = `https://example.com/${"a1B2c3D4e5".repeat(7)}`
   for (const name of [film, longest, "Garrafa de refrigerante"]) await call("items/add", { description: { name, hint: link } })
   for (const name of [firm, longest]) await call("buyers/add", { details: { name, phone: "5".repeat(40), notes: link } })
@@ -78,6 +110,13 @@ async function fillGuide() {
 
   for (const buyer of [firm, longest, "Recicla Vale"]) await grade(buyer, [film, longest], buyer === longest ? longest : "Polipropileno biorientado")
   await grade("Plásticos Aurora", [film, longest], longest)
+  for (const buyer_id of [buyers[firm], buyers[longest]]) {
+    const seen = (await call("gradings/sheet", { buyer_id })).lines.filter(it => it.verdict === "missing")
+    await call("gradings/record", { buyer_id, seen: seen.slice(1), pick: "not_bought" })
+  }
+
+  const buyer_ids = [firm, longest, "Recicla Vale", "Plásticos Aurora"].map(name => buyers[name])
+  await call("month/choose", { seen: (await call("month/current")).buyers, buyer_ids })
   const { pile } = await call("lookup/item", { id: items[film] })
   const seen = await call("bales/heap", { pile: pile.number })
   for (const weight of ["1999,9", "0,1", "1999,9", "1999,9"]) await call("bales/record", { seen, unticked: [], weight })
@@ -253,13 +292,13 @@ try {
   await once(browser, "spawn")
   await until("the server", async () => (await fetch(`${ORIGIN}/healthz`)).ok)
   const [send, tours, found] = [connect(browser), [], new Map()]
-  const note = (where, faults) => faults.forEach(it => found.set(it, [...found.get(it) ?? [], where]))
+  const note = (where, faults) => faults.forEach(it => found.set(it, (found.get(it) ?? new Set()).add(where)))
   for (const [username, screens] of screensOf(await fillGuide())) {
     for (const language of ["pt-BR", "en"]) tours.push([await openTab(send, username), language, screens])
   }
 
   await Promise.all(tours.map(it => tour(...it, note)))
-  for (const [fault, places] of found) console.log(`${fault}: ${places[0]}, and ${places.length - 1} more`)
+  for (const [fault, places] of found) console.log(`${fault}: ${[...places][0]}, and ${places.size - 1} more`)
   process.exitCode = found.size > 0 ? 1 : 0
 } finally {
   for (const child of [browser, server]) child.kill()
