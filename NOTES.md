@@ -64,6 +64,8 @@
 - A pile keeps its number. While the buyers stay the same, an item only moves if its own grades change. When new buyers split or join piles, the larger part keeps the number, so the numbers can have gaps.
 - When a number goes out of use, for whatever reason, it rests for seven days, also across a restart. Meanwhile it can only go to a pile with an item that has had that number. After that it's free again, unless a set-aside item still holds it.
 - An item that has moved to another pile is marked with its old one for a week. Meanwhile no new pile takes that number, unless it has an item that was there before. For an item that was set aside, that week begins when it comes back.
+- On a phone, names and usernames are shown whole, and a word is only broken if it's too long for a line of its own. What doesn't fit beside a name goes under it.
+- On "This month", the figures stay in view on a tall phone, and always leave room for a buyer. On a short or sideways one they follow the buyers.
 - A sign has up to 15 items. A larger pile gets several, each with the pile's number.
 - The page shrinks a photo before sending it, which also drops any record of where it was taken. Each member's photos may take up 200 MB.
 

@@ -56,7 +56,23 @@
 @media (width > 62rem) { .with-aside { grid-template-columns: minmax(0, 1fr) 24rem } }
 
 .uploads:not(:has(li)) { display: none }
-h1, h2, hgroup p, .item-name, .list li, .card { overflow-wrap: anywhere }
+h1, h2, hgroup p, .item-name, .list li, .card, dialog, .toast { overflow-wrap: anywhere }
 
-/* The look keeps a list's small print on one line, which would cut a refusal short. */
-.list li .field-error { white-space: normal }
+/* One that's opened from a table's cell would otherwise keep its words on one line. */
+dialog { white-space: normal }
+
+/* Above a phone's bar of links, and not over it. */
+@media (width < 48rem) { .toasts { --toasts-inset: auto 1rem 5rem auto } }
+
+/* A row's name is never squeezed. Whatever doesn't fit beside it goes on the next line. */
+.list li { flex-wrap: wrap; justify-content: end }
+.list li > div { flex: 1 1 auto }
+
+/* The look keeps these on one line, which would cut a name or a refusal short. */
+.list li :is(small, .field-error) { white-space: normal }
+.floating-panel button { height: auto; white-space: normal; overflow-wrap: anywhere }
+
+/* In a table, an item's name has room for its longest word, if the screen does. */
+td:has(> .item-name) { min-width: min-content }
+td .item-name span { max-width: min(14rem, 100vw - 7.5rem); overflow-wrap: break-word }
+td.card-top { margin-inline-start: auto }

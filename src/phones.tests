@@ -1,7 +1,8 @@
 // Screens that have had no room on a small phone.
 import test_tabs { css }
-import server/scenarios
+import server/scenarios { wait }
 import ./example { english_example }
+import ./items { add_item }
 import ./main { play }
 import ./people
 
@@ -50,5 +51,21 @@ test "and so are the items to ask about, whose grades can still be picked" {
     tab.tap("Milk cartons em Recicla Vale: Falta perguntar")
     tab.tap("Mixed paper")
     expect tab.texts(css(".item-name")) == ["Cake trays", "Cake trays"]
+  })
+}
+
+test "the notice of a pick fits the phone, and leaves its bar of links free" {
+  play(() => {
+    (boss, name) = (english_example().boss, "W".repeat(60))
+    _ = add_item(boss, name)
+    (tab, (width, height)) = (boss.open_tab("/ask"), each((320, 568), (568, 320)))
+    tab.resize(width, height)
+    tab.tap("{name} at Recicla Vale: Not asked yet")
+    tab.tap("Steel")
+    wait(1s)
+    notice = tab.bounding_box(css(".toast"))
+    expect notice.x >= 0.0 and notice.x + notice.width <= F64(width)
+    expect not tab.overflows_horizontally(css(".toast"))
+    expect not notice.overlaps(tab.bounding_box(css("header nav")))
   })
 }

@@ -139,8 +139,8 @@ async function fillGuide() {
   }
 }
 
-// `first` is done once, and `ready` is the last thing to be drawn. Each of `dialogs` is a button's
-// English words, or a selector.
+// `presses` and `typed` are done once, and `ready` is the last thing to be drawn. A button, there or
+// in `dialogs`, goes by its English words or by a selector.
 function screensOf({ pile, items, buyers }) {
   const everyones = [
     { address: "/" },
@@ -154,12 +154,16 @@ function screensOf({ pile, items, buyers }) {
     { address: items[1], dialogs: ["Remove"] },
     { address: "/buyers", dialogs: ["Add a buyer"] },
     { address: `/buyers/${buyers[1]}`, dialogs: ["Edit", "Remove", ".grades li button"] },
-    { address: `/buyers/${buyers[2]}`, first: { press: "tbody [type=checkbox]" } },
+    { address: `/buyers/${buyers[2]}`, presses: ["tbody [type=checkbox]"] },
+    { address: `/buyers/${buyers[1]}`, presses: [".grades li button:last-of-type"], ready: ".grades li form" },
+    { address: `/buyers/${buyers[1]}`, presses: ["td .picker", "New grade…"], ready: ":modal" },
+    { address: "/people", presses: ["li:last-child button", "Make a new code", "dialog .primary"], ready: ".code" },
+    { address: "/stock/bales/1", presses: ["Join another bale", ".candidates button"], ready: "dialog footer .primary" },
     { address: "/month", ready: ".heaps" },
-    { address: "/month", first: { press: "[aria-label='Recicla Vale']" }, ready: ".unsold" },
-    { address: "/stock/new-bale", first: { type: `${pile}` }, ready: ".leavers" },
+    { address: "/month", presses: ["[aria-label='Recicla Vale']"], ready: ".unsold" },
+    { address: "/stock/new-bale", typed: `${pile}`, ready: ".leavers" },
     { address: "/stock/bales/1", dialogs: ["Correct the weight", "Join another bale", "Delete"] },
-    { address: `/stock/sell?buyer=${buyers[1]}`, first: { press: "tbody [type=checkbox]" }, ready: ".totals" },
+    { address: `/stock/sell?buyer=${buyers[1]}`, presses: ["tbody [type=checkbox]"], ready: ".totals" },
     { address: "/stock/sales/1", dialogs: ["Cancel the sale"] },
     { address: "/stock/sales/2" },
   ]
@@ -188,9 +192,10 @@ function connect(browser) {
   }
 }
 
-async function until(what, isSo) {
+async function until(what, look) {
   for (let tries = 0; tries < 3000; tries++) {
-    if (await isSo().catch(() => false)) return
+    const found = await look().catch(() => false)
+    if (found) return found
     await sleep(20)
   }
 
@@ -209,6 +214,19 @@ async function openTab(send, username) {
 
   await tell("Emulation.setTouchEmulationEnabled", { enabled: true })
   await tell("Emulation.setEmulatedMedia", { features: [{ name: "prefers-reduced-motion", value: "reduce" }] })
+
+  // The server draws each screen first, and a press is lost until the page's script has taken over.
+  // It then asks to follow changes.
+  const watchFetch = (real = fetch) => {
+    window.fetch = (request, ...rest) => {
+      window.isLive ||= `${request.url ?? request}`.includes("/_calls/live")
+      return real(request, ...rest)
+    }
+  }
+
+  await tell("Page.enable")
+  await tell("Page.addScriptToEvaluateOnNewDocument", { source: `(${watchFetch})()` })
+
   const see = (selector, isThere = true) =>
     until(selector, async () => isThere === await run(it => document.querySelector(it) !== null, selector))
   const settle = () => run(() => new Promise(done => requestAnimationFrame(() => requestAnimationFrame(done))))
@@ -231,18 +249,24 @@ async function openTab(send, username) {
       await run(() => document.body?.replaceChildren())
       await tell("Page.navigate", { url })
       await see("main :is(h1, h2)")
+      if (username) await until("the page's script", () => run(() => window.isLive))
       await run(() => document.querySelectorAll("details").forEach(it => { it.open = true }))
     },
     async resize([width, height]) {
       await tell("Emulation.setDeviceMetricsOverride", { width, height, deviceScaleFactor: 1, mobile: false })
       await settle()
     },
-    press: target => until(target, () => run(wanted => {
-      const control = [...document.querySelectorAll("main button")].find(it => it.textContent === wanted) ?? document.querySelector(wanted)
-      control.scrollIntoView({ block: "center", behavior: "instant" })
-      control.click()
-      return true
-    }, target)),
+    async press(target) {
+      const [x, y] = await until(target, () => run(wanted => {
+        const control = [...document.querySelectorAll("button")].find(it => it.textContent === wanted) ?? document.querySelector(wanted)
+        control.scrollIntoView({ block: "center", inline: "center", behavior: "instant" })
+        const box = control.getBoundingClientRect()
+        const middle = [box.x + box.width / 2, box.y + box.height / 2]
+        return control.contains(document.elementFromPoint(...middle)) && middle
+      }, target))
+
+      for (const type of ["mousePressed", "mouseReleased"]) await tell("Input.dispatchMouseEvent", { type, x, y, button: "left", clickCount: 1 })
+    },
     async escape() {
       for (const type of ["keyDown", "keyUp"]) await tell("Input.dispatchKeyEvent", { type, key: "Escape", windowsVirtualKeyCode: 27 })
     },
@@ -257,16 +281,18 @@ const inPortuguese = words => Object.entries(catalog).find(([key]) => key.endsWi
 const [MENU, POPUP] = ["main [aria-haspopup=menu]", ":modal, [role=menu]"]
 
 async function tour(tab, language, screens, note) {
-  for (const { address, first = {}, ready = "main", dialogs = [] } of screens) {
+  const translate = words => language === "en" ? words : inPortuguese(words)
+  for (const { address, presses = [], typed, ready = "main", dialogs = [] } of screens) {
     const url = new URL(address, ORIGIN)
     url.searchParams.set("lang", language)
+    await tab.resize([1280, 800])
     await tab.visit(url.href)
-    if (first.press) await tab.press(first.press)
-    if (first.type) await tab.type(first.type, "main input")
+    for (const button of presses) await tab.press(translate(button))
+    if (typed) await tab.type(typed, "main input")
     await tab.see(ready)
 
-    const popups = dialogs.map(it => language === "en" ? it : inPortuguese(it))
-    if (await tab.count(MENU)) popups.push(MENU)
+    const popups = dialogs.map(translate)
+    if (await tab.count(MENU) && !await tab.count(POPUP)) popups.push(MENU)
     if (address === "/account") popups.push("header [aria-haspopup=menu]")
     for (const phone of PHONES) {
       const where = `${address} in ${language} at ${phone.join("x")}`

@@ -2,12 +2,16 @@
   --picture-size: 5.5rem;
   display: flex;
   flex: 1 1 18rem;
+  flex-wrap: wrap;
   align-items: center;
-  gap: 1rem;
+  gap: 0 1rem;
+  min-width: 0;
   overflow-wrap: anywhere;
 }
 
-.subject h1 { margin: 0 }
+/* The name goes under the picture if one of its words needs the room. */
+.subject div { flex: 1; max-width: 100% }
+.subject h1 { margin: 0; overflow-wrap: break-word }
 .subject p { margin: .15rem 0 0 }
 .hint { white-space: pre-line }
 

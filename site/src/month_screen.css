@@ -47,11 +47,11 @@
 
 /* In a tall window the figures stay in view while the coordinator goes down the list. They always
    leave room for a buyer, however many names and warnings they have. */
-@media (width <= 50rem) and (height >= 32rem) {
+@media (width <= 50rem) and (height >= 38rem) {
   .summary {
     position: sticky;
     bottom: calc(var(--look-bars) / 2 + .75rem);
-    max-height: calc(100dvh - var(--look-bars) - 7rem);
+    max-height: calc(100dvh - var(--look-bars) - 13rem);
     overflow-y: auto;
     box-shadow: 0 0 1.25rem #0003;
   }

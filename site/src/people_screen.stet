@@ -101,13 +101,17 @@ view PersonRow(person: Person, on.code: Handout) {
 
   <li tabindex="-1">
     <Avatar name={person.name}/>
-    <div>{person.name} <small>{person.username}</small></div>
-    if person.is_disabled {
-      <span class="badge danger">{say(:disabled)}</span>
-    } else if person.is_invited {
-      <span class="badge warning">{say(:invited)}</span>
-    }
-    <span class="badge">{layout.role_name(person.role)}</span>
+    <div class="person">
+      <div>{person.name} <small>{person.username}</small></div>
+      <span class="tags">
+        if person.is_disabled {
+          <span class="badge danger">{say(:disabled)}</span>
+        } else if person.is_invited {
+          <span class="badge warning">{say(:invited)}</span>
+        }
+        <span class="badge">{layout.role_name(person.role)}</span>
+      </span>
+    </div>
     if person.may_change {
       <menus.Menu class="ghost icon" aria-label={say(:change(person.username))}>
         view label() { <Icon name={icons.ellipsis}/> }

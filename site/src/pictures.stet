@@ -66,6 +66,6 @@ pub view MaterialTag(material: Material) {
 pub view ItemName(item: Item) {
   <a class="item-name" href="/items/{item.id}">
     <Picture shape={item.description.shape} tint={item.description.tint}/>
-    {item.description.name}
+    <span>{item.description.name}</span>
   </a>
 }

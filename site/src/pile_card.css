@@ -57,8 +57,17 @@
   font-size: .875rem;
 }
 
-.sales div { display: flex; justify-content: space-between; gap: 1rem }
+.sales div { display: flex; flex-wrap: wrap; gap: 0 1rem }
 .sales dt { color: var(--muted-foreground); font-weight: 400 }
-.sales dd { margin: 0; text-align: end }
+.sales dd { margin: 0 0 0 auto; text-align: end }
 .no-buyer { display: flex; align-items: center; gap: .5rem; color: var(--muted-foreground) }
-.moved { flex: none; margin-inline-start: auto }
+
+/* The mark goes under a name that needs the room. */
+.label {
+  display: flex;
+  flex: 1;
+  flex-wrap: wrap;
+  align-items: center;
+  justify-content: space-between;
+  gap: .15rem .6rem;
+}

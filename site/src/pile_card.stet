@@ -42,10 +42,12 @@ pub view ItemTiles(items: List<Item>, arrivals: [Arrival] = []) {
       <li>
         <a href="/items/{item.id}">
           <Picture shape={item.description.shape} tint={item.description.tint}/>
-          <span>{item.description.name}</span>
-          if arrivals.first_where(it => it.item_id == item.id) is some(arrival) {
-            <span class="badge warning moved">{say(:was_in(arrival.from))}</span>
-          }
+          <span class="label">
+            <span>{item.description.name}</span>
+            if arrivals.first_where(it => it.item_id == item.id) is some(arrival) {
+              <span class="badge warning moved">{say(:was_in(arrival.from))}</span>
+            }
+          </span>
         </a>
       </li>
     }

@@ -1,4 +1,3 @@
-.list .sale small { white-space: normal }
-.figures { text-align: end }
+.figures { flex: none; text-align: end }
 .figures small { display: block }
 .is-cancelled .figures { color: var(--muted-foreground); text-decoration: line-through }

@@ -9,3 +9,9 @@
 .likenesses { --picture-size: 2.25rem; display: flex }
 
 @media (width < 40rem) { .likenesses { flex-direction: column } }
+
+/* On the narrowest phones, the names need the pictures' room. */
+@media (width < 22.5rem) {
+  .separation { flex-wrap: wrap; row-gap: .3rem }
+  .likenesses { flex-direction: row; justify-content: end; width: 100% }
+}

@@ -33,6 +33,12 @@
 
 .crowded ul { font-size: .65em }
 
+/* A tile widens for a long word, but not on paper, where a sign has to fit its sheet. */
+@media screen {
+  .sign li { min-width: min-content }
+  .sign li span { max-width: 15rem; overflow-wrap: break-word }
+}
+
 @media print {
   header { display: none }
   .signs { display: block }

@@ -59,7 +59,7 @@ view Sign(pile: Pile, items: [Item], footnote: Str) {
       for item in items {
         <li>
           <Picture shape={item.description.shape} tint={item.description.tint}/>
-          {item.description.name}
+          <span>{item.description.name}</span>
         </li>
       }
     </ul>
