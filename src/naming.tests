@@ -184,3 +184,29 @@ test "the message isn't cut short in the list of grades, on a phone" with scenar
     expect not tab.overflows_horizontally(css(".field-error"))
   })
 }
+
+// ## Names that are taken
+
+test "a blank character doesn't make a second item, buyer or grade of the same name"
+    with scenarios {
+  play(() => {
+    coop = english_example()
+    blank = each("\u{2800}", "\u{13441}", "\u{13442}", "\u{1d159}", "\u{fffc}")
+    taken: List<(Way, Text, Text)> = [
+      (:add_item, "Clear bottles", "There's already an item with that name."),
+      (:rename_item, "Clear bottles", "There's already an item with that name."),
+      (:add_buyer, "Recicla Vale", "There's already a buyer with that name."),
+      (:rename_buyer, "Sucatas do Zeca", "There's already a buyer with that name."),
+      (:add_grade, "PET", "This buyer already has a grade with that name."),
+      (:pick_new_grade, "Hard plastic", "This buyer already has a grade with that name."),
+      (:rename_grade, "Hard plastic", "This buyer already has a grade with that name."),
+    ]
+    for (way, name, why) in taken {
+      for twin in ["{name}{blank}", "{blank}{name}", name.replace(" ", blank)] {
+        expect give_name(coop, way, twin) fails e and e.message == why and e.field == "name"
+      }
+    }
+
+    expect give_name(coop, :add_item, "Clear bottles 2") succeeds
+  })
+}
