@@ -16,29 +16,46 @@ import ./grades
 import ./people
 import ./account
 
-// Every character that has one of these Unicode properties or categories.
-fn unseen_characters() -> List<Char> {
+fn characters_in(ranges: List<Int>?) -> List<Char> {
   var found = List<Char>()
-  for ranges in [
-    unicode.property_ranges("White_Space"),
-    unicode.property_ranges("Default_Ignorable_Code_Point"),
-    unicode.category_ranges("Cc"),
-  ] {
-    for pair in (ranges else panic("Unicode has it")).chunks(2) {
-      for code in pair[0]..=pair[1] { found.push(Char.of(code) else panic("it's a character")) }
-    }
+  for pair in (ranges else panic("Unicode has it")).chunks(2) {
+    for code in pair[0]..=pair[1] { found.push(Char.of(code) else panic("it's a character")) }
   }
 
   found
 }
 
+// Unicode's names for these say that they're blank, null or a filler, or stand in for something
+// else, though it files them as letters, marks or symbols.
+const blanks: List<Char> = [
+  '\u{2800}', '\u{13441}', '\u{13442}', '\u{16fe4}', '\u{1d159}', '\u{fffc}',
+]
+
+// The only formatting characters that are drawn, as signs over or under a number or a word.
+const drawn_formats =
+  "\u{600}\u{601}\u{602}\u{603}\u{604}\u{605}\u{6dd}\u{70f}\u{890}\u{891}\u{8e2}\u{110bd}\u{110cd}"
+
+fn unseen_characters() -> List<Char> {
+  characters_in(unicode.property_ranges("White_Space"))
+    + characters_in(unicode.property_ranges("Default_Ignorable_Code_Point"))
+    + characters_in(unicode.category_ranges("Cc"))
+    + characters_in(unicode.category_ranges("Cf")).filter(it => not drawn_formats.contains("{it}"))
+    + blanks
+}
+
 test "nothing that can't be seen makes a name different, wherever it's put" {
   characters = unseen_characters()
   expect characters.size > 4000
-  for it in characters {
-    for name in ["{it}Papelão", "Papela{it}\u{303}o", "Papelão{it}"] {
-      expect key(name) == key("Papelão")
-    }
+  missed = characters.filter(it => {
+    ["{it}Papelão", "Papela{it}\u{303}o", "Papelão{it}"].any(name => key(name) != key("Papelão"))
+  })
+
+  expect missed.map(it => Int(it).hex(4)) == []
+}
+
+test "a letter that isn't enough for a name doesn't make one different either" {
+  for it in characters_in(unicode.category_ranges("L")) {
+    expect is_readable("{it}") or key("PET{it}") == key("PET")
   }
 }
 
@@ -50,13 +67,9 @@ test "a digit or a sign does" {
 // ## Names that show nothing
 
 test "no unseen character, mark, punctuation or symbol can be read by itself, or hides a letter" {
-  var characters = unseen_characters() + ['\u{13441}', '\u{13442}']
+  var characters = unseen_characters()
   for category in ["M", "P", "S", "Z", "Cf"] {
-    for pair in (unicode.category_ranges(category) else panic("Unicode has it")).chunks(2) {
-      for code in pair[0]..=pair[1] {
-        characters.push(Char.of(code) else panic("it's a character"))
-      }
-    }
+    characters += characters_in(unicode.category_ranges(category))
   }
 
   expect characters.size > 15_000
