@@ -53,7 +53,7 @@
 - Nobody joins by themselves. A coordinator hands over a link or a code, which works once and for a week, so nobody needs an email address.
 - A coordinator's unused codes stop working when that coordinator is disabled, demoted or given a new code. Whoever was waiting to use one needs a new code.
 - A coordinator is trusted with the codes, so an account that they've already opened with one stays. After disabling a coordinator, look through People, and give a new code to anyone in doubt.
-- Two items, two buyers, or two of one buyer's grades can't have names that differ only in capitals, accents, spaces or characters that can't be seen.
+- Two items, two buyers, or two of one buyer's grades can't have names that differ only in capitals, accents, spaces or characters that can't be seen. Two that an earlier release accepted stay until one is renamed, and the rest of their forms can still be edited.
 - A new or changed name of an item, a buyer, a grade or a member needs at least one letter or digit that can be seen, in any alphabet, or it's refused at its field. So emoji or signs such as ½ aren't enough by themselves. One that's already saved stays until it's mended, and the rest of its form can still be edited.
 - A sorter who already has 200 items of their own that no buyer has answered for can't add another, and is told why. Any buyer's answer counts, even "Doesn't buy it" from one who isn't chosen. Nothing that's saved is removed, so a sorter may have more than 200.
 - A seller who changes the name of one of this month's buyers, even by a capital, is told to ask the coordinator, and nothing in that save is kept. They can still change that buyer's phone number, notes and grades.

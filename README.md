@@ -8,6 +8,8 @@ It's made for phones, in Brazilian Portuguese and English, with a picture of eac
 
 The app can't know what's in a heap. An item that has left a pile in the last seven days starts ticked for a bale of it, unless each of its stays there that ended in those days was under ten minutes. So a slip that's mended after ten minutes still starts ticked, and something that really was thrown in during a shorter stay doesn't. Whoever records the bale has to look, and can change either.
 
+Two items, two buyers or two of a buyer's grades can't have names that differ only in capitals, accents, spaces or characters that can't be seen. Other look-alikes still count as different: a letter from another alphabet, such as a Cyrillic Е in "PET", 0 for O, I or 1 for l, "rn" for "m", and different punctuation, such as a point for a comma. So does a character that just one phone's font draws as blank. Members may have the same name, and a sale also shows its seller's username.
+
 ## Starting it
 
     ADMIN_EMAIL=cida ADMIN_PASSWORD=a-long-password stet run --watch    # http://127.0.0.1:8081
@@ -109,7 +111,7 @@ Stet's pages are experimental. For a hosting service, run `stet release --verify
 - DATA is the folder that it saves in, which has to be on a disk that lasts. After the first start, set DATA_THERE=1, so that it won't start empty if that disk is missing. Back it up with `out/backup --from FOLDER --to NEW_FOLDER`, and never with cp.
 - ADMIN_EMAIL and ADMIN_PASSWORD add a coordinator. If no coordinator can sign in, a new ADMIN_EMAIL adds another.
 
-A release won't start on data in which two names count as the same (NOTES.md). It changes nothing and logs their ids, so rename one in the release before.
+An earlier release may have saved two names that now count as the same. Both stay until someone renames or removes one.
 
 Once a bale has been joined, a release from before joining won't start on that data.
 

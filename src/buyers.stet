@@ -70,9 +70,10 @@ export mutation change(edit db: State, edit tx: Tx, id: Text, details: Edit<Deta
 
 pub fn save(edit db: State, rank: Int, id: Str, details: Details) {
   access.permit_buyer_name(db, rank, id, details.name)
-  naming.check_readable(details.name, saved: db.buyers.get(id))
-  if db.buyers.find(it => it.name, naming.key(details.name)) is some((other_id, _))
-      and other_id != id {
+  saved = db.buyers.get(id)
+  naming.check_readable(details.name, saved: saved)
+  namesakes = db.buyers.all_with_key(it => it.name, naming.key(details.name)).keys()
+  if details.name != saved and namesakes.any(other_id => other_id != id) {
     fail calls.invalid("There's already a buyer with that name.", field: "name")
   }
 

@@ -52,9 +52,10 @@ export mutation rename(
 
 // One grade that's spelled in two ways would split a pile for nothing.
 pub fn save(edit db: State, buyer_id: Str, id: Str, name: Name) {
-  naming.check_readable(name, saved: db.grades.get((buyer_id, id)))
-  namesake = db.grades.find(it => it.name, (buyer_id, naming.key(name)))
-  if namesake is some(((_, other_id), _)) and other_id != id {
+  saved = db.grades.get((buyer_id, id))
+  naming.check_readable(name, saved: saved)
+  namesakes = db.grades.all_with_key(it => it.name, (buyer_id, naming.key(name))).keys()
+  if name != saved and namesakes.any(((_, other_id)) => other_id != id) {
     fail calls.invalid("This buyer already has a grade with that name.", field: "name")
   }
 

@@ -100,8 +100,10 @@ export mutation remove(edit db: State, edit tx: Tx, seen: Seen<Dossier>) {
 }
 
 fn check_name(db: State, id: Str, name: Str) {
-  naming.check_readable(name, saved: db.items.get(id)?.description.name)
-  if db.items.find(it => it.name, naming.key(name)) is some((other_id, _)) and other_id != id {
+  saved = db.items.get(id)?.description.name
+  naming.check_readable(name, saved: saved)
+  namesakes = db.items.all_with_key(it => it.name, naming.key(name)).keys()
+  if name != saved and namesakes.any(other_id => other_id != id) {
     fail calls.invalid("There's already an item with that name.", field: "name")
   }
 }

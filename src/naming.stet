@@ -2,23 +2,17 @@
 import calls
 import text_search
 import unicode
-import ../share/descriptions { is_readable }
+import ../share/descriptions { is_blank, is_readable }
 
 // People type on phones, and often leave out accents. So names that differ only in capitals,
 // accents or spaces have the same key. Pasted text may also have characters that can't be seen.
 pub fn key(name: Str) -> Text {
   var letters = ""
   for letter in text_search.fold(unicode.name_key(name)).chars {
-    if is_seen(letter) { letters.push_char(letter) }
+    if not is_blank(letter) { letters.push_char(letter) }
   }
 
   letters
-}
-
-fn is_seen(letter: Char) -> Bool {
-  not letter.is_space()
-    and not unicode.is_default_ignorable(letter)
-    and unicode.category(letter) is not :control
 }
 
 // Refuses a name that can't be read, unless it's the one that's already saved.

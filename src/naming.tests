@@ -1,8 +1,9 @@
 import calls { Edit }
 import test_tabs { css }
+import server/backend { Tx }
 import server/saved_state
 import server/scenarios
-import ../share/descriptions { Description }
+import ../share/descriptions { Description, Name }
 import ./buyers { add_buyer, edit_of }
 import ./cooperative { Cooperative }
 import ./example { english_example }
@@ -10,7 +11,7 @@ import ./gradings { send_pick }
 import ./items { add_item }
 import ./main { play }
 import ./roles { Role }
-import ./state
+import ./state { State }
 import ./lookup
 import ./grades
 import ./people
@@ -62,6 +63,17 @@ test "a letter that isn't enough for a name doesn't make one different either" {
 test "a digit or a sign does" {
   keys = ["PET", "PET 1", "PET 2", "PET+", "PET-", "PET 1,5", "PET 15", "PET ★"].map(it => key(it))
   expect Set.of(keys).size == keys.size
+}
+
+test "and so does a letter or a sign that only looks like another" {
+  (name, look_alike) = each(
+    ("PET", "P\u{415}T"),
+    ("Óleo", "0leo"),
+    ("Alu", "AIu"),
+    ("Alum", "Alurn"),
+    ("PET 1,5", "PET 1.5"),
+  )
+  expect key(name) != key(look_alike)
 }
 
 // ## Names that show nothing
@@ -222,4 +234,33 @@ test "a blank character doesn't make a second item, buyer or grade of the same n
 
     expect give_name(coop, :add_item, "Clear bottles 2") succeeds
   })
+}
+
+fn rename_all(edit db: State, edit tx: Tx, id: Str, from: Name, to: Name) -> List<Bool> {
+  hinted = Edit.of(Description { name: from }, Description { name: to, hint: "Shiny" })
+  details = buyers.Details { name: to, phone: "123" }
+  [
+    items.change(edit db, edit tx, id, hinted) succeeds,
+    buyers.save(edit db, tx.role, id, details) succeeds,
+    grades.rename(edit db, edit tx, "first", id, Edit.of(from, to)) succeeds,
+  ]
+}
+
+test "twins that an earlier release saved can stay through an edit, and can be mended" {
+  var before = state.empty_state()
+  var tx = saved_state.fake_tx("ana", Moment.epoch(), Role.coordinator.rank())
+  twins: List<(Text, Name)> = [("first", "PET"), ("second", "PET\u{2800}")]
+  for (id, name) in twins {
+    before.items.put(id, state.Item { description: Description { name }, added_by: "ana" })
+    before.buyers.put(id, name)
+    before.grades.put(("first", id), name)
+  }
+
+  var db = copy before
+  (id, name) = twins[each(0, 1)]
+  expect rename_all(edit db, edit tx, id, name, "Pet") == [false, false, false]
+  expect rename_all(edit db, edit tx, id, name, each(copy name, "Mended")) == [true, true, true]
+  expect items.all(db).size == 2 and buyers.all(db).size == 2
+  saved_state.run_rules(before, db, edit tx)
+  expect tx.broken_rule is none
 }

@@ -21,11 +21,13 @@ pub type UserName = Text
 pub data Photo { id: Text, file: SavedFile }
 pub data Item { description: Description, added_by: Text, photo: Photo? = none }
 
+// These indexes of names aren't unique, since an earlier release may have saved two names that now
+// count as the same. `State.rules` stops there being any more.
 pub data ItemIndexes { name: store.Index<Text>, added_by: store.Index<Text> }
 
 pub ItemIndexes is store.Indexes<Text, Item> {
   fn add_keys(edit self, _id: Text, item: Item) {
-    @name.add_unique(naming.key(item.description.name))
+    @name.add(naming.key(item.description.name))
     @added_by.add(item.added_by)
   }
 }
@@ -33,7 +35,7 @@ pub ItemIndexes is store.Indexes<Text, Item> {
 pub data BuyerIndexes { name: store.Index<Text> }
 
 pub BuyerIndexes is store.Indexes<Text, Name> {
-  fn add_keys(edit self, _id: Text, name: Name) { @name.add_unique(naming.key(name)) }
+  fn add_keys(edit self, _id: Text, name: Name) { @name.add(naming.key(name)) }
 }
 
 pub type Phone = Text where it.char_count() <= 40, "Keep this to 40 characters."
@@ -43,9 +45,7 @@ pub data Contact { phone: Phone, notes: Remark }
 pub data GradeIndexes { name: store.Index<(Text, Text)> }
 
 pub GradeIndexes is store.Indexes<(Text, Text), Name> {
-  fn add_keys(edit self, key: (Text, Text), name: Name) {
-    @name.add_unique((key.0, naming.key(name)))
-  }
+  fn add_keys(edit self, key: (Text, Text), name: Name) { @name.add((key.0, naming.key(name))) }
 }
 
 // What a buyer has said about an item. If they haven't been asked, there's no row.
@@ -327,6 +327,23 @@ pub State is saved_state.Stored {
       and grades.all_new_values(before.grades, it => it, is_readable)
     kept_readable = tx.keeps_rule("a new or changed name can be read", are_readable)
     proved require kept_readable
+
+    are_unique = items.all_new_values(
+      before.items,
+      it => it.description.name,
+      name => items.count_by(it => it.name, naming.key(name)) == 1,
+    )
+      and buyers.all_new_values(
+        before.buyers,
+        it => it,
+        name => buyers.count_by(it => it.name, naming.key(name)) == 1,
+      )
+      and grades.all_changes(before.grades, ((buyer_id, _), old_name, new_name) => {
+        name = new_name else return true
+        old_name == name or grades.count_by(it => it.name, (buyer_id, naming.key(name))) == 1
+      })
+
+    tx.guard_rule("a new or changed name isn't taken", are_unique)
 
     own_items = items.all_changes(before.items, (_, old_item, new_item) => {
       new_item is none or new_item?.added_by == (old_item?.added_by else tx.user_id)

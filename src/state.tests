@@ -100,6 +100,13 @@ test "a new or changed name can be read" {
   expect who_may(db => db.grades.put(("eco", each("new", "metal")), blank)).is_empty()
 }
 
+test "a new or changed name isn't taken" {
+  expect who_may(db => db.items.put(each("new", "tubs"), item("CANS", "ana"))).is_empty()
+  expect who_may(db => db.buyers.put(each("new", "other"), "Éco")).is_empty()
+  expect who_may(db => db.grades.put(("eco", each("new", "spare")), "Me tal")).is_empty()
+  expect who_may(db => db.grades.put(("other", "new"), "Metal")) == [:seller, :coordinator]
+}
+
 test "nobody can put an item in someone else's name" {
   expect who_may(db => db.items.put("jars", item("Jars", "ana"))) == Role.all
   expect who_may(db => db.items.put(each("jars", "tubs"), item("Jars", "bia"))).is_empty()
