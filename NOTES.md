@@ -1,7 +1,7 @@
 # Notes
 
 ## Open questions
-- **May a join add items to a bale?** Two bales from one pile can hold different things, since items move between piles, leavers can be unticked and a number is used again. The ticket lets any two from one pile be joined, but what a bale holds never changes, and a bale is only sold to a buyer who takes everything in it. So for now a join is refused if the other bale holds an item that the kept one doesn't. If one holds all that the other does, they can be joined from its screen. If each has something of its own, they can't be joined. To allow that, the kept bale would have to gain items, and could lose buyers.
+None.
 
 ## Rules that must always hold
 - Two items share a pile exactly when every chosen buyer grades them alike.
@@ -11,7 +11,7 @@
 - Only a coordinator changes who this month's buyers are, or what they're called. Nobody can get round that by removing a chosen buyer.
 - A sorter can add items, but can't change a grade. Nor can they get round that by editing or removing an item that has been graded.
 - A sorter can't renumber the piles.
-- For a week after a pile is gone, its number never goes to a pile of wholly different things.
+- For a week after a pile is gone, its number only goes to a pile with an item that has had that number.
 - An item is only ever in one of the buyer's own grades, and at most one.
 - Nobody overwrites a grade or a choice of buyers that they haven't seen. Nor can they get round that by removing an item or a buyer.
 - No pick for ticked items loses a recorded answer until the member has been told how many, and has agreed.
@@ -62,7 +62,7 @@
 - Removing an item or a buyer removes the grades that were recorded for it, and a price goes with its grade. If any of those has been added, changed or taken back since the screen was drawn, nothing is removed, and the member is told and can press again.
 - A grade, a price, a weight or a choice of buyers that was changed and changed back still counts as seen, so an older screen can replace it without being told that it has changed.
 - A pile keeps its number. While the buyers stay the same, an item only moves if its own grades change. When new buyers split or join piles, the larger part keeps the number, so the numbers can have gaps.
-- When a number goes out of use, for whatever reason, it rests for seven days, also across a restart. Meanwhile it can only go to a pile with an item that has had that number. After that it's free again, unless a set-aside item still holds it.
+- When a number goes out of use, for whatever reason, it rests for seven days, also across a restart. Meanwhile it can only go to a pile with an item that has had that number. So an item that was set aside, however long ago, may have its old number back even while it rests. After that it's free again, unless a set-aside item still holds it.
 - An item that has moved to another pile is marked with its old one for a week. Meanwhile no new pile takes that number, unless it has an item that was there before. For an item that was set aside, that week begins when it comes back.
 - On a phone, names and usernames are shown whole, and a word is only broken if it's too long for a line of its own. What doesn't fit beside a name goes under it.
 - On "This month", the figures stay in view on a tall phone, and always leave room for a buyer. On a short or sideways one they follow the buyers.
@@ -86,7 +86,7 @@
 - A sale's screen gives every member the username of the account that made it, after the name that was kept, as in "Sold by Bia (edu)". That goes for older sales and disabled accounts too. A username never changes, and is never given to anyone else.
 - A sale can be cancelled once, and only while all its items still exist. A new item with the same name doesn't count. The sale stays listed as cancelled and counts in no total, and its bales return to stock.
 - Only a bale in stock has a screen. A sold one is shown in its sale. Opening a joined one tells any member which bale it was joined into, even if that has since left the stock too.
-- On a bale's screen, another bale in stock from the same pile can be joined into it. The choices go by number, with their weights, and if there are none the screen says so. One that holds an item that this bale doesn't is listed with those items, and can't be picked. Before confirming, the seller sees the combined weight and the number to write on the bale.
+- On a bale's screen, another bale in stock from the same pile can be joined into it. The choices go by number, with their weights, and if there are none the screen says so. A join never adds items to a bale, so one that holds an item that this bale doesn't is listed with those items, and can't be picked. Before confirming, the seller sees the combined weight and the number to write on the bale.
 - The bale whose screen it is keeps its number, its items, and who baled it and when, and its weight becomes the sum. It can then be corrected, deleted, sold or joined again. Joining can't be undone.
 - A join is refused if the sum would be over 2,000 kg, or if either bale has left the stock or no longer weighs what it did when the seller picked. Nothing changes, and the seller is told why and picks afresh.
 - On a phone, a buyer's grades and prices are one tap from the top of that buyer's screen.

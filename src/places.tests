@@ -223,6 +223,17 @@ test "the number of a pile whose item has moved twice is kept for that item" wit
   })
 }
 
+test "an item that was set aside has its old number back, even while that rests" with scenarios {
+  play(() => {
+    coop = english_example()
+    coop.grade("Plásticos Aurora", "Blue water bottles", "?")
+    wait(day * 8)
+    coop.grade("Plásticos Aurora", "Clear bottles", "Colored PET")
+    coop.grade("Plásticos Aurora", "Blue water bottles", "Clear PET")
+    expect pile_of(coop, coop.item("Blue water bottles")) == 1
+  })
+}
+
 // ## Through the page
 
 test "numbers outlast a restart, and an item that has moved is marked for a week"
