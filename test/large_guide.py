@@ -142,6 +142,10 @@ def check():
     timed("buyers/remove", seen={"buyer": sheet["buyer"], "grades": sheet["grades"], "verdicts": verdicts})
     assert len(call("buyers/list")) == BUYERS - 1
 
+    # Every item leaves its pile at once, and none has been there for ten minutes.
+    timed("month/choose", seen=call("month/current")["buyers"], buyer_ids=[])
+    assert timed("bales/heap", pile=largest["number"])["brief"] == [it["id"] for it in largest["items"]]
+
 
 settings = {"ADMIN_EMAIL": "admin", "ADMIN_PASSWORD": "a-long-password"}
 server = subprocess.Popen([os.environ["PROGRAM"]], env=os.environ | settings, stderr=subprocess.DEVNULL)
