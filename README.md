@@ -14,7 +14,7 @@ Two items, two buyers or two of a buyer's grades can't have names that differ on
 
     ADMIN_EMAIL=cida ADMIN_PASSWORD=a-long-password stet run --watch    # http://127.0.0.1:8081
 
-That adds the first coordinator. ADMIN_EMAIL is their username, and needn't be an address. Sign in, press "Load an example" to look around, and invite the others from People, in the menu under your name. With no settings the server starts too, but nobody can sign in.
+That adds the first coordinator. ADMIN_EMAIL is their username, and needn't be an address. Every member sees it on any sale that they make. Sign in, press "Load an example" to look around, and invite the others from People, in the menu under your name. With no settings the server starts too, but nobody can sign in.
 
     stet prove              # proves the claims
     stet test --scripts     # runs the tests, which need Node 22.15, Chromium and Python 3
@@ -69,11 +69,21 @@ The same protection for a grade's name, or for a buyer's grade that has no items
 - Every bale is in stock, in just one uncancelled sale, deleted, or joined into another. Only one in stock can be corrected, deleted or joined, and one that was deleted or joined into another is never in stock or sold again.
 - Joining never changes the total weight in stock. A bale is only joined into one that's in stock, has the same pile number, and has all its items.
 - A bale's record is never removed, and its items never change. The items of a bale in stock all exist.
+- A sale is saved under the account of whoever made it.
 - A sale never changes and is never removed, except that a coordinator can cancel it, once.
 - A sorter can't change a price, a bale or a sale, so they can't join bales. They can only add a bale to the stock.
 
+The compiler makes sure that the server never calls the sign-in library's functions for changing a username or removing an account. That a sale's screen shows that account's username is only tested.
+
+**Proved about brief stays** (src/stays.stet), for every change by a seller or a coordinator. A sorter's change can't touch these notes.
+- An item that leaves a pile is noted as having had a long stay there, unless its saved time of arrival is less than ten minutes ago. A brief stay neither counts as a long one nor hides an earlier one.
+- That note is kept for seven days, unless the item leaves that pile again.
+- The leavers that the server says start unticked are just those with no long stay noted as ending in the last seven days (src/bales.stet).
+
+That the time of arrival is the right one, and that the form shows and sends the right ticks, is only tested.
+
 **Proved about today's exports,** which doesn't cover one that's added later:
-- A new bale gets a number that no bale has had. It holds the pile's items, and any others that left the pile in the last seven days, still exist and weren't unticked. It's only recorded if the request sent back just those two lists (src/bales.stet).
+- A new bale gets a number that no bale has had. It holds the pile's items, and any others that left the pile in the last seven days, still exist and weren't unticked. It's only recorded if the request sent back just those two lists, and which start unticked (src/bales.stet).
 - The stock lists just the bales in stock, with their weights. A bale's screen has an offer from just those buyers who put all of it in one grade, with the right grade, price and worth. The highest worth comes first, and those with no price last (src/stock.stet).
 - A sale is of just the bales that its request sent back, with the same weights, grades and prices (src/sales.stet).
 - A join is accepted exactly when a seller or a coordinator asks, and all of this is true. The two are different bales in stock, with the same pile number. They weigh what the request sent back, and 2,000 kg at most together. The kept one has all of the other's items (src/bales.stet).
@@ -91,9 +101,9 @@ These parts of bales and sales are only tested. src/trading_model.tests compares
 
 **A buyer's phone number and notes** are proved never to be opened for a sorter. One function can open them, and only two exports can reach it, each with its caller's own role. That no reply gives them away in some other way is tested.
 
-**Checked on every change,** but not proved: only a coordinator sets someone else's name, or is saved as the maker of a code. A price is only kept for a grade that exists.
+**Checked on every change,** but not proved: only a coordinator sets someone else's name, or is saved as the maker of a code. A price is only kept for a grade that exists. A new or changed name of an item, a buyer or a grade isn't one that's taken. Which names count as the same is only tested.
 
-**Only tested:** that the right people can make each change, that only members see anything, people acting at once, lost replies, crashes, signing in, and that a coordinator's unused codes end when they lose their place. src/plain_model.tests takes generated steps in each role, from screens that may be out of date, and expects the server to accept just those that a plain model does. test/large_guide.py runs the built server with 500 items, 20 buyers and 1,000 bales. A printed sign is measured against an A4 sheet with three buyers and names of 40 letters. A full one may not fit with names of 60 letters, or with eight buyers. No native speaker has read the Portuguese.
+**Only tested:** that the right people can make each change, that only members see anything, people acting at once, lost replies, crashes, signing in, and that a coordinator's unused codes end when they lose their place. src/plain_model.tests takes generated steps in each role, from screens that may be out of date, and expects the server to accept just those that a plain model does. test/large_guide.py runs the built server with 500 items, 20 buyers and 1,000 bales. test/phones.mjs opens the screens, and their main menus and dialogs, in Chromium at six sizes of phone and in both languages. It looks for a control that's covered, and for a word that's broken or cut off. It knows nothing of a real phone's fonts or keyboard. The buyer's name in the selling screen's closed picker can be cut short, and is whole in its list. A printed sign is measured against an A4 sheet with three buyers and names of 40 letters. A full one may not fit with names of 60 letters, or with eight buyers. No native speaker has read the Portuguese.
 
 ## Stet's parts
 The page uses Stet's look, data_table, menus, dialog, toasts, uploads, avatar and icons. These were left:
@@ -113,6 +123,6 @@ Stet's pages are experimental. For a hosting service, run `stet release --verify
 
 An earlier release may have saved two names that now count as the same. Both stay until someone renames or removes one.
 
-Once a bale has been joined, a release from before joining won't start on that data.
+Once a bale has been joined, a release from before joining won't start on that data. Nor will one from before brief stays, once an item has come to a pile.
 
 A coordinator hands out the codes for choosing a password, so could sign in as someone else, even another coordinator. Coordinators can also demote or disable each other.
