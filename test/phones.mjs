@@ -1,7 +1,7 @@
 #!/usr/bin/env node
-// Opens every screen, menu and dialog of the built program on phones of several sizes, upright and
-// sideways, in both languages, and lists whatever a member couldn't reach or read. It drives Chromium
-// itself, since a scene can't ask what's on top of a thing, or where a line breaks.
+// Opens the built program's screens, menus and dialogs on phones of several sizes, upright and
+// sideways, in both languages, and lists whatever a member couldn't reach or read. It drives
+// Chromium itself, since a scene can't ask what's on top of a thing, or where a line breaks.
 import { spawn } from "node:child_process"
 import { once } from "node:events"
 import { readFileSync } from "node:fs"
@@ -42,12 +42,15 @@ function findFaults() {
     }
   }
 
+  // Only a bar or a floating card can hide words. A link that's stretched over its card is clear.
   const overlayOf = it => it && (/sticky|fixed/.test(getComputedStyle(it).position) ? it : overlayOf(it.parentElement))
   const texts = document.createTreeWalker(layer, NodeFilter.SHOW_TEXT)
   while (texts.nextNode()) {
     const [text, parent] = [texts.currentNode, texts.currentNode.parentElement]
     if (!text.data.trim() || !isShown(parent) || parent.closest("option, textarea")) continue
-    if (!canBeUncovered(parent, top => (overlayOf(top) ?? layer).contains(parent))) faults.push(`can't see "${text.data}"`)
+    if (!canBeUncovered(parent, top => (overlayOf(top) ?? layer).contains(parent))) {
+      faults.push(`can't see "${text.data}"`)
+    }
 
     // A word that's wider than one of these is cut off, or spills over its neighbors.
     const boxes = []
@@ -64,7 +67,9 @@ function findFaults() {
       range.setEnd(text, index + word.length)
       const [pieces, what] = [[...range.getClientRects()], `"${word}" in ${parent.localName}.${parent.className}`]
       if (word.length < 30 ? pieces.length > 1 : pieces.length > word.length / 6) faults.push(`${what} is broken`)
-      if (pieces.some(it => boxes.some(box => it.left < box.left - 1 || it.right > box.right + 1))) faults.push(`${what} doesn't fit`)
+      if (pieces.some(it => boxes.some(box => it.left < box.left - 1 || it.right > box.right + 1))) {
+        faults.push(`${what} doesn't fit`)
+      }
     }
   }
 
@@ -93,22 +98,34 @@ async function call(path, values = {}) {
 async function fillGuide() {
   await call("account/sign_in", { username: "admin", password: PASSWORD })
   await call("example/load", { language: "portuguese" })
-  const [firm, film, longest] = ["Descontaminadora Metropolitana de Resíduos", "Embalagem de eletrodomésticos", "W".repeat(60)]
+  const [firm, film] = ["Descontaminadora Metropolitana de Resíduos", "Embalagem de eletrodomésticos"]
+  const longest = "W".repeat(60)
   const link = `https://example.com/${"a1B2c3D4e5".repeat(7)}`
-  for (const name of [film, longest, "Garrafa de refrigerante"]) await call("items/add", { description: { name, hint: link } })
-  for (const name of [firm, longest]) await call("buyers/add", { details: { name, phone: "5".repeat(40), notes: link } })
+  for (const name of [film, longest, "Garrafa de refrigerante"]) {
+    await call("items/add", { description: { name, hint: link } })
+  }
+
+  for (const name of [firm, longest]) {
+    await call("buyers/add", { details: { name, phone: "5".repeat(40), notes: link } })
+  }
+
   const buyers = Object.fromEntries((await call("buyers/list")).map(it => [it.name, it.id]))
-  const items = Object.fromEntries((await call("overviews/of_items")).rows.map(it => [it.item.description.name, it.item.id]))
+  const { rows } = await call("overviews/of_items")
+  const items = Object.fromEntries(rows.map(it => [it.item.description.name, it.item.id]))
 
   async function grade(buyer, names, name) {
     const buyer_id = buyers[buyer]
-    const seen = (await call("gradings/sheet", { buyer_id })).lines.filter(it => names.includes(it.item.description.name))
+    const { lines } = await call("gradings/sheet", { buyer_id })
+    const seen = lines.filter(it => names.includes(it.item.description.name))
     await call("gradings/record", { buyer_id, seen, pick: { new_grade: name } })
     const added = (await call("gradings/sheet", { buyer_id })).grades.find(it => it.name === name)
     await call("prices/set", { buyer_id, seen: added, price: "999,99" })
   }
 
-  for (const buyer of [firm, longest, "Recicla Vale"]) await grade(buyer, [film, longest], buyer === longest ? longest : "Polipropileno biorientado")
+  for (const buyer of [firm, longest, "Recicla Vale"]) {
+    await grade(buyer, [film, longest], buyer === longest ? longest : "Polipropileno biorientado")
+  }
+
   await grade("Plásticos Aurora", [film, longest], longest)
   for (const buyer_id of [buyers[firm], buyers[longest]]) {
     const seen = (await call("gradings/sheet", { buyer_id })).lines.filter(it => it.verdict === "missing")
@@ -150,7 +167,8 @@ function screensOf({ pile, items, buyers }) {
   ]
 
   const coordinators = [
-    ...["/?find=a", "/items", "/new-item", "/buyers", "/people", "/account", "/signs", "/stock", "/stock/sales"].map(address => ({ address })),
+    ...["/?find=a", "/items", "/new-item", "/buyers", "/people", "/account", "/signs", "/stock", "/stock/sales"]
+      .map(address => ({ address })),
     { address: items[1], dialogs: ["Remove"] },
     { address: "/buyers", dialogs: ["Add a buyer"] },
     { address: `/buyers/${buyers[1]}`, dialogs: ["Edit", "Remove", ".grades li button"] },
@@ -158,7 +176,7 @@ function screensOf({ pile, items, buyers }) {
     { address: `/buyers/${buyers[1]}`, presses: [".grades li button:last-of-type"], ready: ".grades li form" },
     { address: `/buyers/${buyers[1]}`, presses: ["td .picker", "New grade…"], ready: ":modal" },
     { address: "/people", presses: ["li:last-child button", "Make a new code", "dialog .primary"], ready: ".code" },
-    { address: "/stock/bales/1", presses: ["Join another bale", ".candidates button"], ready: "dialog footer .primary" },
+    { address: "/stock/bales/1", presses: ["Join another bale", ".candidates button"], ready: "dialog .list" },
     { address: "/month", ready: ".heaps" },
     { address: "/month", presses: ["[aria-label='Recicla Vale']"], ready: ".unsold" },
     { address: "/stock/new-bale", typed: `${pile}`, ready: ".leavers" },
@@ -168,7 +186,8 @@ function screensOf({ pile, items, buyers }) {
     { address: "/stock/sales/2" },
   ]
 
-  return [[null, [{ address: "/" }, { address: "/code" }]], ["ana", everyones], ["admin", [...everyones, ...coordinators]]]
+  const visitors = [{ address: "/" }, { address: "/code" }]
+  return [[null, visitors], ["ana", everyones], ["admin", [...everyones, ...coordinators]]]
 }
 
 // ## Chromium
@@ -258,17 +277,22 @@ async function openTab(send, username) {
     },
     async press(target) {
       const [x, y] = await until(target, () => run(wanted => {
-        const control = [...document.querySelectorAll("button")].find(it => it.textContent === wanted) ?? document.querySelector(wanted)
+        const control = [...document.querySelectorAll("button")].find(it => it.textContent === wanted)
+          ?? document.querySelector(wanted)
         control.scrollIntoView({ block: "center", inline: "center", behavior: "instant" })
         const box = control.getBoundingClientRect()
         const middle = [box.x + box.width / 2, box.y + box.height / 2]
         return control.contains(document.elementFromPoint(...middle)) && middle
       }, target))
 
-      for (const type of ["mousePressed", "mouseReleased"]) await tell("Input.dispatchMouseEvent", { type, x, y, button: "left", clickCount: 1 })
+      for (const type of ["mousePressed", "mouseReleased"]) {
+        await tell("Input.dispatchMouseEvent", { type, x, y, button: "left", clickCount: 1 })
+      }
     },
     async escape() {
-      for (const type of ["keyDown", "keyUp"]) await tell("Input.dispatchKeyEvent", { type, key: "Escape", windowsVirtualKeyCode: 27 })
+      for (const type of ["keyDown", "keyUp"]) {
+        await tell("Input.dispatchKeyEvent", { type, key: "Escape", windowsVirtualKeyCode: 27 })
+      }
     },
     faults: () => settle().then(() => run(findFaults)),
   }
@@ -309,7 +333,8 @@ async function tour(tab, language, screens, note) {
   }
 }
 
-const server = spawn(PROGRAM, { env: { ...process.env, ADMIN_EMAIL: "admin", ADMIN_PASSWORD: PASSWORD }, stdio: "ignore" })
+const env = { ...process.env, ADMIN_EMAIL: "admin", ADMIN_PASSWORD: PASSWORD }
+const server = spawn(PROGRAM, { env, stdio: "ignore" })
 
 // It only ever opens this program's pages, and its own sandbox doesn't start in most containers.
 const flags = ["--headless", "--no-sandbox", "--hide-scrollbars", "--remote-debugging-pipe", "--user-data-dir=browser"]
